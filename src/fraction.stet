@@ -1,0 +1,151 @@
+// Exact fractions of any size.
+//
+// Arithmetic doesn't reduce its results, since finding a common divisor costs far more than the
+// rest. So compare fractions with `compare` or `equals`, and not with `==`.
+import big { Integer }
+import system
+
+pub data Fraction { numerator: Integer, denominator: Integer }
+  where not denominator.negative and not denominator.is_zero()
+
+// Whether this fraction is `numerator / denominator`.
+pub spec fn Fraction.is_ratio(self, numerator: Int, denominator: Int) -> Bool {
+  denominator != 0 and @top() * denominator == numerator * @bottom()
+}
+
+pub spec fn Fraction.top(self) -> Int { @numerator.value() }
+pub spec fn Fraction.bottom(self) -> Int { @denominator.value() }
+
+pub fn Fraction.whole(n: Int) -> Fraction {
+  claim result.top() == n and result.bottom() == 1
+
+  Fraction { numerator: Integer.from_int(n), denominator: Integer.from_int(1) }
+}
+
+// Returns none if the denominator is zero.
+pub fn Fraction.ratio(take numerator: Integer, take denominator: Integer) -> Fraction? {
+  claim (result is none) == ((old denominator).value() == 0)
+  claim if result is some(ratio) {
+    ratio.is_ratio((old numerator).value(), (old denominator).value())
+  }
+
+  if denominator.is_zero() { return none }
+  if denominator.negative {
+    return Fraction { numerator: numerator.neg(), denominator: denominator.neg() }
+  }
+
+  Fraction { numerator, denominator }
+}
+
+// Returns -1, 0 or 1.
+pub fn Fraction.sign(self) -> Int { @numerator.sign() }
+
+pub fn Fraction.neg(self) -> Fraction {
+  claim result.top() == -@top() and result.bottom() == @bottom()
+
+  Fraction { numerator: @numerator.neg(), denominator: @denominator }
+}
+
+pub fn Fraction.add(self, other: Fraction) -> Fraction {
+  claim result.is_ratio(
+    @top() * other.bottom() + other.top() * @bottom(),
+    @bottom() * other.bottom(),
+  )
+
+  if @denominator == other.denominator {
+    return Fraction { numerator: @numerator.add(other.numerator), denominator: @denominator }
+  }
+
+  Fraction {
+    numerator: @numerator.mul(other.denominator).add(other.numerator.mul(@denominator)),
+    denominator: @denominator.mul(other.denominator),
+  }
+}
+
+pub fn Fraction.sub(self, other: Fraction) -> Fraction {
+  claim result.is_ratio(
+    @top() * other.bottom() - other.top() * @bottom(),
+    @bottom() * other.bottom(),
+  )
+
+  @add(other.neg())
+}
+
+pub fn Fraction.mul(self, other: Fraction) -> Fraction {
+  claim result.is_ratio(@top() * other.top(), @bottom() * other.bottom())
+
+  Fraction {
+    numerator: @numerator.mul(other.numerator),
+    denominator: @denominator.mul(other.denominator),
+  }
+}
+
+// Returns none if the divisor is zero.
+pub fn Fraction.div(self, divisor: Fraction) -> Fraction? {
+  claim (result is none) == (divisor.top() == 0)
+  claim if result is some(quotient) {
+    quotient.is_ratio(@top() * divisor.bottom(), @bottom() * divisor.top())
+  }
+
+  Fraction.ratio(@numerator.mul(divisor.denominator), @denominator.mul(divisor.numerator))
+}
+
+// Returns -1, 0 or 1, as this fraction is less than, equal to or greater than the other.
+pub fn Fraction.compare(self, other: Fraction) -> Int {
+  claim result == (@top() * other.bottom() - other.top() * @bottom()).sign()
+
+  if @denominator == other.denominator { return @numerator.compare(other.numerator) }
+  @numerator.mul(other.denominator).compare(other.numerator.mul(@denominator))
+}
+
+pub fn Fraction.equals(self, other: Fraction) -> Bool { @compare(other) == 0 }
+pub fn Fraction.is_below(self, other: Fraction) -> Bool { @compare(other) < 0 }
+
+// Divides by a number that's known to go in exactly.
+pub fn divide_exactly(dividend: Integer, divisor: Integer) -> Integer {
+  claim result.value() * divisor.value() == dividend.value()
+
+  division = dividend.div_rem_truncated(divisor) else panic("a common divisor isn't zero")
+  if not division.remainder.is_zero() { panic("a common divisor leaves no remainder") }
+  division.quotient
+}
+
+// Returns the same number in its lowest terms.
+pub fn Fraction.reduced(self) -> Fraction {
+  claim result.is_ratio(@top(), @bottom())
+
+  common = @numerator.magnitude.gcd(@denominator.magnitude).to_integer()
+  Fraction {
+    numerator: divide_exactly(@numerator, common),
+    denominator: divide_exactly(@denominator, common),
+  }
+}
+
+fn parse_digits(text: Str) -> Integer? {
+  (try big.Nat.parse_decimal(text, system.no_limit)).to_integer()
+}
+
+fn parse_unsigned(text: Str) -> Fraction? {
+  if text.cut('/') is (above, some(below)) {
+    return Fraction.ratio(try parse_digits(above), try parse_digits(below))
+  }
+
+  (whole, after_point) = text.cut('.')
+  decimals = after_point else ""
+  Fraction.ratio(try parse_digits("{whole}{decimals}"), Integer.from_int(10).pow(decimals.size))
+}
+
+// Reads a number such as 12, -0.25 or 2/3.
+pub fn Fraction.parse(text: Str) -> Fraction? {
+  if text.strip_prefix("-") is some(rest) { return (try parse_unsigned(rest)).neg() }
+  parse_unsigned(text.trim_prefix("+"))
+}
+
+// Prints as 12 or -2/3, in lowest terms.
+pub Fraction is Shown {
+  fn text(self) -> Text {
+    lowest = @reduced()
+    if lowest.denominator.to_int() == 1 { return "{lowest.numerator}" }
+    "{lowest.numerator}/{lowest.denominator}"
+  }
+}

@@ -1,0 +1,39 @@
+type Divisor = i8 where it != 0
+
+fn number(text: Str) -> Fraction { Fraction.parse(text) else panic("not a number: {text}") }
+
+fn small(numerator: Int, denominator: Int) -> Fraction {
+  Fraction.ratio(Integer.from_int(numerator), Integer.from_int(denominator)) else panic("zero")
+}
+
+test "reads whole numbers, decimals and fractions exactly" {
+  written = ["12", "-0.25", "+2/6", ".5", "3.", "-0", "0.1000000000000000000000001"]
+  expect written.map(text => "{number(text)}").join(" ")
+    == "12 -1/4 1/3 1/2 3 0 1000000000000000000000001/10000000000000000000000000"
+}
+
+test "refuses what isn't a number" {
+  text = each("", "-", ".", "1/0", "1/", "/2", "1/-2", "1.5/2", "1.2.3", "--1", "-+1", "1e3", "1,5")
+  expect Fraction.parse(text) is none
+}
+
+test "tenths add up without drifting" {
+  expect number("0.1").add(number("0.2")).equals(number("0.3"))
+}
+
+test "arithmetic matches small integers" (a: i8, b: Divisor, c: i8, d: Divisor) {
+  (left, right) = (small(a, b), small(c, d))
+  expect left.add(right).equals(small(Int(a) * d + Int(c) * b, Int(b) * d))
+  expect left.sub(right).equals(small(Int(a) * d - Int(c) * b, Int(b) * d))
+  expect left.mul(right).equals(small(Int(a) * c, Int(b) * d))
+  expect left.is_below(right) == (F64(a) / F64(b) < F64(c) / F64(d))
+  match left.div(right) {
+    some(quotient) => expect quotient.mul(right).equals(left)
+    none => expect c == 0
+  }
+}
+
+test "what's printed reads back the same" (numerator: Int, denominator: Divisor) {
+  fraction = small(numerator, denominator)
+  expect number("{fraction}").equals(fraction)
+}
