@@ -1,6 +1,6 @@
-type Divisor = i8 where it != 0
+import ./samples { number }
 
-fn number(text: Str) -> Fraction { Fraction.parse(text) else panic("not a number: {text}") }
+type Divisor = i8 where it != 0
 
 fn small(numerator: Int, denominator: Int) -> Fraction {
   Fraction.ratio(Integer.from_int(numerator), Integer.from_int(denominator)) else panic("zero")

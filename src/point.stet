@@ -1,0 +1,46 @@
+// Points with exact coordinates.
+import big { Integer }
+import ./fraction { Fraction }
+
+// The point (x / denominator, y / denominator). With one denominator for both coordinates, the
+// geometry needs only whole numbers. It isn't reduced, so compare points with `equals`.
+pub data Point { x: Integer, y: Integer, denominator: Integer }
+  where not denominator.negative and not denominator.is_zero()
+
+pub fn Point.new(x: Fraction, y: Fraction) -> Point {
+  claim x.is_ratio(result.x.value(), result.denominator.value())
+  claim y.is_ratio(result.y.value(), result.denominator.value())
+
+  if x.denominator == y.denominator {
+    return Point { x: x.numerator, y: y.numerator, denominator: x.denominator }
+  }
+
+  Point {
+    x: x.numerator.mul(y.denominator),
+    y: y.numerator.mul(x.denominator),
+    denominator: x.denominator.mul(y.denominator),
+  }
+}
+
+pub fn Point.whole(x: Int, y: Int) -> Point {
+  Point { x: Integer.from_int(x), y: Integer.from_int(y), denominator: Integer.from_int(1) }
+}
+
+pub fn Point.exact_x(self) -> Fraction { Fraction { numerator: @x, denominator: @denominator } }
+pub fn Point.exact_y(self) -> Fraction { Fraction { numerator: @y, denominator: @denominator } }
+
+pub spec fn coincide(p: Point, q: Point) -> Bool {
+  p.x.value() * q.denominator.value() == q.x.value() * p.denominator.value()
+    and p.y.value() * q.denominator.value() == q.y.value() * p.denominator.value()
+}
+
+pub fn Point.equals(self, other: Point) -> Bool {
+  claim result == coincide(self, other)
+
+  @exact_x().equals(other.exact_x()) and @exact_y().equals(other.exact_y())
+}
+
+// Prints as it's written in a survey, such as 3,1/2.
+pub Point is Shown {
+  fn text(self) -> Text { "{@exact_x()},{@exact_y()}" }
+}
