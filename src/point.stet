@@ -44,3 +44,17 @@ pub fn Point.equals(self, other: Point) -> Bool {
 pub Point is Shown {
   fn text(self) -> Text { "{@exact_x()},{@exact_y()}" }
 }
+
+// Orders points from left to right, and then by y.
+pub fn Point.compare(self, other: Point) -> Int {
+  by_x = @exact_x().compare(other.exact_x())
+  if by_x != 0 { by_x } else { @exact_y().compare(other.exact_y()) }
+}
+
+// Returns 1 if the path through the points turns as the x axis does toward the y axis, -1 if it
+// turns the other way, and 0 if they're in a line.
+pub fn turn(a: Point, b: Point, c: Point) -> Int {
+  (to_b_x, to_b_y) = (b.exact_x().sub(a.exact_x()), b.exact_y().sub(a.exact_y()))
+  (to_c_x, to_c_y) = (c.exact_x().sub(a.exact_x()), c.exact_y().sub(a.exact_y()))
+  to_b_x.mul(to_c_y).compare(to_b_y.mul(to_c_x))
+}
