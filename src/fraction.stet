@@ -121,6 +121,31 @@ pub fn Fraction.reduced(self) -> Fraction {
   }
 }
 
+// Adds up many fractions. Those with the same denominator are added first, and the rest in pairs,
+// since adding each to one ever longer total would take quadratic time.
+pub type Sum { numerators: Map<Integer, Integer> = Map() }
+
+pub fn Sum.new() -> Sum { Sum {} }
+
+pub fn Sum.add(edit self, term: Fraction) {
+  edit numerator = @numerators.get_or_insert_by(term.denominator, () => Integer.from_int(0))
+  numerator = numerator.add(term.numerator)
+}
+
+pub fn Sum.total(self) -> Fraction {
+  add_in_pairs(
+    @numerators.map((denominator, numerator) => Fraction { numerator, denominator }.reduced())
+  )
+}
+
+fn add_in_pairs(terms: [Fraction]) -> Fraction {
+  match terms {
+    [] => Fraction.whole(0)
+    [only] => only
+    else => add_in_pairs(terms[..terms.size / 2]).add(add_in_pairs(terms[terms.size / 2..]))
+  }
+}
+
 fn parse_digits(text: Str) -> Integer? {
   (try big.Nat.parse_decimal(text, system.no_limit)).to_integer()
 }

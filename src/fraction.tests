@@ -37,3 +37,13 @@ test "what's printed reads back the same" (numerator: Int, denominator: Divisor)
   fraction = small(numerator, denominator)
   expect number("{fraction}").equals(fraction)
 }
+
+test "a Sum gives what adding one at a time does" (terms: List<(i8, Divisor)>) {
+  var sum = Sum(), expected = Fraction.whole(0)
+  for (numerator, denominator) in terms {
+    sum.add(small(numerator, denominator))
+    expected = expected.add(small(numerator, denominator))
+  }
+
+  expect sum.total().equals(expected)
+}

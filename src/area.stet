@@ -1,0 +1,131 @@
+// The exact area that a set of polygons covers, with overlaps counted once.
+//
+// Take y to point up. A polygon's area is the area under its top edges, less the area under its
+// bottom edges. The same holds for a union, if each edge only counts where no other polygon covers
+// it. A polygon covers a spot if it has more top edges than bottom edges straight above that spot.
+// Where edges lie along each other, the later polygon's counts as the higher one.
+import ./bounds { Bounds, Index }
+import ./fraction { Fraction, Sum }
+import ./point { Point }
+import ./polygon { Polygon, edge_bounds }
+
+// The line y = slope * x + intercept, between two values of x.
+data Edge {
+  left: Fraction,
+  right: Fraction,
+  slope: Fraction,
+  intercept: Fraction,
+  is_top: Bool,
+  bounds: Bounds,
+}
+
+// A polygon's edges, without the vertical ones, which have no area under them.
+data Shape { edges: List<Edge>, index: Index, bounds: Bounds }
+
+// A place along an edge where the number of polygons that cover it changes.
+data Step { x: Fraction, change: Int }
+
+// Returns none if the edge is vertical.
+fn Edge.between(from: Point, to: Point, is_counterclockwise: Bool, bounds: Bounds) -> Edge? {
+  run = to.x.mul(from.denominator).sub(from.x.mul(to.denominator))
+  rise = to.y.mul(from.denominator).sub(from.y.mul(to.denominator))
+  slope = try Fraction.ratio(rise, run)
+  intercept = try Fraction.ratio(from.y.mul(to.x).sub(to.y.mul(from.x)), run)
+  runs_left = run.negative
+  (left, right) = if runs_left {
+    (to.exact_x(), from.exact_x())
+  } else {
+    (from.exact_x(), to.exact_x())
+  }
+
+  Edge { left, right, slope, intercept, is_top: runs_left == is_counterclockwise, bounds }
+}
+
+fn Shape.new(polygon: Polygon) -> Shape {
+  corners = polygon.corners
+  is_counterclockwise = polygon.is_counterclockwise()
+  boxes = edge_bounds(corners)
+  var edges = List<Edge>()
+  for at, box in boxes {
+    next = corners[(at + 1) % corners.size]
+    if Edge.between(corners[at], next, is_counterclockwise, box) is some(edge) { edges.push(edge) }
+  }
+
+  index = Index(edges.map(edge => edge.bounds))
+  Shape { edges, index, bounds: Bounds.around(boxes) }
+}
+
+// Returns the range of x in which this edge is above the other, or none if it never is.
+fn Edge.span_above(self, other: Edge, wins_ties: Bool) -> (Fraction, Fraction)? {
+  var from = later(@left, other.left), to = earlier(@right, other.right)
+  if @bounds.low_y <= other.bounds.high_y {
+    (steeper_by, higher_by) = (@slope.sub(other.slope), @intercept.sub(other.intercept))
+    match higher_by.neg().div(steeper_by) {
+      some(crossing) if steeper_by.sign() > 0 => from = later(from, crossing)
+      some(crossing) => to = earlier(to, crossing)
+      none => if higher_by.sign() < 0 or (higher_by.sign() == 0 and not wins_ties) { return none }
+    }
+  }
+
+  if from.is_below(to) { (from, to) } else { none }
+}
+
+fn earlier(a: Fraction, b: Fraction) -> Fraction {
+  if a.is_below(b) { a } else { b }
+}
+
+fn later(a: Fraction, b: Fraction) -> Fraction {
+  if a.is_below(b) { b } else { a }
+}
+
+// Adds the places where this shape starts and stops covering another shape's edge.
+fn Shape.add_cover(self, edge: Edge, wins_ties: Bool, edit steps: List<Step>) {
+  for position in @index.touching(Bounds { ..edge.bounds, high_y: F64.infinity() }) {
+    overhead = @edges[position]
+    (from, to) = overhead.span_above(edge, wins_ties) else continue
+    change = if overhead.is_top { 1 } else { -1 }
+    steps.push(Step { x: from, change })
+    steps.push(Step { x: to, change: -change })
+  }
+}
+
+const half = Fraction.parse("1/2") else panic("it's a fraction")
+
+// Returns the area under the line from 0 to x, which is negative for a bottom edge.
+fn Edge.area_to(self, x: Fraction) -> Fraction {
+  area = @slope.mul(x).mul(half).add(@intercept).mul(x)
+  if @is_top { area } else { area.neg() }
+}
+
+// Adds the area under the parts of the edge that nothing covers.
+fn Edge.add_exposed_area(self, take steps: List<Step>, edit area: Sum) {
+  steps.push(Step { x: @right, change: 0 })
+  steps.sort_with((a, b) => a.x.is_below(b.x))
+  var cover = 0, from = copy @left
+  for step in take steps {
+    if cover == 0 and from.is_below(step.x) {
+      area.add(@area_to(step.x).sub(@area_to(from)).reduced())
+    }
+
+    cover += step.change
+    from = step.x
+  }
+}
+
+pub fn covered_area(polygons: [Polygon]) -> Fraction {
+  shapes = polygons.map(polygon => Shape(polygon))
+  index = Index(shapes.map(shape => shape.bounds))
+  var area = Sum()
+  for own, shape in shapes {
+    for edge in shape.edges {
+      var steps = List<Step>()
+      for other in index.touching(edge.bounds) {
+        if other != own { shapes[other].add_cover(edge, other > own, edit steps) }
+      }
+
+      edge.add_exposed_area(steps, edit area)
+    }
+  }
+
+  area.total()
+}
