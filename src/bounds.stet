@@ -3,17 +3,12 @@
 // Boxes only rule out pairs of shapes that can't meet, so they can be floats: rounding to the
 // nearest float never reverses the order of two numbers, so shapes that touch have boxes that
 // touch.
-import ./fraction { Fraction }
 import ./point { Point }
 
 pub data Bounds { low_x: F64, low_y: F64, high_x: F64, high_y: F64 }
 
-fn nearest_float(number: Fraction) -> F64 {
-  number.numerator.divide_to_float(number.denominator) else F64(number.sign()) * F64.max_value()
-}
-
 pub fn Bounds.at(point: Point) -> Bounds {
-  (x, y) = (nearest_float(point.exact_x()), nearest_float(point.exact_y()))
+  (x, y) = (point.exact_x().to_float(), point.exact_y().to_float())
   Bounds { low_x: x, low_y: y, high_x: x, high_y: y }
 }
 

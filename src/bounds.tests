@@ -20,5 +20,5 @@ test "the index finds just the boxes that a full search does" (seed: u64, count:
 test "rounding keeps numbers in order, even beyond the range of a float" {
   huge = "1" + "0".repeat(400)
   rising = ["-{huge}", "-1", "-1/{huge}", "0", "1/{huge}", "1/3", "{huge}/3{huge[2..]}", huge]
-  expect rising.map(text => nearest_float(number(text))).is_sorted()
+  expect rising.map(text => number(text).to_float()).is_sorted()
 }

@@ -121,6 +121,17 @@ pub fn Fraction.reduced(self) -> Fraction {
   }
 }
 
+// Returns none if it isn't a whole number, or is too large.
+pub fn Fraction.to_int(self) -> Int? {
+  lowest = @reduced()
+  if lowest.denominator.to_int() == 1 { lowest.numerator.to_int() } else { none }
+}
+
+// Returns the nearest finite float. No measurement goes through one.
+pub fn Fraction.to_float(self) -> F64 {
+  @numerator.divide_to_float(@denominator) else F64(@sign()) * F64.max_value()
+}
+
 // Adds up many fractions. Those with the same denominator are added first, and the rest in pairs,
 // since adding each to one ever longer total would take quadratic time.
 pub type Sum { numerators: Map<Integer, Integer> = Map() }

@@ -1,0 +1,44 @@
+// Splits a survey file into statements, each of which is `HEAD WORDS` or `HEAD WORDS: BODY WORDS`.
+import ./survey { Problem }
+
+pub data Word { text: Str, line: Int }
+pub data Statement { line: Int, head: List<Str> = [], body: List<Word>? = none }
+
+fn Statement.add_line(edit self, text: Str, line: Int) {
+  from text
+
+  var rest = text
+  if @body is none {
+    (head, after_colon) = text.cut(':')
+    for word in head.words() { @head.push(word) }
+    rest = after_colon else return
+    @body = []
+  }
+
+  if edit @body is some(body) {
+    for word in rest.words() { body.push(Word { text: word, line }) }
+  }
+}
+
+// A comment runs from # to the end of its line. A line that ends with a backslash goes on in the
+// next one that isn't blank. Without that mark, commenting out the first line of an outline would
+// quietly add the rest of its points to the outline above.
+pub fn split_statements(file: [u8]) -> List<Statement> {
+  var statements = List<Statement>(), is_continued = false, line = 0
+  for bytes in (file.strip_prefix("\u{feff}") else file).split('\n') {
+    line += 1
+    whole = bytes.utf8() else fail Problem { line, message: "this line isn't UTF-8 text" }
+    text = whole.cut('#').0.trim()
+    if text.is_empty() { continue }
+
+    if not is_continued { statements.push(Statement { line }) }
+    is_continued = text.ends_with("\\")
+    statements[statements.size - 1].add_line(text.trim_suffix("\\"), line)
+  }
+
+  if is_continued and statements.last() is some(last) {
+    fail Problem { line: last.line, message: "the file ends in the middle of this statement" }
+  }
+
+  statements
+}

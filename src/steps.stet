@@ -1,0 +1,84 @@
+// Reads the steps of a registration, such as `scale 1/2 then shift 10 -4`.
+import ./fraction { Fraction }
+import ./statements { Word }
+import ./survey { Problem }
+import ./transform { Transform }
+
+pub fn read_number(text: Str, line: Int) -> Fraction {
+  Fraction.parse(text)
+    else fail Problem { line, message: "'{text}' isn't a number such as 12, -0.25 or 2/3" }
+}
+
+// The steps apply from left to right.
+pub fn read_steps(words: [Word], line: Int) -> Transform {
+  var whole = Transform.identity()
+  for step in words.split_where(word => word.text == "then") {
+    name = step.first() else fail Problem { line, message: expected_step }
+    whole = whole.then(read_step(name, step[1..]))
+  }
+
+  whole
+}
+
+const expected_step = "expected a step: same, shift X Y, scale S, scale X Y, rotate DEGREES, "
+  + "rotate COS SIN, shear X Y or matrix A B C D E F, with 'then' between steps"
+
+fn read_step(name: Word, operands: [Word]) -> Transform {
+  line = name.line
+  numbers = operands.map(word => read_number(word.text, word.line))
+  match (name.text, numbers[..]) {
+    ("same", []) => Transform.identity()
+    ("shift", [x, y]) => Transform.shift(x, y)
+    ("scale", [both]) => Transform.scale(both, both)
+    ("scale", [x, y]) => Transform.scale(x, y)
+    ("shear", [x, y]) => Transform.shear(x, y)
+    ("matrix", [a, b, c, d, e, f]) => Transform.matrix(a, b, c, d, e, f)
+    ("rotate", [degrees]) => quarter_turns(degrees) else fail inexact_rotation(
+      "only a multiple of 90 degrees is exact in fractions",
+      degrees_to_radians(degrees),
+      line,
+    )
+    ("rotate", [cosine, sine]) => Transform.rotation(cosine, sine) else fail inexact_rotation(
+      "COS² + SIN² isn't exactly 1, so this would change areas",
+      angle_of(cosine, sine),
+      line,
+    )
+    else => fail Problem { line, message: expected_step }
+  }
+}
+
+// Returns none unless the angle is a multiple of 90 degrees.
+fn quarter_turns(degrees: Fraction) -> Transform? {
+  (cosine, sine) = match try within_one_turn(degrees).to_int() {
+    0 => (1, 0)
+    90 => (0, 1)
+    180 => (-1, 0)
+    270 => (0, -1)
+    else => return none
+  }
+
+  Transform.rotation(Fraction.whole(cosine), Fraction.whole(sine))
+}
+
+// Returns the same angle, from 0 up to 360 degrees.
+fn within_one_turn(degrees: Fraction) -> Fraction {
+  full_turn = degrees.denominator.mul_int(360)
+  division = degrees.numerator.div_rem_floor(full_turn) else panic("a denominator isn't zero")
+  Fraction { numerator: division.remainder, denominator: degrees.denominator }
+}
+
+fn degrees_to_radians(degrees: Fraction) -> F64 { within_one_turn(degrees).to_float().to_radians() }
+fn angle_of(cosine: Fraction, sine: Fraction) -> F64 { sine.to_float().atan2(cosine.to_float()) }
+
+// The program never picks a rotation itself, but it suggests an exact one near the angle. Any two
+// whole numbers p and q give one, whose angle is twice that of the point (p, q).
+fn inexact_rotation(reason: Str, radians: F64, line: Int) -> Problem {
+  p = ((radians / 2.0).cos() * 100_000.0).round().to_int() else panic("a cosine is small")
+  q = ((radians / 2.0).sin() * 100_000.0).round().to_int() else panic("a sine is small")
+  (cosine, sine) = (over(p * p - q * q, p * p + q * q), over(2 * p * q, p * p + q * q))
+  Problem { line, message: "{reason}; within 0.001 degrees of it is 'rotate {cosine} {sine}'" }
+}
+
+fn over(numerator: Int, denominator: Int) -> Fraction {
+  Fraction.whole(numerator).div(Fraction.whole(denominator)) else panic("p and q aren't both zero")
+}

@@ -1,0 +1,17 @@
+// What a survey file describes. Layers are referred to by their positions in `Survey.layers`.
+import ./fraction { Fraction }
+import ./transform { Transform }
+
+pub data Layer { name: Text, is_calibrated: Bool, line: Int }
+
+// The transform takes the coordinates of the layer `from` to those of `to`.
+pub data Registration { from: Size, to: Size, transform: Transform, line: Int }
+  where from != to and not transform.is_singular()
+
+// One pixel of the reference layer is `pixel_length` units across.
+pub data Reference { layer: Size, pixel_length: Fraction, unit: Text, line: Int }
+
+pub data Survey { layers: List<Layer>, reference: Reference, registrations: List<Registration> }
+
+// Something to tell the user about a line of the file, or about the whole of it.
+pub data Problem { line: Int?, message: Text }
