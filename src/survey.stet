@@ -1,5 +1,6 @@
 // What a survey file describes. Layers are referred to by their positions in `Survey.layers`.
 import ./fraction { Fraction }
+import ./point { Point }
 import ./transform { Transform }
 
 pub data Layer { name: Text, is_calibrated: Bool, line: Int }
@@ -11,7 +12,16 @@ pub data Registration { from: Size, to: Size, transform: Transform, line: Int }
 // One pixel of the reference layer is `pixel_length` units across.
 pub data Reference { layer: Size, pixel_length: Fraction, unit: Text, line: Int }
 
-pub data Survey { layers: List<Layer>, reference: Reference, registrations: List<Registration> }
+// The points are as they were written, and may cross. `kind` is a position in `Survey.kinds`.
+pub data Outline { layer: Size, kind: Size, points: List<Point>, point_lines: List<Int>, line: Int }
+
+pub data Survey {
+  layers: List<Layer>,
+  reference: Reference,
+  registrations: List<Registration>,
+  kinds: List<Text>,
+  outlines: List<Outline>,
+}
 
 // Something to tell the user about a line of the file, or about the whole of it.
 pub data Problem { line: Int?, message: Text }

@@ -1,0 +1,170 @@
+// Reads a survey file. README.md describes its syntax.
+import unicode
+import ./point { Point }
+import ./statements { Statement, Word, split_statements }
+import ./steps { read_number, read_steps }
+import ./survey { Layer, Outline, Problem, Reference, Registration, Survey }
+
+// All that's wrong with a file, in the order of its lines.
+pub data Invalid { problems: List<Problem> }
+
+table Keyword | form: Str {
+  layer       | "'layer NAME calibrated' or 'layer NAME uncalibrated'"
+  reference   | "'reference LAYER: PIXELS px = LENGTH UNIT'"
+  register    | "'register LAYER to LAYER: STEPS'"
+  damage      | "'damage LAYER KIND: X,Y X,Y X,Y ...'"
+}
+
+fn Keyword.misused(self, line: Int) -> Problem { Problem { line, message: "expected {@form}" } }
+
+type Parser {
+  layers: List<Layer> = [],
+  layer_by_key: Map<Text, Size> = Map(),
+  kinds: List<Text> = [],
+  kind_by_key: Map<Text, Size> = Map(),
+  reference: Reference? = none,
+  registrations: List<Registration> = [],
+  outlines: List<Outline> = [],
+}
+
+pub fn parse(file: [u8]) -> Survey {
+  statements = split_statements(file) catch problem { fail Invalid { problems: [problem] } }
+  var parser = Parser {}, problems = List<Problem>()
+
+  // Layers are read first, so that a line can name one that's declared further down.
+  for wants_layers in [true, false] {
+    for statement in statements {
+      if (keyword_of(statement) == :layer) != wants_layers { continue }
+      parser.read(statement) catch problem { problems.push(problem) }
+    }
+  }
+
+  problems.sort_by(problem => problem.line else 0)
+  if not statements.any(statement => keyword_of(statement) == :reference) {
+    problems.push(Problem {
+      line: none,
+      message: "no layer has a scale: add {Keyword.reference.form}",
+    })
+  }
+
+  if not problems.is_empty() { fail Invalid { problems } }
+  Survey {
+    layers: take parser.layers,
+    reference: parser.reference else panic("a reference was read without a problem"),
+    registrations: take parser.registrations,
+    kinds: take parser.kinds,
+    outlines: take parser.outlines,
+  }
+}
+
+fn keyword_of(statement: Statement) -> Keyword? { Keyword.from_name(try statement.head.first()) }
+
+fn Parser.read(edit self, statement: Statement) {
+  line = statement.line
+  keyword = keyword_of(statement) else fail Problem {
+    line,
+    message: "expected layer, reference, register or damage; to continue a line, end it with \\",
+  }
+
+  match keyword {
+    :layer => @read_layer(statement)
+    :reference => @read_reference(statement)
+    :register => @read_registration(statement)
+    :damage => @read_outline(statement)
+  }
+}
+
+fn Parser.read_layer(edit self, statement: Statement) {
+  line = statement.line
+  [_, name, ..] = statement.head else fail Keyword.layer.misused(line)
+  key = unicode.name_key(name)
+  if @layer_by_key.get(key) is some(earlier) {
+    fail Problem { line, message: "{name} was already declared on line {@layers[earlier].line}" }
+  }
+
+  // The name is kept even if the rest is wrong, so that each use of it isn't reported too.
+  status = statement.head[2..].join(" ")
+  @layer_by_key[key] = @layers.size
+  @layers.push(Layer { name, is_calibrated: status == "calibrated", line })
+  if status is not "calibrated" | "uncalibrated" or statement.body is not none {
+    fail Keyword.layer.misused(line)
+  }
+
+  check_name(name, line)
+}
+
+fn Parser.read_reference(edit self, statement: Statement) {
+  line = statement.line
+  [_, name] = statement.head else fail Keyword.reference.misused(line)
+  body = statement.body else fail Keyword.reference.misused(line)
+  [pixels_text, "px", "=", length_text, unit] =
+    body.map(word => word.text) else fail Keyword.reference.misused(line)
+
+  if @reference is some(earlier) {
+    fail Problem { line, message: "the reference was already given on line {earlier.line}" }
+  }
+
+  layer = @find_layer(name, line)
+  (pixels, length) = (read_number(pixels_text, line), read_number(length_text, line))
+  if pixels.sign() <= 0 or length.sign() <= 0 {
+    fail Problem { line, message: "both lengths of the scale have to be above zero" }
+  }
+
+  check_name(unit, line)
+  pixel_length = length.div(pixels) else panic("pixels is above zero")
+  @reference = Reference { layer, pixel_length, unit, line }
+}
+
+fn Parser.read_registration(edit self, statement: Statement) {
+  line = statement.line
+  [_, from_name, "to", to_name] = statement.head else fail Keyword.register.misused(line)
+  body = statement.body else fail Keyword.register.misused(line)
+  (from, to) = (@find_layer(from_name, line), @find_layer(to_name, line))
+  if from == to {
+    fail Problem { line, message: "a layer can't be registered to itself" }
+  }
+
+  transform = read_steps(body, line)
+  if transform.is_singular() {
+    fail Problem { line, message: "this transform flattens the image onto a line or a point" }
+  }
+
+  @registrations.push(Registration { from, to, transform, line })
+}
+
+fn Parser.read_outline(edit self, statement: Statement) {
+  line = statement.line
+  [_, layer_name, _, ..] = statement.head else fail Keyword.damage.misused(line)
+  body = statement.body else fail Keyword.damage.misused(line)
+  layer = @find_layer(layer_name, line)
+  kind_name = statement.head[2..].join(" ")
+  check_name(kind_name, line)
+  points = body.map(word => read_point(word))
+
+  kind = @kind_by_key.get_or_insert(unicode.name_key(kind_name), @kinds.size)
+  if kind == @kinds.size { @kinds.push(kind_name) }
+  @outlines.push(Outline { layer, kind, points, point_lines: body.map(word => word.line), line })
+}
+
+fn read_point(word: Word) -> Point {
+  if word.text.cut(',') is (x, some(y)) and not x.is_empty() and not y.is_empty() {
+    return Point(read_number(x, word.line), read_number(y, word.line))
+  }
+
+  fail Problem { line: word.line, message: "'{word.text}' isn't a point such as 12,-0.5" }
+}
+
+fn Parser.find_layer(self, name: Str, line: Int) -> Size {
+  @layer_by_key.get(unicode.name_key(name))
+    else fail Problem { line, message: "no layer is named {name}" }
+}
+
+// The report uses parentheses and commas itself, as in the "(all)" of its totals.
+fn check_name(name: Str, line: Int) {
+  if name.char_list().any(c => c is '(' | ')' | ',' or c.is_unsafe_to_print()) {
+    fail Problem {
+      line,
+      message: "a name can't hold a parenthesis, a comma or a control character",
+    }
+  }
+}

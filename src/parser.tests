@@ -1,0 +1,80 @@
+const start = "layer vis calibrated\nlayer uv uncalibrated\nreference vis: 40 px = 1 cm\n"
+
+fn problems_in(file: Str) -> List<Text> {
+  _ = parse(file) catch invalid {
+    return invalid.problems.map(problem => "{problem.line else 0}: {problem.message}")
+  }
+
+  []
+}
+
+test "reads every kind of statement, in any order and whatever the case of its names" {
+  survey = parse("""
+    damage UV paint  loss: 0,0 1/2,0 \\
+      0,-1.5
+    register uv to Vis: scale 2
+    reference vis: 40 px = 2.5 cm
+    layer uv uncalibrated
+    layer vis calibrated
+    damage vis crack: 0,0
+    damage vis Paint Loss:
+    """)
+  expect survey.layers == [
+    Layer { name: "uv", is_calibrated: false, line: 5 },
+    Layer { name: "vis", is_calibrated: true, line: 6 },
+  ]
+  reference = survey.reference
+  expect "{reference.layer} {reference.pixel_length} {reference.unit}" == "1 1/16 cm"
+  expect survey.registrations.map(each => (each.from, each.to, each.line)) == [(0, 1, 3)]
+  expect survey.kinds == ["paint loss", "crack"]
+  expect survey.outlines.map(each => "{each.layer} {each.kind} {each.points} {each.point_lines}")
+    == ["0 0 [0,0, 1/2,0, 0,-3/2] [1, 1, 2]", "1 1 [0,0] [7]", "1 0 [] []"]
+}
+
+test "a layer has to say whether it's calibrated" {
+  line = each(
+    "layer",
+    "layer ir",
+    "layer ir calibrted",
+    "layer ir not calibrated",
+    "layer ir calibrated: no",
+  )
+  expect problems_in(start + line) == ["4: expected {Keyword.layer.form}"]
+}
+
+test "refuses a statement that's wrong" {
+  (line, message) = each(
+    ("layer UV calibrated", "UV was already declared on line 2"),
+    ("layer (all) calibrated", "a name can't hold a parenthesis, a comma or a control character"),
+    ("damage uv a\u{1b}b:", "a name can't hold a parenthesis, a comma or a control character"),
+    ("reference uv: 1 px = 1 cm", "the reference was already given on line 3"),
+    ("reference uv: 1 cm", "expected 'reference LAYER: PIXELS px = LENGTH UNIT'"),
+    ("register uv vis: same", "expected 'register LAYER to LAYER: STEPS'"),
+    ("register uv to ir: same", "no layer is named ir"),
+    ("register uv to uv: same", "a layer can't be registered to itself"),
+    ("register uv to vis: shear 1 1", "this transform flattens the image onto a line or a point"),
+    ("damage uv: 0,0 1,0 0,1", "expected 'damage LAYER KIND: X,Y X,Y X,Y ...'"),
+    ("damage uv crack: 0, 0", "'0,' isn't a point such as 12,-0.5"),
+    ("damage uv crack: 1,5,2", "'5,2' isn't a number such as 12, -0.25 or 2/3"),
+    (
+      "0,0 1,1",
+      "expected layer, reference, register or damage; to continue a line, end it with \\",
+    ),
+  )
+  expect problems_in(start + line) == ["4: {message}"]
+}
+
+test "the scale has to be there, and above zero" {
+  expect problems_in("") == ["0: no layer has a scale: add {Keyword.reference.form}"]
+  scale = each("0 px = 1 cm", "1 px = 0 cm", "-1 px = -1 cm")
+  expect problems_in("layer a calibrated\nreference a: {scale}")
+    == ["2: both lengths of the scale have to be above zero"]
+}
+
+test "reports each wrong line once, in order" {
+  expect problems_in(start + "damage x crack:\nlayer ir\ndamage ir crack: 0,0 \\\n  1;1") == [
+    "4: no layer is named x",
+    "5: expected {Keyword.layer.form}",
+    "7: '1;1' isn't a point such as 12,-0.5",
+  ]
+}
