@@ -9,6 +9,13 @@ pub data Layer { name: Text, is_calibrated: Bool, line: Int }
 pub data Registration { from: Size, to: Size, transform: Transform, line: Int }
   where from != to and not transform.is_singular()
 
+// Returns the transform from one of its two layers to the other.
+pub fn Registration.transform_from(self, layer: Size) -> Transform {
+  require layer == @from or layer == @to
+
+  if layer == @from { @transform } else { @transform.inverse() }
+}
+
 // One pixel of the reference layer is `pixel_length` units across.
 pub data Reference { layer: Size, pixel_length: Fraction, unit: Text, line: Int }
 
