@@ -1,0 +1,68 @@
+// Decides whether a layer may be measured, and if not, why.
+import ./forest { Chain, Forest }
+import ./loops { Blocks, Loop, find_loops }
+import ./survey { Survey }
+import ./transform { Transform }
+
+pub type Placement = aligned(Chain, Transform) | refused(Refusal)
+
+pub type Refusal =
+  | unlinked
+  // The uncalibrated views on any chain, and the fewest of them that would clear one chain.
+  | uncalibrated(responsible: List<Size>, fewest: List<Size>)
+  // The registrations that were found to disagree with the layer's other calibrated chains.
+  | disputed(registrations: List<Size>)
+
+pub type Alignment {
+  pub readonly loops: List<Loop>,
+  forest: Forest,
+  blocks: Blocks,
+  calibrated_blocks: Blocks,
+}
+
+pub fn Alignment.new(survey: Survey) -> Alignment {
+  forest = Forest(survey)
+  loops = find_loops(survey, forest)
+  blocks = Blocks(survey, loops)
+  calibrated_blocks = Blocks(survey, loops.filter(circuit => circuit.is_calibrated(survey)))
+  Alignment { loops, forest, blocks, calibrated_blocks }
+}
+
+pub fn Alignment.place(self, survey: Survey, layer: Size) -> Placement {
+  chain = @forest.chain(layer)
+  if chain.views.last() != survey.reference.layer { return :refused(:unlinked) }
+
+  // No chain has fewer uncalibrated views than the forest's, so if it has one, they all do.
+  fewest = chain.views.filter(view => not survey.layers[view].is_calibrated)
+  if not fewest.is_empty() {
+    return :refused(:uncalibrated(@uncalibrated_views(survey, chain), fewest.sorted()))
+  }
+
+  disputes = @disputes(chain)
+  if not disputes.is_empty() { return :refused(:disputed(disputes)) }
+  :aligned(chain, @forest.to_root(layer))
+}
+
+// Returns the uncalibrated views on any chain that has the same ends as this one.
+fn Alignment.uncalibrated_views(self, survey: Survey, chain: Chain) -> List<Size> {
+  var views = Set.of(chain.views)
+  for at, is_used in @blocks.on_any_chain(chain.registrations) {
+    if is_used {
+      views.extend([survey.registrations[at].from, survey.registrations[at].to])
+    }
+  }
+
+  views.keys().filter(view => not survey.layers[view].is_calibrated).sorted()
+}
+
+// A block with a loop that disagrees has chains that disagree between any two of its layers.
+fn Alignment.disputes(self, chain: Chain) -> List<Size> {
+  is_used = @calibrated_blocks.on_any_chain(chain.registrations)
+  @loops.filter_map(circuit => {
+    if circuit.disagreement is not none and is_used[circuit.registration] {
+      circuit.registration
+    } else {
+      none
+    }
+  })
+}
