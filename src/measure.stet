@@ -1,0 +1,88 @@
+// Works out a survey's areas, by layer and kind of damage.
+import ./area { covered_area }
+import ./fraction { Fraction }
+import ./loops { Loop }
+import ./placement { Alignment, Placement }
+import ./polygon { Flaw, Polygon }
+import ./survey { Outline, Survey }
+
+// A measured outline is in the reference layer's pixels.
+pub type Verdict = measured(Polygon) | flawed(Flaw) | layer_refused
+
+// An area in the survey's unit, squared. Leaving out an outline can only make a union smaller, so
+// what's left is a true lower bound.
+pub type Figure = exactly(Fraction) | at_least(Fraction) | refused
+
+// The layer or the kind is none in a total over all of them.
+pub data Row { layer: Size?, kind: Size?, outline_count: Int, measured_count: Int, figure: Figure }
+
+// There's a placement for each layer, and a verdict for each outline.
+pub data Findings {
+  loops: List<Loop>,
+  placements: List<Placement>,
+  verdicts: List<Verdict>,
+  rows: List<Row>,
+}
+
+pub fn measure(survey: Survey) -> Findings {
+  alignment = Alignment(survey)
+  placements = List.filled_by(survey.layers.size, layer => alignment.place(survey, layer))
+  verdicts = survey.outlines.map(outline => judge(outline, placements[outline.layer]))
+  rows = tabulate(survey, verdicts)
+  Findings { loops: alignment.loops, placements, verdicts, rows }
+}
+
+// An outline is checked even on a refused layer, so that one run shows all that needs mending.
+fn judge(outline: Outline, placement: Placement) -> Verdict {
+  polygon = Polygon(outline.points) catch flaw { return :flawed(flaw) }
+  :aligned(_, transform) = placement else return :layer_refused
+  :measured(polygon.transformed(transform))
+}
+
+data Group { layer: Size?, kind: Size?, outlines: List<Size> }
+
+// Returns the outlines of each row, with totals after their parts.
+fn groups(survey: Survey) -> List<Group> {
+  var members = Map<(Size?, Size?), List<Size>>()
+  members[(none, none)] = []
+  for at, outline in survey.outlines {
+    for layer in [some(outline.layer), none] {
+      for kind in [some(outline.kind), none] { members.get_or_insert((layer, kind), []).push(at) }
+    }
+  }
+
+  members
+    .map(((layer, kind), outlines) => Group { layer, kind, outlines })
+    .sorted_by(group => (group.layer else survey.layers.size, group.kind else survey.kinds.size))
+}
+
+fn tabulate(survey: Survey, verdicts: [Verdict]) -> List<Row> {
+  pixel_area = survey.reference.pixel_length.mul(survey.reference.pixel_length)
+
+  // A total often has just the same outlines as another row.
+  var known = Map<List<Size>, Figure>(), rows = List<Row>()
+  for group in groups(survey) {
+    figure =
+      known.get_or_insert_by(group.outlines, () => figure_for(group.outlines, verdicts, pixel_area))
+    rows.push(Row {
+      layer: group.layer,
+      kind: group.kind,
+      outline_count: group.outlines.size,
+      measured_count: group.outlines.count(at => verdicts[at] is :measured(_)),
+      figure,
+    })
+  }
+
+  rows
+}
+
+fn figure_for(outlines: [Size], verdicts: [Verdict], pixel_area: Fraction) -> Figure {
+  var polygons = List<Polygon>()
+  for at in outlines {
+    if verdicts[at] is :measured(polygon) { polygons.push(polygon) }
+  }
+
+  if polygons.is_empty() and not outlines.is_empty() { return :refused }
+  area = covered_area(polygons).mul(pixel_area)
+  if polygons.size == outlines.size { :exactly(area) } else { :at_least(area) }
+}

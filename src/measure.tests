@@ -1,0 +1,59 @@
+import ./parser { parse }
+
+const layers = """
+  layer vis calibrated
+  layer uv calibrated
+  layer xray uncalibrated
+  reference vis: 2 px = 1 cm
+  register uv to vis: scale 1/3 then shift 2 0
+  register xray to vis: same
+
+  """
+
+fn rows_for(damage: Str) -> List<Text> {
+  survey = parse(layers + damage) catch invalid { panic("{invalid}") }
+  measure(survey).rows.map(row => {
+    layer = row.layer.map(at => survey.layers[at].name[..]) else "*"
+    kind = row.kind.map(at => survey.kinds[at][..]) else "*"
+    "{layer} {kind} {row.measured_count}/{row.outline_count} {row.figure}"
+  })
+}
+
+test "totals count damage once where layers or kinds overlap" {
+  expect rows_for("""
+    damage uv flaking: 0,0 12,0 12,12 0,12
+    damage vis crack: 0,0 2,0 0,2
+    damage vis flaking: 0,0 4,0 4,4 0,4
+    """)
+    == [
+      "vis flaking 1/1 exactly(4)",
+      "vis crack 1/1 exactly(1/2)",
+      "vis * 2/2 exactly(4)",
+      "uv flaking 1/1 exactly(4)",
+      "uv * 1/1 exactly(4)",
+      "* flaking 2/2 exactly(6)",
+      "* crack 1/1 exactly(1/2)",
+      "* * 3/3 exactly(6)",
+    ]
+}
+
+test "an outline that's left out adds nothing, and makes each of its totals a lower bound" {
+  expect rows_for("""
+    damage vis crack: 0,0 2,0 0,2
+    damage vis crack: 0,0 40,40 40,0 0,30
+    damage xray loss: 0,0 90,0 0,90
+    """)
+    == [
+      "vis crack 1/2 at_least(1/2)",
+      "vis * 1/2 at_least(1/2)",
+      "xray loss 0/1 refused",
+      "xray * 0/1 refused",
+      "* crack 1/2 at_least(1/2)",
+      "* loss 0/1 refused",
+      "* * 1/3 at_least(1/2)",
+    ]
+}
+
+test "a survey with no damage has only a total of zero" {
+  expect rows_for("") == ["* * 0/0 exactly(0)"]
+}
