@@ -127,6 +127,14 @@ pub fn Fraction.to_int(self) -> Int? {
   if lowest.denominator.to_int() == 1 { lowest.numerator.to_int() } else { none }
 }
 
+// Returns the number as a count of tenths, hundredths and so on.
+pub fn Fraction.rounded(self, places: u8, rounding: Round) -> Integer {
+  claim big.is_rounded_quotient(result.value(), @top() * big.power(10, places), @bottom(), rounding)
+
+  scaled = @numerator.mul(Integer.from_int(10).pow(places))
+  scaled.div_rounded(@denominator, rounding) else panic("a denominator isn't zero")
+}
+
 // Returns the nearest finite float. No measurement goes through one.
 pub fn Fraction.to_float(self) -> F64 {
   @numerator.divide_to_float(@denominator) else F64(@sign()) * F64.max_value()

@@ -1,0 +1,81 @@
+// Lays out the table of areas, and the chains that they were measured through.
+import big { Integer }
+import unicode
+import ./measure { Figure, Findings, Row }
+import ./survey { Survey }
+
+pub type Precision = exact | places(u8)
+
+// Writes a count of tenths, hundredths and so on as a decimal.
+fn decimal_text(count: Integer, places: u8) -> Text {
+  digits = count.decimal().pad_start(Int(places) + 1, '0')
+  point = digits.size - places
+  if places == 0 { digits } else { "{digits[..point]}.{digits[point..]}" }
+}
+
+fn figure_text(figure: Figure, precision: Precision) -> Text {
+  match (figure, precision) {
+    (:refused, _) => "refused"
+    (:exactly(area), :exact) => "{area}"
+    (:at_least(area), :exact) => "at least {area}"
+    // Rounding up could make a lower bound false.
+    (:at_least(area), :places(places)) =>
+      "at least {decimal_text(area.rounded(places, :down), places)}"
+    (:exactly(area), :places(places)) => {
+      nearest = area.rounded(places, :half_up)
+      if nearest.is_zero() and area.sign() > 0 {
+        return "under {decimal_text(Integer.from_int(1), places)}"
+      }
+
+      decimal_text(nearest, places)
+    }
+  }
+}
+
+fn cells(survey: Survey, row: Row, precision: Precision) -> List<Text> {
+  layer = row.layer.map(at => survey.layers[at].name[..]) else "(all)"
+  kind = row.kind.map(at => survey.kinds[at][..]) else "(all)"
+  outlines = if row.measured_count == row.outline_count {
+    "{row.outline_count}"
+  } else {
+    "{row.measured_count} of {row.outline_count}"
+  }
+
+  [layer, kind, outlines, figure_text(row.figure, precision)]
+}
+
+// A layer with just one kind of damage needs no total.
+fn repeats(row: Row, previous: Row) -> Bool {
+  row.layer is not none and row.kind is none and row.outline_count == previous.outline_count
+}
+
+// Returns a phrase such as "line 3" or "lines 3, 5, 8".
+pub fn lines_text(survey: Survey, registrations: [Size]) -> Text {
+  numbers = registrations.map(at => "{survey.registrations[at].line}").join(", ")
+  if registrations.size == 1 { "line {numbers}" } else { "lines {numbers}" }
+}
+
+fn chains_text(survey: Survey, findings: Findings) -> Text {
+  var text = ""
+  for row in findings.rows {
+    layer = row.layer else continue
+    if row.kind is not none or row.measured_count == 0 { continue }
+    if findings.placements[layer] is :aligned(chain, _) and not chain.registrations.is_empty() {
+      views = chain.views.map(view => survey.layers[view].name[..]).join(" -> ")
+      text += "  {views} ({lines_text(survey, chain.registrations)})\n"
+    }
+  }
+
+  if text.is_empty() { "" } else { "\nMeasured through:\n{text}" }
+}
+
+pub fn report(survey: Survey, findings: Findings, precision: Precision) -> Text {
+  var lines: List<List<Text>> = [["Layer", "Damage", "Outlines", "Area ({survey.reference.unit}²)"]]
+  for at, row in findings.rows {
+    if at == 0 or not repeats(row, findings.rows[at - 1]) {
+      lines.push(cells(survey, row, precision))
+    }
+  }
+
+  unicode.format_table(lines, [:left, :left, :right, :right]) + chains_text(survey, findings)
+}

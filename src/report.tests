@@ -1,0 +1,51 @@
+import ./measure { measure }
+import ./parser { parse }
+import ./samples { number }
+
+test "rounds an area to the nearest, and halves up" {
+  expect figure_text(:exactly(number("2/3")), :places(2)) == "0.67"
+  expect figure_text(:exactly(number("12.005")), :places(2)) == "12.01"
+  expect figure_text(:exactly(number("99.9949")), :places(2)) == "99.99"
+  expect figure_text(:exactly(number("2.5")), :places(0)) == "3"
+  expect figure_text(:exactly(number("1/3")), :places(255)) == "0." + "3".repeat(255)
+  expect figure_text(:exactly(number("4/6")), :exact) == "2/3"
+}
+
+test "a speck of damage doesn't print as none" {
+  expect figure_text(:exactly(number("0.004")), :places(2)) == "under 0.01"
+  expect figure_text(:exactly(number("0")), :places(2)) == "0.00"
+}
+
+test "a lower bound is rounded down" {
+  expect figure_text(:at_least(number("2/3")), :places(2)) == "at least 0.66"
+  expect figure_text(:at_least(number("2/3")), :exact) == "at least 2/3"
+}
+
+test "lays out the rows, and then the chains" {
+  survey = parse("""
+    layer vis calibrated
+    layer ir calibrated
+    layer uv calibrated
+    layer xray uncalibrated
+    reference vis: 1 px = 1 mm
+    register ir to vis: same
+    register uv to ir: scale 2
+    damage uv crack: 0,0 1,0 0,1
+    damage uv loss: 5,5 8,5 5,8
+    damage xray loss: 0,0 1,0 0,1
+    """)
+  expect report(survey, measure(survey), :places(1)) == """
+    Layer  Damage  Outlines     Area (mm²)
+    uv     crack          1            2.0
+    uv     loss           1           18.0
+    uv     (all)          2           20.0
+    xray   loss      0 of 1        refused
+    (all)  crack          1            2.0
+    (all)  loss      1 of 2  at least 18.0
+    (all)  (all)     2 of 3  at least 20.0
+
+    Measured through:
+      uv -> ir -> vis (lines 7, 6)
+
+    """
+}
