@@ -6,16 +6,50 @@ import ./transform { Transform }
 // `registrations[i]` leads from `views[i]` to `views[i + 1]`, forward or backward.
 pub data Chain { views: List<Size>, registrations: List<Size> }
 
+// Whether each step of the chain is one of the survey's registrations.
+pub spec fn Chain.is_in(self, survey: Survey) -> Bool {
+  @views.size == @registrations.size + 1 and every i in 0..@registrations.size {
+    joins(survey, @registrations[i], @views[i], @views[i + 1])
+  }
+}
+
+spec fn joins(survey: Survey, at: Int, a: Int, b: Int) -> Bool {
+  registration = survey.registrations.get(at) else return false
+  (registration.from == a and registration.to == b)
+    or (registration.from == b and registration.to == a)
+}
+
 // The first step of a layer's chain.
 data Link { registration: Size, next: Size }
 
 data Node { link: Link?, depth: Int, to_root: Transform }
 
-pub type Forest { nodes: List<Node> }
+spec fn leads_from(survey: Survey, layer: Int, link: Link?) -> Bool {
+  if link is some(step) { joins(survey, step.registration, layer, step.next) }
+}
+
+spec fn are_linked(survey: Survey, nodes: [Node?]) -> Bool {
+  every layer, slot in nodes {
+    if slot is some(node) { leads_from(survey, layer, node.link) }
+  }
+}
+
+spec fn are_links_of(survey: Survey, links: [List<Link>]) -> Bool {
+  every layer, own in links {
+    every link in own { leads_from(survey, layer, link) }
+  }
+}
+
+pub type Forest { pub readonly survey: read Survey, nodes: List<Node> }
+  claim every layer, node in @nodes { leads_from(@survey, layer, node.link) }
 
 pub fn Forest.new(survey: Survey) -> Forest {
+  claim identical(result.survey, survey)
+
   var links = List.filled(survey.layers.size, List<Link>())
   for at, registration in survey.registrations {
+    invariant are_links_of(survey, links)
+
     links[registration.from].push(Link { registration: at, next: registration.to })
     links[registration.to].push(Link { registration: at, next: registration.from })
   }
@@ -23,19 +57,28 @@ pub fn Forest.new(survey: Survey) -> Forest {
   var nodes: List<Node?> = List.filled(survey.layers.size, none)
   grow_tree(survey, links, survey.reference.layer, edit nodes)
   for layer in 0..nodes.size {
+    invariant are_linked(survey, nodes)
+
     if nodes[layer] is none { grow_tree(survey, links, layer, edit nodes) }
   }
 
-  Forest { nodes: nodes.map(node => node else panic("every layer is in a tree")) }
+  Forest { survey, nodes: nodes.map(node => node else panic("every layer is in a tree")) }
 }
 
 // A breadth-first search that only goes past an uncalibrated view when it has nowhere else to go.
 fn grow_tree(survey: Survey, links: [List<Link>], root: Size, edit nodes: List<Node?>) {
+  proved require are_links_of(survey, links), are_linked(survey, nodes)
+  claim are_linked(survey, nodes)
+
   nodes[root] = Node { link: none, depth: 0, to_root: Transform.identity() }
   var ready = Deque<Size>(), put_off = Deque<Size>()
   ready.push_back(root)
   while (ready.pop_front() else put_off.pop_front()) is some(parent) {
+    invariant are_linked(survey, nodes)
+
     for link in links[parent] {
+      invariant are_linked(survey, nodes)
+
       layer = link.next
       if nodes[layer] is not none { continue }
 
@@ -59,8 +102,12 @@ fn grow_tree(survey: Survey, links: [List<Link>], root: Size, edit nodes: List<N
 pub fn Forest.to_root(self, layer: Size) -> Transform { @nodes[layer].to_root }
 
 pub fn Forest.chain(self, layer: Size) -> Chain {
+  claim result.is_in(@survey) and result.views[0] == layer
+
   var views: List<Size> = [layer], registrations = List<Size>()
   while @nodes[views[views.size - 1]].link is some(link) {
+    invariant Chain { views, registrations }.is_in(@survey) and views[0] == layer
+
     views.push(link.next)
     registrations.push(link.registration)
   }

@@ -13,9 +13,9 @@ pub data Loop { registration: Size, detour: List<Size>, disagreement: Disagreeme
 // A point of the layer that the registration starts from, and the two places where it lands.
 pub data Disagreement { point: Point, directly: Point, by_detour: Point }
 
-pub fn find_loops(survey: Survey, forest: Forest) -> List<Loop> {
+pub fn find_loops(forest: Forest) -> List<Loop> {
   var loops = List<Loop>()
-  for at, registration in survey.registrations {
+  for at, registration in forest.survey.registrations {
     detour = forest.path(registration.from, registration.to)
     if detour == [at] { continue }
 

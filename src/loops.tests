@@ -2,7 +2,7 @@ import ./samples { sketch }
 
 fn disagreements(layers: Str, registrations: [Str]) -> List<Text> {
   survey = sketch(layers, registrations)
-  find_loops(survey, Forest(survey)).filter_map(circuit => {
+  find_loops(Forest(survey)).filter_map(circuit => {
     found = try circuit.disagreement
     "{circuit.registration} against {circuit.detour}: {found.point} {found.directly} {found.by_detour}"
   })
@@ -29,6 +29,6 @@ test "chains are compared even among layers that are cut off from the reference"
 
 test "a side branch isn't on any chain, even if it has a loop" {
   survey = sketch("abcde", ["ab", "bc", "ca", "bd", "de", "eb"])
-  blocks = Blocks(survey, find_loops(survey, Forest(survey)))
+  blocks = Blocks(survey, find_loops(Forest(survey)))
   expect blocks.on_any_chain([0]) == [true, true, true, false, false, false]
 }

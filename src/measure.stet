@@ -2,7 +2,7 @@
 import ./area { covered_area }
 import ./fraction { Fraction }
 import ./loops { Loop }
-import ./placement { Alignment, Placement }
+import ./placement { Alignment, Placement, is_calibrated_chain }
 import ./polygon { Flaw, Polygon }
 import ./survey { Outline, Survey }
 
@@ -25,8 +25,17 @@ pub data Findings {
 }
 
 pub fn measure(survey: Survey) -> Findings {
+  // Nothing is measured through an uncalibrated view.
+  claim result.verdicts.size == survey.outlines.size
+  claim every at, outline in survey.outlines {
+    if result.verdicts[at] is :measured(_) {
+      result.placements.get(outline.layer) is some(:aligned(chain, _))
+        and is_calibrated_chain(survey, outline.layer, chain)
+    }
+  }
+
   alignment = Alignment(survey)
-  placements = List.filled_by(survey.layers.size, layer => alignment.place(survey, layer))
+  placements = List.filled_by(survey.layers.size, layer => alignment.place(layer))
   verdicts = survey.outlines.map(outline => judge(outline, placements[outline.layer]))
   rows = tabulate(survey, verdicts)
   Findings { loops: alignment.loops, placements, verdicts, rows }
@@ -76,9 +85,19 @@ fn tabulate(survey: Survey, verdicts: [Verdict]) -> List<Row> {
   rows
 }
 
+spec fn measured_count(outlines: [Size], verdicts: [Verdict]) -> Int {
+  outlines.count(at => verdicts.get(at) is some(:measured(_)))
+}
+
 fn figure_for(outlines: [Size], verdicts: [Verdict], pixel_area: Fraction) -> Figure {
+  // A figure that leaves something out never looks complete.
+  claim (result is :exactly(_)) == (measured_count(outlines, verdicts) == outlines.size)
+  claim (result is :refused) == (outlines.size > 0 and measured_count(outlines, verdicts) == 0)
+
   var polygons = List<Polygon>()
-  for at in outlines {
+  for done, at in outlines {
+    invariant polygons.size == measured_count(outlines[..done], verdicts)
+
     if verdicts[at] is :measured(polygon) { polygons.push(polygon) }
   }
 

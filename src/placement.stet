@@ -13,29 +13,44 @@ pub type Refusal =
   // The registrations that were found to disagree with the layer's other calibrated chains.
   | disputed(registrations: List<Size>)
 
+// Whether the chain leads from the layer to the reference, and all of its views are calibrated.
+pub spec fn is_calibrated_chain(survey: Survey, layer: Int, chain: Chain) -> Bool {
+  chain.is_in(survey)
+    and chain.views[0] == layer
+    and chain.views.last() == survey.reference.layer
+    and every view in chain.views {
+      view < survey.layers.size and survey.layers[view].is_calibrated
+    }
+}
+
 pub type Alignment {
   pub readonly loops: List<Loop>,
-  forest: Forest,
+  pub readonly forest: Forest,
   blocks: Blocks,
   calibrated_blocks: Blocks,
 }
 
 pub fn Alignment.new(survey: Survey) -> Alignment {
+  claim identical(result.forest.survey, survey)
+
   forest = Forest(survey)
-  loops = find_loops(survey, forest)
+  loops = find_loops(forest)
   blocks = Blocks(survey, loops)
   calibrated_blocks = Blocks(survey, loops.filter(circuit => circuit.is_calibrated(survey)))
   Alignment { loops, forest, blocks, calibrated_blocks }
 }
 
-pub fn Alignment.place(self, survey: Survey, layer: Size) -> Placement {
+pub fn Alignment.place(self, layer: Size) -> Placement {
+  claim if result is :aligned(used, _) { is_calibrated_chain(@forest.survey, layer, used) }
+
+  survey = @forest.survey
   chain = @forest.chain(layer)
   if chain.views.last() != survey.reference.layer { return :refused(:unlinked) }
 
   // No chain has fewer uncalibrated views than the forest's, so if it has one, they all do.
   fewest = chain.views.filter(view => not survey.layers[view].is_calibrated)
   if not fewest.is_empty() {
-    return :refused(:uncalibrated(@uncalibrated_views(survey, chain), fewest.sorted()))
+    return :refused(:uncalibrated(@uncalibrated_views(chain), fewest.sorted()))
   }
 
   disputes = @disputes(chain)
@@ -44,7 +59,8 @@ pub fn Alignment.place(self, survey: Survey, layer: Size) -> Placement {
 }
 
 // Returns the uncalibrated views on any chain that has the same ends as this one.
-fn Alignment.uncalibrated_views(self, survey: Survey, chain: Chain) -> List<Size> {
+fn Alignment.uncalibrated_views(self, chain: Chain) -> List<Size> {
+  survey = @forest.survey
   var views = Set.of(chain.views)
   for at, is_used in @blocks.on_any_chain(chain.registrations) {
     if is_used {

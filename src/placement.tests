@@ -9,7 +9,7 @@ fn letters(survey: Survey, views: [Size]) -> Text {
 // Describes the placement of the last layer.
 fn verdict(layers: Str, registrations: [Str]) -> Text {
   survey = sketch(layers, registrations)
-  match Alignment(survey).place(survey, layers.size - 1) {
+  match Alignment(survey).place(layers.size - 1) {
     :aligned(chain, _) => "by {letters(survey, chain.views)}"
     :refused(:unlinked) => "unlinked"
     :refused(:uncalibrated(all, fewest)) =>
@@ -103,7 +103,7 @@ fn check_against_model(is_calibrated: [Bool], moves: [Move]) {
     routes = routes_between(moves, layer, 0)
     blockers = routes.map(route => route.views.filter(view => not is_calibrated[view]).sorted())
     clear = routes.filter(route => route.views.all(view => is_calibrated[view]))
-    match alignment.place(survey, layer) {
+    match alignment.place(layer) {
       :refused(:unlinked) => expect routes.is_empty()
       :refused(:uncalibrated(responsible, fewest)) => {
         expect clear.is_empty()
