@@ -13,6 +13,15 @@ pub type Verdict = measured(Polygon) | flawed(Flaw) | layer_refused
 // what's left is a true lower bound.
 pub type Figure = exactly(Fraction) | at_least(Fraction) | refused
 
+// A figure that leaves something out never looks complete, and one with nothing in it is refused.
+spec fn Figure.suits(self, measured: Int, all: Int) -> Bool {
+  match self {
+    :exactly(_) => measured == all
+    :at_least(_) => 0 < measured < all
+    :refused => measured == 0 and all > 0
+  }
+}
+
 // The layer or the kind is none in a total over all of them.
 pub data Row { layer: Size?, kind: Size?, outline_count: Int, measured_count: Int, figure: Figure }
 
@@ -25,6 +34,8 @@ pub data Findings {
 }
 
 pub fn measure(survey: Survey) -> Findings {
+  claim every row in result.rows { row.figure.suits(row.measured_count, row.outline_count) }
+
   // Nothing is measured through an uncalibrated view.
   claim result.verdicts.size == survey.outlines.size
   claim every at, outline in survey.outlines {
@@ -66,11 +77,18 @@ fn groups(survey: Survey) -> List<Group> {
 }
 
 fn tabulate(survey: Survey, verdicts: [Verdict]) -> List<Row> {
+  claim every row in result { row.figure.suits(row.measured_count, row.outline_count) }
+
   pixel_area = survey.reference.pixel_length.mul(survey.reference.pixel_length)
 
   // A total often has just the same outlines as another row.
   var known = Map<List<Size>, Figure>(), rows = List<Row>()
   for group in groups(survey) {
+    invariant every row in rows { row.figure.suits(row.measured_count, row.outline_count) }
+    invariant every outlines, figure in known {
+      figure.suits(measured_count(outlines, verdicts), outlines.size)
+    }
+
     figure =
       known.get_or_insert_by(group.outlines, () => figure_for(group.outlines, verdicts, pixel_area))
     rows.push(Row {
@@ -90,9 +108,7 @@ spec fn measured_count(outlines: [Size], verdicts: [Verdict]) -> Int {
 }
 
 fn figure_for(outlines: [Size], verdicts: [Verdict], pixel_area: Fraction) -> Figure {
-  // A figure that leaves something out never looks complete.
-  claim (result is :exactly(_)) == (measured_count(outlines, verdicts) == outlines.size)
-  claim (result is :refused) == (outlines.size > 0 and measured_count(outlines, verdicts) == 0)
+  claim result.suits(measured_count(outlines, verdicts), outlines.size)
 
   var polygons = List<Polygon>()
   for done, at in outlines {
