@@ -1,5 +1,6 @@
 // Reads a survey file. README.md describes its syntax.
 import unicode
+import ./fraction { Fraction }
 import ./point { Point }
 import ./statements { Statement, Word, split_statements }
 import ./steps { read_number, read_steps }
@@ -110,6 +111,7 @@ fn Parser.read_reference(edit self, statement: Statement) {
     fail Problem { line, message: "both lengths of the scale have to be above zero" }
   }
 
+  if Fraction.parse(unit) is not none { fail Keyword.reference.misused(line) }
   check_name(unit, line)
   pixel_length = length.div(pixels) else panic("pixels is above zero")
   @reference = Reference { layer, pixel_length, unit, line }

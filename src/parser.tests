@@ -78,3 +78,9 @@ test "reports each wrong line once, in order" {
     "7: '1;1' isn't a point such as 12,-0.5",
   ]
 }
+
+test "the end of a length isn't taken for its unit" {
+  length = each("1 1/2", "10 000")
+  expect problems_in("layer a calibrated\nreference a: 40 px = {length}")
+    == ["2: expected {Keyword.reference.form}"]
+}
