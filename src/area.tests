@@ -131,3 +131,29 @@ test "a transform scales an area by exactly its determinant" (seed: u64, parts: 
   moved = polygons.map(polygon => polygon.transformed(transform))
   expect "{covered_area(moved)}" == "{covered_area(polygons).mul(factor)}"
 }
+
+// A band with a jagged top and bottom, whose corners have different denominators.
+fn random_band(edit rng: random.Rng) -> Polygon {
+  var top = List<Point>(), bottom = List<Point>()
+  for column in 0..5 {
+    x = number("{column * 6 + rng.below(6)}/6").reduced()
+    bottom.push(Point(x, number("-{rng.below(4)}/{1 + rng.below(3)}")))
+    top.push(Point(x, number("{1 + rng.below(4)}/{1 + rng.below(3)}")))
+  }
+
+  corners = bottom + top.reversed()
+  is_upright = rng.below(2) == 0
+  band = corners.map(corner => if is_upright {
+    Point(corner.exact_y(), corner.exact_x())
+  } else {
+    copy corner
+  })
+
+  Polygon(band) catch _ { panic("the top is above the bottom") }
+}
+
+test "longer outlines with fractional corners match the model too" (seed: u64) {
+  var rng = random.new(seed)
+  bands = List.filled_by(3, _ => random_band(edit rng))
+  expect "{covered_area(bands)}" == "{model_area(bands)}"
+}

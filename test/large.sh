@@ -1,0 +1,44 @@
+#!/bin/sh
+# Runs large surveys whose exact areas are known through the built program, $PROGRAM.
+set -eu
+
+expect_total() {
+  "$PROGRAM" --exact survey > out
+  total=$(awk '$1 == "(all)" && $2 == "(all)" { print $4 }' out)
+  [ "$total" = "$2" ] || { echo "$1: expected $2, but got $total"; exit 1; }
+}
+
+begin() {
+  printf 'layer v0 calibrated\nreference v0: 1 px = 1 mm\n' > survey
+}
+
+# Every link changes the area, and each pair of links restores it.
+begin
+awk 'BEGIN {
+  for (i = 1; i <= 2000; i++) {
+    print "layer v" i " calibrated"
+    steps = i % 2 ? "scale 1/3 then rotate 3/5 4/5" : "scale 3 then shear 0.1 0 then shift 0.1 7"
+    print "register v" i " to v" i - 1 ": " steps
+  }
+  print "damage v2000 crack: 0,0 1,0 0,1/3"
+}' >> survey
+expect_total 'a chain of 2,000 layers' 1/6
+
+# Each diamond has an area of 18, and shares an area of 2 with each of its neighbors in its row.
+begin
+awk 'BEGIN {
+  print "layer uv calibrated\nregister uv to v0: rotate 5/13 12/13"
+  for (y = 0; y < 1000; y += 10) for (x = 0; x < 800; x += 4)
+    print "damage uv flaking: " x - 3 "," y, x "," y - 3, x + 3 "," y, x "," y + 3
+}' >> survey
+expect_total '20,000 overlapping outlines' $((100 * (200 * 18 - 199 * 2)))
+
+# Two saws whose teeth cross. Each column has 1 below the teeth, and 3/4 of them.
+begin
+awk 'BEGIN {
+  for (saw = 0; saw < 2; saw++) {
+    print "damage v0 loss: 50000,0 0,0 \\"
+    for (x = 0; x <= 50000; x++) print x "," 1 + (x + saw) % 2 (x < 50000 ? " \\" : "")
+  }
+}' >> survey
+expect_total 'two outlines of 50,000 corners' 87500
