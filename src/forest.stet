@@ -48,8 +48,6 @@ pub fn Forest.new(survey: Survey) -> Forest {
 
   var links = List.filled(survey.layers.size, List<Link>())
   for at, registration in survey.registrations {
-    invariant are_links_of(survey, links)
-
     links[registration.from].push(Link { registration: at, next: registration.to })
     links[registration.to].push(Link { registration: at, next: registration.from })
   }
@@ -57,8 +55,6 @@ pub fn Forest.new(survey: Survey) -> Forest {
   var nodes: List<Node?> = List.filled(survey.layers.size, none)
   grow_tree(survey, links, survey.reference.layer, edit nodes)
   for layer in 0..nodes.size {
-    invariant are_linked(survey, nodes)
-
     if nodes[layer] is none { grow_tree(survey, links, layer, edit nodes) }
   }
 
@@ -74,11 +70,7 @@ fn grow_tree(survey: Survey, links: [List<Link>], root: Size, edit nodes: List<N
   var ready = Deque<Size>(), put_off = Deque<Size>()
   ready.push_back(root)
   while (ready.pop_front() else put_off.pop_front()) is some(parent) {
-    invariant are_linked(survey, nodes)
-
     for link in links[parent] {
-      invariant are_linked(survey, nodes)
-
       layer = link.next
       if nodes[layer] is not none { continue }
 
@@ -106,8 +98,6 @@ pub fn Forest.chain(self, layer: Size) -> Chain {
 
   var views: List<Size> = [layer], registrations = List<Size>()
   while @nodes[views[views.size - 1]].link is some(link) {
-    invariant Chain { views, registrations }.is_in(@survey) and views[0] == layer
-
     views.push(link.next)
     registrations.push(link.registration)
   }

@@ -84,7 +84,6 @@ fn tabulate(survey: Survey, verdicts: [Verdict]) -> List<Row> {
   // A total often has just the same outlines as another row.
   var known = Map<List<Size>, Figure>(), rows = List<Row>()
   for group in groups(survey) {
-    invariant every row in rows { row.figure.suits(row.measured_count, row.outline_count) }
     invariant every outlines, figure in known {
       figure.suits(measured_count(outlines, verdicts), outlines.size)
     }

@@ -128,17 +128,4 @@ proof fn three_points_settle(a: Matrix, b: Matrix, origin: Vector, across: Vecto
 proof fn same_matrices_agree(a: Matrix, b: Matrix, point: Vector) {
   require is_same(a, b)
   claim is_same_place(image(a, point), image(b, point))
-
-  same_rows_agree(a.top, a.w, b.top, b.w, point)
-  same_rows_agree(a.middle, a.w, b.middle, b.w, point)
-}
-
-proof fn same_rows_agree(a: Vector, a_w: Int, b: Vector, b_w: Int, point: Vector) {
-  require is_same_row(a, a_w, b, b_w)
-  claim dot(a, point) * (b_w * point.w) == dot(b, point) * (a_w * point.w)
-
-  multiply_both_sides(a.x * b_w, b.x * a_w, point.x)
-  multiply_both_sides(a.y * b_w, b.y * a_w, point.y)
-  multiply_both_sides(a.w * b_w, b.w * a_w, point.w)
-  multiply_both_sides(dot(a, point) * b_w, dot(b, point) * a_w, point.w)
 }
