@@ -23,3 +23,21 @@
    on which calibrated chain was picked.
 6. An outline that crosses itself is always reported with its line, and is never measured.
 7. A figure that leaves something out never looks complete.
+
+## Other rules
+
+- Names of layers and kinds are compared without regard to case, and print as first declared. A
+  name can't hold a parenthesis, a comma or a control character.
+- A unit is only a label, and is never converted. The reference's pixels are square.
+- A number has no exponent, and no limit on its digits.
+- A registration that flattens the image, or joins a layer to itself, makes the file invalid.
+- An outline that touches itself or doubles back counts as crossing, and only its first crossing is
+  reported. It's checked even if its layer is refused.
+- An outline needs three corners, so a crack is drawn as a thin shape. A point that repeats the one
+  before it is ignored, and so is a last point that repeats the first.
+- A layer with no outlines has no rows and no refusal. A layer with one kind of damage has no total.
+- A disagreement is reported once for each loop that's found to disagree, at the registration that
+  closes the loop, which needn't be the one that's wrong.
+- If calibrating fewer views than were named would clear a chain, the refusal says which.
+- Areas round to the nearest, with halves up, but a lower bound rounds down. Damage that would round
+  to zero prints as "under 0.01".
