@@ -1,4 +1,6 @@
 import random
+import ./fraction { Fraction }
+import ./model { Model, Move, Step, all_agree, probes }
 import ./point { Point }
 import ./samples { sketch }
 
@@ -39,121 +41,64 @@ test "a disagreement stops just the layers whose chains it's on" {
   expect verdict("abc", ["ab"]) == "unlinked"
 }
 
-// The model lists every chain, and follows the spec's words. Each of its registrations is
-// x => factor * x + offset, with a factor of 1 or -1, so it needs no fractions.
-data Move { from: Int, to: Int, factor: Int, offset: Int }
-data Route { views: List<Int>, moves: List<Int>, factor: Int, offset: Int }
-
-fn every_route(moves: [Move], so_far: Route, goal: Int) -> List<Route> {
-  here = so_far.views[so_far.views.size - 1]
-  if here == goal { return [so_far] }
-
-  var routes = List<Route>()
-  for at, move in moves {
-    if here != move.from and here != move.to { continue }
-    (next, offset) = if here == move.from {
-      (move.to, move.offset)
-    } else {
-      (move.from, -move.factor * move.offset)
-    }
-
-    if so_far.views.has(next) { continue }
-    longer = Route {
-      views: so_far.views + [next],
-      moves: so_far.moves + [at],
-      factor: move.factor * so_far.factor,
-      offset: move.factor * so_far.offset + offset,
-    }
-
-    routes.append(every_route(moves, longer, goal))
-  }
-
-  routes
-}
-
-fn routes_between(moves: [Move], from: Int, to: Int) -> List<Route> {
-  every_route(moves, Route { views: [from], moves: [], factor: 1, offset: 0 }, to)
-}
-
-fn all_agree(routes: [Route]) -> Bool {
-  routes.all(route => route.factor == routes[0].factor and route.offset == routes[0].offset)
-}
-
-fn check_against_model(is_calibrated: [Bool], moves: [Move]) {
-  count = is_calibrated.size
-  names = List.filled_by(count, at => "{Char(u8((if is_calibrated[at] { 97 } else { 65 }) + at))}")
-  written = moves.map(
-    move => "{names[move.from]}{names[move.to]} matrix {move.factor} 0 {move.offset} 0 1 0"
-  )
+fn check_against_model(model: Model) {
+  count = model.is_calibrated.size
+  names =
+    List.filled_by(count, at => "{Char(u8((if model.is_calibrated[at] { 97 } else { 65 }) + at))}")
+  written = model.moves.map(move => "{names[move.from]}{names[move.to]} {move.written_steps()}")
   survey = sketch(names.join(""), written.map(text => text[..]))
   alignment = Alignment(survey)
 
-  is_consistent = moves.all(move => all_agree(routes_between(moves, move.from, move.to)))
-  expect alignment.loops.all(circuit => circuit.disagreement is none) == is_consistent
+  expect alignment.loops.all(circuit => circuit.disagreement is none) == model.is_consistent()
   for circuit in alignment.loops {
-    move = moves[circuit.registration]
-    pair = routes_between(moves, move.from, move.to).filter(
-      route => route.moves == [circuit.registration]
-        or route.moves == circuit.detour.map(at => Int(at))
-    )
+    move = model.moves[circuit.registration]
+    pair = model.routes(move.from, move.to)
+      .filter(route => route.moves == [circuit.registration] or route.moves == circuit.detour)
     expect pair.size == 2 and all_agree(pair) == (circuit.disagreement is none)
   }
 
   for layer in 0..count {
-    routes = routes_between(moves, layer, 0)
-    blockers = routes.map(route => route.views.filter(view => not is_calibrated[view]).sorted())
-    clear = routes.filter(route => route.views.all(view => is_calibrated[view]))
+    blockers = model.routes(layer, 0).map(route => model.uncalibrated_views(route))
+    clear = model.calibrated_routes(layer)
     match alignment.place(layer) {
-      :refused(:unlinked) => expect routes.is_empty()
+      :refused(:unlinked) => expect blockers.is_empty()
       :refused(:uncalibrated(responsible, fewest)) => {
         expect clear.is_empty()
-        expect Set.of(responsible.map(view => Int(view)))
-          == Set.of(blockers.flat_map(views => copy views))
-        expect blockers.has(fewest.map(view => Int(view)))
-          and blockers.all(views => views.size >= fewest.size)
+        expect Set.of(responsible) == Set.of(blockers.flat_map(views => copy views))
+        expect blockers.has(fewest) and blockers.all(views => views.size >= fewest.size)
       }
       :refused(:disputed(disputes)) => {
         expect not all_agree(clear)
         expect disputes.all(at => clear.any(route => route.moves.has(at)))
       }
       :aligned(chain, transform) => {
-        expect all_agree(clear)
-          and clear.any(route => route.moves == chain.registrations.map(at => Int(at)))
-        expect transform.apply(Point.whole(100, 7))
-          .equals(Point.whole(100 * clear[0].factor + clear[0].offset, 7))
+        expect all_agree(clear) and clear.any(route => route.moves == chain.registrations)
+        for probe in probes {
+          expect "{transform.apply(Point(probe.x, probe.y))}" == "{clear[0].carry(probe)}"
+        }
       }
     }
   }
 }
 
 test "every survey of four layers matches the model" {
-  pairs = [(0, 1), (2, 0), (0, 3), (1, 2), (3, 1), (2, 3)]
+  pairs: List<(Size, Size)> = [(0, 1), (2, 0), (0, 3), (1, 2), (3, 1), (2, 3)]
   calibration = each(0..16)
   for code in 0..3.pow(pairs.size) {
     // Each pair has no registration, one that moves nothing, or one that shifts.
     var moves = List<Move>()
     for at, (from, to) in pairs {
       choice = code / 3.pow(at) % 3
-      if choice > 0 { moves.push(Move { from, to, factor: 1, offset: choice - 1 }) }
+      shift = Step.shift(Fraction.whole(choice - 1), Fraction.whole(0))
+      if choice > 0 { moves.push(Move { from, to, steps: [shift] }) }
     }
 
-    check_against_model(List.filled_by(4, layer => (calibration >> layer) % 2 == 0), moves)
+    is_calibrated = List.filled_by(4, layer => (calibration >> layer) % 2 == 0)
+    check_against_model(Model { is_calibrated, moves })
   }
 }
 
-test "larger surveys match the model" (seed: u64) {
-  var rng = random.new(seed), moves = List<Move>()
-  count = 2 + rng.below(7)
-
-  // Each layer has its own frame, so the registrations agree but for the few that are spoiled.
-  frames = List.filled_by(count, _ => (1 - 2 * rng.below(2), rng.below(9)))
-  for _ in 0..rng.below(count + 5) {
-    from = rng.below(count)
-    to = (from + 1 + rng.below(count - 1)) % count
-    error = if rng.below(7) == 0 { 1 } else { 0 }
-    offset = frames[to].0 * (frames[from].1 - frames[to].1) + error
-    moves.push(Move { from, to, factor: frames[from].0 * frames[to].0, offset })
-  }
-
-  check_against_model(List.filled_by(count, _ => rng.below(5) > 0), moves)
+test "larger surveys, with every kind of step, match the model" (seed: u64) {
+  var rng = random.new(seed)
+  for _ in 0..5 { check_against_model(Model.random(edit rng)) }
 }
