@@ -1,5 +1,8 @@
 // These tests run the real main on a simulated machine.
+import random
 import server/scenarios { CommandResult, run_command, start_command }
+import ./model { Model, Route, Spot, all_agree }
+import ./samples { number }
 
 const panel: Str = embed "../examples/panel.txt"
 const faults: Str = embed "../examples/faults.txt"
@@ -108,18 +111,22 @@ type Cell = Int where 0 <= it <= 5
 type View = vis | uv | xray
 type Kind = crack | loss
 
-// A rectangle of square centimeters on the artwork, as it was outlined on one view.
-data Patch { view: View, kind: Kind, x: Cell, y: Cell, extra_width: Cell, extra_height: Cell }
+// A rectangle of square cells on the artwork.
+data Patch { kind: Kind, x: Cell, y: Cell, extra_width: Cell, extra_height: Cell }
 
-fn Patch.statement(self) -> Text {
+fn Patch.corners(self) -> List<(Int, Int)> {
   (right, bottom) = (@x + @extra_width + 1, @y + @extra_height + 1)
-  corners = [(@x, @y), (right, @y), (right, bottom), (@x, bottom)].map(((x, y)) => match @view {
+  [(@x, @y), (right, @y), (right, bottom), (@x, bottom)]
+}
+
+fn Patch.statement(self, view: View) -> Text {
+  corners = @corners().map(((x, y)) => match view {
     :vis => "{2 * x},{2 * y}"
     :uv => "{6 * x - 3},{6 * y}"
     :xray => "{6 * y},{6 * x + 6 * y - 3}"
   })
 
-  "damage {@view.name} {@kind.name}: {corners.join(" ")}\n"
+  "damage {view.name} {@kind.name}: {corners.join(" ")}\n"
 }
 
 fn covered_cells(patches: [Patch]) -> Int {
@@ -133,7 +140,7 @@ fn covered_cells(patches: [Patch]) -> Int {
   cells.size
 }
 
-test "each row's area is the number of cells that its patches cover" (patches: List<Patch>)
+test "each row's area is the number of cells that its patches cover" (patches: List<(View, Patch)>)
     with scenarios {
   input = """
     layer vis calibrated
@@ -144,11 +151,11 @@ test "each row's area is the number of cells that its patches cover" (patches: L
     register uv to xray: shear 1 0 then rotate 90 then scale -1 1
 
     """
-    + patches.map(patch => patch.statement()).join("")
+    + patches.map(((view, patch)) => patch.statement(view)).join("")
 
   var expected = Set<Text>()
   for view in ["vis", "uv", "xray", "(all)"] {
-    in_view = patches.filter(patch => view == "(all)" or view == patch.view.name)
+    in_view = patches.filter(each => view == "(all)" or view == each.0.name).map(each => each.1)
     for kind in ["crack", "loss", "(all)"] {
       members = in_view.filter(patch => kind == "(all)" or kind == patch.kind.name)
       is_shown = if kind != "(all)" {
@@ -167,5 +174,192 @@ test "each row's area is the number of cells that its patches cover" (patches: L
     result = run_command("--exact -", input: input)
     rows = result.stdout.cut_text("\n\n").0.lines()[1..].map(row => row.words().list().join(" "))
     expect result.exit_code == 0 and Set.of(rows) == expected and rows.size == expected.size
+  })
+}
+
+// An outline around a patch, on any layer of a random survey.
+type Drawing = rectangle | bow_tie | stroke
+data Mark { layer: Size, patch: Patch, drawing: Drawing }
+
+// A random survey, and the line where each of its layers, registrations and outlines was written.
+data Sheet { model: Model, marks: List<Mark>, text: Text = "", lines: Map<Part, Int> = Map() }
+type Part = reference | layer(Size) | move(Size) | mark(Size)
+
+fn Sheet.random(edit rng: random.Rng) -> Sheet {
+  model = Model.random(edit rng)
+  marks = List.filled_by(rng.below(7), _ => Mark {
+    layer: rng.below(model.is_calibrated.size),
+    patch: Patch {
+      kind: Kind.all[rng.below(2)],
+      x: rng.below(6),
+      y: rng.below(6),
+      extra_width: rng.below(6),
+      extra_height: rng.below(6),
+    },
+    drawing: Drawing.all[if rng.below(4) > 0 { 0 } else { 1 + rng.below(2) }],
+  })
+
+  var parts: List<Part> = [:reference]
+  for at in 0..model.is_calibrated.size { parts.push(:layer(at)) }
+  for at in 0..model.moves.size { parts.push(:move(at)) }
+  for at in 0..marks.size { parts.push(:mark(at)) }
+  rng.shuffle(edit parts)
+
+  var sheet = Sheet { model, marks }
+  for part in parts {
+    sheet.text += ["", "", "\n", "# a note\n"][rng.below(4)]
+    sheet.lines[part] = sheet.text.count("\n") + 1
+    statement = sheet.statement(part)
+    sheet.text += if rng.below(4) > 0 { statement } else { statement.replace(": ", ": \\\n  ") }
+    sheet.text += "\n"
+  }
+
+  sheet
+}
+
+fn Sheet.statement(self, part: Part) -> Text {
+  match part {
+    :reference => "reference v0: 1 px = 3 cm"
+    :layer(at) => "layer v{at} {if @model.is_calibrated[at] { "" } else { "un" }}calibrated"
+    :move(at) => {
+      move = @model.moves[at]
+      "register v{move.from} to v{move.to}: {move.written_steps()}"
+    }
+    :mark(at) => {
+      mark = @marks[at]
+      box = mark.patch.corners()
+      order: List<Size> = match mark.drawing {
+        :rectangle => [0, 1, 2, 3]
+        :bow_tie => [0, 2, 1, 3]
+        :stroke => [0, 2, 0]
+      }
+
+      routes = @model.calibrated_routes(mark.layer)
+      corners = order.map(corner => {
+        spot = Spot.whole(box[corner].0, box[corner].1)
+        "{routes.first()?.carry_back(spot) else spot}"
+      })
+
+      "damage v{mark.layer} {mark.patch.kind.name}: {corners.join(" ")}"
+    }
+  }
+}
+
+fn Sheet.is_measured(self, mark: Mark) -> Bool {
+  routes = @model.calibrated_routes(mark.layer)
+  mark.drawing == :rectangle and not routes.is_empty() and all_agree(routes)
+}
+
+fn Sheet.expected_rows(self) -> List<Text> {
+  var rows = List<Text>()
+  for layer in List.filled_by(@model.is_calibrated.size, at => "v{at}") + ["(all)"] {
+    on_layer = @marks.filter(mark => layer == "(all)" or layer == "v{mark.layer}")
+    for kind in ["crack", "loss", "(all)"] {
+      members = on_layer.filter(mark => kind == "(all)" or kind == mark.patch.kind.name)
+      is_shown = if kind != "(all)" {
+        members.size > 0
+      } else {
+        layer == "(all)" or members.any(mark => mark.patch.kind != members[0].patch.kind)
+      }
+
+      if not is_shown { continue }
+      measured = members.filter(mark => @is_measured(mark)).map(mark => mark.patch)
+      area = 9 * covered_cells(measured)
+      rows.push(
+        if measured.size == members.size {
+          "{layer} {kind} {members.size} {area}"
+        } else if measured.is_empty() {
+          "{layer} {kind} 0 of {members.size} refused"
+        } else {
+          "{layer} {kind} {measured.size} of {members.size} at least {area}"
+        }
+      )
+    }
+  }
+
+  rows.sorted()
+}
+
+// Returns how the message about each refused layer and flawed outline begins, by its line.
+fn Sheet.expected_messages(self) -> Map<Int, Text> {
+  var messages = Map<Int, Text>()
+  for at, mark in @marks {
+    match mark.drawing {
+      :rectangle => {}
+      :bow_tie => messages[@lines[:mark(at)]] = "outline crosses or touches itself: "
+      :stroke => messages[@lines[:mark(at)]] = "outline has fewer than three corners;"
+    }
+
+    if @reason_to_refuse(mark.layer) is some(reason) {
+      messages[@lines[:layer(mark.layer)]] = "v{mark.layer} isn't measured: {reason}"
+    }
+  }
+
+  messages
+}
+
+fn Sheet.reason_to_refuse(self, layer: Size) -> Text? {
+  (routes, clear) = (@model.routes(layer, 0), @model.calibrated_routes(layer))
+  if routes.is_empty() { return "no chain of registrations leads to v0;" }
+  if not all_agree(clear) { return "its calibrated chains to v0 disagree (see " }
+  if not clear.is_empty() { return none }
+
+  views = Set.of(routes.flat_map(route => @model.uncalibrated_views(route)))
+    .keys()
+    .sorted_by(view => @lines[:layer(view)])
+    .map(view => "v{view} (line {@lines[:layer(view)]})")
+  "every chain to v0 involves an uncalibrated view: {views.join(", ")};"
+}
+
+fn Sheet.lines_of(self, route: Route) -> Text {
+  numbers = route.moves.map(at => "{@lines[:move(at)]}")
+  "{if numbers.size == 1 { "line" } else { "lines" }} {numbers.join(", ")}"
+}
+
+// Whether the message sets this registration against a real chain, and is right about both.
+fn Sheet.is_true_disagreement(self, at: Size, message: Str) -> Bool {
+  move = @model.moves[at]
+  rest = message.strip_prefix("chains from v{move.from} to v{move.to} disagree: ") else return false
+  (x, some(y)) = rest.cut(' ').0.cut(',') else return false
+  spot = Spot { x: number(x), y: number(y) }
+  direct = Route { views: [move.from, move.to], moves: [at], steps: move.steps }
+  start = "{spot} lands at {direct.carry(spot)} by {@lines_of(direct)}"
+  @model.routes(move.from, move.to).any(route => {
+    route.carry(spot) != direct.carry(spot)
+      and rest == "{start}, but at {route.carry(spot)} by {@lines_of(route)}"
+  })
+}
+
+fn Sheet.check(self, result: CommandResult) {
+  rows = result.stdout.cut_text("\n\n").0.lines()[1..].map(row => row.words().list().join(" "))
+  expect rows.sorted() == @expected_rows()
+
+  var expected = @expected_messages(), reported = List<Int>()
+  expect result.exit_code == if expected.is_empty() and @model.is_consistent() { 0 } else { 1 }
+
+  var unblamed = List.filled_by(@model.moves.size, at => at)
+  for printed in result.stderr.lines() {
+    (digits, some(message)) = printed.trim_prefix("-:").cut_text(": ") else panic("{printed}")
+    line = digits.to_int() else panic("{printed}")
+    reported.push(line)
+    if expected.swap_remove(line) is some(start) {
+      expect "{message};".starts_with(start)
+    } else {
+      position = unblamed.find_where(at => @lines[:move(at)] == line) else panic("{printed}")
+      expect @is_true_disagreement(unblamed.remove(position), message)
+    }
+  }
+
+  // Nothing went unreported: without the registrations that were named, all the chains agree.
+  expect expected.is_empty() and reported.is_sorted()
+  expect Model { ..@model, moves: unblamed.map(at => copy @model.moves[at]) }.is_consistent()
+}
+
+test "a random survey's rows, messages, lines and exit code match the model" (seed: u64)
+    with scenarios {
+  var rng = random.new(seed)
+  sheets = List.filled_by(5, _ => Sheet.random(edit rng))
+  with_tool(() => {
+    for sheet in sheets { sheet.check(run_command("--exact -", input: sheet.text)) }
   })
 }
