@@ -157,3 +157,19 @@ test "longer outlines with fractional corners match the model too" (seed: u64) {
   bands = List.filled_by(3, _ => random_band(edit rng))
   expect "{covered_area(bands)}" == "{model_area(bands)}"
 }
+
+// There are enough outlines for the index to branch. Far away, floats blur or overflow.
+test "many outlines match the model, however far away they lie" (seed: u64) {
+  var rng = random.new(seed), polygons = List<Polygon>()
+  while polygons.size < 10 {
+    shift = Transform.shift(number("{rng.below(24)}/2"), number("{rng.below(24)}/3"))
+    polygons.push(random_polygons(u64(rng.below(1 << 32)))[0].transformed(shift))
+  }
+
+  expected = "{model_area(polygons)}"
+  for zeros in [0, 16, 400] {
+    far = number("1" + "0".repeat(zeros))
+    moved = polygons.map(polygon => polygon.transformed(Transform.shift(far, far.neg())))
+    expect "{covered_area(moved)}" == expected
+  }
+}

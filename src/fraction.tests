@@ -12,6 +12,15 @@ test "reads whole numbers, decimals and fractions exactly" {
     == "12 -1/4 1/3 1/2 3 0 1000000000000000000000001/10000000000000000000000000"
 }
 
+test "a decimal and a fraction are read digit for digit" (whole: u32, part: u16, zeros: u8) {
+  (sign, factor) = each(("", 1), ("+", 1), ("-", -1))
+  padding = "0".repeat(zeros)
+  expect number("{sign}{padding}{whole}.{part.zero_pad(5)}{padding}")
+    .equals(small(factor * (Int(whole) * 100_000 + part), 100_000))
+  expect number("{sign}{whole}{padding}/{Int(part) + 1}{padding}")
+    .equals(small(factor * whole, Int(part) + 1))
+}
+
 test "refuses what isn't a number" {
   text = each("", "-", ".", "1/0", "1/", "/2", "1/-2", "1.5/2", "1.2.3", "--1", "-+1", "1e3", "1,5")
   expect Fraction.parse(text) is none

@@ -49,6 +49,11 @@ test "refuses a statement that's wrong" {
     ("damage uv a\u{1b}b:", "a name can't hold a parenthesis, a comma or a control character"),
     ("reference uv: 1 px = 1 cm", "the reference was already given on line 3"),
     ("reference uv: 1 cm", "expected 'reference LAYER: PIXELS px = LENGTH UNIT'"),
+    ("reference: 1 px = 1 cm", "expected 'reference LAYER: PIXELS px = LENGTH UNIT'"),
+    ("reference uv", "expected 'reference LAYER: PIXELS px = LENGTH UNIT'"),
+    ("register uv to vis", "expected 'register LAYER to LAYER: STEPS'"),
+    ("damage uv crack", "expected 'damage LAYER KIND: X,Y X,Y X,Y ...'"),
+    ("damage uv crack: 0,0 1,0 0,1 \\", "the file ends in the middle of this statement"),
     ("register uv vis: same", "expected 'register LAYER to LAYER: STEPS'"),
     ("register uv to ir: same", "no layer is named ir"),
     ("register uv to uv: same", "a layer can't be registered to itself"),

@@ -1,4 +1,5 @@
-import ./samples { points }
+import random
+import ./samples { number, points }
 
 fn verdict(outline: [Point]) -> Text {
   polygon = Polygon(outline) catch flaw {
@@ -71,6 +72,69 @@ test "every outline of up to five points on a small grid is judged as a walk alo
       outline = cells.map(cell => Point.whole(grid[cell].0, grid[cell].1))
       expect verdict(outline).ends_with("corners") == is_simple
     }
+  }
+}
+
+type Cell = (Int, Int)
+
+fn cross(a: Cell, b: Cell) -> Int { a.0 * b.1 - a.1 * b.0 }
+fn minus(a: Cell, b: Cell) -> Cell { (a.0 - b.0, a.1 - b.1) }
+
+// Solves for where the two edges' lines meet. Returns 2 if the edges share more than one point.
+fn solve_shared_points(a: Cell, b: Cell, c: Cell, d: Cell) -> Int {
+  (first, second, gap) = (minus(b, a), minus(d, c), minus(c, a))
+  whole = cross(first, second)
+  if whole != 0 {
+    alongs = [cross(gap, second), cross(gap, first)]
+    return if alongs.all(along => 0 <= along * whole.sign() <= whole.abs()) { 1 } else { 0 }
+  }
+
+  if cross(gap, first) != 0 { return 0 }
+  along = [a, b, c, d].map(cell => cell.0 * first.0 + cell.1 * first.1)
+  1 + (min(along[1], max(along[2], along[3])) - max(along[0], min(along[2], along[3]))).sign()
+}
+
+// Tries every pair of edges, in order.
+fn model_verdict(cells: [Cell]) -> Text {
+  count = cells.size
+  for i in 0..count {
+    for j in i + 1..count {
+      allowed = if j == i + 1 or j - i == count - 1 { 1 } else { 0 }
+      if solve_shared_points(cells[i], cells[i + 1], cells[j], cells[(j + 1) % count]) != allowed {
+        return "{i}-{i + 1} meets {j}-{(j + 1) % count}"
+      }
+    }
+  }
+
+  "{count} corners"
+}
+
+// Each try adds a corner to a sound outline, so it's long enough for the index to branch, and has
+// few crossings to be found by. The frames take it to where floats can't tell its corners apart.
+test "long outlines are judged as trying every pair of edges does, at any scale" (seed: u64) {
+  var rng = random.new(seed), cells: List<Cell> = [(0, 0), (9, 0), (9, 9), (0, 9)]
+  huge = "1" + "0".repeat(400)
+  frames: List<(Text, Text)> = [
+    ("1", "0"),
+    ("1/3", "-1/7"),
+    ("1/3", huge[..17]),
+    ("1/{huge}", "0"),
+    (huge, "0"),
+  ]
+  (scale, shift) = frames[rng.below(frames.size)]
+  frame = Transform.scale(number(scale), number(scale))
+    .then(Transform.shift(number(shift), number(shift)))
+
+  for _ in 0..120 {
+    at = rng.below(cells.size)
+    corner = (cells[at].0 + rng.below(7) - 3, cells[at].1 + rng.below(7) - 3)
+    if corner == cells[at] or corner == cells[(at + 1) % cells.size] { continue }
+
+    var longer = copy cells
+    longer.insert(at + 1, corner)
+    expected = model_verdict(longer)
+    expect verdict(longer.map(((x, y)) => frame.apply(Point.whole(x, y)))) == expected
+    if expected.ends_with("corners") { cells = longer }
   }
 }
 
