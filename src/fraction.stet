@@ -123,6 +123,8 @@ pub fn Fraction.reduced(self) -> Fraction {
 
 // Returns none if it isn't a whole number, or is too large.
 pub fn Fraction.to_int(self) -> Int? {
+  claim if result is some(n) { @top() == n * @bottom() }
+
   lowest = @reduced()
   if lowest.denominator.to_int() == 1 { lowest.numerator.to_int() } else { none }
 }

@@ -2,7 +2,7 @@
 import ./fraction { Fraction }
 import ./statements { Word }
 import ./survey { Problem }
-import ./transform { Transform }
+import ./transform { Transform, is_on_unit_circle, one, zero }
 
 pub fn read_number(text: Str, line: Int) -> Fraction {
   Fraction.parse(text)
@@ -23,10 +23,40 @@ pub fn read_steps(words: [Word], line: Int) -> Transform {
 const expected_step = "expected a step: same, shift X Y, scale S, scale X Y, rotate DEGREES, "
   + "rotate COS SIN, shear X Y or matrix A B C D E F, with 'then' between steps"
 
+const minus_one = Fraction.whole(-1)
+
+// The table of steps in README.md.
+spec fn is_step(name: Str, numbers: [Fraction], transform: Transform) -> Bool {
+  match (name, numbers) {
+    ("same", []) => transform.is_matrix(one, zero, zero, zero, one, zero)
+    ("shift", [x, y]) => transform.is_matrix(one, zero, x, zero, one, y)
+    ("scale", [both]) => transform.is_matrix(both, zero, zero, zero, both, zero)
+    ("scale", [x, y]) => transform.is_matrix(x, zero, zero, zero, y, zero)
+    ("shear", [x, y]) => transform.is_matrix(one, x, zero, y, one, zero)
+    ("matrix", [a, b, c, d, e, f]) => transform.is_matrix(a, b, c, d, e, f)
+    ("rotate", [cosine, sine]) =>
+      is_on_unit_circle(cosine, sine) and transform.is_rotation(cosine, sine)
+    ("rotate", [degrees]) => is_quarter_turn(degrees, transform)
+    else => false
+  }
+}
+
+spec fn is_quarter_turn(degrees: Fraction, transform: Transform) -> Bool {
+  angle = degrees.top().floor_mod(360 * degrees.bottom())
+  (angle == 0 and transform.is_rotation(one, zero))
+    or (angle == 90 * degrees.bottom() and transform.is_rotation(zero, one))
+    or (angle == 180 * degrees.bottom() and transform.is_rotation(minus_one, zero))
+    or (angle == 270 * degrees.bottom() and transform.is_rotation(zero, minus_one))
+}
+
 fn read_step(name: Word, operands: [Word]) -> Transform {
-  line = name.line
-  numbers = operands.map(word => read_number(word.text, word.line))
-  match (name.text, numbers[..]) {
+  step_transform(name.text, operands.map(word => read_number(word.text, word.line)), name.line)
+}
+
+fn step_transform(name: Str, numbers: [Fraction], line: Int) -> Transform {
+  claim if succeeds { is_step(name, numbers, result) }
+
+  match (name, numbers) {
     ("same", []) => Transform.identity()
     ("shift", [x, y]) => Transform.shift(x, y)
     ("scale", [both]) => Transform.scale(both, both)
@@ -49,6 +79,8 @@ fn read_step(name: Word, operands: [Word]) -> Transform {
 
 // Returns none unless the angle is a multiple of 90 degrees.
 fn quarter_turns(degrees: Fraction) -> Transform? {
+  claim if result is some(turn) { is_quarter_turn(degrees, turn) }
+
   (cosine, sine) = match try within_one_turn(degrees).to_int() {
     0 => (1, 0)
     90 => (0, 1)
@@ -62,6 +94,9 @@ fn quarter_turns(degrees: Fraction) -> Transform? {
 
 // Returns the same angle, from 0 up to 360 degrees.
 fn within_one_turn(degrees: Fraction) -> Fraction {
+  claim result.top() == degrees.top().floor_mod(360 * degrees.bottom())
+  claim result.bottom() == degrees.bottom()
+
   full_turn = degrees.denominator.mul_int(360)
   division = degrees.numerator.div_rem_floor(full_turn) else panic("a denominator isn't zero")
   Fraction { numerator: division.remainder, denominator: degrees.denominator }

@@ -12,6 +12,25 @@ pub data Row { x: Integer, y: Integer, shift: Integer }
 pub data Transform { new_x: Row, new_y: Row, denominator: Integer }
   where not denominator.negative and not denominator.is_zero()
 
+// Whether it takes (x, y) to (a x + b y + c, d x + e y + f).
+pub spec fn Transform.is_matrix(
+  self,
+  a: Fraction,
+  b: Fraction,
+  c: Fraction,
+  d: Fraction,
+  e: Fraction,
+  f: Fraction,
+) -> Bool {
+  @new_x.holds(@denominator.value(), a, b, c) and @new_y.holds(@denominator.value(), d, e, f)
+}
+
+spec fn Row.holds(self, denominator: Int, x: Fraction, y: Fraction, shift: Fraction) -> Bool {
+  x.is_ratio(@x.value(), denominator)
+    and y.is_ratio(@y.value(), denominator)
+    and shift.is_ratio(@shift.value(), denominator)
+}
+
 fn Row.at(self, x: Integer, y: Integer, denominator: Integer) -> Integer {
   @x.mul(x).add(@y.mul(y)).add(@shift.mul(denominator))
 }
@@ -40,6 +59,8 @@ fn Row.after(self, first: Transform) -> Row {
 
 // Returns the row's three coefficients over one denominator, and that denominator.
 fn common_row(x: Fraction, y: Fraction, shift: Fraction) -> (Row, Integer) {
+  claim result.0.holds(result.1.value(), x, y, shift)
+
   row = Row {
     x: x.numerator.mul(y.denominator).mul(shift.denominator),
     y: y.numerator.mul(x.denominator).mul(shift.denominator),
@@ -58,19 +79,29 @@ pub fn Transform.matrix(
   e: Fraction,
   f: Fraction,
 ) -> Transform {
+  claim result.is_matrix(a, b, c, d, e, f)
+
   (new_x, x_denominator) = common_row(a, b, c)
   (new_y, y_denominator) = common_row(d, e, f)
-  Transform {
+  unreduced = Transform {
     new_x: new_x.times(y_denominator),
     new_y: new_y.times(x_denominator),
     denominator: x_denominator.mul(y_denominator),
-  }.reduced()
+  }
+
+  lowest = unreduced.reduced()
+  proof same_coefficients(unreduced, lowest, a, b, c, d, e, f)
+  lowest
 }
 
-const zero = Fraction.whole(0)
-const one = Fraction.whole(1)
+pub const zero = Fraction.whole(0)
+pub const one = Fraction.whole(1)
 
-pub fn Transform.identity() -> Transform { Transform.scale(one, one) }
+pub fn Transform.identity() -> Transform {
+  claim result.is_matrix(one, zero, zero, zero, one, zero)
+
+  Transform.scale(one, one)
+}
 
 pub fn Transform.shift(x: Fraction, y: Fraction) -> Transform {
   Transform.matrix(one, zero, x, zero, one, y)
@@ -84,10 +115,30 @@ pub fn Transform.shear(x: Fraction, y: Fraction) -> Transform {
   Transform.matrix(one, x, zero, y, one, zero)
 }
 
+pub spec fn is_on_unit_circle(cosine: Fraction, sine: Fraction) -> Bool {
+  (x, y) = (cosine.top() * sine.bottom(), sine.top() * cosine.bottom())
+  radius = cosine.bottom() * sine.bottom()
+  x * x + y * y == radius * radius
+}
+
+// Whether it takes (x, y) to (cosine x - sine y, sine x + cosine y).
+pub spec fn Transform.is_rotation(self, cosine: Fraction, sine: Fraction) -> Bool {
+  cosine.is_ratio(@new_x.x.value(), @denominator.value())
+    and sine.is_ratio(-@new_x.y.value(), @denominator.value())
+    and @new_x.shift.value() == 0
+    and @new_y.holds(@denominator.value(), sine, cosine, zero)
+}
+
 // Turns about the origin, from the x axis toward the y axis. Returns none unless the squares of the
 // cosine and the sine add up to exactly 1, since anything else would change areas.
 pub fn Transform.rotation(cosine: Fraction, sine: Fraction) -> Transform? {
-  if not cosine.mul(cosine).add(sine.mul(sine)).equals(one) { return none }
+  claim (result is not none) == is_on_unit_circle(cosine, sine)
+  claim if result is some(turn) { turn.is_rotation(cosine, sine) }
+
+  (across, down) = (cosine.mul(cosine), sine.mul(sine))
+  total = across.add(down)
+  proof squares_add_up(cosine, sine, across, down, total)
+  if not total.equals(one) { return none }
   Transform.matrix(cosine, sine.neg(), zero, sine, cosine, zero)
 }
 

@@ -33,6 +33,17 @@ pub proof fn no_dispute_is_missed(a: Transform, b: Transform, point: Point) {
   same_matrices_agree(a.model(), b.model(), coordinates(point))
 }
 
+// A rotation that's accepted changes no area, since its determinant is exactly 1.
+pub proof fn rotation_keeps_areas(turn: Transform, cosine: Fraction, sine: Fraction) {
+  require is_on_unit_circle(cosine, sine), turn.is_rotation(cosine, sine)
+  claim determinant_of(turn.model()) == turn.denominator.value() * turn.denominator.value()
+
+  (matrix, c, s) = (turn.model(), cosine.bottom(), sine.bottom())
+  prove matrix.middle.y == matrix.top.x by { cancel(matrix.middle.y, matrix.top.x, c) }
+  prove matrix.middle.x == -matrix.top.y by { cancel(matrix.middle.x, -matrix.top.y, s) }
+  unit_circle_scales(cosine.top(), c, sine.top(), s, matrix.top.x, matrix.middle.x, matrix.w)
+}
+
 // In the model, a point is (x / w, y / w), and a transform is a matrix of whole numbers.
 spec data Vector { x: Int, y: Int, w: Int }
 spec data Matrix { top: Vector, middle: Vector, w: Int }
@@ -51,6 +62,10 @@ spec fn dot(a: Vector, b: Vector) -> Int { a.x * b.x + a.y * b.y + a.w * b.w }
 
 spec fn image(matrix: Matrix, point: Vector) -> Vector {
   Vector { x: dot(matrix.top, point), y: dot(matrix.middle, point), w: matrix.w * point.w }
+}
+
+spec fn determinant_of(matrix: Matrix) -> Int {
+  matrix.top.x * matrix.middle.y - matrix.top.y * matrix.middle.x
 }
 
 spec fn row_product(first: Matrix, row: Vector) -> Vector {
@@ -128,4 +143,72 @@ proof fn three_points_settle(a: Matrix, b: Matrix, origin: Vector, across: Vecto
 proof fn same_matrices_agree(a: Matrix, b: Matrix, point: Vector) {
   require is_same(a, b)
   claim is_same_place(image(a, point), image(b, point))
+}
+
+proof fn cancel(a: Int, b: Int, factor: Int) {
+  require factor != 0, a * factor == b * factor
+  claim a == b
+}
+
+// If a / a_w is b / b_w, and that is c / c_w, then the first is the last.
+proof fn ratios_chain(a: Int, a_w: Int, b: Int, b_w: Int, c: Int, c_w: Int) {
+  require b_w != 0, a * b_w == b * a_w, b * c_w == c * b_w
+  claim a * c_w == c * a_w
+
+  cancel(a * c_w, c * a_w, b_w)
+}
+
+proof fn same_coefficients(
+  given: Transform,
+  other: Transform,
+  a: Fraction,
+  b: Fraction,
+  c: Fraction,
+  d: Fraction,
+  e: Fraction,
+  f: Fraction,
+) {
+  require given.is_matrix(a, b, c, d, e, f), is_same(other.model(), given.model())
+  claim other.is_matrix(a, b, c, d, e, f)
+
+  (p, q) = (given.model(), other.model())
+  ratios_chain(a.top(), a.bottom(), p.top.x, p.w, q.top.x, q.w)
+  ratios_chain(b.top(), b.bottom(), p.top.y, p.w, q.top.y, q.w)
+  ratios_chain(c.top(), c.bottom(), p.top.w, p.w, q.top.w, q.w)
+  ratios_chain(d.top(), d.bottom(), p.middle.x, p.w, q.middle.x, q.w)
+  ratios_chain(e.top(), e.bottom(), p.middle.y, p.w, q.middle.y, q.w)
+  ratios_chain(f.top(), f.bottom(), p.middle.w, p.w, q.middle.w, q.w)
+}
+
+proof fn squares_add_up(
+  cosine: Fraction,
+  sine: Fraction,
+  across: Fraction,
+  down: Fraction,
+  total: Fraction,
+) {
+  require across.is_ratio(cosine.top() * cosine.top(), cosine.bottom() * cosine.bottom())
+  require down.is_ratio(sine.top() * sine.top(), sine.bottom() * sine.bottom())
+  require total.is_ratio(
+    across.top() * down.bottom() + down.top() * across.bottom(),
+    across.bottom() * down.bottom(),
+  )
+  claim (total.top() == total.bottom()) == is_on_unit_circle(cosine, sine)
+
+  (x, y) = (cosine.top() * sine.bottom(), sine.top() * cosine.bottom())
+  radius = cosine.bottom() * sine.bottom()
+  (sum, sum_w) =
+    (across.top() * down.bottom() + down.top() * across.bottom(), across.bottom() * down.bottom())
+  ratios_chain(total.top(), total.bottom(), sum, sum_w, x * x + y * y, radius * radius)
+  if total.top() == total.bottom() { cancel(x * x + y * y, radius * radius, total.bottom()) }
+  if is_on_unit_circle(cosine, sine) { cancel(total.top(), total.bottom(), radius * radius) }
+}
+
+// If (a / a_w, b / b_w) is on the unit circle, and is (x / w, y / w), then so is that.
+proof fn unit_circle_scales(a: Int, a_w: Int, b: Int, b_w: Int, x: Int, y: Int, w: Int) {
+  require a_w != 0, b_w != 0, a * w == x * a_w, b * w == y * b_w
+  require (a * b_w) * (a * b_w) + (b * a_w) * (b * a_w) == (a_w * b_w) * (a_w * b_w)
+  claim x * x + y * y == w * w
+
+  cancel(x * x + y * y, w * w, (a_w * b_w) * (a_w * b_w))
 }
