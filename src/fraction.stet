@@ -195,3 +195,16 @@ pub Fraction is Shown {
     "{lowest.numerator}/{lowest.denominator}"
   }
 }
+
+pub proof fn cancel(a: Int, b: Int, factor: Int) {
+  require factor != 0, a * factor == b * factor
+  claim a == b
+}
+
+// If a / a_w is b / b_w, and that is c / c_w, then the first is the last.
+pub proof fn ratios_chain(a: Int, a_w: Int, b: Int, b_w: Int, c: Int, c_w: Int) {
+  require b_w != 0, a * b_w == b * a_w, b * c_w == c * b_w
+  claim a * c_w == c * a_w
+
+  cancel(a * c_w, c * a_w, b_w)
+}

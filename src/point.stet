@@ -1,6 +1,6 @@
 // Points with exact coordinates.
 import big { Integer }
-import ./fraction { Fraction }
+import ./fraction { Fraction, ratios_chain }
 
 // The point (x / denominator, y / denominator). With one denominator for both coordinates, the
 // geometry needs only whole numbers. It isn't reduced, so compare points with `equals`.
@@ -32,6 +32,30 @@ pub fn Point.exact_y(self) -> Fraction { Fraction { numerator: @y, denominator: 
 pub spec fn coincide(p: Point, q: Point) -> Bool {
   p.x.value() * q.denominator.value() == q.x.value() * p.denominator.value()
     and p.y.value() * q.denominator.value() == q.y.value() * p.denominator.value()
+}
+
+// In claims, the point (x / w, y / w). Its numbers have no limit.
+pub spec data Place { x: Int, y: Int, w: Int } where w != 0
+
+pub spec fn Point.place(self) -> Place {
+  Place { x: @x.value(), y: @y.value(), w: @denominator.value() }
+}
+
+pub spec fn Place.is_at(self, other: Place) -> Bool {
+  opaque
+  @x * other.w == other.x * @w and @y * other.w == other.y * @w
+}
+
+pub proof fn is_at_itself(p: Place) { claim p.is_at(p) }
+
+pub proof fn is_at_both_ways(p: Place, q: Place) { claim p.is_at(q) == q.is_at(p) }
+
+pub proof fn is_at_carries_on(p: Place, q: Place, r: Place) {
+  require p.is_at(q), q.is_at(r)
+  claim p.is_at(r)
+
+  ratios_chain(p.x, p.w, q.x, q.w, r.x, r.w)
+  ratios_chain(p.y, p.w, q.y, q.w, r.y, r.w)
 }
 
 pub fn Point.equals(self, other: Point) -> Bool {

@@ -11,13 +11,12 @@ pub fn read_number(text: Str, line: Int) -> Fraction {
 
 // The steps apply from left to right.
 pub fn read_steps(words: [Word], line: Int) -> Transform {
-  var whole = Transform.identity()
-  for step in words.split_where(word => word.text == "then") {
+  steps = words.split_where(word => word.text == "then").map(step => {
     name = step.first() else fail Problem { line, message: expected_step }
-    whole = whole.then(read_step(name, step[1..]))
-  }
+    read_step(name, step[1..])
+  })
 
-  whole
+  Transform.in_turn(steps)
 }
 
 const expected_step = "expected a step: same, shift X Y, scale S, scale X Y, rotate DEGREES, "

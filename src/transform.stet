@@ -1,9 +1,9 @@
 // Affine transforms with exact coefficients.
 import big { Integer }
-import ./fraction { Fraction, divide_exactly }
-import ./point { Point, coincide }
+import ./fraction { Fraction, cancel, divide_exactly, ratios_chain }
+import ./point { Place, Point, coincide, is_at_both_ways, is_at_carries_on, is_at_itself }
 
-part proofs/transform
+part proofs/transform, proofs/places
 
 // One row of a transform, which gives one coordinate as `x * point.x + y * point.y + shift`.
 pub data Row { x: Integer, y: Integer, shift: Integer }
@@ -11,6 +11,47 @@ pub data Row { x: Integer, y: Integer, shift: Integer }
 // Six fractions over one denominator. A transform may be singular, and then has no inverse.
 pub data Transform { new_x: Row, new_y: Row, denominator: Integer }
   where not denominator.negative and not denominator.is_zero()
+
+// Where the transform takes a place.
+pub spec fn Transform.moved(self, place: Place) -> Place {
+  opaque
+  Place {
+    x: @new_x.x.value() * place.x + @new_x.y.value() * place.y + @new_x.shift.value() * place.w,
+    y: @new_y.x.value() * place.x + @new_y.y.value() * place.y + @new_y.shift.value() * place.w,
+    w: @denominator.value() * place.w,
+  }
+}
+
+// The place that the transform takes to this one, as `moving_back_undoes` proves.
+pub spec fn Transform.moved_back(self, place: Place) -> Place {
+  opaque
+  if not @is_invertible() { return place }
+  back = image(adjugate(@model(), 1), Vector { x: place.x, y: place.y, w: place.w })
+  Place { x: back.x, y: back.y, w: back.w }
+}
+
+pub spec fn Transform.is_invertible(self) -> Bool { determinant_of(@model()) != 0 }
+
+pub spec fn Transform.moves_nothing(self) -> Bool {
+  opaque
+  every place: Place { @moved(place).is_at(place) }
+}
+
+pub spec fn Transform.undoes(self, other: Transform) -> Bool {
+  opaque
+  every place: Place { @moved(place).is_at(other.moved_back(place)) }
+}
+
+pub spec fn Transform.agrees_with(self, other: Transform) -> Bool {
+  opaque
+  every place: Place { @moved(place).is_at(other.moved(place)) }
+}
+
+// Whether it takes every place where `first` and then `next` do.
+pub spec fn Transform.is_chain_of(self, first: Transform, next: Transform) -> Bool {
+  opaque
+  every place: Place { @moved(place).is_at(next.moved(first.moved(place))) }
+}
 
 // Whether it takes (x, y) to (a x + b y + c, d x + e y + f).
 pub spec fn Transform.is_matrix(
@@ -99,6 +140,7 @@ pub const one = Fraction.whole(1)
 
 pub fn Transform.identity() -> Transform {
   claim result.is_matrix(one, zero, zero, zero, one, zero)
+  claim result.moves_nothing() and result.is_invertible() by { identity_stays(result) }
 
   Transform.scale(one, one)
 }
@@ -144,6 +186,7 @@ pub fn Transform.rotation(cosine: Fraction, sine: Fraction) -> Transform? {
 
 pub fn Transform.apply(self, point: Point) -> Point {
   claim coordinates(result) == image(@model(), coordinates(point))
+  claim result.place() == @moved(point.place())
 
   Point {
     x: @new_x.at(point.x, point.y, point.denominator),
@@ -172,6 +215,10 @@ fn Transform.reduced(self) -> Transform {
 // Returns the transform that applies this one, and then `next`.
 pub fn Transform.then(self, next: Transform) -> Transform {
   claim is_same(result.model(), product(@model(), next.model()))
+  claim result.is_chain_of(self, next) by { product_chains(result, self, next) }
+  claim if @is_invertible() and next.is_invertible() { result.is_invertible() } by {
+    product_is_invertible(result.model(), @model(), next.model())
+  }
 
   unreduced = Transform {
     new_x: next.new_x.after(self),
@@ -183,15 +230,53 @@ pub fn Transform.then(self, next: Transform) -> Transform {
   unreduced.reduced()
 }
 
+// Where the steps take a place, one after another from the first.
+pub spec fn moved_in_turn(steps: [Transform], place: Place) -> Place {
+  last = steps.last() else return place
+  last.moved(moved_in_turn(steps[..steps.size - 1], place))
+}
+
+pub fn Transform.in_turn(steps: [Transform]) -> Transform {
+  claim every place: Place { result.moved(place).is_at(moved_in_turn(steps, place)) }
+
+  var whole = Transform.identity()
+  for done, step in steps {
+    invariant every place: Place {
+      whole.moved(place).is_at(moved_in_turn(steps[..done], place))
+    }
+
+    longer = whole.then(step)
+    prove every place: Place {
+      longer.moved(place).is_at(step.moved(moved_in_turn(steps[..done], place)))
+    } by {
+      moves_together(step, whole.moved(place), moved_in_turn(steps[..done], place))
+      is_at_carries_on(
+        longer.moved(place),
+        step.moved(whole.moved(place)),
+        step.moved(moved_in_turn(steps[..done], place)),
+      )
+    }
+
+    whole = longer
+  }
+
+  whole
+}
+
 // The determinant, times the square of the denominator.
 fn Transform.determinant(self) -> Integer { @new_x.x.mul(@new_y.y).sub(@new_x.y.mul(@new_y.x)) }
 
 // Whether it flattens the plane onto a line or a point.
-pub fn Transform.is_singular(self) -> Bool { @determinant().is_zero() }
+pub fn Transform.is_singular(self) -> Bool {
+  claim result == not @is_invertible()
+
+  @determinant().is_zero()
+}
 
 pub fn Transform.inverse(self) -> Transform {
   require not @is_singular()
   claim is_identity(product(@model(), result.model()))
+  claim result.undoes(self) and result.is_invertible() by { inverse_is_undoing(self, result) }
 
   determinant = @determinant()
   new_x = Row {
@@ -223,6 +308,7 @@ pub fn Transform.inverse(self) -> Transform {
 pub fn Transform.disputed_point(self, other: Transform) -> Point? {
   claim if result is some(point) { not coincide(@apply(point), other.apply(point)) }
   claim if result is none { is_same(@model(), other.model()) }
+  claim if result is none { @agrees_with(other) } by { same_matrices_move_alike(self, other) }
 
   // Three points that aren't in a line settle an affine transform.
   (origin, across, down) = (Point.whole(0, 0), Point.whole(1, 0), Point.whole(0, 1))

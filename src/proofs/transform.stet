@@ -145,19 +145,6 @@ proof fn same_matrices_agree(a: Matrix, b: Matrix, point: Vector) {
   claim is_same_place(image(a, point), image(b, point))
 }
 
-proof fn cancel(a: Int, b: Int, factor: Int) {
-  require factor != 0, a * factor == b * factor
-  claim a == b
-}
-
-// If a / a_w is b / b_w, and that is c / c_w, then the first is the last.
-proof fn ratios_chain(a: Int, a_w: Int, b: Int, b_w: Int, c: Int, c_w: Int) {
-  require b_w != 0, a * b_w == b * a_w, b * c_w == c * b_w
-  claim a * c_w == c * a_w
-
-  cancel(a * c_w, c * a_w, b_w)
-}
-
 proof fn same_coefficients(
   given: Transform,
   other: Transform,

@@ -1,0 +1,118 @@
+// Restates what's proved about matrices in terms of where places land, for other modules' proofs.
+part of transform
+
+spec fn vector(place: Place) -> Vector { Vector { x: place.x, y: place.y, w: place.w } }
+
+proof fn moved_is_image(transform: Transform, place: Place) {
+  claim vector(transform.moved(place)) == image(transform.model(), vector(place))
+}
+
+proof fn images_stay_together(matrix: Matrix, p: Vector, q: Vector) {
+  require is_same_place(p, q)
+  claim is_same_place(image(matrix, p), image(matrix, q))
+}
+
+// It doesn't matter how a place is written.
+pub proof fn moves_together(transform: Transform, p: Place, q: Place) {
+  require p.is_at(q)
+  claim transform.moved(p).is_at(transform.moved(q))
+  claim transform.moved_back(p).is_at(transform.moved_back(q))
+
+  moved_is_image(transform, p)
+  moved_is_image(transform, q)
+  images_stay_together(transform.model(), vector(p), vector(q))
+  images_stay_together(adjugate(transform.model(), 1), vector(p), vector(q))
+}
+
+proof fn adjugate_is_undone(matrix: Matrix) {
+  claim is_identity(product(adjugate(matrix, 1), matrix))
+}
+
+pub proof fn moving_back_undoes(transform: Transform, place: Place) {
+  require transform.is_invertible()
+  claim transform.moved_back(transform.moved(place)).is_at(place)
+  claim transform.moved(transform.moved_back(place)).is_at(place)
+
+  (there, back) = (transform.model(), adjugate(transform.model(), 1))
+  moved_is_image(transform, place)
+  moved_is_image(transform, transform.moved_back(place))
+  adjugate_undoes(there, 1)
+  image_of_product(there, back, vector(place))
+  identity_moves_nothing(product(there, back), vector(place))
+  adjugate_is_undone(there)
+  image_of_product(back, there, vector(place))
+  identity_moves_nothing(product(back, there), vector(place))
+}
+
+proof fn identity_stays(transform: Transform) {
+  require transform.is_matrix(one, zero, zero, zero, one, zero)
+  claim transform.moves_nothing() and transform.is_invertible()
+
+  prove is_identity(transform.model())
+  prove every place: Place { transform.moved(place).is_at(place) } by {
+    moved_is_image(transform, place)
+    identity_moves_nothing(transform.model(), vector(place))
+  }
+}
+
+proof fn same_matrices_move_alike(a: Transform, b: Transform) {
+  require is_same(a.model(), b.model())
+  claim a.agrees_with(b)
+
+  prove every place: Place { a.moved(place).is_at(b.moved(place)) } by {
+    moved_is_image(a, place)
+    moved_is_image(b, place)
+    same_matrices_agree(a.model(), b.model(), vector(place))
+  }
+}
+
+proof fn product_chains(whole: Transform, first: Transform, next: Transform) {
+  require is_same(whole.model(), product(first.model(), next.model()))
+  claim whole.is_chain_of(first, next)
+
+  prove every place: Place { whole.moved(place).is_at(next.moved(first.moved(place))) } by {
+    moved_is_image(whole, place)
+    moved_is_image(first, place)
+    moved_is_image(next, first.moved(place))
+    same_matrices_agree(whole.model(), product(first.model(), next.model()), vector(place))
+    image_of_product(first.model(), next.model(), vector(place))
+  }
+}
+
+proof fn determinants_multiply(first: Matrix, next: Matrix) {
+  claim determinant_of(product(first, next)) == determinant_of(first) * determinant_of(next)
+}
+
+proof fn same_determinant(a: Matrix, b: Matrix) {
+  require is_same(a, b)
+  claim determinant_of(a) * b.w * b.w == determinant_of(b) * a.w * a.w
+}
+
+proof fn product_is_invertible(whole: Matrix, first: Matrix, next: Matrix) {
+  require is_same(whole, product(first, next)), whole.w != 0
+  require determinant_of(first) != 0, determinant_of(next) != 0
+  claim determinant_of(whole) != 0
+
+  determinants_multiply(first, next)
+  same_determinant(whole, product(first, next))
+}
+
+proof fn inverse_is_undoing(transform: Transform, inverse: Transform) {
+  require transform.is_invertible(), is_identity(product(transform.model(), inverse.model()))
+  claim inverse.undoes(transform) and inverse.is_invertible()
+
+  determinants_multiply(transform.model(), inverse.model())
+  prove every place: Place { inverse.moved(place).is_at(transform.moved_back(place)) } by {
+    back = transform.moved_back(place)
+    again = transform.moved(back)
+    moving_back_undoes(transform, place)
+    is_at_both_ways(again, place)
+    moves_together(inverse, place, again)
+    moved_is_image(transform, back)
+    moved_is_image(inverse, again)
+    image_of_product(transform.model(), inverse.model(), vector(back))
+    identity_moves_nothing(product(transform.model(), inverse.model()), vector(back))
+    prove inverse.moved(again).is_at(back)
+    is_at_carries_on(inverse.moved(place), inverse.moved(again), back)
+  }
+}
