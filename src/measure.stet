@@ -1,9 +1,10 @@
 // Works out a survey's areas, by layer and kind of damage.
 import ./area { covered_area }
+import ./chain { Chain }
 import ./fraction { Fraction }
 import ./loops { Loop }
-import ./placement { Alignment, Placement, is_calibrated_chain }
-import ./polygon { Flaw, Polygon }
+import ./placement { Alignment, Placement, follows, is_calibrated_chain }
+import ./polygon { Flaw, Polygon, corners_of }
 import ./survey { Outline, Survey }
 
 // A measured outline is in the reference layer's pixels.
@@ -33,15 +34,25 @@ pub data Findings {
   rows: List<Row>,
 }
 
+// Whether the polygon is the outline, with each corner just where the chain's registrations take
+// it.
+spec fn is_carried_by(survey: Survey, chain: Chain, outline: Outline, polygon: Polygon) -> Bool {
+  corners = corners_of(outline.points)
+  polygon.corners.size == corners.size and every at, corner in corners {
+    polygon.corners[at].place().is_at(chain.landing(survey, corner.place()))
+  }
+}
+
 pub fn measure(survey: Survey) -> Findings {
   claim every row in result.rows { row.figure.suits(row.measured_count, row.outline_count) }
 
-  // Nothing is measured through an uncalibrated view.
+  // Nothing is measured through an uncalibrated view, and nothing drifts on its way.
   claim result.verdicts.size == survey.outlines.size
   claim every at, outline in survey.outlines {
-    if result.verdicts[at] is :measured(_) {
+    if result.verdicts[at] is :measured(polygon) {
       result.placements.get(outline.layer) is some(:aligned(chain, _))
         and is_calibrated_chain(survey, outline.layer, chain)
+        and is_carried_by(survey, chain, outline, polygon)
     }
   }
 

@@ -1,6 +1,8 @@
 // Decides whether a layer may be measured, and if not, why.
-import ./forest { Chain, Forest }
+import ./chain { Chain }
+import ./forest { Forest }
 import ./loops { Blocks, Loop, find_loops }
+import ./point { Place }
 import ./survey { Survey }
 import ./transform { Transform }
 
@@ -23,6 +25,11 @@ pub spec fn is_calibrated_chain(survey: Survey, layer: Int, chain: Chain) -> Boo
     }
 }
 
+// Whether the transform takes every place just where the chain's registrations do.
+pub spec fn follows(survey: Survey, transform: Transform, chain: Chain) -> Bool {
+  every place: Place { transform.moved(place).is_at(chain.landing(survey, place)) }
+}
+
 pub type Alignment {
   pub readonly loops: List<Loop>,
   pub readonly forest: Forest,
@@ -42,6 +49,7 @@ pub fn Alignment.new(survey: Survey) -> Alignment {
 
 pub fn Alignment.place(self, layer: Size) -> Placement {
   claim if result is :aligned(used, _) { is_calibrated_chain(@forest.survey, layer, used) }
+  claim if result is :aligned(used, transform) { follows(@forest.survey, transform, used) }
 
   survey = @forest.survey
   chain = @forest.chain(layer)

@@ -1,6 +1,6 @@
 // Outlines that are known not to cross or touch themselves.
 import ./bounds { Bounds, Index }
-import ./point { Point, turn }
+import ./point { Point, coincide, turn }
 import ./transform { Transform }
 
 // Only this module can make one, so an outline can't be measured without having been checked.
@@ -11,11 +11,26 @@ pub data Edge { from: Size, to: Size }
 
 pub type Flaw = too_few_corners | crossing(Edge, Edge)
 
+spec fn is_corner(points: [Point], at: Int) -> Bool {
+  0 <= at < points.size and not coincide(points[at], points[(at + 1) % points.size])
+}
+
+// The points in order, without those that the next one repeats.
+pub spec fn corners_of(points: [Point]) -> [Point] {
+  range_list(0, points.size).filter_map(at => if is_corner(points, at) { points[at] } else { none })
+}
+
 // The last point is joined to the first. A point that repeats the one before it is ignored, and so
 // is a last point that repeats the first.
 pub fn Polygon.new(points: [Point]) -> Polygon {
+  claim if succeeds { result.corners == corners_of(points) }
+
   var edges = List<Edge>()
   for from, point in points {
+    invariant every edge in edges { edge.from < points.size }
+    invariant edges.map(edge => points[edge.from])
+      == range_list(0, from).filter_map(at => if is_corner(points, at) { points[at] } else { none })
+
     to = (from + 1) % points.size
     if not point.equals(points[to]) { edges.push(Edge { from, to }) }
   }
@@ -32,6 +47,10 @@ pub fn Polygon.new(points: [Point]) -> Polygon {
 // A transform that isn't singular can't make an outline cross itself.
 pub fn Polygon.transformed(self, transform: Transform) -> Polygon {
   require not transform.is_singular()
+  claim result.corners.size == @corners.size
+  claim every at, corner in @corners {
+    result.corners[at].place() == transform.moved(corner.place())
+  }
 
   Polygon { corners: @corners.map(corner => transform.apply(corner)) }
 }

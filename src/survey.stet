@@ -1,6 +1,6 @@
 // What a survey file describes. Layers are referred to by their positions in `Survey.layers`.
 import ./fraction { Fraction }
-import ./point { Point }
+import ./point { Place, Point }
 import ./transform { Transform }
 
 pub data Layer { name: Text, is_calibrated: Bool, line: Int }
@@ -9,9 +9,16 @@ pub data Layer { name: Text, is_calibrated: Bool, line: Int }
 pub data Registration { from: Size, to: Size, transform: Transform, line: Int }
   where from != to and not transform.is_singular()
 
+// Where it takes a place on one of its two layers.
+pub spec fn Registration.carry(self, layer: Int, place: Place) -> Place {
+  if layer == @from { @transform.moved(place) } else { @transform.moved_back(place) }
+}
+
 // Returns the transform from one of its two layers to the other.
 pub fn Registration.transform_from(self, layer: Size) -> Transform {
   require layer == @from or layer == @to
+  claim @transform.is_invertible() and result.is_invertible()
+  claim if layer == @from { result == @transform } else { result.undoes(@transform) }
 
   if layer == @from { @transform } else { @transform.inverse() }
 }

@@ -116,3 +116,39 @@ proof fn inverse_is_undoing(transform: Transform, inverse: Transform) {
     is_at_carries_on(inverse.moved(place), inverse.moved(again), back)
   }
 }
+
+pub proof fn chain_runs_backward(
+  whole: Transform,
+  first: Transform,
+  next: Transform,
+  place: Place,
+) {
+  require first.is_invertible(), whole.is_chain_of(first, next)
+  claim next.moved(place).is_at(whole.moved(first.moved_back(place)))
+
+  back = first.moved_back(place)
+  moving_back_undoes(first, place)
+  moves_together(next, first.moved(back), place)
+  is_at_carries_on(whole.moved(back), next.moved(first.moved(back)), next.moved(place))
+  is_at_both_ways(whole.moved(back), next.moved(place))
+}
+
+// An inverse can be moved to the other side of the equation.
+pub proof fn inverse_changes_sides(
+  whole: Transform,
+  inverse: Transform,
+  first: Transform,
+  next: Transform,
+) {
+  require first.is_invertible(), inverse.undoes(first), whole.is_chain_of(inverse, next)
+  claim next.is_chain_of(first, whole)
+
+  prove every place: Place { next.moved(place).is_at(whole.moved(first.moved(place))) } by {
+    there = first.moved(place)
+    moving_back_undoes(first, place)
+    is_at_carries_on(inverse.moved(there), first.moved_back(there), place)
+    moves_together(next, inverse.moved(there), place)
+    is_at_carries_on(whole.moved(there), next.moved(inverse.moved(there)), next.moved(place))
+    is_at_both_ways(whole.moved(there), next.moved(place))
+  }
+}

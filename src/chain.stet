@@ -1,0 +1,31 @@
+// Chains of registrations, and the words that claims use for them.
+import ./point { Place }
+import ./survey { Survey }
+
+// `registrations[i]` leads from `views[i]` to `views[i + 1]`, forward or backward.
+pub data Chain { views: List<Size>, registrations: List<Size> }
+
+// Whether each step of the chain is one of the survey's registrations.
+pub spec fn Chain.is_in(self, survey: Survey) -> Bool {
+  @views.size == @registrations.size + 1 and every i in 0..@registrations.size {
+    joins(survey, @registrations[i], @views[i], @views[i + 1])
+  }
+}
+
+pub spec fn joins(survey: Survey, at: Int, a: Int, b: Int) -> Bool {
+  registration = survey.registrations.get(at) else return false
+  (registration.from == a and registration.to == b)
+    or (registration.from == b and registration.to == a)
+}
+
+// Where the chain's registrations take a place, one at a time.
+pub spec fn Chain.landing(self, survey: Survey, place: Place) -> Place {
+  @carried(survey, place, @registrations.size)
+}
+
+// The same, for just its first `count` registrations.
+pub spec fn Chain.carried(self, survey: Survey, place: Place, count: Int) -> Place {
+  if count <= 0 or count > @registrations.size or count > @views.size { return place }
+  registration = survey.registrations.get(@registrations[count - 1]) else return place
+  registration.carry(@views[count - 1], @carried(survey, place, count - 1))
+}
