@@ -29,3 +29,15 @@ pub spec fn Chain.carried(self, survey: Survey, place: Place, count: Int) -> Pla
   registration = survey.registrations.get(@registrations[count - 1]) else return place
   registration.carry(@views[count - 1], @carried(survey, place, count - 1))
 }
+
+pub spec fn Chain.leads(self, survey: Survey, from: Int, to: Int) -> Bool {
+  @is_in(survey) and @views[0] == from and @views[@registrations.size] == to
+}
+
+pub spec fn is_calibrated(survey: Survey, view: Int) -> Bool {
+  survey.layers.get(view) is some(layer) and layer.is_calibrated
+}
+
+pub spec fn uncalibrated_count(survey: Survey, views: [Size]) -> Int {
+  views.count(view => not is_calibrated(survey, view))
+}

@@ -1,6 +1,6 @@
 // Picks one chain of registrations from each layer to the reference, through as few uncalibrated
 // views as there can be. The chains make a tree. Layers with no chain make trees of their own.
-import ./chain { Chain, joins }
+import ./chain { Chain, is_calibrated, joins, uncalibrated_count }
 import ./point { Place, is_at_both_ways, is_at_carries_on, is_at_itself }
 import ./survey { Survey }
 import ./transform { Transform, chain_runs_backward, inverse_changes_sides, moves_together }
@@ -10,18 +10,25 @@ part proofs/forest
 // The first step of a layer's chain.
 data Link { registration: Size, next: Size }
 
-data Node { link: Link?, depth: Size, to_root: Transform }
+data Node { link: Link?, depth: Size, to_root: Transform, route: ProofOnly<Route> }
+
+// Where a layer's chain ends, and its cost, which is the number of uncalibrated views on it.
+pub spec data Route { root: Int, cost: Int }
 
 pub type Forest { pub readonly survey: read Survey, nodes: List<Node> }
   claim @nodes.size == @survey.layers.size
-  claim every layer, node in @nodes {
-    is_sound(
-      @survey,
-      layer,
-      node,
-      if node.link is some(link) { @nodes.get(link.next) } else { none },
-    )
+  claim every layer, node in @nodes { is_sound(@survey, layer, node, node_above(@nodes, node)) }
+  claim @nodes.get(@survey.reference.layer) is some(node) and node.link is none
+  claim every registration in @survey.registrations {
+    @nodes.get(registration.from) is some(from)
+      and @nodes.get(registration.to) is some(to)
+      and is_no_shortcut(@survey, from.route, registration.to, to.route)
+      and is_no_shortcut(@survey, to.route, registration.from, from.route)
   }
+
+pub spec fn Forest.route(self, layer: Int) -> Route {
+  if 0 <= layer < @nodes.size { @nodes[layer].route } else { Route { root: -1, cost: 0 } }
+}
 
 // Whether following the registration and then going to the root is the same as going there at once.
 pub spec fn Forest.fits(self, at: Int) -> Bool {
@@ -40,43 +47,91 @@ pub fn Forest.new(survey: Survey) -> Forest {
 
   var links = List.filled(survey.layers.size, List<Link>())
   for at, registration in survey.registrations {
+    invariant links.size == survey.layers.size and are_links_of(survey, links)
+    invariant every earlier in 0..at { is_listed(survey, links, earlier) }
+
     links[registration.from].push(Link { registration: at, next: registration.to })
     links[registration.to].push(Link { registration: at, next: registration.from })
   }
 
   var nodes: List<Node?> = List.filled(survey.layers.size, none)
   grow_tree(survey, links, survey.reference.layer, edit nodes)
+  spec first_tree = nodes
   for layer in 0..nodes.size {
+    invariant are_linked(survey, nodes) and nodes.size == first_tree.size
+    invariant keeps_tree(first_tree, nodes, survey.reference.layer)
+
     if nodes[layer] is none { grow_tree(survey, links, layer, edit nodes) }
   }
 
-  Forest { survey, nodes: nodes.map(node => node else panic("every layer is in a tree")) }
+  placed = nodes.map(node => node else panic("every layer is in a tree"))
+  prove every layer, node in placed { identical(nodes[layer], some(node)) }
+  prove survey.reference.layer < first_tree.size and first_tree[survey.reference.layer] is not none
+  Forest { survey, nodes: placed }
 }
 
 // A breadth-first search that only goes past an uncalibrated view when it has nowhere else to go.
 fn grow_tree(survey: Survey, links: [List<Link>], root: Size, edit nodes: List<Node?>) {
   proved require are_links_of(survey, links), are_linked(survey, nodes)
   proved require nodes.get(root) is not some(some(_))
-  claim are_linked(survey, nodes) and nodes.size == old nodes.size
+  claim are_linked(survey, nodes) and is_grown_from(old nodes, nodes, root)
+  claim nodes.get(root) is some(some(node)) and node.link is none
+  claim if (old nodes).all(slot => slot is none) {
+    every layer in 0..nodes.size { is_settled(survey, links, nodes, layer) }
+  }
 
-  nodes[root] = Node { link: none, depth: 0, to_root: Transform.identity() }
-  var ready = Deque<Size>(), put_off = Deque<Size>()
-  ready.push_back(root)
-  while (ready.pop_front() else put_off.pop_front()) is some(parent) {
-    invariant are_linked(survey, nodes)
+  spec var level = Route { root, cost: toll(survey, root) }
+  nodes[root] = Node {
+    link: none,
+    depth: 0,
+    to_root: Transform.identity(),
+    route: proof_only(level),
+  }
 
-    for link in links[parent] {
-      invariant are_linked(survey, nodes)
+  var queue = Queue {}
+  queue.ready.push_back(root)
+  loop {
+    invariant are_linked(survey, nodes) and is_grown_from(old nodes, nodes, root)
+    invariant nodes[root] is some(node) and node.link is none
+    invariant level.root == root and queue.is_in_order(nodes, level)
+    invariant if (old nodes).all(slot => slot is none) {
+      queue.is_frontier(survey, links, nodes, level)
+    }
 
-      layer = link.next
-      if nodes[layer] is not none { continue }
+    parent = (queue.ready.pop_front() else queue.put_off.pop_front()) else break
+    spec level = route_in(nodes, parent)
+    branch_out(survey, links[parent], parent, edit nodes, edit queue)
+  }
+}
 
-      attach(survey, parent, link, edit nodes)
-      if survey.layers[layer].is_calibrated {
-        ready.push_back(layer)
-      } else {
-        put_off.push_back(layer)
-      }
+// The layers whose links are still to be followed. The uncalibrated ones are put off.
+data Queue { ready: Deque<Size> = Deque(), put_off: Deque<Size> = Deque() }
+
+// Adds and queues each of the parent's neighbors that isn't in a tree yet.
+fn branch_out(
+  survey: Survey,
+  links: [Link],
+  parent: Size,
+  edit nodes: List<Node?>,
+  edit queue: Queue,
+) {
+  proved require every link in links { joins(survey, link.registration, parent, link.next) }
+  proved require are_linked(survey, nodes), nodes.get(parent) is some(some(_))
+  proved require queue.is_in_order(nodes, route_in(nodes, parent))
+  claim has_branched(survey, parent, old nodes, old queue, nodes, queue)
+  claim every link in links { nodes.get(link.next) is some(some(_)) }
+
+  for done, link in links {
+    invariant has_branched(survey, parent, old nodes, old queue, nodes, queue)
+    invariant every earlier in links[..done] { nodes.get(earlier.next) is some(some(_)) }
+
+    if nodes[link.next] is not none { continue }
+
+    attach(survey, parent, link, edit nodes)
+    if survey.layers[link.next].is_calibrated {
+      queue.ready.push_back(link.next)
+    } else {
+      queue.put_off.push_back(link.next)
     }
   }
 }
@@ -86,6 +141,10 @@ fn attach(survey: Survey, parent: Size, link: Link, edit nodes: List<Node?>) {
   proved require are_linked(survey, nodes), joins(survey, link.registration, parent, link.next)
   proved require link.next < nodes.size, nodes[link.next] is none
   claim are_linked(survey, nodes) and nodes.size == old nodes.size
+  claim every layer, slot in nodes { layer == link.next or identical(slot, (old nodes)[layer]) }
+  claim nodes[link.next] is some(node)
+    and (old nodes).get(parent) is some(some(above))
+    and node.route == above.route.extended(survey, link.next)
 
   above = nodes[parent] else panic("a layer is in the tree before it's queued")
   registration = survey.registrations[link.registration]
@@ -99,6 +158,7 @@ fn attach(survey: Survey, parent: Size, link: Link, edit nodes: List<Node?>) {
     link: Link { registration: link.registration, next: parent },
     depth: above.depth + 1,
     to_root,
+    route: proof_only(above.route.extended(survey, link.next)),
   }
 }
 
@@ -106,7 +166,8 @@ fn attach(survey: Survey, parent: Size, link: Link, edit nodes: List<Node?>) {
 pub fn Forest.to_root(self, layer: Size) -> Transform { @nodes[layer].to_root }
 
 pub fn Forest.chain(self, layer: Size) -> Chain {
-  claim result.is_in(@survey) and result.views[0] == layer
+  claim result.leads(@survey, layer, @route(layer).root)
+  claim uncalibrated_count(@survey, result.views) == @route(layer).cost
   claim every place: Place {
     @to_root(layer).moved(place).is_at(result.landing(@survey, place))
   } by {
@@ -116,6 +177,9 @@ pub fn Forest.chain(self, layer: Size) -> Chain {
   var views: List<Size> = [layer], registrations = List<Size>()
   while @nodes[views[views.size - 1]].link is some(link) {
     invariant every at in registrations { @fits(at) }
+    invariant views.size > 0 and @route(views[views.size - 1]).root == @route(layer).root
+    invariant uncalibrated_count(@survey, views) + @route(views[views.size - 1]).cost
+      == @route(layer).cost + toll(@survey, views[views.size - 1])
 
     views.push(link.next)
     registrations.push(link.registration)

@@ -56,6 +56,21 @@ pub fn measure(survey: Survey) -> Findings {
     }
   }
 
+  // An outline is left out only for a flaw of its own, or because its layer has to be refused.
+  claim result.placements.size == survey.layers.size
+  claim every layer, placement in result.placements {
+    if placement is :refused(refusal) { refusal.is_deserved(survey, layer) }
+  }
+
+  claim every at, outline in survey.outlines {
+    match result.verdicts[at] {
+      :flawed(flaw) => Polygon(outline.points) fails found and found == flaw
+      :layer_refused => Polygon(outline.points) succeeds
+        and result.placements.get(outline.layer) is some(:refused(_))
+      :measured(_) => Polygon(outline.points) succeeds
+    }
+  }
+
   alignment = Alignment(survey)
   placements = List.filled_by(survey.layers.size, layer => alignment.place(layer))
   verdicts = survey.outlines.map(outline => judge(outline, placements[outline.layer]))

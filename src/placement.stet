@@ -1,6 +1,6 @@
 // Decides whether a layer may be measured, and if not, why.
-import ./chain { Chain }
-import ./forest { Forest }
+import ./chain { Chain, is_calibrated, uncalibrated_count }
+import ./forest { Forest, no_chain_is_better }
 import ./loops { Blocks, Loop, find_loops }
 import ./point { Place }
 import ./survey { Survey }
@@ -30,6 +30,24 @@ pub spec fn follows(survey: Survey, transform: Transform, chain: Chain) -> Bool 
   every place: Place { transform.moved(place).is_at(chain.landing(survey, place)) }
 }
 
+pub spec fn Refusal.is_deserved(self, survey: Survey, layer: Int) -> Bool {
+  reference = survey.reference.layer
+  match self {
+    :unlinked => every chain: Chain { not chain.leads(survey, layer, reference) }
+    :uncalibrated(_, fewest) => fewest.size > 0
+      and (any chain: Chain {
+        chain.leads(survey, layer, reference)
+          and is_permutation(fewest, chain.views.filter(view => not is_calibrated(survey, view)))
+      })
+      and (every chain: Chain {
+        if chain.leads(survey, layer, reference) {
+          uncalibrated_count(survey, chain.views) >= fewest.size
+        }
+      })
+    :disputed(_) => true
+  }
+}
+
 pub type Alignment {
   pub readonly loops: List<Loop>,
   pub readonly forest: Forest,
@@ -50,6 +68,16 @@ pub fn Alignment.new(survey: Survey) -> Alignment {
 pub fn Alignment.place(self, layer: Size) -> Placement {
   claim if result is :aligned(used, _) { is_calibrated_chain(@forest.survey, layer, used) }
   claim if result is :aligned(used, transform) { follows(@forest.survey, transform, used) }
+  claim if result is :refused(refusal) { refusal.is_deserved(@forest.survey, layer) }
+
+  prove every other: Chain {
+    if other.leads(@forest.survey, layer, @forest.survey.reference.layer) {
+      @forest.route(layer).root == @forest.survey.reference.layer
+        and @forest.route(layer).cost <= uncalibrated_count(@forest.survey, other.views)
+    }
+  } by {
+    no_chain_is_better(@forest, other, 0)
+  }
 
   survey = @forest.survey
   chain = @forest.chain(layer)
@@ -57,6 +85,9 @@ pub fn Alignment.place(self, layer: Size) -> Placement {
 
   // No chain has fewer uncalibrated views than the forest's, so if it has one, they all do.
   fewest = chain.views.filter(view => not survey.layers[view].is_calibrated)
+  prove every view in chain.views { view < survey.layers.size }
+  prove fewest == chain.views.filter(view => not is_calibrated(survey, view))
+  prove fewest.size == uncalibrated_count(survey, chain.views)
   if not fewest.is_empty() {
     return :refused(:uncalibrated(@uncalibrated_views(chain), fewest.sorted()))
   }
