@@ -5,6 +5,29 @@ import ./survey { Survey }
 // `registrations[i]` leads from `views[i]` to `views[i + 1]`, forward or backward.
 pub data Chain { views: List<Size>, registrations: List<Size> }
 
+pub fn Chain.at(layer: Size) -> Chain { Chain { views: [layer], registrations: [] } }
+
+pub fn Chain.end(self) -> Size { @views[@views.size - 1] }
+
+pub fn Chain.extend(edit self, registration: Size, next: Size) {
+  @views.push(next)
+  @registrations.push(registration)
+}
+
+// Goes on backward along another chain that has the same end.
+pub fn Chain.then_back_along(self, other: Chain) -> Chain {
+  claim every survey: Survey {
+    if @is_in(survey) and other.is_in(survey) and @end() == other.end() {
+      result.leads(survey, @views[0], other.views[0])
+    }
+  }
+
+  Chain {
+    views: @views + other.views[..other.views.size - 1].reversed(),
+    registrations: @registrations + other.registrations.reversed(),
+  }
+}
+
 // Whether each step of the chain is one of the survey's registrations.
 pub spec fn Chain.is_in(self, survey: Survey) -> Bool {
   @views.size == @registrations.size + 1 and every i in 0..@registrations.size {
@@ -40,4 +63,9 @@ pub spec fn is_calibrated(survey: Survey, view: Int) -> Bool {
 
 pub spec fn uncalibrated_count(survey: Survey, views: [Size]) -> Int {
   views.count(view => not is_calibrated(survey, view))
+}
+
+// Whether the two chains take every place to the same one.
+pub spec fn Chain.agrees_with(self, survey: Survey, other: Chain) -> Bool {
+  every place: Place { @landing(survey, place).is_at(other.landing(survey, place)) }
 }

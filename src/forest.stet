@@ -3,7 +3,10 @@
 import ./chain { Chain, is_calibrated, joins, uncalibrated_count }
 import ./point { Place, is_at_both_ways, is_at_carries_on, is_at_itself }
 import ./survey { Survey }
-import ./transform { Transform, chain_runs_backward, inverse_changes_sides, moves_together }
+import ./transform {
+  Transform, chain_runs_backward, inverse_cancels, inverse_changes_sides, moves_apart,
+  moves_together,
+}
 
 part proofs/forest
 
@@ -30,16 +33,35 @@ pub spec fn Forest.route(self, layer: Int) -> Route {
   if 0 <= layer < @nodes.size { @nodes[layer].route } else { Route { root: -1, cost: 0 } }
 }
 
-// Whether following the registration and then going to the root is the same as going there at once.
+// Whether the registration is the first step of some layer's chain.
+pub spec fn Forest.is_link(self, at: Int) -> Bool {
+  registration = @survey.registrations.get(at) else return false
+  @climbs(registration.from, at, registration.to) or @climbs(registration.to, at, registration.from)
+}
+
+spec fn Forest.climbs(self, layer: Int, at: Int, next: Int) -> Bool {
+  @nodes.get(layer) is some(node)
+    and node.link is some(link)
+    and link.registration == at
+    and link.next == next
+}
+
+pub spec fn Forest.is_along(self, chain: Chain) -> Bool {
+  every at in chain.registrations { @is_link(at) }
+}
+
+// Whether moving from one layer to the other, and on to the root, is like going there at once.
+pub spec fn Forest.joins_frames(self, transform: Transform, from: Size, to: Size) -> Bool {
+  from < @nodes.size
+    and to < @nodes.size
+    and @nodes[from].to_root.is_chain_of(transform, @nodes[to].to_root)
+}
+
+// Whether the registration agrees with the forest's own chain between its layers.
 pub spec fn Forest.fits(self, at: Int) -> Bool {
   registration = @survey.registrations.get(at) else return false
-  registration.from < @nodes.size
-    and registration.to < @nodes.size
-    and registration.transform.is_invertible()
-    and @nodes[registration.from].to_root.is_chain_of(
-      registration.transform,
-      @nodes[registration.to].to_root,
-    )
+  registration.transform.is_invertible()
+    and @joins_frames(registration.transform, registration.from, registration.to)
 }
 
 pub fn Forest.new(survey: Survey) -> Forest {
@@ -166,42 +188,54 @@ fn attach(survey: Survey, parent: Size, link: Link, edit nodes: List<Node?>) {
 pub fn Forest.to_root(self, layer: Size) -> Transform { @nodes[layer].to_root }
 
 pub fn Forest.chain(self, layer: Size) -> Chain {
-  claim result.leads(@survey, layer, @route(layer).root)
+  claim result.leads(@survey, layer, @route(layer).root) and @is_along(result)
   claim uncalibrated_count(@survey, result.views) == @route(layer).cost
   claim every place: Place {
     @to_root(layer).moved(place).is_at(result.landing(@survey, place))
   } by {
+    prove every at in result.registrations { @fits(at) } by { used_registration_fits(self, at) }
     fitting_chain_ends_at_root(self, result, place)
   }
 
-  var views: List<Size> = [layer], registrations = List<Size>()
-  while @nodes[views[views.size - 1]].link is some(link) {
-    invariant every at in registrations { @fits(at) }
-    invariant views.size > 0 and @route(views[views.size - 1]).root == @route(layer).root
-    invariant uncalibrated_count(@survey, views) + @route(views[views.size - 1]).cost
-      == @route(layer).cost + toll(@survey, views[views.size - 1])
+  var chain = Chain.at(layer)
+  while @nodes[chain.end()].link is some(link) {
+    invariant chain.leads(@survey, layer, chain.end()) and @is_along(chain)
+    invariant @route(chain.end()).root == @route(layer).root
+    invariant uncalibrated_count(@survey, chain.views) + @route(chain.end()).cost
+      == @route(layer).cost + toll(@survey, chain.end())
 
-    views.push(link.next)
-    registrations.push(link.registration)
+    chain.extend(link.registration, link.next)
   }
 
-  Chain { views, registrations }
+  chain
 }
 
-// Returns the registrations that lead from one layer to another in the same tree.
-pub fn Forest.path(self, from: Size, to: Size) -> List<Size> {
-  var start = from, end = to, up = List<Size>(), down = List<Size>()
-  while start != end {
-    if @nodes[start].depth >= @nodes[end].depth {
-      link = @nodes[start].link else panic("the layers are in one tree")
-      up.push(link.registration)
-      start = link.next
+// Returns the transform of the chain from one layer to another in the same tree.
+pub fn Forest.transform(self, from: Size, to: Size) -> Transform {
+  claim @joins_frames(result, from, to) by {
+    inverse_cancels(result, @to_root(from), @to_root(to).inverse(), @to_root(to))
+  }
+
+  @to_root(from).then(@to_root(to).inverse())
+}
+
+// Returns the chain from one layer to another in the same tree.
+pub fn Forest.path(self, from: Size, to: Size) -> Chain {
+  claim result.leads(@survey, from, to) and @is_along(result)
+
+  var up = Chain.at(from), down = Chain.at(to)
+  while up.end() != down.end() {
+    invariant up.is_in(@survey) and up.views[0] == from and @is_along(up)
+    invariant down.is_in(@survey) and down.views[0] == to and @is_along(down)
+
+    if @nodes[up.end()].depth >= @nodes[down.end()].depth {
+      link = @nodes[up.end()].link else panic("the layers are in one tree")
+      up.extend(link.registration, link.next)
     } else {
-      link = @nodes[end].link else panic("only a root has no link")
-      down.push(link.registration)
-      end = link.next
+      link = @nodes[down.end()].link else panic("only a root has no link")
+      down.extend(link.registration, link.next)
     }
   }
 
-  up + down.reversed()
+  up.then_back_along(down)
 }

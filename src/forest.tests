@@ -26,5 +26,6 @@ test "layers with no chain to the reference make a tree of their own" {
 
 test "finds the path between two layers" {
   forest = Forest(sketch("abcde", ["ab", "bc", "bd", "de"]))
-  expect forest.path(2, 4) == [1, 2, 3] and forest.path(4, 0) == [3, 2, 0]
+  expect forest.path(2, 4) == Chain { views: [2, 1, 3, 4], registrations: [1, 2, 3] }
+  expect forest.path(4, 0) == Chain { views: [4, 3, 1, 0], registrations: [3, 2, 0] }
 }

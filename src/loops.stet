@@ -3,41 +3,115 @@
 // Each registration that the forest doesn't use closes a loop. Every other loop is made up of
 // those, so if they all agree, then any two chains between the same layers do.
 import graph { UnionFind }
-import ./forest { Forest }
-import ./point { Point }
+import ./chain { Chain }
+import ./forest {
+  Forest, agreeing_transform_fits, fitting_chains_agree, transform_follows_path,
+  used_registration_fits,
+}
+import ./point { Point, coincide }
 import ./survey { Survey }
 
-// A registration, and the other chain of registrations between its two layers.
-pub data Loop { registration: Size, detour: List<Size>, disagreement: Disagreement? }
+part proofs/loops
+
+// A registration, and the other chain between its two layers.
+pub data Loop { registration: Size, detour: Chain, disagreement: Disagreement? }
 
 // A point of the layer that the registration starts from, and the two places where it lands.
 pub data Disagreement { point: Point, directly: Point, by_detour: Point }
 
+// Whether the detour is a real chain, and any disagreement is true in every part.
+pub spec fn Loop.is_true_of(self, survey: Survey) -> Bool {
+  registration = survey.registrations.get(@registration) else return false
+  @detour.leads(survey, registration.from, registration.to)
+    and if @disagreement is some(found) {
+      found.directly.place() == registration.transform.moved(found.point.place())
+        and found.by_detour.place().is_at(@detour.landing(survey, found.point.place()))
+        and not coincide(found.directly, found.by_detour)
+    }
+}
+
+pub spec fn Loop.is_in(self, forest: Forest) -> Bool {
+  opaque
+  @is_true_of(forest.survey)
+    and forest.is_along(@detour)
+    and (@disagreement is not none or forest.fits(@registration))
+}
+
+pub spec fn are_all_loops(forest: Forest, loops: [Loop]) -> Bool {
+  (every circuit in loops { circuit.is_in(forest) })
+    and every at in 0..forest.survey.registrations.size {
+      forest.is_link(at) or any circuit in loops { circuit.registration == at }
+    }
+}
+
+// Whether one of the chain's registrations was found to disagree.
+pub spec fn is_reported(loops: [Loop], chain: Chain) -> Bool {
+  any circuit in loops {
+    circuit.disagreement is not none and chain.registrations.has(circuit.registration)
+  }
+}
+
+// Wherever two chains between the same layers disagree, a registration on one of them is reported.
+pub spec fn miss_no_disagreement(survey: Survey, loops: [Loop]) -> Bool {
+  opaque
+  every a: Chain {
+    every b: Chain {
+      if a.is_in(survey) and b.leads(survey, a.views[0], a.views[a.registrations.size]) {
+        a.agrees_with(survey, b) or is_reported(loops, a) or is_reported(loops, b)
+      }
+    }
+  }
+}
+
 pub fn find_loops(forest: Forest) -> List<Loop> {
+  claim are_all_loops(forest, result)
+  claim miss_no_disagreement(forest.survey, result) by { all_loops_suffice(forest, result) }
+
   var loops = List<Loop>()
-  for at, registration in forest.survey.registrations {
-    detour = forest.path(registration.from, registration.to)
-    if detour == [at] { continue }
+  for at in 0..forest.survey.registrations.size {
+    invariant every circuit in loops { circuit.is_in(forest) }
+    invariant every earlier in 0..at {
+      forest.is_link(earlier) or any circuit in loops { circuit.registration == earlier }
+    }
 
-    direct = registration.transform
-    around = forest.to_root(registration.from).then(forest.to_root(registration.to).inverse())
-    disagreement = direct.disputed_point(around).map(point => Disagreement {
-      point,
-      directly: direct.apply(point),
-      by_detour: around.apply(point),
-    })
-
-    loops.push(Loop { registration: at, detour, disagreement })
+    if loop_closed_by(forest, at) is some(circuit) { loops.push(circuit) }
   }
 
   loops
 }
 
+// Returns none if the forest uses the registration.
+fn loop_closed_by(forest: Forest, at: Size) -> Loop? {
+  claim if result is some(circuit) {
+    circuit.registration == at and circuit.is_in(forest)
+  } else {
+    forest.is_link(at)
+  }
+
+  registration = forest.survey.registrations[at]
+  detour = forest.path(registration.from, registration.to)
+  if detour.registrations == [at] { return none }
+
+  (direct, around) = (registration.transform, forest.transform(registration.from, registration.to))
+  point = direct.disputed_point(around) else {
+    proof agreeing_transform_fits(forest, direct, around, registration.from, registration.to)
+    return Loop { registration: at, detour, disagreement: none }
+  }
+
+  proof transform_follows_path(
+    forest,
+    around,
+    detour,
+    registration.from,
+    registration.to,
+    point.place(),
+  )
+  found = Disagreement { point, directly: direct.apply(point), by_detour: around.apply(point) }
+  Loop { registration: at, detour, disagreement: found }
+}
+
 pub fn Loop.is_calibrated(self, survey: Survey) -> Bool {
-  @detour.all(at => {
-    registration = survey.registrations[at]
-    survey.layers[registration.from].is_calibrated and survey.layers[registration.to].is_calibrated
-  })
+  @detour.views.all(view => survey.layers[view].is_calibrated)
 }
 
 // Groups of registrations that are tied together by loops, which graph theory calls blocks.
@@ -46,7 +120,7 @@ pub type Blocks { block_of: List<Size> }
 pub fn Blocks.new(survey: Survey, loops: [Loop]) -> Blocks {
   var groups = UnionFind()
   for circuit in loops {
-    for other in circuit.detour { _ = groups.union(circuit.registration, other) }
+    for other in circuit.detour.registrations { _ = groups.union(circuit.registration, other) }
   }
 
   Blocks { block_of: groups.labels(survey.registrations.size) }

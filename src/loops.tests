@@ -4,7 +4,7 @@ fn disagreements(layers: Str, registrations: [Str]) -> List<Text> {
   survey = sketch(layers, registrations)
   find_loops(Forest(survey)).filter_map(circuit => {
     found = try circuit.disagreement
-    "{circuit.registration} against {circuit.detour}: {found.point} {found.directly} {found.by_detour}"
+    "{circuit.registration} against {circuit.detour.registrations}: {found.point} {found.directly} {found.by_detour}"
   })
 }
 

@@ -2,7 +2,7 @@
 import ./area { covered_area }
 import ./chain { Chain }
 import ./fraction { Fraction }
-import ./loops { Loop }
+import ./loops { Loop, miss_no_disagreement }
 import ./placement { Alignment, Placement, follows, is_calibrated_chain }
 import ./polygon { Flaw, Polygon, corners_of }
 import ./survey { Outline, Survey }
@@ -70,6 +70,10 @@ pub fn measure(survey: Survey) -> Findings {
       :measured(_) => Polygon(outline.points) succeeds
     }
   }
+
+  // Chains that disagree are always found, and no others.
+  claim miss_no_disagreement(survey, result.loops)
+  claim every circuit in result.loops { circuit.is_true_of(survey) }
 
   alignment = Alignment(survey)
   placements = List.filled_by(survey.layers.size, layer => alignment.place(layer))

@@ -1,7 +1,7 @@
 // Decides whether a layer may be measured, and if not, why.
 import ./chain { Chain, is_calibrated, uncalibrated_count }
 import ./forest { Forest, no_chain_is_better }
-import ./loops { Blocks, Loop, find_loops }
+import ./loops { Blocks, Loop, are_all_loops, find_loops, miss_no_disagreement }
 import ./point { Place }
 import ./survey { Survey }
 import ./transform { Transform }
@@ -54,6 +54,7 @@ pub type Alignment {
   blocks: Blocks,
   calibrated_blocks: Blocks,
 }
+  claim are_all_loops(@forest, @loops) and miss_no_disagreement(@forest.survey, @loops)
 
 pub fn Alignment.new(survey: Survey) -> Alignment {
   claim identical(result.forest.survey, survey)

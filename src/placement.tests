@@ -52,8 +52,9 @@ fn check_against_model(model: Model) {
   expect alignment.loops.all(circuit => circuit.disagreement is none) == model.is_consistent()
   for circuit in alignment.loops {
     move = model.moves[circuit.registration]
-    pair = model.routes(move.from, move.to)
-      .filter(route => route.moves == [circuit.registration] or route.moves == circuit.detour)
+    pair = model.routes(move.from, move.to).filter(
+      route => route.moves == [circuit.registration] or route.moves == circuit.detour.registrations
+    )
     expect pair.size == 2 and all_agree(pair) == (circuit.disagreement is none)
   }
 

@@ -57,7 +57,7 @@ fn disagreement(survey: Survey, circuit: Loop, found: Disagreement) -> Problem {
   registration = survey.registrations[circuit.registration]
   (from, to) = (survey.layers[registration.from].name, survey.layers[registration.to].name)
   directly = "at {found.directly} by line {registration.line}"
-  by_detour = "at {found.by_detour} by {lines_text(survey, circuit.detour)}"
+  by_detour = "at {found.by_detour} by {lines_text(survey, circuit.detour.registrations)}"
   Problem {
     line: registration.line,
     message: "chains from {from} to {to} disagree: {found.point} lands {directly}, but {by_detour}",

@@ -204,7 +204,7 @@ proof fn fitting_steps_keep_place(forest: Forest, chain: Chain, place: Place, co
   }
 }
 
-proof fn fitting_chain_ends_at_root(forest: Forest, chain: Chain, place: Place) {
+pub proof fn fitting_chain_ends_at_root(forest: Forest, chain: Chain, place: Place) {
   require chain.is_in(forest.survey), chain.views[0] < forest.nodes.size
   require every at in chain.registrations { forest.fits(at) }
   require forest.nodes.get(chain.views[chain.registrations.size]) is some(node)
@@ -216,4 +216,94 @@ proof fn fitting_chain_ends_at_root(forest: Forest, chain: Chain, place: Place) 
   last = forest.nodes[chain.views[chain.registrations.size]].to_root
   prove last.moves_nothing()
   is_at_carries_on(forest.nodes[chain.views[0]].to_root.moved(place), last.moved(landing), landing)
+}
+
+pub proof fn used_registration_fits(forest: Forest, at: Int) {
+  require forest.is_link(at)
+  claim forest.fits(at)
+}
+
+// Two places on a layer are the same if they both end up at one place on its root.
+proof fn meet_at_root(forest: Forest, layer: Size, goal: Place, p: Place, q: Place) {
+  require layer < forest.nodes.size
+  require goal.is_at(forest.nodes[layer].to_root.moved(p)),
+    goal.is_at(forest.nodes[layer].to_root.moved(q))
+  claim p.is_at(q)
+
+  to_root = forest.nodes[layer].to_root
+  is_at_both_ways(goal, to_root.moved(p))
+  is_at_carries_on(to_root.moved(p), goal, to_root.moved(q))
+  moves_apart(to_root, p, q)
+}
+
+pub proof fn fitting_chains_agree(forest: Forest, a: Chain, b: Chain, from: Size, to: Size) {
+  require a.leads(forest.survey, from, to), every at in a.registrations { forest.fits(at) }
+  require b.leads(forest.survey, from, to), every at in b.registrations { forest.fits(at) }
+  claim a.agrees_with(forest.survey, b)
+
+  survey = forest.survey
+  prove every place: Place { a.landing(survey, place).is_at(b.landing(survey, place)) } by {
+    if from < forest.nodes.size {
+      fitting_steps_keep_place(forest, a, place, a.registrations.size)
+      fitting_steps_keep_place(forest, b, place, b.registrations.size)
+      meet_at_root(
+        forest,
+        to,
+        forest.nodes[from].to_root.moved(place),
+        a.landing(survey, place),
+        b.landing(survey, place),
+      )
+    } else {
+      prove a.registrations.size == 0 and b.registrations.size == 0
+      is_at_itself(place)
+    }
+  }
+}
+
+// The transform between two layers is that of the forest's chain between them.
+pub proof fn transform_follows_path(
+  forest: Forest,
+  transform: Transform,
+  path: Chain,
+  from: Size,
+  to: Size,
+  place: Place,
+) {
+  require forest.joins_frames(transform, from, to),
+    path.leads(forest.survey, from, to),
+    forest.is_along(path)
+  claim transform.moved(place).is_at(path.landing(forest.survey, place))
+
+  prove every at in path.registrations { forest.fits(at) } by { used_registration_fits(forest, at) }
+
+  fitting_steps_keep_place(forest, path, place, path.registrations.size)
+  meet_at_root(
+    forest,
+    to,
+    forest.nodes[from].to_root.moved(place),
+    transform.moved(place),
+    path.landing(forest.survey, place),
+  )
+}
+
+pub proof fn agreeing_transform_fits(
+  forest: Forest,
+  direct: Transform,
+  around: Transform,
+  from: Size,
+  to: Size,
+) {
+  require forest.joins_frames(around, from, to), direct.agrees_with(around)
+  claim forest.joins_frames(direct, from, to)
+
+  (whole, next) = (forest.nodes[from].to_root, forest.nodes[to].to_root)
+  prove every place: Place { whole.moved(place).is_at(next.moved(direct.moved(place))) } by {
+    is_at_both_ways(direct.moved(place), around.moved(place))
+    moves_together(next, around.moved(place), direct.moved(place))
+    is_at_carries_on(
+      whole.moved(place),
+      next.moved(around.moved(place)),
+      next.moved(direct.moved(place)),
+    )
+  }
 }

@@ -152,3 +152,37 @@ pub proof fn inverse_changes_sides(
     is_at_both_ways(whole.moved(there), next.moved(place))
   }
 }
+
+// A transform that has an inverse never takes two places to one.
+pub proof fn moves_apart(transform: Transform, p: Place, q: Place) {
+  require transform.is_invertible(), transform.moved(p).is_at(transform.moved(q))
+  claim p.is_at(q)
+
+  (p_again, q_again) =
+    (transform.moved_back(transform.moved(p)), transform.moved_back(transform.moved(q)))
+  moves_together(transform, transform.moved(p), transform.moved(q))
+  moving_back_undoes(transform, p)
+  moving_back_undoes(transform, q)
+  is_at_both_ways(p_again, p)
+  is_at_carries_on(p, p_again, q_again)
+  is_at_carries_on(p, q_again, q)
+}
+
+pub proof fn inverse_cancels(
+  whole: Transform,
+  first: Transform,
+  inverse: Transform,
+  last: Transform,
+) {
+  require last.is_invertible(), inverse.undoes(last), whole.is_chain_of(first, inverse)
+  claim first.is_chain_of(whole, last)
+
+  prove every place: Place { first.moved(place).is_at(last.moved(whole.moved(place))) } by {
+    there = first.moved(place)
+    is_at_carries_on(whole.moved(place), inverse.moved(there), last.moved_back(there))
+    moves_together(last, whole.moved(place), last.moved_back(there))
+    moving_back_undoes(last, there)
+    is_at_carries_on(last.moved(whole.moved(place)), last.moved(last.moved_back(there)), there)
+    is_at_both_ways(last.moved(whole.moved(place)), there)
+  }
+}

@@ -1,0 +1,38 @@
+// Why comparing one loop for each unused registration is enough.
+part of loops
+
+pub proof fn unreported_registration_fits(forest: Forest, loops: [Loop], at: Int) {
+  require are_all_loops(forest, loops), 0 <= at < forest.survey.registrations.size
+  require every circuit in loops { circuit.registration != at or circuit.disagreement is none }
+  claim forest.fits(at)
+
+  if forest.is_link(at) { used_registration_fits(forest, at) }
+}
+
+proof fn unreported_chain_fits(forest: Forest, loops: [Loop], chain: Chain) {
+  require are_all_loops(forest, loops), chain.is_in(forest.survey), not is_reported(loops, chain)
+  claim every at in chain.registrations { forest.fits(at) } by {
+    unreported_registration_fits(forest, loops, at)
+  }
+}
+
+proof fn all_loops_suffice(forest: Forest, loops: [Loop]) {
+  require are_all_loops(forest, loops)
+  claim miss_no_disagreement(forest.survey, loops)
+
+  survey = forest.survey
+  prove every a: Chain {
+    every b: Chain {
+      if a.is_in(survey)
+          and b.leads(survey, a.views[0], a.views[a.registrations.size])
+          and not is_reported(loops, a)
+          and not is_reported(loops, b) {
+        a.agrees_with(survey, b)
+      }
+    }
+  } by {
+    unreported_chain_fits(forest, loops, a)
+    unreported_chain_fits(forest, loops, b)
+    fitting_chains_agree(forest, a, b, a.views[0], a.views[a.registrations.size])
+  }
+}
