@@ -69,3 +69,13 @@ pub spec fn uncalibrated_count(survey: Survey, views: [Size]) -> Int {
 pub spec fn Chain.agrees_with(self, survey: Survey, other: Chain) -> Bool {
   every place: Place { @landing(survey, place).is_at(other.landing(survey, place)) }
 }
+
+pub spec fn Chain.visits_no_view_twice(self) -> Bool {
+  every j in 0..@views.size {
+    every i in 0..j { @views[i] != @views[j] }
+  }
+}
+
+pub spec fn Chain.is_all_calibrated(self, survey: Survey) -> Bool {
+  every view in @views { is_calibrated(survey, view) }
+}

@@ -8,7 +8,7 @@ import ./transform {
   moves_together,
 }
 
-part proofs/forest
+part proofs/forest, proofs/blocks
 
 // The first step of a layer's chain.
 data Link { registration: Size, next: Size }
@@ -31,6 +31,11 @@ pub type Forest { pub readonly survey: read Survey, nodes: List<Node> }
 
 pub spec fn Forest.route(self, layer: Int) -> Route {
   if 0 <= layer < @nodes.size { @nodes[layer].route } else { Route { root: -1, cost: 0 } }
+}
+
+// Whether every view on the layer's chain is calibrated.
+pub spec fn Forest.is_clear(self, layer: Int) -> Bool {
+  is_calibrated(@survey, layer) and @route(layer).cost == 0
 }
 
 // Whether the registration is the first step of some layer's chain.
@@ -189,6 +194,7 @@ pub fn Forest.to_root(self, layer: Size) -> Transform { @nodes[layer].to_root }
 
 pub fn Forest.chain(self, layer: Size) -> Chain {
   claim result.leads(@survey, layer, @route(layer).root) and @is_along(result)
+  claim result.visits_no_view_twice()
   claim uncalibrated_count(@survey, result.views) == @route(layer).cost
   claim every place: Place {
     @to_root(layer).moved(place).is_at(result.landing(@survey, place))
@@ -200,6 +206,8 @@ pub fn Forest.chain(self, layer: Size) -> Chain {
   var chain = Chain.at(layer)
   while @nodes[chain.end()].link is some(link) {
     invariant chain.leads(@survey, layer, chain.end()) and @is_along(chain)
+    invariant every i, view in chain.views { @depth(view) == @depth(layer) - i }
+
     invariant @route(chain.end()).root == @route(layer).root
     invariant uncalibrated_count(@survey, chain.views) + @route(chain.end()).cost
       == @route(layer).cost + toll(@survey, chain.end())
@@ -222,11 +230,21 @@ pub fn Forest.transform(self, from: Size, to: Size) -> Transform {
 // Returns the chain from one layer to another in the same tree.
 pub fn Forest.path(self, from: Size, to: Size) -> Chain {
   claim result.leads(@survey, from, to) and @is_along(result)
+  claim if @is_clear(from) and @is_clear(to) {
+    every view in result.views { @is_clear(view) }
+  }
 
   var up = Chain.at(from), down = Chain.at(to)
   while up.end() != down.end() {
     invariant up.is_in(@survey) and up.views[0] == from and @is_along(up)
     invariant down.is_in(@survey) and down.views[0] == to and @is_along(down)
+    invariant if @is_clear(from) {
+      every view in up.views { @is_clear(view) }
+    }
+
+    invariant if @is_clear(to) {
+      every view in down.views { @is_clear(view) }
+    }
 
     if @nodes[up.end()].depth >= @nodes[down.end()].depth {
       link = @nodes[up.end()].link else panic("the layers are in one tree")

@@ -3,10 +3,10 @@
 // Each registration that the forest doesn't use closes a loop. Every other loop is made up of
 // those, so if they all agree, then any two chains between the same layers do.
 import graph { UnionFind }
-import ./chain { Chain }
+import ./chain { Chain, is_calibrated }
 import ./forest {
-  Forest, agreeing_transform_fits, fitting_chains_agree, transform_follows_path,
-  used_registration_fits,
+  Forest, agreeing_transform_fits, is_marked, link_keeps_gate, loop_keeps_gate,
+  fitting_chains_agree, transform_follows_path, used_registration_fits,
 }
 import ./point { Point, coincide }
 import ./survey { Survey }
@@ -35,6 +35,10 @@ pub spec fn Loop.is_in(self, forest: Forest) -> Bool {
   @is_true_of(forest.survey)
     and forest.is_along(@detour)
     and (@disagreement is not none or forest.fits(@registration))
+    and if forest.is_clear(@detour.views[0])
+        and forest.is_clear(@detour.views[@detour.registrations.size]) {
+          @detour.is_all_calibrated(forest.survey)
+        }
 }
 
 pub spec fn are_all_loops(forest: Forest, loops: [Loop]) -> Bool {
@@ -111,16 +115,51 @@ fn loop_closed_by(forest: Forest, at: Size) -> Loop? {
 }
 
 pub fn Loop.is_calibrated(self, survey: Survey) -> Bool {
+  claim result == @detour.is_all_calibrated(survey)
+
   @detour.views.all(view => survey.layers[view].is_calibrated)
 }
 
 // Groups of registrations that are tied together by loops, which graph theory calls blocks.
-pub type Blocks { block_of: List<Size> }
+pub type Blocks { pub readonly block_of: List<Size> }
+
+// Whether the whole of the loop is in one block.
+pub spec fn Blocks.ties(self, circuit: Loop) -> Bool {
+  every other in circuit.detour.registrations {
+    @block_of.get(other) == @block_of.get(circuit.registration)
+  }
+}
+
+// Whether the registrations that are marked make up whole blocks.
+pub spec fn Blocks.are_whole_in(self, marks: [Bool]) -> Bool {
+  marks.size == @block_of.size and every a in 0..marks.size {
+    every b in 0..marks.size {
+      if @block_of[a] == @block_of[b] { marks[a] == marks[b] }
+    }
+  }
+}
 
 pub fn Blocks.new(survey: Survey, loops: [Loop]) -> Blocks {
+  claim result.block_of.size == survey.registrations.size
+  claim every circuit in loops {
+    if circuit.is_true_of(survey) { result.ties(circuit) }
+  }
+
   var groups = UnionFind()
-  for circuit in loops {
-    for other in circuit.detour.registrations { _ = groups.union(circuit.registration, other) }
+  for done, circuit in loops {
+    invariant every earlier in loops[..done] {
+      is_grouped(groups, earlier.registration, earlier.detour.registrations)
+    }
+
+    for count, other in circuit.detour.registrations {
+      invariant every earlier in loops[..done] {
+        is_grouped(groups, earlier.registration, earlier.detour.registrations)
+      }
+
+      invariant is_grouped(groups, circuit.registration, circuit.detour.registrations[..count])
+
+      _ = groups.union(circuit.registration, other)
+    }
   }
 
   Blocks { block_of: groups.labels(survey.registrations.size) }
@@ -129,6 +168,8 @@ pub fn Blocks.new(survey: Survey, loops: [Loop]) -> Blocks {
 // Given one chain's registrations, marks those that are on any chain with the same two ends. Every
 // such chain passes through the same blocks, and each registration in those is on one of them.
 pub fn Blocks.on_any_chain(self, chain: [Size]) -> List<Bool> {
+  claim @are_whole_in(result) and every at in chain { is_marked(result, at) }
+
   passed = Set.of(chain.map(registration => @block_of[registration]))
   @block_of.map(block => passed.has(block))
 }

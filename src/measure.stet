@@ -3,7 +3,7 @@ import ./area { covered_area }
 import ./chain { Chain }
 import ./fraction { Fraction }
 import ./loops { Loop, miss_no_disagreement }
-import ./placement { Alignment, Placement, follows, is_calibrated_chain }
+import ./placement { Alignment, Placement, is_calibrated_chain }
 import ./polygon { Flaw, Polygon, corners_of }
 import ./survey { Outline, Survey }
 
@@ -53,6 +53,17 @@ pub fn measure(survey: Survey) -> Findings {
       result.placements.get(outline.layer) is some(:aligned(chain, _))
         and is_calibrated_chain(survey, outline.layer, chain)
         and is_carried_by(survey, chain, outline, polygon)
+    }
+  }
+
+  // It makes no difference which calibrated chain was picked.
+  claim every at, outline in survey.outlines {
+    if result.verdicts[at] is :measured(polygon) {
+      every chain: Chain {
+        if is_calibrated_chain(survey, outline.layer, chain) {
+          is_carried_by(survey, chain, outline, polygon)
+        }
+      }
     }
   }
 

@@ -1,10 +1,17 @@
 // Decides whether a layer may be measured, and if not, why.
 import ./chain { Chain, is_calibrated, uncalibrated_count }
-import ./forest { Forest, no_chain_is_better }
-import ./loops { Blocks, Loop, are_all_loops, find_loops, miss_no_disagreement }
+import ./forest {
+  Forest, chain_stays_marked, fitting_chain_ends_at_root, is_marked, no_chain_is_better,
+}
+import ./loops {
+  Blocks, Loop, are_all_loops, find_loops, miss_no_disagreement, tied_registration_keeps_gate,
+  unreported_registration_fits,
+}
 import ./point { Place }
 import ./survey { Survey }
 import ./transform { Transform }
+
+part proofs/placement
 
 pub type Placement = aligned(Chain, Transform) | refused(Refusal)
 
@@ -17,12 +24,9 @@ pub type Refusal =
 
 // Whether the chain leads from the layer to the reference, and all of its views are calibrated.
 pub spec fn is_calibrated_chain(survey: Survey, layer: Int, chain: Chain) -> Bool {
-  chain.is_in(survey)
-    and chain.views[0] == layer
-    and chain.views.last() == survey.reference.layer
-    and every view in chain.views {
-      view < survey.layers.size and survey.layers[view].is_calibrated
-    }
+  chain.leads(survey, layer, survey.reference.layer)
+    and chain.visits_no_view_twice()
+    and chain.is_all_calibrated(survey)
 }
 
 // Whether the transform takes every place just where the chain's registrations do.
@@ -30,11 +34,28 @@ pub spec fn follows(survey: Survey, transform: Transform, chain: Chain) -> Bool 
   every place: Place { transform.moved(place).is_at(chain.landing(survey, place)) }
 }
 
+// Whether that's so of each calibrated chain from the layer, so that none of them disagree.
+pub spec fn follows_every_chain(survey: Survey, transform: Transform, layer: Int) -> Bool {
+  every chain: Chain {
+    if is_calibrated_chain(survey, layer, chain) { follows(survey, transform, chain) }
+  }
+}
+
+// Whether the views are uncalibrated, and include all such views on any chain from the layer.
+spec fn names_every_blocker(survey: Survey, layer: Int, named: [Size]) -> Bool {
+  (every view in named { not is_calibrated(survey, view) }) and every chain: Chain {
+    if chain.leads(survey, layer, survey.reference.layer) and chain.visits_no_view_twice() {
+      every view in chain.views { is_calibrated(survey, view) or named.has(view) }
+    }
+  }
+}
+
 pub spec fn Refusal.is_deserved(self, survey: Survey, layer: Int) -> Bool {
   reference = survey.reference.layer
   match self {
     :unlinked => every chain: Chain { not chain.leads(survey, layer, reference) }
-    :uncalibrated(_, fewest) => fewest.size > 0
+    :uncalibrated(responsible, fewest) => names_every_blocker(survey, layer, responsible)
+      and fewest.size > 0
       and (any chain: Chain {
         chain.leads(survey, layer, reference)
           and is_permutation(fewest, chain.views.filter(view => not is_calibrated(survey, view)))
@@ -44,7 +65,15 @@ pub spec fn Refusal.is_deserved(self, survey: Survey, layer: Int) -> Bool {
           uncalibrated_count(survey, chain.views) >= fewest.size
         }
       })
-    :disputed(_) => true
+    :disputed(registrations) => registrations.size > 0
+      and (any chain: Chain { is_calibrated_chain(survey, layer, chain) })
+      and every at in registrations {
+        any circuit: Loop {
+          circuit.registration == at
+            and circuit.is_true_of(survey)
+            and circuit.disagreement is not none
+        }
+      }
   }
 }
 
@@ -55,6 +84,10 @@ pub type Alignment {
   calibrated_blocks: Blocks,
 }
   claim are_all_loops(@forest, @loops) and miss_no_disagreement(@forest.survey, @loops)
+  claim every circuit in @loops { @blocks.ties(circuit) }
+  claim every circuit in @loops {
+    if circuit.detour.is_all_calibrated(@forest.survey) { @calibrated_blocks.ties(circuit) }
+  }
 
 pub fn Alignment.new(survey: Survey) -> Alignment {
   claim identical(result.forest.survey, survey)
@@ -69,6 +102,10 @@ pub fn Alignment.new(survey: Survey) -> Alignment {
 pub fn Alignment.place(self, layer: Size) -> Placement {
   claim if result is :aligned(used, _) { is_calibrated_chain(@forest.survey, layer, used) }
   claim if result is :aligned(used, transform) { follows(@forest.survey, transform, used) }
+  claim if result is :aligned(_, transform) {
+    follows_every_chain(@forest.survey, transform, layer)
+  }
+
   claim if result is :refused(refusal) { refusal.is_deserved(@forest.survey, layer) }
 
   prove every other: Chain {
@@ -95,16 +132,42 @@ pub fn Alignment.place(self, layer: Size) -> Placement {
 
   disputes = @disputes(chain)
   if not disputes.is_empty() { return :refused(:disputed(disputes)) }
+  proof fitting_chains_are_followed(@forest, layer)
   :aligned(chain, @forest.to_root(layer))
 }
 
 // Returns the uncalibrated views on any chain that has the same ends as this one.
 fn Alignment.uncalibrated_views(self, chain: Chain) -> List<Size> {
+  proved require is_own_chain(@forest, chain)
+  claim names_every_blocker(@forest.survey, chain.views[0], result)
+
   survey = @forest.survey
+  is_used = @blocks.on_any_chain(chain.registrations)
   var views = Set.of(chain.views)
-  for at, is_used in @blocks.on_any_chain(chain.registrations) {
-    if is_used {
+  for at in 0..is_used.size {
+    invariant views.has(chain.views[0])
+    invariant every earlier in 0..at {
+      if is_used[earlier] {
+        survey.registrations.get(earlier) is some(registration)
+          and views.has(registration.from)
+          and views.has(registration.to)
+      }
+    }
+
+    if is_used[at] {
       views.extend([survey.registrations[at].from, survey.registrations[at].to])
+    }
+  }
+
+  prove every other: Chain {
+    if other.leads(survey, chain.views[0], survey.reference.layer)
+        and other.visits_no_view_twice() {
+      every view in other.views { views.has(view) }
+    }
+  } by {
+    any_chain_is_marked(self, is_used, chain, other)
+    prove every i in 1..other.views.size {
+      is_marked(is_used, other.registrations[i - 1]) and views.has(other.views[i])
     }
   }
 
@@ -113,7 +176,22 @@ fn Alignment.uncalibrated_views(self, chain: Chain) -> List<Size> {
 
 // A block with a loop that disagrees has chains that disagree between any two of its layers.
 fn Alignment.disputes(self, chain: Chain) -> List<Size> {
+  proved require is_own_chain(@forest, chain)
+  claim every at in result {
+    any circuit in @loops {
+      circuit.registration == at and circuit.disagreement is not none
+    }
+  }
+
+  claim if result.is_empty() { calibrated_chains_fit(@forest, chain.views[0]) }
+
   is_used = @calibrated_blocks.on_any_chain(chain.registrations)
+  proof if (every circuit in @loops {
+    circuit.disagreement is none or not is_marked(is_used, circuit.registration)
+  }) {
+    undisputed_chains_fit(self, is_used, chain)
+  }
+
   @loops.filter_map(circuit => {
     if circuit.disagreement is not none and is_used[circuit.registration] {
       circuit.registration

@@ -16,13 +16,15 @@ spec fn is_no_shortcut(survey: Survey, neighbor: Route, layer: Int, own: Route) 
   }
 }
 
+spec fn Forest.depth(self, layer: Int) -> Int { @nodes.get(layer)?.depth else 0 }
+
 spec fn node_above(nodes: [Node], node: Node) -> Node? {
   if node.link is some(link) { nodes.get(link.next) } else { none }
 }
 
 // `above` is the node that this one's link leads to.
 spec fn is_sound(survey: Survey, layer: Int, node: Node, above: Node?) -> Bool {
-  if not node.to_root.is_invertible() { return false }
+  if not node.to_root.is_invertible() or node.route.cost < toll(survey, layer) { return false }
   link = node.link
     else return node.to_root.moves_nothing()
       and node.route == Route { root: layer, cost: toll(survey, layer) }

@@ -1,0 +1,118 @@
+// Why every chain between a layer and its root stays within the blocks of the forest's own chain.
+//
+// Mark those blocks' registrations. A layer's gate is where its way to the root last leaves an
+// unmarked link. A marked registration never changes the gate, and an unmarked one can only change
+// it by passing through the gate itself. So a chain that strays has to come back through the view
+// where it left, and visits that view twice.
+part of forest
+
+pub spec fn is_marked(marks: [Bool], at: Int) -> Bool { marks.get(at) == true }
+
+spec fn Forest.gate(self, marks: [Bool], layer: Int) -> Int? {
+  decreases @depth(layer)
+
+  node = @nodes.get(layer) else return none
+  link = node.link else return none
+  if @gate(marks, link.next) is some(higher) { return higher }
+  if is_marked(marks, link.registration) { none } else { link.next }
+}
+
+// What a marked step, or else an unmarked one, between the two layers has to keep.
+spec fn Forest.shares_gate(self, marks: [Bool], is_by_marked: Bool, a: Int, b: Int) -> Bool {
+  if is_by_marked {
+    @gate(marks, a) == @gate(marks, b)
+  } else {
+    (@gate(marks, a) else a) == (@gate(marks, b) else b)
+  }
+}
+
+pub spec fn Forest.keeps_gate(self, marks: [Bool], at: Int) -> Bool {
+  opaque
+  registration = @survey.registrations.get(at) else return false
+  @shares_gate(marks, is_marked(marks, at), registration.from, registration.to)
+}
+
+pub proof fn link_keeps_gate(forest: Forest, marks: [Bool], at: Int) {
+  require forest.is_link(at)
+  claim forest.keeps_gate(marks, at)
+}
+
+proof fn path_keeps_gate(
+  forest: Forest,
+  marks: [Bool],
+  is_by_marked: Bool,
+  path: Chain,
+  count: Int,
+) {
+  require path.is_in(forest.survey), forest.is_along(path), 0 <= count <= path.registrations.size
+  require every at in path.registrations { is_marked(marks, at) == is_by_marked }
+  claim forest.shares_gate(marks, is_by_marked, path.views[0], path.views[count])
+
+  if count > 0 {
+    path_keeps_gate(forest, marks, is_by_marked, path, count - 1)
+    link_keeps_gate(forest, marks, path.registrations[count - 1])
+    prove joins(
+      forest.survey,
+      path.registrations[count - 1],
+      path.views[count - 1],
+      path.views[count],
+    )
+  }
+}
+
+// So does a registration that's marked as the rest of its loop is.
+pub proof fn loop_keeps_gate(forest: Forest, marks: [Bool], at: Int, detour: Chain) {
+  require forest.survey.registrations.get(at) is some(registration)
+    and detour.leads(forest.survey, registration.from, registration.to)
+  require forest.is_along(detour),
+    every other in detour.registrations { is_marked(marks, other) == is_marked(marks, at) }
+  claim forest.keeps_gate(marks, at)
+
+  path_keeps_gate(forest, marks, is_marked(marks, at), detour, detour.registrations.size)
+}
+
+proof fn straying_is_remembered(forest: Forest, marks: [Bool], chain: Chain, count: Int) {
+  require chain.is_in(forest.survey),
+    chain.visits_no_view_twice(),
+    0 <= count <= chain.registrations.size
+  require forest.gate(marks, chain.views[0]) is none,
+    every at in chain.registrations { forest.keeps_gate(marks, at) }
+  claim if forest.gate(marks, chain.views[count]) is some(gate) {
+    any i in 0..count { chain.views[i] == gate }
+  } else {
+    every i in 0..count { is_marked(marks, chain.registrations[i]) }
+  }
+
+  if count > 0 {
+    straying_is_remembered(forest, marks, chain, count - 1)
+    at = chain.registrations[count - 1]
+    prove forest.keeps_gate(marks, at)
+      and joins(forest.survey, at, chain.views[count - 1], chain.views[count])
+    prove forest.shares_gate(
+      marks,
+      is_marked(marks, at),
+      chain.views[count - 1],
+      chain.views[count],
+    )
+  }
+}
+
+pub proof fn chain_stays_marked(
+  forest: Forest,
+  marks: [Bool],
+  own: Chain,
+  other: Chain,
+  layer: Int,
+) {
+  require own.leads(forest.survey, layer, forest.survey.reference.layer), forest.is_along(own)
+  require every at in own.registrations { is_marked(marks, at) }
+  require other.leads(forest.survey, layer, forest.survey.reference.layer),
+    other.visits_no_view_twice()
+  require every at in other.registrations { forest.keeps_gate(marks, at) }
+  claim every at in other.registrations { is_marked(marks, at) }
+
+  prove forest.gate(marks, forest.survey.reference.layer) is none
+
+  path_keeps_gate(forest, marks, true, own, own.registrations.size)
+  straying_is_remembered(forest, marks, other, other.registrations.size)
+}
