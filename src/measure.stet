@@ -26,6 +26,63 @@ spec fn Figure.suits(self, measured: Int, all: Int) -> Bool {
 // The layer or the kind is none in a total over all of them.
 pub data Row { layer: Size?, kind: Size?, outline_count: Int, measured_count: Int, figure: Figure }
 
+// The positions of a row's outlines, among the survey's first `count`.
+spec fn members_of(survey: Survey, layer: Size?, kind: Size?, count: Int) -> [Int] {
+  range_list(0, count).filter(at => {
+    survey.outlines.get(at) is some(outline)
+      and (layer is none or layer == outline.layer)
+      and (kind is none or kind == outline.kind)
+  })
+}
+
+spec fn measured_polygons(outlines: [Int], verdicts: [Verdict]) -> [Polygon] {
+  outlines.filter_map(at => if verdicts.get(at) is some(:measured(polygon)) {
+    polygon
+  } else {
+    none
+  })
+}
+
+// Whether it's the area that the measured ones cover, in the survey's unit, and looks as it should.
+spec fn Figure.is_for(self, outlines: [Int], verdicts: [Verdict], pixel_length: Fraction) -> Bool {
+  opaque
+  measured = measured_polygons(outlines, verdicts)
+  @suits(measured.size, outlines.size)
+    and if self is :exactly(area) | :at_least(area) {
+      any polygons: List<Polygon> {
+        polygons == measured
+          and covered_area(polygons) returns _
+          and is_scaled(area, covered_area(polygons), pixel_length)
+      }
+    }
+}
+
+spec fn is_scaled(area: Fraction, pixels: Fraction, length: Fraction) -> Bool {
+  area.is_ratio(
+    pixels.top() * length.top() * length.top(),
+    pixels.bottom() * length.bottom() * length.bottom(),
+  )
+}
+
+spec fn Row.is_true_of(self, survey: Survey, verdicts: [Verdict]) -> Bool {
+  members = members_of(survey, @layer, @kind, survey.outlines.size)
+  @outline_count == members.size
+    and @measured_count == measured_polygons(members, verdicts).size
+    and @figure.suits(@measured_count, @outline_count)
+    and @figure.is_for(members, verdicts, survey.reference.pixel_length)
+}
+
+spec fn has_rows(rows: [Row], outline: Outline) -> Bool {
+  has_row(rows, outline.layer, outline.kind)
+    and has_row(rows, outline.layer, none)
+    and has_row(rows, none, outline.kind)
+    and has_row(rows, none, none)
+}
+
+spec fn has_row(rows: [Row], layer: Size?, kind: Size?) -> Bool {
+  any row in rows { row.layer == layer and row.kind == kind }
+}
+
 // There's a placement for each layer, and a verdict for each outline.
 pub data Findings {
   loops: List<Loop>,
@@ -44,7 +101,9 @@ spec fn is_carried_by(survey: Survey, chain: Chain, outline: Outline, polygon: P
 }
 
 pub fn measure(survey: Survey) -> Findings {
-  claim every row in result.rows { row.figure.suits(row.measured_count, row.outline_count) }
+  // Each row holds every outline of its layer and kind, and each outline has all of its rows.
+  claim every row in result.rows { row.is_true_of(survey, result.verdicts) }
+  claim every outline in survey.outlines { has_rows(result.rows, outline) }
 
   // Nothing is measured through an uncalibrated view, and nothing drifts on its way.
   claim result.verdicts.size == survey.outlines.size
@@ -100,16 +159,32 @@ fn judge(outline: Outline, placement: Placement) -> Verdict {
   :measured(polygon.transformed(transform))
 }
 
-data Group { layer: Size?, kind: Size?, outlines: List<Size> }
+data Group { layer: Size?, kind: Size?, outlines: List<Int> }
 
 // Returns the outlines of each row, with totals after their parts.
 fn groups(survey: Survey) -> List<Group> {
-  var members = Map<(Size?, Size?), List<Size>>()
+  claim every group in result {
+    group.outlines == members_of(survey, group.layer, group.kind, survey.outlines.size)
+  }
+
+  claim every layer: Size? {
+    every kind: Size? {
+      members_of(survey, layer, kind, survey.outlines.size).size == 0
+        or any group in result { group.layer == layer and group.kind == kind }
+    }
+  }
+
+  var members = Map<(Size?, Size?), List<Int>>()
   members[(none, none)] = []
   for at, outline in survey.outlines {
-    for layer in [some(outline.layer), none] {
-      for kind in [some(outline.kind), none] { members.get_or_insert((layer, kind), []).push(at) }
+    invariant every key: (Size?, Size?) {
+      (members.get(key) else []) == members_of(survey, key.0, key.1, at)
     }
+
+    members.get_or_insert((outline.layer, outline.kind), []).push(at)
+    members.get_or_insert((outline.layer, none), []).push(at)
+    members.get_or_insert((none, outline.kind), []).push(at)
+    members.get_or_insert((none, none), []).push(at)
   }
 
   members
@@ -118,24 +193,36 @@ fn groups(survey: Survey) -> List<Group> {
 }
 
 fn tabulate(survey: Survey, verdicts: [Verdict]) -> List<Row> {
-  claim every row in result { row.figure.suits(row.measured_count, row.outline_count) }
+  claim every row in result { row.is_true_of(survey, verdicts) }
+  claim every at, outline in survey.outlines { has_rows(result, outline) } by {
+    prove members_of(survey, outline.layer, outline.kind, survey.outlines.size).has(at)
+    prove members_of(survey, outline.layer, none, survey.outlines.size).has(at)
+    prove members_of(survey, none, outline.kind, survey.outlines.size).has(at)
+    prove members_of(survey, none, none, survey.outlines.size).has(at)
+  }
 
-  pixel_area = survey.reference.pixel_length.mul(survey.reference.pixel_length)
+  pixel_length = survey.reference.pixel_length
 
   // A total often has just the same outlines as another row.
-  var known = Map<List<Size>, Figure>(), rows = List<Row>()
-  for group in groups(survey) {
-    invariant every outlines, figure in known {
-      figure.suits(measured_count(outlines, verdicts), outlines.size)
+  var known = Map<List<Int>, Figure>(), rows = List<Row>()
+  all_groups = groups(survey)
+  for done, group in all_groups {
+    invariant every outlines, figure in known { figure.is_for(outlines, verdicts, pixel_length) }
+    invariant rows.size == done and every at, row in rows {
+      row.layer == all_groups[at].layer and row.kind == all_groups[at].kind
     }
 
-    figure =
-      known.get_or_insert_by(group.outlines, () => figure_for(group.outlines, verdicts, pixel_area))
+    invariant every row in rows { row.is_true_of(survey, verdicts) }
+
+    figure = known.get_or_insert_by(
+      group.outlines,
+      () => figure_for(group.outlines, verdicts, pixel_length),
+    )
     rows.push(Row {
       layer: group.layer,
       kind: group.kind,
       outline_count: group.outlines.size,
-      measured_count: group.outlines.count(at => verdicts[at] is :measured(_)),
+      measured_count: measured_count(group.outlines, verdicts),
       figure,
     })
   }
@@ -143,21 +230,23 @@ fn tabulate(survey: Survey, verdicts: [Verdict]) -> List<Row> {
   rows
 }
 
-spec fn measured_count(outlines: [Size], verdicts: [Verdict]) -> Int {
-  outlines.count(at => verdicts.get(at) is some(:measured(_)))
+fn measured_count(outlines: [Int], verdicts: [Verdict]) -> Int {
+  claim result == measured_polygons(outlines, verdicts).size
+
+  outlines.count(at => verdicts[at] is :measured(_))
 }
 
-fn figure_for(outlines: [Size], verdicts: [Verdict], pixel_area: Fraction) -> Figure {
-  claim result.suits(measured_count(outlines, verdicts), outlines.size)
+fn figure_for(outlines: [Int], verdicts: [Verdict], pixel_length: Fraction) -> Figure {
+  claim result.is_for(outlines, verdicts, pixel_length)
 
   var polygons = List<Polygon>()
   for done, at in outlines {
-    invariant polygons.size == measured_count(outlines[..done], verdicts)
+    invariant polygons == measured_polygons(outlines[..done], verdicts)
 
     if verdicts[at] is :measured(polygon) { polygons.push(polygon) }
   }
 
   if polygons.is_empty() and not outlines.is_empty() { return :refused }
-  area = covered_area(polygons).mul(pixel_area)
+  area = covered_area(polygons).mul(pixel_length).mul(pixel_length)
   if polygons.size == outlines.size { :exactly(area) } else { :at_least(area) }
 }
