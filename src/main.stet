@@ -3,7 +3,7 @@
 // Prints the areas on standard output, and whatever was refused or found wrong on standard error.
 import cli
 import io
-import ./measure { measure }
+import ./measure { Findings, measure }
 import ./parser { parse }
 import ./problems { problems_in }
 import ./report { Precision, report }
@@ -34,14 +34,43 @@ table Outcome  | exit_code: u8 {
   output_lost  | 3
 }
 
+fn located(file: cli.FileOrDash, problem: Problem) -> Text {
+  line = problem.line.map(number => ":{number}") else ""
+  "{file.text()}{line}: {problem.message}"
+}
+
 fn print_problems(file: cli.FileOrDash, problems: [Problem]) {
-  for problem in problems {
-    line = problem.line.map(number => ":{number}") else ""
-    io.print_error("{file.text()}{line}: {problem.message}")
+  claim io.print_error.calls.size == problems.size
+  claim before io.print_error(text) {
+    problems.get(io.print_error.calls.size) is some(problem) and text == located(file, problem)
   }
+
+  for problem in problems { io.print_error(located(file, problem)) }
+}
+
+spec fn is_complete(findings: Findings) -> Bool {
+  (every verdict in findings.verdicts { verdict is :measured(_) })
+    and every circuit in findings.loops { circuit.disagreement is none }
 }
 
 fn run(options: Options) -> Outcome {
+  // The exit code is 0 only if every outline was measured and no chains disagree, and 1 only if
+  // not.
+  claim if result is :all_measured {
+    any measure(_) returned findings { is_complete(findings) }
+  }
+
+  claim if result is :has_problems {
+    any measure(_) returned findings { not is_complete(findings) }
+  }
+
+  // No area is printed until all of the problems have been.
+  claim before io.write_stdout(_) {
+    any measure(survey) returned findings {
+      any print_problems(_, problems) returned _ { problems == problems_in(survey, findings) }
+    }
+  }
+
   input = io.reader_or_stdin(options.file.path()).read_all() catch e {
     io.print_error("condition-map: {e.unquoted()}")
     return :bad_input
@@ -71,6 +100,10 @@ fn run(options: Options) -> Outcome {
 }
 
 fn main() -> u8 {
+  claim every run(_) returned outcome {
+    (result == 0) == (outcome is :all_measured) and (result == 1) == (outcome is :has_problems)
+  }
+
   options = cli.read<Options>("condition-map") catch e { return cli.report(e) }
   run(options).exit_code
 }

@@ -6,21 +6,80 @@ import ./polygon { Edge, Flaw }
 import ./report { lines_text }
 import ./survey { Outline, Problem, Survey }
 
+pub spec fn has_no_fault(survey: Survey, findings: Findings) -> Bool {
+  (every outline in survey.outlines {
+    findings.placements.get(outline.layer) is not some(:refused(_))
+  })
+    and (every circuit in findings.loops { circuit.disagreement is none })
+    and (every verdict in findings.verdicts { verdict is not :flawed(_) })
+}
+
 // Returns them in the order of their lines. A layer with no outlines has nothing to refuse.
 pub fn problems_in(survey: Survey, findings: Findings) -> List<Problem> {
+  claim every outline in survey.outlines {
+    if findings.placements.get(outline.layer) is some(:refused(refusal)) {
+      result.has(refused_layer(survey, outline.layer, refusal))
+    }
+  }
+
+  claim every circuit in findings.loops {
+    if circuit.disagreement is some(found) { result.has(disagreement(survey, circuit, found)) }
+  }
+
+  claim every at, verdict in findings.verdicts {
+    if verdict is :flawed(flaw) {
+      at < survey.outlines.size and result.has(flawed_outline(survey.outlines[at], flaw))
+    }
+  }
+
+  claim result.is_empty() == has_no_fault(survey, findings)
+
   var problems = List<Problem>()
   damaged_layers = Set.of(survey.outlines.map(outline => outline.layer))
   for layer, placement in findings.placements {
+    invariant every outline in survey.outlines {
+      if outline.layer < layer and findings.placements[outline.layer] is :refused(refusal) {
+        problems.has(refused_layer(survey, outline.layer, refusal))
+      }
+    }
+
+    invariant problems.is_empty() == every outline in survey.outlines {
+      outline.layer >= layer or findings.placements[outline.layer] is not :refused(_)
+    }
+
     if placement is :refused(refusal) and damaged_layers.has(layer) {
       problems.push(refused_layer(survey, layer, refusal))
     }
   }
 
-  for circuit in findings.loops {
+  spec refusals = problems
+  for done, circuit in findings.loops {
+    invariant refusals.is_prefix_of(problems)
+    invariant every earlier in findings.loops[..done] {
+      if earlier.disagreement is some(found) { problems.has(disagreement(survey, earlier, found)) }
+    }
+
+    invariant problems.is_empty()
+      == (refusals.is_empty()
+        and every earlier in findings.loops[..done] { earlier.disagreement is none })
+
     if circuit.disagreement is some(found) { problems.push(disagreement(survey, circuit, found)) }
   }
 
+  spec before_flaws = problems
   for at, verdict in findings.verdicts {
+    invariant before_flaws.is_prefix_of(problems)
+    invariant every earlier in 0..at {
+      if findings.verdicts[earlier] is :flawed(flaw) {
+        earlier < survey.outlines.size
+          and problems.has(flawed_outline(survey.outlines[earlier], flaw))
+      }
+    }
+
+    invariant problems.is_empty()
+      == (before_flaws.is_empty()
+        and every earlier in findings.verdicts[..at] { earlier is not :flawed(_) })
+
     if verdict is :flawed(flaw) { problems.push(flawed_outline(survey.outlines[at], flaw)) }
   }
 
@@ -28,6 +87,8 @@ pub fn problems_in(survey: Survey, findings: Findings) -> List<Problem> {
 }
 
 fn refused_layer(survey: Survey, layer: Size, refusal: Refusal) -> Problem {
+  claim layer < survey.layers.size and result.line == survey.layers[layer].line
+
   reference = survey.layers[survey.reference.layer].name
   reason = match refusal {
     :unlinked => "no chain of registrations leads to {reference}"
@@ -54,6 +115,9 @@ fn refused_layer(survey: Survey, layer: Size, refusal: Refusal) -> Problem {
 }
 
 fn disagreement(survey: Survey, circuit: Loop, found: Disagreement) -> Problem {
+  claim survey.registrations.get(circuit.registration) is some(closing)
+    and result.line == closing.line
+
   registration = survey.registrations[circuit.registration]
   (from, to) = (survey.layers[registration.from].name, survey.layers[registration.to].name)
   directly = "at {found.directly} by line {registration.line}"
@@ -65,6 +129,8 @@ fn disagreement(survey: Survey, circuit: Loop, found: Disagreement) -> Problem {
 }
 
 fn flawed_outline(outline: Outline, flaw: Flaw) -> Problem {
+  claim result.line == outline.line
+
   message = match flaw {
     :too_few_corners => "outline has fewer than three corners"
     :crossing(first, second) => "outline crosses or touches itself: {edge_text(outline, first)} meets {edge_text(outline, second)}"

@@ -14,6 +14,9 @@ fn decimal_text(count: Integer, places: u8) -> Text {
 }
 
 fn figure_text(figure: Figure, precision: Precision) -> Text {
+  claim if figure is :at_least(_) { result.starts_with("at least ") }
+  claim if figure is :refused { result == "refused" }
+
   match (figure, precision) {
     (:refused, _) => "refused"
     (:exactly(area), :exact) => "{area}"
