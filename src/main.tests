@@ -330,9 +330,23 @@ fn Sheet.is_true_disagreement(self, at: Size, message: Str) -> Bool {
   })
 }
 
+// Each measured layer but the reference is listed once, with one of its calibrated chains.
+fn Sheet.check_chains(self, listed: [Str]) {
+  layers =
+    Set.of(@marks.filter(mark => mark.layer != 0 and @is_measured(mark)).map(mark => mark.layer))
+  expect listed.size == layers.size
+  for layer in layers {
+    expect @model.calibrated_routes(layer).any(route => {
+      views = route.views.map(view => "v{view}").join(" -> ")
+      listed.has("  {views} ({@lines_of(route)})")
+    })
+  }
+}
+
 fn Sheet.check(self, result: CommandResult) {
   rows = result.stdout.cut_text("\n\n").0.lines()[1..].map(row => row.words().list().join(" "))
   expect rows.sorted() == @expected_rows()
+  @check_chains((result.stdout.cut_text("Measured through:\n").1 else "").lines())
 
   var expected = @expected_messages(), reported = List<Int>()
   expect result.exit_code == if expected.is_empty() and @model.is_consistent() { 0 } else { 1 }
