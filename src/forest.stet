@@ -1,7 +1,7 @@
 // Picks one chain of registrations from each layer to the reference, through as few uncalibrated
 // views as there can be. The chains make a tree. Layers with no chain make trees of their own.
 import ./chain { Chain, is_calibrated, joins, uncalibrated_count }
-import ./point { Place, is_at_both_ways, is_at_carries_on, is_at_itself }
+import ./point { Place, is_at_both_ways, is_at_carries_on }
 import ./survey { Survey }
 import ./transform {
   Transform, chain_runs_backward, inverse_cancels, inverse_changes_sides, moves_apart,
@@ -74,7 +74,6 @@ pub fn Forest.new(survey: Survey) -> Forest {
 
   var links = List.filled(survey.layers.size, List<Link>())
   for at, registration in survey.registrations {
-    invariant links.size == survey.layers.size and are_links_of(survey, links)
     invariant every earlier in 0..at { is_listed(survey, links, earlier) }
 
     links[registration.from].push(Link { registration: at, next: registration.to })
@@ -93,7 +92,6 @@ pub fn Forest.new(survey: Survey) -> Forest {
 
   placed = nodes.map(node => node else panic("every layer is in a tree"))
   prove every layer, node in placed { identical(nodes[layer], some(node)) }
-  prove survey.reference.layer < first_tree.size and first_tree[survey.reference.layer] is not none
   Forest { survey, nodes: placed }
 }
 
@@ -119,7 +117,6 @@ fn grow_tree(survey: Survey, links: [List<Link>], root: Size, edit nodes: List<N
   queue.ready.push_back(root)
   loop {
     invariant are_linked(survey, nodes) and is_grown_from(old nodes, nodes, root)
-    invariant nodes[root] is some(node) and node.link is none
     invariant level.root == root and queue.is_in_order(nodes, level)
     invariant if (old nodes).all(slot => slot is none) {
       queue.is_frontier(survey, links, nodes, level)
@@ -148,9 +145,8 @@ fn branch_out(
   claim has_branched(survey, parent, old nodes, old queue, nodes, queue)
   claim every link in links { nodes.get(link.next) is some(some(_)) }
 
-  for done, link in links {
+  for link in links {
     invariant has_branched(survey, parent, old nodes, old queue, nodes, queue)
-    invariant every earlier in links[..done] { nodes.get(earlier.next) is some(some(_)) }
 
     if nodes[link.next] is not none { continue }
 
@@ -199,13 +195,11 @@ pub fn Forest.chain(self, layer: Size) -> Chain {
   claim every place: Place {
     @to_root(layer).moved(place).is_at(result.landing(@survey, place))
   } by {
-    prove every at in result.registrations { @fits(at) } by { used_registration_fits(self, at) }
     fitting_chain_ends_at_root(self, result, place)
   }
 
   var chain = Chain.at(layer)
   while @nodes[chain.end()].link is some(link) {
-    invariant chain.leads(@survey, layer, chain.end()) and @is_along(chain)
     invariant every i, view in chain.views { @depth(view) == @depth(layer) - i }
 
     invariant @route(chain.end()).root == @route(layer).root

@@ -205,6 +205,4 @@ pub proof fn cancel(a: Int, b: Int, factor: Int) {
 pub proof fn ratios_chain(a: Int, a_w: Int, b: Int, b_w: Int, c: Int, c_w: Int) {
   require b_w != 0, a * b_w == b * a_w, b * c_w == c * b_w
   claim a * c_w == c * a_w
-
-  cancel(a * c_w, c * a_w, b_w)
 }

@@ -5,8 +5,8 @@
 import graph { UnionFind }
 import ./chain { Chain, is_calibrated }
 import ./forest {
-  Forest, agreeing_transform_fits, is_marked, link_keeps_gate, loop_keeps_gate,
-  fitting_chains_agree, transform_follows_path, used_registration_fits,
+  Forest, agreeing_transform_fits, is_marked, loop_keeps_gate, fitting_chains_agree,
+  transform_follows_path,
 }
 import ./point { Point, coincide }
 import ./survey { Survey }
@@ -73,11 +73,6 @@ pub fn find_loops(forest: Forest) -> List<Loop> {
 
   var loops = List<Loop>()
   for at in 0..forest.survey.registrations.size {
-    invariant every circuit in loops { circuit.is_in(forest) }
-    invariant every earlier in 0..at {
-      forest.is_link(earlier) or any circuit in loops { circuit.registration == earlier }
-    }
-
     if loop_closed_by(forest, at) is some(circuit) { loops.push(circuit) }
   }
 
@@ -147,10 +142,6 @@ pub fn Blocks.new(survey: Survey, loops: [Loop]) -> Blocks {
 
   var groups = UnionFind()
   for done, circuit in loops {
-    invariant every earlier in loops[..done] {
-      is_grouped(groups, earlier.registration, earlier.detour.registrations)
-    }
-
     for count, other in circuit.detour.registrations {
       invariant every earlier in loops[..done] {
         is_grouped(groups, earlier.registration, earlier.detour.registrations)

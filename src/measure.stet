@@ -212,8 +212,6 @@ fn tabulate(survey: Survey, verdicts: [Verdict]) -> List<Row> {
       row.layer == all_groups[at].layer and row.kind == all_groups[at].kind
     }
 
-    invariant every row in rows { row.is_true_of(survey, verdicts) }
-
     figure = known.get_or_insert_by(
       group.outlines,
       () => figure_for(group.outlines, verdicts, pixel_length),

@@ -5,7 +5,6 @@ import ./forest {
 }
 import ./loops {
   Blocks, Loop, are_all_loops, find_loops, miss_no_disagreement, tied_registration_keeps_gate,
-  unreported_registration_fits,
 }
 import ./point { Place }
 import ./survey { Survey }

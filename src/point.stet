@@ -1,6 +1,6 @@
 // Points with exact coordinates.
 import big { Integer }
-import ./fraction { Fraction, ratios_chain }
+import ./fraction { Fraction }
 
 // The point (x / denominator, y / denominator). With one denominator for both coordinates, the
 // geometry needs only whole numbers. It isn't reduced, so compare points with `equals`.
@@ -46,16 +46,11 @@ pub spec fn Place.is_at(self, other: Place) -> Bool {
   @x * other.w == other.x * @w and @y * other.w == other.y * @w
 }
 
-pub proof fn is_at_itself(p: Place) { claim p.is_at(p) }
-
 pub proof fn is_at_both_ways(p: Place, q: Place) { claim p.is_at(q) == q.is_at(p) }
 
 pub proof fn is_at_carries_on(p: Place, q: Place, r: Place) {
   require p.is_at(q), q.is_at(r)
   claim p.is_at(r)
-
-  ratios_chain(p.x, p.w, q.x, q.w, r.x, r.w)
-  ratios_chain(p.y, p.w, q.y, q.w, r.y, r.w)
 }
 
 pub fn Point.equals(self, other: Point) -> Bool {

@@ -1,7 +1,7 @@
 // Affine transforms with exact coefficients.
 import big { Integer }
 import ./fraction { Fraction, cancel, divide_exactly, ratios_chain }
-import ./point { Place, Point, coincide, is_at_both_ways, is_at_carries_on, is_at_itself }
+import ./point { Place, Point, coincide, is_at_both_ways, is_at_carries_on }
 
 part proofs/transform, proofs/places
 
@@ -241,6 +241,7 @@ pub fn Transform.in_turn(steps: [Transform]) -> Transform {
 
   var whole = Transform.identity()
   for done, step in steps {
+    // The steps so far have been chained without loss.
     invariant every place: Place {
       whole.moved(place).is_at(moved_in_turn(steps[..done], place))
     }

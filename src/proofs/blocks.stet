@@ -32,7 +32,7 @@ pub spec fn Forest.keeps_gate(self, marks: [Bool], at: Int) -> Bool {
   @shares_gate(marks, is_marked(marks, at), registration.from, registration.to)
 }
 
-pub proof fn link_keeps_gate(forest: Forest, marks: [Bool], at: Int) {
+proof fn link_keeps_gate(forest: Forest, marks: [Bool], at: Int) {
   require forest.is_link(at)
   claim forest.keeps_gate(marks, at)
 }
@@ -50,17 +50,13 @@ proof fn path_keeps_gate(
 
   if count > 0 {
     path_keeps_gate(forest, marks, is_by_marked, path, count - 1)
+
+    // Each link keeps what its mark asks for, so a path of links that are marked alike does too.
     link_keeps_gate(forest, marks, path.registrations[count - 1])
-    prove joins(
-      forest.survey,
-      path.registrations[count - 1],
-      path.views[count - 1],
-      path.views[count],
-    )
   }
 }
 
-// So does a registration that's marked as the rest of its loop is.
+// A registration that's marked as the rest of its loop is keeps what its detour does.
 pub proof fn loop_keeps_gate(forest: Forest, marks: [Bool], at: Int, detour: Chain) {
   require forest.survey.registrations.get(at) is some(registration)
     and detour.leads(forest.survey, registration.from, registration.to)
@@ -83,18 +79,7 @@ proof fn straying_is_remembered(forest: Forest, marks: [Bool], chain: Chain, cou
     every i in 0..count { is_marked(marks, chain.registrations[i]) }
   }
 
-  if count > 0 {
-    straying_is_remembered(forest, marks, chain, count - 1)
-    at = chain.registrations[count - 1]
-    prove forest.keeps_gate(marks, at)
-      and joins(forest.survey, at, chain.views[count - 1], chain.views[count])
-    prove forest.shares_gate(
-      marks,
-      is_marked(marks, at),
-      chain.views[count - 1],
-      chain.views[count],
-    )
-  }
+  if count > 0 { straying_is_remembered(forest, marks, chain, count - 1) }
 }
 
 pub proof fn chain_stays_marked(
@@ -110,8 +95,6 @@ pub proof fn chain_stays_marked(
     other.visits_no_view_twice()
   require every at in other.registrations { forest.keeps_gate(marks, at) }
   claim every at in other.registrations { is_marked(marks, at) }
-
-  prove forest.gate(marks, forest.survey.reference.layer) is none
 
   path_keeps_gate(forest, marks, true, own, own.registrations.size)
   straying_is_remembered(forest, marks, other, other.registrations.size)

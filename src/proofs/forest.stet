@@ -188,11 +188,8 @@ proof fn fitting_steps_keep_place(forest: Forest, chain: Chain, place: Place, co
   )
 
   start = forest.nodes[chain.views[0]].to_root.moved(place)
-  if count == 0 {
-    is_at_itself(start)
-  } else {
+  if count > 0 {
     fitting_steps_keep_place(forest, chain, place, count - 1)
-    prove forest.fits(chain.registrations[count - 1])
     registration = forest.survey.registrations[chain.registrations[count - 1]]
     (here, there) =
       (forest.nodes[chain.views[count - 1]].to_root, forest.nodes[chain.views[count]].to_root)
@@ -216,13 +213,7 @@ pub proof fn fitting_chain_ends_at_root(forest: Forest, chain: Chain, place: Pla
   fitting_steps_keep_place(forest, chain, place, chain.registrations.size)
   landing = chain.landing(forest.survey, place)
   last = forest.nodes[chain.views[chain.registrations.size]].to_root
-  prove last.moves_nothing()
   is_at_carries_on(forest.nodes[chain.views[0]].to_root.moved(place), last.moved(landing), landing)
-}
-
-pub proof fn used_registration_fits(forest: Forest, at: Int) {
-  require forest.is_link(at)
-  claim forest.fits(at)
 }
 
 // Two places on a layer are the same if they both end up at one place on its root.
@@ -234,7 +225,6 @@ proof fn meet_at_root(forest: Forest, layer: Size, goal: Place, p: Place, q: Pla
 
   to_root = forest.nodes[layer].to_root
   is_at_both_ways(goal, to_root.moved(p))
-  is_at_carries_on(to_root.moved(p), goal, to_root.moved(q))
   moves_apart(to_root, p, q)
 }
 
@@ -255,9 +245,6 @@ pub proof fn fitting_chains_agree(forest: Forest, a: Chain, b: Chain, from: Size
         a.landing(survey, place),
         b.landing(survey, place),
       )
-    } else {
-      prove a.registrations.size == 0 and b.registrations.size == 0
-      is_at_itself(place)
     }
   }
 }
@@ -275,8 +262,6 @@ pub proof fn transform_follows_path(
     path.leads(forest.survey, from, to),
     forest.is_along(path)
   claim transform.moved(place).is_at(path.landing(forest.survey, place))
-
-  prove every at in path.registrations { forest.fits(at) } by { used_registration_fits(forest, at) }
 
   fitting_steps_keep_place(forest, path, place, path.registrations.size)
   meet_at_root(

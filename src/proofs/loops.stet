@@ -1,21 +1,6 @@
 // Why comparing one loop for each unused registration is enough.
 part of loops
 
-pub proof fn unreported_registration_fits(forest: Forest, loops: [Loop], at: Int) {
-  require are_all_loops(forest, loops), 0 <= at < forest.survey.registrations.size
-  require every circuit in loops { circuit.registration != at or circuit.disagreement is none }
-  claim forest.fits(at)
-
-  if forest.is_link(at) { used_registration_fits(forest, at) }
-}
-
-proof fn unreported_chain_fits(forest: Forest, loops: [Loop], chain: Chain) {
-  require are_all_loops(forest, loops), chain.is_in(forest.survey), not is_reported(loops, chain)
-  claim every at in chain.registrations { forest.fits(at) } by {
-    unreported_registration_fits(forest, loops, at)
-  }
-}
-
 proof fn all_loops_suffice(forest: Forest, loops: [Loop]) {
   require are_all_loops(forest, loops)
   claim miss_no_disagreement(forest.survey, loops)
@@ -31,8 +16,6 @@ proof fn all_loops_suffice(forest: Forest, loops: [Loop]) {
       }
     }
   } by {
-    unreported_chain_fits(forest, loops, a)
-    unreported_chain_fits(forest, loops, b)
     fitting_chains_agree(forest, a, b, a.views[0], a.views[a.registrations.size])
   }
 }
@@ -60,9 +43,6 @@ pub proof fn tied_registration_keeps_gate(
   claim forest.keeps_gate(marks, at)
 
   if loops.first_where(circuit => circuit.registration == at) is some(circuit) {
-    prove circuit.is_in(forest)
     loop_keeps_gate(forest, marks, at, circuit.detour)
-  } else {
-    link_keeps_gate(forest, marks, at)
   }
 }

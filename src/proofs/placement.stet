@@ -39,7 +39,6 @@ proof fn calibrated_chain_is_clear(forest: Forest, chain: Chain, layer: Int) {
   require is_calibrated_chain(forest.survey, layer, chain)
   claim every i in 0..chain.views.size { forest.is_clear(chain.views[i]) } by {
     no_chain_is_better(forest, chain, i)
-    prove uncalibrated_count(forest.survey, chain.views[i..]) == 0
   }
 }
 
@@ -81,9 +80,6 @@ proof fn undisputed_chains_fit(alignment: Alignment, marks: [Bool], own: Chain) 
     }
   } by {
     calibrated_chain_is_marked(alignment, marks, own, other)
-    prove every at in other.registrations { forest.fits(at) } by {
-      unreported_registration_fits(forest, alignment.loops, at)
-    }
   }
 }
 

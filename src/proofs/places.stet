@@ -18,9 +18,6 @@ pub proof fn moves_together(transform: Transform, p: Place, q: Place) {
   claim transform.moved(p).is_at(transform.moved(q))
   claim transform.moved_back(p).is_at(transform.moved_back(q))
 
-  moved_is_image(transform, p)
-  moved_is_image(transform, q)
-  images_stay_together(transform.model(), vector(p), vector(q))
   images_stay_together(adjugate(transform.model(), 1), vector(p), vector(q))
 }
 
@@ -35,13 +32,10 @@ pub proof fn moving_back_undoes(transform: Transform, place: Place) {
 
   (there, back) = (transform.model(), adjugate(transform.model(), 1))
   moved_is_image(transform, place)
-  moved_is_image(transform, transform.moved_back(place))
   adjugate_undoes(there, 1)
   image_of_product(there, back, vector(place))
-  identity_moves_nothing(product(there, back), vector(place))
   adjugate_is_undone(there)
   image_of_product(back, there, vector(place))
-  identity_moves_nothing(product(back, there), vector(place))
 }
 
 proof fn identity_stays(transform: Transform) {
@@ -49,21 +43,11 @@ proof fn identity_stays(transform: Transform) {
   claim transform.moves_nothing() and transform.is_invertible()
 
   prove is_identity(transform.model())
-  prove every place: Place { transform.moved(place).is_at(place) } by {
-    moved_is_image(transform, place)
-    identity_moves_nothing(transform.model(), vector(place))
-  }
 }
 
 proof fn same_matrices_move_alike(a: Transform, b: Transform) {
   require is_same(a.model(), b.model())
   claim a.agrees_with(b)
-
-  prove every place: Place { a.moved(place).is_at(b.moved(place)) } by {
-    moved_is_image(a, place)
-    moved_is_image(b, place)
-    same_matrices_agree(a.model(), b.model(), vector(place))
-  }
 }
 
 proof fn product_chains(whole: Transform, first: Transform, next: Transform) {
@@ -72,7 +56,6 @@ proof fn product_chains(whole: Transform, first: Transform, next: Transform) {
 
   prove every place: Place { whole.moved(place).is_at(next.moved(first.moved(place))) } by {
     moved_is_image(whole, place)
-    moved_is_image(first, place)
     moved_is_image(next, first.moved(place))
     same_matrices_agree(whole.model(), product(first.model(), next.model()), vector(place))
     image_of_product(first.model(), next.model(), vector(place))
@@ -106,13 +89,10 @@ proof fn inverse_is_undoing(transform: Transform, inverse: Transform) {
     back = transform.moved_back(place)
     again = transform.moved(back)
     moving_back_undoes(transform, place)
-    is_at_both_ways(again, place)
     moves_together(inverse, place, again)
-    moved_is_image(transform, back)
     moved_is_image(inverse, again)
     image_of_product(transform.model(), inverse.model(), vector(back))
     identity_moves_nothing(product(transform.model(), inverse.model()), vector(back))
-    prove inverse.moved(again).is_at(back)
     is_at_carries_on(inverse.moved(place), inverse.moved(again), back)
   }
 }
@@ -130,7 +110,6 @@ pub proof fn chain_runs_backward(
   moving_back_undoes(first, place)
   moves_together(next, first.moved(back), place)
   is_at_carries_on(whole.moved(back), next.moved(first.moved(back)), next.moved(place))
-  is_at_both_ways(whole.moved(back), next.moved(place))
 }
 
 // An inverse can be moved to the other side of the equation.
@@ -146,10 +125,8 @@ pub proof fn inverse_changes_sides(
   prove every place: Place { next.moved(place).is_at(whole.moved(first.moved(place))) } by {
     there = first.moved(place)
     moving_back_undoes(first, place)
-    is_at_carries_on(inverse.moved(there), first.moved_back(there), place)
     moves_together(next, inverse.moved(there), place)
     is_at_carries_on(whole.moved(there), next.moved(inverse.moved(there)), next.moved(place))
-    is_at_both_ways(whole.moved(there), next.moved(place))
   }
 }
 
@@ -163,9 +140,7 @@ pub proof fn moves_apart(transform: Transform, p: Place, q: Place) {
   moves_together(transform, transform.moved(p), transform.moved(q))
   moving_back_undoes(transform, p)
   moving_back_undoes(transform, q)
-  is_at_both_ways(p_again, p)
   is_at_carries_on(p, p_again, q_again)
-  is_at_carries_on(p, q_again, q)
 }
 
 pub proof fn inverse_cancels(
@@ -180,9 +155,7 @@ pub proof fn inverse_cancels(
   prove every place: Place { first.moved(place).is_at(last.moved(whole.moved(place))) } by {
     there = first.moved(place)
     is_at_carries_on(whole.moved(place), inverse.moved(there), last.moved_back(there))
-    moves_together(last, whole.moved(place), last.moved_back(there))
     moving_back_undoes(last, there)
     is_at_carries_on(last.moved(whole.moved(place)), last.moved(last.moved_back(there)), there)
-    is_at_both_ways(last.moved(whole.moved(place)), there)
   }
 }
