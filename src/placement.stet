@@ -42,6 +42,7 @@ pub spec fn follows_every_chain(survey: Survey, transform: Transform, layer: Int
 
 // Whether the views are uncalibrated, and include all such views on any chain from the layer.
 spec fn names_every_blocker(survey: Survey, layer: Int, named: [Size]) -> Bool {
+  opaque
   (every view in named { not is_calibrated(survey, view) }) and every chain: Chain {
     if chain.leads(survey, layer, survey.reference.layer) and chain.visits_no_view_twice() {
       every view in chain.views { is_calibrated(survey, view) or named.has(view) }
@@ -49,30 +50,40 @@ spec fn names_every_blocker(survey: Survey, layer: Int, named: [Size]) -> Bool {
   }
 }
 
-pub spec fn Refusal.is_deserved(self, survey: Survey, layer: Int) -> Bool {
+// Whether they're the uncalibrated views on one of the layer's chains, and no chain has fewer.
+spec fn are_fewest_blockers(survey: Survey, layer: Int, fewest: [Size]) -> Bool {
+  opaque
   reference = survey.reference.layer
-  match self {
-    :unlinked => every chain: Chain { not chain.leads(survey, layer, reference) }
-    :uncalibrated(responsible, fewest) => names_every_blocker(survey, layer, responsible)
-      and fewest.size > 0
-      and (any chain: Chain {
-        chain.leads(survey, layer, reference)
-          and is_permutation(fewest, chain.views.filter(view => not is_calibrated(survey, view)))
-      })
-      and (every chain: Chain {
-        if chain.leads(survey, layer, reference) {
-          uncalibrated_count(survey, chain.views) >= fewest.size
-        }
-      })
-    :disputed(registrations) => registrations.size > 0
-      and (any chain: Chain { is_calibrated_chain(survey, layer, chain) })
-      and every at in registrations {
-        any circuit: Loop {
-          circuit.registration == at
-            and circuit.is_true_of(survey)
-            and circuit.disagreement is not none
-        }
+  (any chain: Chain {
+    chain.leads(survey, layer, reference)
+      and is_permutation(fewest, chain.views.filter(view => not is_calibrated(survey, view)))
+  })
+    and every chain: Chain {
+      if chain.leads(survey, layer, reference) {
+        uncalibrated_count(survey, chain.views) >= fewest.size
       }
+    }
+}
+
+// Whether each of the registrations disagrees with another chain between its two layers.
+spec fn all_disagree(survey: Survey, registrations: [Size]) -> Bool {
+  opaque
+  every at in registrations {
+    any circuit: Loop {
+      circuit.registration == at and circuit.is_true_of(survey) and circuit.disagreement is not none
+    }
+  }
+}
+
+pub spec fn Refusal.is_deserved(self, survey: Survey, layer: Int) -> Bool {
+  match self {
+    :unlinked => every chain: Chain { not chain.leads(survey, layer, survey.reference.layer) }
+    :uncalibrated(responsible, fewest) => fewest.size > 0
+      and are_fewest_blockers(survey, layer, fewest)
+      and names_every_blocker(survey, layer, responsible)
+    :disputed(registrations) => registrations.size > 0
+      and all_disagree(survey, registrations)
+      and any chain: Chain { is_calibrated_chain(survey, layer, chain) }
   }
 }
 
@@ -107,32 +118,38 @@ pub fn Alignment.place(self, layer: Size) -> Placement {
 
   claim if result is :refused(refusal) { refusal.is_deserved(@forest.survey, layer) }
 
-  prove every other: Chain {
-    if other.leads(@forest.survey, layer, @forest.survey.reference.layer) {
-      @forest.route(layer).root == @forest.survey.reference.layer
-        and @forest.route(layer).cost <= uncalibrated_count(@forest.survey, other.views)
-    }
-  } by {
-    no_chain_is_better(@forest, other, 0)
-  }
-
   survey = @forest.survey
   chain = @forest.chain(layer)
+  proof own_chain_is_best(@forest, layer)
   if chain.views.last() != survey.reference.layer { return :refused(:unlinked) }
 
   // No chain has fewer uncalibrated views than the forest's, so if it has one, they all do.
-  fewest = chain.views.filter(view => not survey.layers[view].is_calibrated)
-  prove every view in chain.views { view < survey.layers.size }
-  prove fewest == chain.views.filter(view => not is_calibrated(survey, view))
-  prove fewest.size == uncalibrated_count(survey, chain.views)
+  fewest = @blockers(chain)
   if not fewest.is_empty() {
-    return :refused(:uncalibrated(@uncalibrated_views(chain), fewest.sorted()))
+    return :refused(:uncalibrated(@uncalibrated_views(chain), fewest))
   }
 
   disputes = @disputes(chain)
   if not disputes.is_empty() { return :refused(:disputed(disputes)) }
   proof fitting_chains_are_followed(@forest, layer)
   :aligned(chain, @forest.to_root(layer))
+}
+
+// Returns the uncalibrated views on the forest's own chain.
+fn Alignment.blockers(self, chain: Chain) -> List<Size> {
+  proved require is_own_chain(@forest, chain)
+  proved require uncalibrated_count(@forest.survey, chain.views)
+    == @forest.route(chain.views[0]).cost
+  claim are_fewest_blockers(@forest.survey, chain.views[0], result)
+  claim result.is_empty() == chain.is_all_calibrated(@forest.survey)
+
+  survey = @forest.survey
+  views = chain.views.filter(view => not survey.layers[view].is_calibrated)
+  prove every view in chain.views { view < survey.layers.size }
+  prove views == chain.views.filter(view => not is_calibrated(survey, view))
+  prove views.size == uncalibrated_count(survey, chain.views)
+  proof own_chain_is_best(@forest, chain.views[0])
+  views.sorted()
 }
 
 // Returns the uncalibrated views on any chain that has the same ends as this one.
@@ -176,12 +193,7 @@ fn Alignment.uncalibrated_views(self, chain: Chain) -> List<Size> {
 // A block with a loop that disagrees has chains that disagree between any two of its layers.
 fn Alignment.disputes(self, chain: Chain) -> List<Size> {
   proved require is_own_chain(@forest, chain)
-  claim every at in result {
-    any circuit in @loops {
-      circuit.registration == at and circuit.disagreement is not none
-    }
-  }
-
+  claim all_disagree(@forest.survey, result)
   claim if result.is_empty() { calibrated_chains_fit(@forest, chain.views[0]) }
 
   is_used = @calibrated_blocks.on_any_chain(chain.registrations)

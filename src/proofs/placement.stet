@@ -16,6 +16,17 @@ spec fn calibrated_chains_fit(forest: Forest, layer: Int) -> Bool {
   }
 }
 
+proof fn own_chain_is_best(forest: Forest, layer: Size) {
+  claim every other: Chain {
+    if other.leads(forest.survey, layer, forest.survey.reference.layer) {
+      forest.route(layer).root == forest.survey.reference.layer
+        and forest.route(layer).cost <= uncalibrated_count(forest.survey, other.views)
+    }
+  } by {
+    no_chain_is_better(forest, other, 0)
+  }
+}
+
 proof fn any_chain_is_marked(alignment: Alignment, marks: [Bool], own: Chain, other: Chain) {
   require is_own_chain(alignment.forest, own), alignment.blocks.are_whole_in(marks)
   require every at in own.registrations { is_marked(marks, at) }
