@@ -54,8 +54,9 @@ spec fn is_complete(findings: Findings) -> Bool {
 }
 
 fn run(options: Options) -> Outcome {
-  // The exit code is 0 only if every outline was measured and no chains disagree, and 1 only if
-  // not.
+  // Once a survey has been measured, its exit code says whether anything was wrong with it.
+  claim result is not :bad_input or measure never called
+  claim result is not :output_lost or io.write_stdout failed _
   claim if result is :all_measured {
     any measure(_) returned findings { is_complete(findings) }
   }
@@ -100,7 +101,7 @@ fn run(options: Options) -> Outcome {
 }
 
 fn main() -> u8 {
-  claim every run(_) returned outcome {
+  claim cli.read failed _ or any run(_) returned outcome {
     (result == 0) == (outcome is :all_measured) and (result == 1) == (outcome is :has_problems)
   }
 

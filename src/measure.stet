@@ -91,8 +91,7 @@ pub data Findings {
   rows: List<Row>,
 }
 
-// Whether the polygon is the outline, with each corner just where the chain's registrations take
-// it.
+// Whether the polygon is the outline, with each corner just where the chain takes it.
 spec fn is_carried_by(survey: Survey, chain: Chain, outline: Outline, polygon: Polygon) -> Bool {
   corners = corners_of(outline.points)
   polygon.corners.size == corners.size and every at, corner in corners {
