@@ -84,22 +84,50 @@ printed), and 3 if the report couldn't be written.
 
 ## What's proved and what's tested
 
+The proofs begin with a survey that has been read, and hold for runs that finish. A chain here is any
+series of registrations, followed in either direction, that visits no view twice.
+
 Proved:
-- An outline is accepted for measuring only if a chain of the survey's registrations leads from its
-  layer to the reference, with every view on it calibrated. That the transform used is that chain's,
-  and that a layer isn't refused needlessly, are only tested.
-- A row's figure is exact only if the row counts all its outlines as measured, and is otherwise a
-  lower bound or refused. Sorting outlines into rows, and printing those, are only tested.
-- Chaining two transforms takes every point exactly where applying them in turn does, and an inverse
-  takes every point back.
-- Two transforms are found to disagree if, and only if, they take some point to different places.
-  Choosing which chains to compare is only tested.
+- **Nothing is measured through an uncalibrated view, and nothing drifts.** A measured outline's
+  layer has a chain to the reference with every view calibrated, and each corner lands exactly where
+  that chain's registrations take it, one at a time.
+- **It doesn't matter which chain is picked.** Every other calibrated chain from that layer takes
+  each corner to the same place.
+- **A refusal has a cause.** A layer is called unlinked only if it has no chain, and is refused for
+  calibration only if every chain has an uncalibrated view. That refusal names every such view on
+  any chain, and no calibrated one, and the views that it suggests calibrating are the fewest that
+  would clear a chain. A layer is refused for a disagreement only if the registrations that are
+  named really disagree with another chain. So in a survey whose chains all agree, a layer that has
+  a calibrated chain is never refused.
+- **No disagreement is missed or invented.** If two chains between the same layers disagree, a
+  registration on one of them is reported. Each report is of a real chain, and of a point that
+  really lands at the two different places that are given.
+- **A row leaves nothing out quietly.** Each outline is counted in the row for its layer and kind,
+  and in its three totals, and in no other row. A figure is exact only if all of its row's outlines
+  were measured, and is otherwise worded as "at least" or "refused". It's worked out from just the
+  measured ones, times the square of the reference's scale.
+- **Every fault that's found is reported.** Each disagreement, each flawed outline and each refused
+  layer that has outlines gets a message for its own line, which is printed before any area is.
+  Unless the report can't be written, the exit code is 0 if every outline was measured and no chains
+  disagree, and is otherwise 1.
+- **A step means what the table above says,** given its name and its numbers. A list of steps is
+  chained from left to right, a registration that's followed backward takes every point back, and a
+  rotation that's accepted changes no area.
 - Adding, subtracting, multiplying, dividing, comparing and rounding fractions are right. That a
   common factor divides exactly is checked on every call that cancels one.
 
-Tested against slow, plain models: which layers are refused, which views are named, which chains
-disagree, whether an outline crosses itself, and the area that outlines cover. Reading the file and
-wording the messages are tested by examples.
+Only tested, against slow, plain models:
+- The area that outlines cover, with overlaps counted once, and so that "at least" is a true bound.
+- Whether an outline crosses itself. The proofs only say that one that's found to is reported and
+  never measured, and that no other is left out unless its layer is refused.
+- That each view that a refusal names is on one of the layer's chains.
+- That a disagreement stops just the layers whose own calibrated chains disagree.
+- The whole command, on random surveys: reading the file's words and numbers into layers, steps and
+  outlines, the line numbers that they get, which rows are shown, and the text of the rows, chains
+  and messages.
+
+Only tested by examples: the errors for a file that can't be read, the advice on which views to
+calibrate as it's worded, and how a rounded figure is printed.
 
 ## Speed
 
