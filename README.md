@@ -84,8 +84,8 @@ printed), and 3 if the report couldn't be written.
 
 ## What's proved and what's tested
 
-The proofs begin with a survey that has been read, and hold for runs that finish. A chain here is any
-series of registrations, followed in either direction, that visits no view twice.
+The proofs begin with a survey that has been read, and hold for runs that finish. A chain here is
+any series of registrations, followed in either direction, that visits no view twice.
 
 Proved:
 - **Nothing is measured through an uncalibrated view, and nothing drifts.** A measured outline's
@@ -100,8 +100,8 @@ Proved:
   named really disagree with another chain. So in a survey whose chains all agree, a layer that has
   a calibrated chain is never refused.
 - **No disagreement is missed or invented.** If two chains between the same layers disagree, a
-  registration on one of them is reported. Each report is of a real chain, and of a point that
-  really lands at the two different places that are given.
+  registration on one of them is reported. Each report sets it against registrations that really
+  lead between its two layers, with a point that really lands at the two different places given.
 - **A row leaves nothing out quietly.** Each outline is counted in the row for its layer and kind,
   and in its three totals, and in no other row. A figure is exact only if all of its row's outlines
   were measured, and is otherwise worded as "at least" or "refused". It's worked out from just the
