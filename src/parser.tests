@@ -89,3 +89,9 @@ test "the end of a length isn't taken for its unit" {
   expect problems_in("layer a calibrated\nreference a: 40 px = {length}")
     == ["2: expected {Keyword.reference.form}"]
 }
+
+test "nor is it when the unit is written straight after it" {
+  length = each("1 1/2\"", "1 ½in", "1 ½", "1 000mm")
+  expect problems_in("layer a calibrated\nreference a: 40 px = {length}")
+    == ["2: expected {Keyword.reference.form}"]
+}
