@@ -95,3 +95,32 @@ test "nor is it when the unit is written straight after it" {
   expect problems_in("layer a calibrated\nreference a: 40 px = {length}")
     == ["2: expected {Keyword.reference.form}"]
 }
+
+// The ways that people write the rest of a length after its first digits, and what each comes to.
+table Ending | written: Str | length: Str {
+  nothing    | ""           | "2"
+  decimals   | ".5"         | "5/2"
+  fraction   | " 1/2"       | "5/2"
+  hyphenated | "-1/2"       | "5/2"
+  divisor    | "/3"         | "2/3"
+  one_sign   | "½"          | "5/2"
+  raised     | "¹\u{2044}₂" | "5/2"
+  thousands  | "000"        | "2000"
+  full_width | "０"         | "20"
+  exponent   | "e3"         | "2000"
+  power      | "×10³"       | "2000"
+}
+
+test "a scale is read as its writer meant it, or else is refused" {
+  ending = each(Ending.all)
+  unit = each("cm", "µm", "in.", "\"", "寸", "")
+  (gap, unit_gap) = (each("", " ", "\u{a0}"), each("", " "))
+  written = "2{gap}{ending.written}{unit_gap}{unit}"
+  survey = parse("layer a calibrated\nreference a: 1 px = {written}") catch _ {
+    expect written != "2 {unit}" or unit.is_empty()
+    return
+  }
+
+  expect "{survey.reference.pixel_length}" == ending.length
+  expect unicode.trim(survey.reference.unit) == unit
+}
