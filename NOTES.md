@@ -28,7 +28,8 @@
 
 - Names of layers and kinds are compared without regard to case, and print as first declared. A
   name can't hold a parenthesis, a comma or a control character.
-- A unit is only a label, and is never converted. The reference's pixels are square.
+- A unit is only a label, and is never converted. It can't hold a numeral, so `1 1/2"` and `1 cm²`
+  aren't scales. The reference's pixels are square.
 - A number has no exponent, and no limit on its digits.
 - A registration that flattens the image, or joins a layer to itself, makes the file invalid.
 - An outline that touches itself or doubles back counts as crossing, and only its first crossing is

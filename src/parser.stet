@@ -1,6 +1,5 @@
 // Reads a survey file. README.md describes its syntax.
 import unicode
-import ./fraction { Fraction }
 import ./point { Point }
 import ./statements { Statement, Word, split_statements }
 import ./steps { read_number, read_steps }
@@ -111,10 +110,15 @@ fn Parser.read_reference(edit self, statement: Statement) {
     fail Problem { line, message: "both lengths of the scale have to be above zero" }
   }
 
-  if Fraction.parse(unit) is not none { fail Keyword.reference.misused(line) }
+  // A numeral there would be the rest of the length, as in 1 1/2", or a power, as in cm².
+  if unit.char_list().any(c => is_numeral(c)) { fail Keyword.reference.misused(line) }
   check_name(unit, line)
   pixel_length = length.div(pixels) else panic("pixels is above zero")
   @reference = Reference { layer, pixel_length, unit, line }
+}
+
+fn is_numeral(c: Char) -> Bool {
+  unicode.category(c) is :decimal_number | :letter_number | :other_number
 }
 
 fn Parser.read_registration(edit self, statement: Statement) {
