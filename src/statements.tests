@@ -18,3 +18,7 @@ test "refuses a file that's cut short or isn't text" {
   expect split_statements("a\nb: c \\\n") fails Problem { line: some(2), .. }
   expect split_statements(['a', '\n', 0xff]) fails Problem { line: some(2), .. }
 }
+
+test "a comment ends at a carriage return that has no line feed" {
+  expect shown("a\n# from the tracer\rb: c\rd: e\r") == ["1 a | none", "3 b | c@3", "4 d | e@4"]
+}
