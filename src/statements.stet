@@ -20,15 +20,33 @@ fn Statement.add_line(edit self, text: Str, line: Int) {
   }
 }
 
+// A line ends at LF, at CR LF, or at a CR by itself.
+fn split_lines(file: [u8]) -> List<[u8]> {
+  var lines = List<[u8]>()
+  for piece in file.split('\n') {
+    for line in (piece.strip_suffix("\r") else piece).split('\r') { lines.push(line) }
+  }
+
+  lines
+}
+
+// Some editors start a new line at these and others don't, so it's unclear where a comment ends.
+fn is_unusual_break(c: Char) -> Bool { c is '\u{b}' | '\u{c}' | '\u{85}' | '\u{2028}' | '\u{2029}' }
+
 // A comment runs from # to the end of its line. A line that ends with a backslash goes on in the
 // next one that isn't blank. Without that mark, commenting out the first line of an outline would
 // quietly add the rest of its points to the outline above.
 pub fn split_statements(file: [u8]) -> List<Statement> {
   var statements = List<Statement>(), is_continued = false, line = 0
-  for bytes in (file.strip_prefix("\u{feff}") else file).split('\n') {
+  for bytes in split_lines(file.strip_prefix("\u{feff}") else file) {
     line += 1
     whole = bytes.utf8() else fail Problem { line, message: "this line isn't UTF-8 text" }
-    text = whole.cut('#').0.trim()
+    (before_comment, comment) = whole.cut('#')
+    if (comment else "").char_list().any(c => is_unusual_break(c)) {
+      fail Problem { line, message: "this comment holds a line break that isn't LF or CR" }
+    }
+
+    text = before_comment.trim()
     if text.is_empty() { continue }
 
     if not is_continued { statements.push(Statement { line }) }
