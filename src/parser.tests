@@ -124,3 +124,8 @@ test "a scale is read as its writer meant it, or else is refused" {
   expect "{survey.reference.pixel_length}" == ending.length
   expect unicode.trim(survey.reference.unit) == unit
 }
+
+test "a no-break space in a kind of damage doesn't make another kind" {
+  survey = parse(start + "damage vis paint loss:\ndamage uv paint\u{a0}loss:")
+  expect survey.kinds == ["paint loss"]
+}
