@@ -129,3 +129,57 @@ test "a no-break space in a kind of damage doesn't make another kind" {
   survey = parse(start + "damage vis paint loss:\ndamage uv paint\u{a0}loss:")
   expect survey.kinds == ["paint loss"]
 }
+
+// What can come along with pasted text, and can't be seen on a screen.
+table Space | written: Str {
+  plain     | " "
+  no_break  | "\u{a0}"
+  thin      | "\u{2009}"
+  narrow    | "\u{202f}"
+  wide      | "\u{3000}"
+}
+
+table Hidden         | written: Str {
+  nothing            | ""
+  soft_hyphen        | "\u{ad}"
+  zero_width_space   | "\u{200b}"
+  word_joiner        | "\u{2060}"
+  variation_selector | "\u{fe0f}"
+  byte_order_mark    | "\u{feff}"
+}
+
+fn disguised(name: Str, space: Space, hidden: Hidden, at: u8) -> Text {
+  var spelling = copy name
+  spelling.insert(Int(at) % (name.size + 1), hidden.written)
+  spelling.replace(" ", space.written)
+}
+
+type Kind = Size where it < 4
+
+test "outlines are of one kind just if their kinds read the same" (
+  outlines: List<(Kind, Space, Hidden, u8)>,
+) {
+  names = ["paint loss", "paintloss", "paint", "old paint loss"]
+  lines = outlines.map(((kind, space, hidden, at)) => {
+    "damage vis {disguised(names[kind], space, hidden, at)}:\n"
+  })
+
+  read = parse(start + lines.join("")).outlines
+  expect read.size == outlines.size
+  for i, a in outlines {
+    for j, b in outlines[..i] { expect (read[i].kind == read[j].kind) == (a.0 == b.0) }
+  }
+}
+
+test "no two layers read the same" (hidden: Hidden, at: u8) {
+  name = disguised("uv", :plain, hidden, at)
+  expect problems_in(start + "layer {name} calibrated")
+    == ["4: {name} was already declared on line 2"]
+  expect parse(start + "damage {name} crack:").outlines[0].layer == 1
+}
+
+test "a name that can't be seen is refused" (space: Space, hidden: Hidden) {
+  name = space.written + hidden.written
+  expect parse(start + each("layer {name} calibrated", "damage vis {name}:")) fails _
+  expect parse("layer a calibrated\nreference a: 1 px = 1 {name}") fails _
+}
