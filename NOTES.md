@@ -26,8 +26,9 @@
 
 ## Other rules
 
-- Names of layers and kinds are compared without regard to case, and print as first declared. A
-  name can't hold a parenthesis, a comma or a control character.
+- Names of layers and kinds are compared without regard to case, to the kind of space between their
+  words, or to invisible characters, and print as first declared. A name can't be blank, or hold a
+  parenthesis, a comma or a control character.
 - A line ends at LF, CR LF or CR. A comment that holds another kind of line break, such as U+2028,
   makes the file invalid.
 - A unit is only a label, and is never converted. It can't hold a numeral, so `1 1/2"` and `1 cm²`

@@ -77,7 +77,7 @@ fn Parser.read(edit self, statement: Statement) {
 fn Parser.read_layer(edit self, statement: Statement) {
   line = statement.line
   [_, name, ..] = statement.head else fail Keyword.layer.misused(line)
-  key = unicode.name_key(name)
+  key = key_of(name)
   if @layer_by_key.get(key) is some(earlier) {
     fail Problem { line, message: "{name} was already declared on line {@layers[earlier].line}" }
   }
@@ -147,7 +147,7 @@ fn Parser.read_outline(edit self, statement: Statement) {
   check_name(kind_name, line)
   points = body.map(word => read_point(word))
 
-  kind = @kind_by_key.get_or_insert(unicode.name_key(kind_name), @kinds.size)
+  kind = @kind_by_key.get_or_insert(key_of(kind_name), @kinds.size)
   if kind == @kinds.size { @kinds.push(kind_name) }
   @outlines.push(Outline { layer, kind, points, point_lines: body.map(word => word.line), line })
 }
@@ -161,8 +161,17 @@ fn read_point(word: Word) -> Point {
 }
 
 fn Parser.find_layer(self, name: Str, line: Int) -> Size {
-  @layer_by_key.get(unicode.name_key(name))
-    else fail Problem { line, message: "no layer is named {name}" }
+  @layer_by_key.get(key_of(name)) else fail Problem { line, message: "no layer is named {name}" }
+}
+
+// Names that read the same have the same key, whatever came along when they were pasted.
+fn key_of(name: Str) -> Text {
+  var visible = ""
+  for c in name.chars {
+    if not unicode.is_default_ignorable(c) { visible.push_char(c) }
+  }
+
+  unicode.name_key(unicode.words(visible).join(" "))
 }
 
 // The report uses parentheses and commas itself, as in the "(all)" of its totals.
@@ -173,4 +182,6 @@ fn check_name(name: Str, line: Int) {
       message: "a name can't hold a parenthesis, a comma or a control character",
     }
   }
+
+  if key_of(name).is_empty() { fail Problem { line, message: "a name can't be blank" } }
 }
