@@ -99,6 +99,16 @@ test "prints no areas for input that it can't read" with scenarios {
   })
 }
 
+test "a word that a message quotes can't hide the messages after it" with scenarios {
+  input = concat([panel, "damage \u{1b}[8m crack:\ndamage uv crack: \u{1b}[8m"])
+  stderr = """
+    -:16: no layer is named \u{fffd}[8m
+    -:17: '\u{fffd}[8m' isn't a point such as 12,-0.5
+
+    """
+  with_tool(() => { expect run_command("-", input: input).stderr == stderr })
+}
+
 test "says so if the report is lost" with scenarios {
   with_tool(() => {
     process = start_command("panel")
