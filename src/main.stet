@@ -3,6 +3,7 @@
 // Prints the areas on standard output, and whatever was refused or found wrong on standard error.
 import cli
 import io
+import printf
 import ./measure { Findings, measure }
 import ./parser { parse }
 import ./problems { problems_in }
@@ -36,7 +37,7 @@ table Outcome  | exit_code: u8 {
 
 fn located(file: cli.FileOrDash, problem: Problem) -> Text {
   line = problem.line.map(number => ":{number}") else ""
-  "{file.text()}{line}: {problem.message}"
+  printf.replace_control_chars("{file.text()}{line}: {problem.message}")
 }
 
 fn print_problems(file: cli.FileOrDash, problems: [Problem]) {
