@@ -3,7 +3,7 @@
 set -eu
 
 expect_total() {
-  "$PROGRAM" --exact survey > out
+  timeout 90 "$PROGRAM" --exact survey > out || { echo "$1: exit code $?"; exit 1; }
   total=$(awk '$1 == "(all)" && $2 == "(all)" { print $4 }' out)
   [ "$total" = "$2" ] || { echo "$1: expected $2, but got $total"; exit 1; }
 }
@@ -42,3 +42,8 @@ awk 'BEGIN {
   }
 }' >> survey
 expect_total 'two outlines of 50,000 corners' 87500
+
+# The same saws, upright, so that each one's teeth are all above one another.
+sed -E 's/([0-9]+),([0-9]+)/\2,\1/g' survey > upright
+mv upright survey
+expect_total 'two upright outlines of 50,000 corners' 87500
