@@ -173,3 +173,36 @@ test "many outlines match the model, however far away they lie" (seed: u64) {
     expect "{covered_area(moved)}" == expected
   }
 }
+
+// A thin crack with jagged sides, which runs along the x axis and then turns to run along y.
+fn random_crack(edit rng: random.Rng, length: Int) -> Polygon {
+  var sides: [List<Point>; 2] = [[], []]
+  for side in 0..2 {
+    for x in reverse 10..length { sides[side].push(Point.whole(x, 4 * side + rng.below(4))) }
+    for y in 10..length { sides[side].push(Point.whole(4 * side + rng.below(4), y)) }
+  }
+
+  Polygon(sides[0] + sides[1].reversed()) catch _ { panic("the sides keep apart") }
+}
+
+// Each step costs exact arithmetic, so this counts work without a clock.
+test "the work for an edge doesn't grow with a crack's length, whichever way it runs" (seed: u64) {
+  var rng = random.new(seed)
+  (cosine, sine) =
+    [("1", "0"), ("0", "1"), ("-3/5", "4/5"), ("9999/10001", "-200/10001")][rng.below(4)]
+  turn = Transform.rotation(number(cosine), number(sine)) else panic("it's exact")
+  shapes = List.filled_by(2, _ => Shape(random_crack(edit rng, 250).transformed(turn)))
+  for edge in shapes[0].edges {
+    var steps = List<Step>()
+    shapes[1].add_cover(edge, true, edit steps)
+    expect steps.size <= 100
+  }
+}
+
+// Here whole stretches of one outline pass over the other's edges.
+test "long cracks match the model" (seed: u64) {
+  var rng = random.new(seed)
+  shear = Transform.shear(number("{rng.below(5) - 2}/3"), number("{rng.below(5) - 2}/3"))
+  cracks = List.filled_by(2, _ => random_crack(edit rng, 20).transformed(shear))
+  expect "{covered_area(cracks)}" == "{model_area(cracks)}"
+}
