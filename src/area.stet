@@ -19,14 +19,19 @@ data Edge {
   bounds: Bounds,
 }
 
-// A polygon's edges, without the vertical ones, which have no area under them.
-data Shape { edges: List<Edge>, index: Index, bounds: Bounds }
+// A polygon's edges in clockwise order, without the vertical ones, which have no area under them.
+data Shape { edges: List<Edge>, whole: Stretch }
+
+// The edges of a shape from `first` to `last`. A long stretch is split in two.
+data Stretch { first: Size, last: Size, bounds: Bounds, halves: Box<(Stretch, Stretch)>? }
+
+const max_unsplit_edges = 8
 
 // A place along an edge where the number of polygons that cover it changes.
 data Step { x: Fraction, change: Int }
 
 // Returns none if the edge is vertical.
-fn Edge.between(from: Point, to: Point, is_counterclockwise: Bool, bounds: Bounds) -> Edge? {
+fn Edge.between(from: Point, to: Point, bounds: Bounds) -> Edge? {
   run = to.x.mul(from.denominator).sub(from.x.mul(to.denominator))
   rise = to.y.mul(from.denominator).sub(from.y.mul(to.denominator))
   slope = try Fraction.ratio(rise, run)
@@ -38,21 +43,38 @@ fn Edge.between(from: Point, to: Point, is_counterclockwise: Bool, bounds: Bound
     (from.exact_x(), to.exact_x())
   }
 
-  Edge { left, right, slope, intercept, is_top: runs_left == is_counterclockwise, bounds }
+  Edge { left, right, slope, intercept, is_top: not runs_left, bounds }
+}
+
+// The values of x where the outline enters and leaves the edge.
+fn Edge.start(self) -> Fraction {
+  if @is_top { @left } else { @right }
+}
+
+fn Edge.end(self) -> Fraction {
+  if @is_top { @right } else { @left }
 }
 
 fn Shape.new(polygon: Polygon) -> Shape {
-  corners = polygon.corners
-  is_counterclockwise = polygon.is_counterclockwise()
-  boxes = edge_bounds(corners)
+  var corners = copy polygon.corners
+  if polygon.is_counterclockwise() { corners.reverse() }
   var edges = List<Edge>()
-  for at, box in boxes {
+  for at, box in edge_bounds(corners) {
     next = corners[(at + 1) % corners.size]
-    if Edge.between(corners[at], next, is_counterclockwise, box) is some(edge) { edges.push(edge) }
+    if Edge.between(corners[at], next, box) is some(edge) { edges.push(edge) }
   }
 
-  index = Index(edges.map(edge => edge.bounds))
-  Shape { edges, index, bounds: Bounds.around(boxes) }
+  whole = Stretch(edges, 0, edges.size - 1)
+  Shape { edges, whole }
+}
+
+fn Stretch.new(edges: [Edge], first: Size, last: Size) -> Stretch {
+  bounds = Bounds.around(edges[first..=last].map(edge => edge.bounds))
+  if last - first < max_unsplit_edges { return Stretch { first, last, bounds, halves: none } }
+
+  middle = (first + last) / 2
+  halves = (Stretch(edges, first, middle), Stretch(edges, middle + 1, last))
+  Stretch { first, last, bounds, halves: Box.of(halves) }
 }
 
 // Returns the range of x in which this edge is above the other, or none if it never is.
@@ -78,14 +100,38 @@ fn later(a: Fraction, b: Fraction) -> Fraction {
   if a.is_below(b) { b } else { a }
 }
 
+fn Edge.nearest_x(self, x: Fraction) -> Fraction { later(@left, earlier(x, @right)) }
+
 // Adds the places where this shape starts and stops covering another shape's edge.
 fn Shape.add_cover(self, edge: Edge, wins_ties: Bool, edit steps: List<Step>) {
-  for position in @index.touching(Bounds { ..edge.bounds, high_y: F64.infinity() }) {
-    overhead = @edges[position]
-    (from, to) = overhead.span_above(edge, wins_ties) else continue
-    change = if overhead.is_top { 1 } else { -1 }
-    steps.push(Step { x: from, change })
-    steps.push(Step { x: to, change: -change })
+  @add_cover_from(@whole, edge, wins_ties, edit steps)
+}
+
+fn Shape.add_cover_from(
+  self,
+  stretch: Stretch,
+  edge: Edge,
+  wins_ties: Bool,
+  edit steps: List<Step>,
+) {
+  upward = Bounds { ..edge.bounds, high_y: F64.infinity() }
+  if not stretch.bounds.touches(upward) { return }
+
+  if stretch.bounds.low_y > edge.bounds.high_y {
+    // However it winds overhead, its top and bottom edges cancel out, except between its two ends.
+    steps.push(Step { x: edge.nearest_x(@edges[stretch.first].start()), change: 1 })
+    steps.push(Step { x: edge.nearest_x(@edges[stretch.last].end()), change: -1 })
+  } else if stretch.halves is some(halves) {
+    @add_cover_from(halves.0, edge, wins_ties, edit steps)
+    @add_cover_from(halves.1, edge, wins_ties, edit steps)
+  } else {
+    for overhead in @edges[stretch.first..=stretch.last] {
+      if not overhead.bounds.touches(upward) { continue }
+      (from, to) = overhead.span_above(edge, wins_ties) else continue
+      change = if overhead.is_top { 1 } else { -1 }
+      steps.push(Step { x: from, change })
+      steps.push(Step { x: to, change: -change })
+    }
   }
 }
 
@@ -114,7 +160,7 @@ fn Edge.add_exposed_area(self, take steps: List<Step>, edit area: Sum) {
 
 pub fn covered_area(polygons: [Polygon]) -> Fraction {
   shapes = polygons.map(polygon => Shape(polygon))
-  index = Index(shapes.map(shape => shape.bounds))
+  index = Index(shapes.map(shape => shape.whole.bounds))
   var area = Sum()
   for own, shape in shapes {
     for edge in shape.edges {
