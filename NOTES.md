@@ -11,6 +11,16 @@
   nothing is if the reference is uncalibrated.
 - **Which views are "responsible"?** Taken as every uncalibrated view on any chain from the layer to
   the reference, where a chain visits no view twice.
+- **Should a survey have to mark its end?** Today it doesn't, so a file that's cut short can still be
+  valid, and gives a wrong area with no warning: a last corner of `0,10` is read as `0,1`. A closing
+  `end` line would catch that, but every survey would need one.
+- **Should `\` be allowed before the colon?** Today it is, so `damage vis crack \`, with
+  `damage xray loss: ...` next, is one outline on vis, of the kind "crack damage xray loss". Only
+  that name in the report shows the slip.
+- **Can an outline have a hole?** Today it can't: an island of sound paint that's outlined inside a
+  loss still counts as loss. The loss has to be drawn in pieces around it.
+- **Should `--exact` refuse a fraction that's too long to read?** Today it prints it, even if that
+  takes minutes (see Speed in README.md).
 
 ## Rules that must always hold
 
@@ -43,5 +53,5 @@
 - A disagreement is reported once for each loop that's found to disagree, at the registration that
   closes the loop, which needn't be the one that's wrong.
 - If calibrating fewer views than were named would clear a chain, the refusal says which.
-- Areas round to the nearest, with halves up, but a lower bound rounds down. Damage that would round
-  to zero prints as "under 0.01".
+- Areas round to the nearest, with halves up, and damage that would round to zero prints as "under
+  0.01". A lower bound rounds down, even to "at least 0.00".

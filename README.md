@@ -58,7 +58,9 @@ Its steps apply from left to right.
 
 A rotation is about 0,0, and is clockwise on an image whose y runs down. It has to be exact, as
 `rotate 3/5 4/5` is. Write `rotate 1.5`, and the error gives an exact one that's within 0.001
-degrees. Coefficients from other software can go in a `matrix`.
+degrees. Coefficients from other software can go in a `matrix`, but check their order: SVG's
+`matrix(a b c d e f)` is `matrix a c e b d f` here. A number never has a space in it, so
+`scale 1 1/2` is two numbers, and one and a half is `3/2`.
 
 ## What's refused
 
@@ -110,7 +112,7 @@ Proved:
   layer that has outlines gets a message for its own line, which is printed before any area is.
   Unless the report can't be written, the exit code is 0 if every outline was measured and no chains
   disagree, and is otherwise 1.
-- **A step means what the table above says,** given its name and its numbers. A list of steps is
+- **A step that's accepted means what the table above says,** given its name and its numbers. A list of steps is
   chained from left to right, a registration that's followed backward takes every point back, and a
   rotation that's accepted changes no area.
 - Adding, subtracting, multiplying, dividing, comparing and rounding fractions are right. That a
@@ -118,13 +120,14 @@ Proved:
 
 Only tested, against slow, plain models:
 - The area that outlines cover, with overlaps counted once, and so that "at least" is a true bound.
+  That includes adding up its pieces.
 - Whether an outline crosses itself. The proofs only say that one that's found to is reported and
   never measured, and that no other is left out unless its layer is refused.
 - That each view that a refusal names is on one of the layer's chains.
 - That a disagreement stops just the layers whose own calibrated chains disagree.
-- The whole command, on random surveys: reading the file's words and numbers into layers, steps and
-  outlines, the line numbers that they get, which rows are shown, and the text of the rows, chains
-  and messages.
+- The whole command, on random surveys: reading the file's words and numbers into layers, the scale,
+  steps and outlines, the line numbers that they get, which rows are shown, and the text of the
+  rows, chains and messages.
 
 Only tested by examples: the errors for a file that can't be read, the advice on which views to
 calibrate as it's worded, and how a rounded figure is printed.
@@ -132,6 +135,10 @@ calibrate as it's worded, and how a rounded figure is printed.
 ## Speed
 
 A thousand outlines of 20 corners, on three layers with 15-digit coefficients, took 0.4 s, and
-50,000 took 24 s and 1.4 GB. Time grows with the square of the number of edges that are stacked over
-the same spot: 200 such outlines in one pile took 2 s. With many overlaps, an `--exact` fraction can
-run to thousands of digits.
+50,000 took 24 s and 1.4 GB. A crack that's traced on two layers with 20,000 corners each takes
+under a second, whichever way it runs. Time grows with the square of the number of outlines that are
+piled on the same spot: 200 in one pile took 2 to 4 s.
+
+With many overlaps, `--exact` is slow, and its fractions are too long to read. A thousand flakes,
+each traced on two layers, took 2 s to round, but over a minute to print as a fraction of 750,000
+digits. `--places` rounds the same exact figure.
