@@ -109,6 +109,23 @@ test "a word that a message quotes can't hide the messages after it" with scenar
   with_tool(() => { expect run_command("-", input: input).stderr == stderr })
 }
 
+test "a stray backslash doesn't get an uncalibrated layer's outline measured" with scenarios {
+  ending = each("\\", "\\  # to do: trace it\n")
+  input = """
+    layer visible calibrated
+    layer xray uncalibrated
+    reference visible: 10 px = 1 cm
+    register xray to visible: same
+    damage visible crack {ending}
+    damage xray loss: 0,0 100,0 100,100 0,100
+
+    """
+  stderr = "-:5: a line can be continued only after its colon\n"
+  with_tool(() => {
+    expect run_command("-", input: input) == CommandResult { exit_code: 2, stderr }
+  })
+}
+
 test "says so if the report is lost" with scenarios {
   with_tool(() => {
     process = start_command("panel")
