@@ -183,3 +183,24 @@ test "a name that can't be seen is refused" (space: Space, hidden: Hidden) {
   expect parse(start + each("layer {name} calibrated", "damage vis {name}:")) fails _
   expect parse("layer a calibrated\nreference a: 1 px = 1 {name}") fails _
 }
+
+const sound_statements: List<Text> = [
+  "layer ir calibrated",
+  "reference vis: 40 px = 1 cm",
+  "register uv to vis: scale 2 then shift 1 0",
+  "damage vis paint loss: 0,0 1,0 0,1",
+  "damage uv crack:",
+]
+
+const continuations: List<Text> = ["\\\n", " \\ \r\n  ", " \\ # to do: this\r", " \\\n\n# a: \\\n"]
+
+test "a stray backslash never makes one statement of two, however much of the first is there" {
+  (first, second) = (each(sound_statements), each(sound_statements))
+  continuation = each(continuations)
+
+  // If the two were read as one statement, the file would have just one reference.
+  rest = if first.starts_with("reference") { start.cut_text("reference").0 } else { start }
+  for size in reverse 0..=first.size {
+    expect parse("{rest}{first[..size]}{continuation}{second}") fails _
+  }
+}

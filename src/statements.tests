@@ -5,6 +5,11 @@ fn shown(file: Str) -> List<Text> {
   })
 }
 
+fn refusal_of(file: Str) -> Text? {
+  _ = split_statements(file) catch problem { return "{problem.line else 0}: {problem.message}" }
+  none
+}
+
 test "skips comments, blank lines, a byte-order mark and carriage returns" {
   expect shown("\u{feff}# title\r\n\r\n  a\tb # note: c\r\nd:e f")
     == ["3 a b | none", "4 d | e@4 f@4"]
@@ -57,4 +62,55 @@ test "each statement is read on its own line, or else an unusual line break is r
   }
 
   expect found == expected
+}
+
+// What comes after a word: a space, or a backslash and then the lines that are skipped.
+table Gap      | written: Str          | line_breaks: Int {
+  space        | " "                   | 0
+  backslash    | " \\\n"               | 1
+  unspaced     | "\\\r\n  "            | 1
+  with_comment | " \\ # to do: this\n" | 1
+  with_skipped | " \\\n\n# a: \\\n"    | 3
+}
+
+type Gaps = List<Gap> where it.size <= 3
+
+// A statement, by the gaps between its words. The first in the body is straight after the colon.
+data Layout { head: Gaps, body: Gaps? }
+
+test "each statement is read as it was laid out, unless it's continued before a colon" (
+  layouts: List<Layout>,
+) {
+  var file = "", expected = List<Text>(), line = 1, early_lines = List<Int>()
+  for layout in layouts {
+    first_line = line
+    file += "s"
+    for gap in layout.head {
+      if gap != :space { early_lines.push(line) }
+      file += "{gap.written}h"
+      line += gap.line_breaks
+    }
+
+    var words = List<Text>()
+    if layout.body is some(gaps) {
+      file += ":"
+      for gap in gaps {
+        file += "{gap.written}b"
+        line += gap.line_breaks
+        words.push("b@{line}")
+      }
+    }
+
+    body = if layout.body is none { "none" } else { words.join(" ") }
+    expected.push("{first_line} s{" h".repeat(layout.head.size)} | {body}")
+    file += "\n"
+    line += 1
+
+    // Each beginning of the file is tried, so that one early backslash doesn't hide the rest.
+    if early_lines.first() is some(early) {
+      expect refusal_of(file) == "{early}: a line can be continued only after its colon"
+    } else {
+      expect shown(file) == expected
+    }
+  }
 }
