@@ -14,9 +14,6 @@
 - **Should a survey have to mark its end?** Today it doesn't, so a file that's cut short can still be
   valid, and gives a wrong area with no warning: a last corner of `0,10` is read as `0,1`. A closing
   `end` line would catch that, but every survey would need one.
-- **Should `\` be allowed before the colon?** Today it is, so `damage vis crack \`, with
-  `damage xray loss: ...` next, is one outline on vis, of the kind "crack damage xray loss". Only
-  that name in the report shows the slip.
 - **Can an outline have a hole?** Today it can't: an island of sound paint that's outlined inside a
   loss still counts as loss. The loss has to be drawn in pieces around it.
 - **Should `--exact` refuse a fraction that's too long to read?** Today it prints it, even if that
@@ -33,6 +30,7 @@
    on which calibrated chain was picked.
 6. An outline that crosses itself is always reported with its line, and is never measured.
 7. A figure that leaves something out never looks complete.
+8. A stray `\` never turns two statements into one that's accepted, whichever two they are.
 
 ## Other rules
 
@@ -41,6 +39,8 @@
   parenthesis, a comma or a control character.
 - A line ends at LF, CR LF or CR. A comment that holds another kind of line break, such as U+2028,
   makes the file invalid.
+- A `\` before its statement's colon is reported at its own line, and a colon in a comment doesn't
+  count. Reading stops there, so the file's other mistakes are reported only once it's mended.
 - A unit is only a label, and is never converted. It can't hold a numeral, so `1 1/2"` and `1 cm²`
   aren't scales. The reference's pixels are square.
 - A number has no exponent, and no limit on its digits.

@@ -39,9 +39,13 @@ damage uv paint loss: 0,0 120,0 \
   120,90 0,90
 ```
 
-Statements can come in any order, `#` starts a comment, and `\` continues a line. Numbers are
-written as `12`, `-0.25` or `2/3`, and are taken exactly. A layer's name is one word, and a kind of
-damage may be several. An outline lists its corners in its own layer's pixels, and closes itself.
+Statements can come in any order, and `#` starts a comment. A line that ends with `\` goes on in the
+next, across blank lines and comments, but only once its statement's colon has been given. Any other
+line that ends with `\` makes the file invalid, so a `layer` statement is always one line.
+
+Numbers are written as `12`, `-0.25` or `2/3`, and are taken exactly. A layer's name is one word,
+and a kind of damage may be several. An outline lists its corners in its own layer's pixels, and
+closes itself.
 
 A registration takes the first layer's pixels to the second's, and is followed in either direction.
 Its steps apply from left to right.
@@ -125,6 +129,7 @@ Only tested, against slow, plain models:
   never measured, and that no other is left out unless its layer is refused.
 - That each view that a refusal names is on one of the layer's chains.
 - That a disagreement stops just the layers whose own calibrated chains disagree.
+- That a line is continued only after its colon, and that a stray `\` never joins two statements.
 - The whole command, on random surveys: reading the file's words and numbers into layers, the scale,
   steps and outlines, the line numbers that they get, which rows are shown, and the text of the
   rows, chains and messages.

@@ -126,6 +126,62 @@ test "a stray backslash doesn't get an uncalibrated layer's outline measured" wi
   })
 }
 
+test "a backslash in a comment continues nothing" with scenarios {
+  input = """
+    layer visible calibrated
+    layer xray uncalibrated
+    reference visible: 10 px = 1 cm
+    register xray to visible: same
+    # damage visible crack \\
+    damage xray loss: 0,0 100,0 100,100 0,100
+
+    """
+  stdout = """
+    Layer  Damage  Outlines  Area (cm²)
+    xray   loss      0 of 1     refused
+    (all)  loss      0 of 1     refused
+    (all)  (all)     0 of 1     refused
+
+    """
+  stderr = """
+    -:2: xray isn't measured: every chain to visible involves an uncalibrated view: xray (line 2)
+
+    """
+  with_tool(() => {
+    expect run_command("-", input: input) == CommandResult { exit_code: 1, stdout, stderr }
+  })
+}
+
+test "a statement goes on after its colon, across blank lines and comments" with scenarios {
+  input = """
+    layer visible calibrated
+    layer uv calibrated
+    reference visible: \\
+      400 px = 10 cm
+    register uv to visible: scale 2 \\  # fitted on the frame
+      then shift 10 0
+    damage uv paint loss:\\
+
+      # upper left
+      0,0 60,0 \\
+      60,40 0,40
+
+    """
+  stdout = """
+    Layer  Damage      Outlines  Area (cm²)
+    uv     paint loss         1        6.00
+    (all)  paint loss         1        6.00
+    (all)  (all)              1        6.00
+
+    Measured through:
+      uv -> visible (line 5)
+
+    """
+  with_tool(() => {
+    expect run_command("-", input: input) == CommandResult { stdout }
+  })
+}
+
 test "says so if the report is lost" with scenarios {
   with_tool(() => {
     process = start_command("panel")

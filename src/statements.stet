@@ -20,6 +20,17 @@ fn Statement.add_line(edit self, text: Str, line: Int) {
   }
 }
 
+// A head could take in the next statement's words as part of a name, but a body that does is
+// refused. So only a body can go on in another line.
+fn Statement.check_can_continue(self, line: Int) {
+  rule = "a line can be continued only after its colon"
+  if @head is ["layer", ..] {
+    fail Problem { line, message: "{rule}, and a layer statement has none" }
+  }
+
+  if @body is none { fail Problem { line, message: rule } }
+}
+
 // A line ends at LF, at CR LF, or at a CR by itself.
 fn split_lines(file: [u8]) -> List<[u8]> {
   var lines = List<[u8]>()
@@ -51,7 +62,9 @@ pub fn split_statements(file: [u8]) -> List<Statement> {
 
     if not is_continued { statements.push(Statement { line }) }
     is_continued = text.ends_with("\\")
-    statements[statements.size - 1].add_line(text.trim_suffix("\\"), line)
+    edit statement = statements[statements.size - 1]
+    statement.add_line(text.trim_suffix("\\"), line)
+    if is_continued { statement.check_can_continue(line) }
   }
 
   if is_continued and statements.last() is some(last) {

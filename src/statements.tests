@@ -16,7 +16,18 @@ test "skips comments, blank lines, a byte-order mark and carriage returns" {
 }
 
 test "a backslash continues a statement, and each word keeps its own line" {
-  expect shown("a \\\nb: c \\ # note\n\n# d \\\n e\nf:") == ["1 a b | c@2 e@5", "6 f | "]
+  expect shown("a b: \\\nc \\ # note\n\n# d \\\n e\nf:") == ["1 a b | c@2 e@5", "6 f | "]
+}
+
+test "refuses a backslash before the colon, even if the joined lines would make sense" {
+  rest = each("register uv to visible \\\n  : scale 2", "\\\nb: c", "b \\ # c: d\n: e", "b \\")
+  expect refusal_of("a:\n{rest}") == "2: a line can be continued only after its colon"
+}
+
+test "a layer statement is always one line" {
+  rest = each("layer uv \\\n  calibrated", "layer uv: \\\n  calibrated")
+  expect refusal_of("a:\n{rest}")
+    == "2: a line can be continued only after its colon, and a layer statement has none"
 }
 
 test "refuses a file that's cut short or isn't text" {
