@@ -2,22 +2,7 @@
 
 ## Open questions about the spec
 
-- **How closely must two chains agree?** The spec gives no tolerance, so they have to agree exactly.
-  Registrations that were fitted separately seldom will, and the user then has to drop one.
-- **Does a disagreement stop a measurement?** The spec only says that it's reported. A layer whose
-  calibrated chains disagree is refused, since picking one would be a guess. A chain through an
-  uncalibrated view is reported if it disagrees, but doesn't overrule a calibrated one.
-- **Do the ends of a chain count?** Taken as yes: an uncalibrated layer is never measured, and
-  nothing is if the reference is uncalibrated.
-- **Which views are "responsible"?** Taken as every uncalibrated view on any chain from the layer to
-  the reference, where a chain visits no view twice.
-- **Should a survey have to mark its end?** Today it doesn't, so a file that's cut short can still be
-  valid, and gives a wrong area with no warning: a last corner of `0,10` is read as `0,1`. A closing
-  `end` line would catch that, but every survey would need one.
-- **Can an outline have a hole?** Today it can't: an island of sound paint that's outlined inside a
-  loss still counts as loss. The loss has to be drawn in pieces around it.
-- **Should `--exact` refuse a fraction that's too long to read?** Today it prints it, even if that
-  takes minutes (see Speed in README.md).
+None.
 
 ## Rules that must always hold
 
@@ -50,6 +35,13 @@
 - An outline needs three corners, so a crack is drawn as a thin shape. A point that repeats the one
   before it is ignored, and so is a last point that repeats the first.
 - A layer with no outlines has no rows and no refusal. A layer with one kind of damage has no total.
+- Chains have to agree exactly: there's no tolerance.
+- A layer whose calibrated chains disagree is refused. A chain through an uncalibrated view is
+  reported if it disagrees, and never overrules a calibrated one.
+- Both ends of a chain count as its views, so an uncalibrated layer is never measured, and nothing
+  is if the reference is uncalibrated.
+- The views responsible for a refusal are all the uncalibrated views on any chain from the layer to
+  the reference.
 - A disagreement is reported once for each loop that's found to disagree, at the registration that
   closes the loop, which needn't be the one that's wrong.
 - If calibrating fewer views than were named would clear a chain, the refusal says which.

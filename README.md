@@ -24,9 +24,9 @@ Measured through:
   xray -> uv -> visible (lines 9, 8)
 ```
 
-`--places N` rounds to N decimal places and not 2, `--exact` prints fractions, and a file of `-` is
-standard input. **Overlaps count once:** each row is the area that its outlines cover together, once
-they're aligned, so a total can be less than the sum of its rows.
+`--places N` rounds to N decimal places and not 2, `--exact` prints fractions however long they
+are, and a file of `-` is standard input. **Overlaps count once:** each row is the area that its
+outlines cover together, once they're aligned, so a total can be less than the sum of its rows.
 
 ## The survey file
 
@@ -46,6 +46,12 @@ line that ends with `\` makes the file invalid, so a `layer` statement is always
 Numbers are written as `12`, `-0.25` or `2/3`, and are taken exactly. A layer's name is one word,
 and a kind of damage may be several. An outline lists its corners in its own layer's pixels, and
 closes itself.
+
+**An outline has no holes.** Draw a loss around an island of sound paint as pieces of the same kind,
+which may touch or overlap.
+
+**A survey doesn't mark its end,** and its last line needs no line break. So a file that was cut
+short may still be valid, and is then measured as it stands.
 
 A registration takes the first layer's pixels to the second's, and is followed in either direction.
 Its steps apply from left to right.

@@ -182,6 +182,25 @@ test "a statement goes on after its colon, across blank lines and comments" with
   })
 }
 
+test "pieces around an island leave it out, and the last line needs no line break" with scenarios {
+  input = """
+    layer visible calibrated
+    reference visible: 10 px = 1 cm
+    damage visible loss: 0,0 100,0 100,50 60,50 60,40 40,40 40,50 0,50
+    damage visible loss: 0,45 40,45 40,60 60,60 60,50 100,50 100,100 0,100
+    """
+  stdout = """
+    Layer    Damage  Outlines  Area (cm²)
+    visible  loss           2       96.00
+    (all)    loss           2       96.00
+    (all)    (all)          2       96.00
+
+    """
+  with_tool(() => {
+    expect run_command("-", input: input) == CommandResult { stdout }
+  })
+}
+
 test "says so if the report is lost" with scenarios {
   with_tool(() => {
     process = start_command("panel")
