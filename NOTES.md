@@ -16,12 +16,16 @@ None.
 6. An outline that crosses itself is always reported with its line, and is never measured.
 7. A figure that leaves something out never looks complete.
 8. A stray `\` never turns two statements into one that's accepted, whichever two they are.
+9. A checked landmark that misses the tolerance, by however little, is always reported, and nothing
+   is measured on or through a layer that it stops.
+10. No gap is ever measured through an uncalibrated view.
+11. No other matrix fits the landmarks better than `fit` does, whatever their order.
 
 ## Other rules
 
-- Names of layers and kinds are compared without regard to case, to the kind of space between their
-  words, or to invisible characters, and print as first declared. A name can't be blank, or hold a
-  parenthesis, a comma or a control character.
+- Names of layers, kinds and landmarks are compared without regard to case, to the kind of space
+  between their words, or to invisible characters, and print as first declared. A name can't be
+  blank, or hold a parenthesis, a comma or a control character.
 - A line ends at LF, CR LF or CR. A comment that holds another kind of line break, such as U+2028,
   makes the file invalid.
 - A `\` before its statement's colon is reported at its own line, and a colon in a comment doesn't
@@ -35,7 +39,7 @@ None.
 - An outline needs three corners, so a crack is drawn as a thin shape. A point that repeats the one
   before it is ignored, and so is a last point that repeats the first.
 - A layer with no outlines has no rows and no refusal. A layer with one kind of damage has no total.
-- Chains have to agree exactly: there's no tolerance.
+- Chains have to agree exactly, fitted or not. The tolerance is only for landmarks.
 - A layer whose calibrated chains disagree is refused. A chain through an uncalibrated view is
   reported if it disagrees, and never overrules a calibrated one.
 - Both ends of a chain count as its views, so an uncalibrated layer is never measured, and nothing
@@ -47,3 +51,13 @@ None.
 - If calibrating fewer views than were named would clear a chain, the refusal says which.
 - Areas round to the nearest, with halves up, and damage that would round to zero prints as "under
   0.01". A lower bound rounds down, even to "at least 0.00".
+- The tolerance's unit has to match the reference's character for character, so `CM` isn't `cm`.
+- A missing tolerance is reported at the first landmark. A tolerance with no landmarks does nothing.
+- While a landmark can't be read, no `fit` is tried, so its faults show only once that's mended.
+- A `fit` uses its landmarks whether or not its layers are calibrated, and whether or not they're
+  within the tolerance.
+- All gaps are found before any layer is stopped, so a stopped layer's pairs are still checked.
+- A pair that isn't checked gives no message, and doesn't change the exit code.
+- A stopped layer that has outlines gets one message, with the lines of all the landmarks that
+  stopped it. If its calibrated chains also disagree, that message gives both reasons.
+- A pair's widest gap is found before rounding, and is the earliest landmark's on an exact tie.
