@@ -1,18 +1,22 @@
 // Reads a survey file. README.md describes its syntax.
 import unicode
+import ./fraction { Fraction }
 import ./point { Point }
 import ./statements { Statement, Word, split_statements }
 import ./steps { read_number, read_steps }
-import ./survey { Layer, Outline, Problem, Reference, Registration, Survey }
+import ./survey { Landmark, Layer, Outline, Problem, Reference, Registration, Sighting, Survey }
 
 // All that's wrong with a file, in the order of its lines.
 pub data Invalid { problems: List<Problem> }
 
-table Keyword | form: Str {
-  layer       | "'layer NAME calibrated' or 'layer NAME uncalibrated'"
-  reference   | "'reference LAYER: PIXELS px = LENGTH UNIT'"
-  register    | "'register LAYER to LAYER: STEPS'"
-  damage      | "'damage LAYER KIND: X,Y X,Y X,Y ...'"
+// A statement is read in a later pass than those that it needs, so that they can be further down.
+table Keyword | pass: Int | form: Str {
+  layer       | 1         | "'layer NAME calibrated' or 'layer NAME uncalibrated'"
+  reference   | 2         | "'reference LAYER: PIXELS px = LENGTH UNIT'"
+  register    | 2         | "'register LAYER to LAYER: STEPS'"
+  damage      | 2         | "'damage LAYER KIND: X,Y X,Y X,Y ...'"
+  landmark    | 2         | "'landmark NAME: LAYER X,Y LAYER X,Y ...'"
+  tolerance   | 3         | "'tolerance: LENGTH UNIT'"
 }
 
 fn Keyword.misused(self, line: Int) -> Problem { Problem { line, message: "expected {@form}" } }
@@ -25,18 +29,29 @@ type Parser {
   reference: Reference? = none,
   registrations: List<Registration> = [],
   outlines: List<Outline> = [],
+  landmarks: List<Landmark> = [],
+  landmark_line_by_key: Map<Text, Int> = Map(),
+  tolerance: Fraction? = none,
+  tolerance_line: Int? = none,
 }
 
 pub fn parse(file: [u8]) -> Survey {
   statements = split_statements(file) catch problem { fail Invalid { problems: [problem] } }
   var parser = Parser {}, problems = List<Problem>()
 
-  // Layers are read first, so that a line can name one that's declared further down.
-  for wants_layers in [true, false] {
+  for pass in 1..=3 {
     for statement in statements {
-      if (keyword_of(statement) == :layer) != wants_layers { continue }
+      if (keyword_of(statement)?.pass else 1) != pass { continue }
       parser.read(statement) catch problem { problems.push(problem) }
     }
+  }
+
+  if parser.tolerance_line is none
+      and statements.first_where(statement => keyword_of(statement) == :landmark) is some(first) {
+    problems.push(Problem {
+      line: first.line,
+      message: "landmarks need a tolerance: add {Keyword.tolerance.form}",
+    })
   }
 
   problems.sort_by(problem => problem.line else 0)
@@ -54,6 +69,8 @@ pub fn parse(file: [u8]) -> Survey {
     registrations: take parser.registrations,
     kinds: take parser.kinds,
     outlines: take parser.outlines,
+    landmarks: take parser.landmarks,
+    tolerance: take parser.tolerance,
   }
 }
 
@@ -63,7 +80,8 @@ fn Parser.read(edit self, statement: Statement) {
   line = statement.line
   keyword = keyword_of(statement) else fail Problem {
     line,
-    message: "expected layer, reference, register or damage; to continue a line, end it with \\",
+    message: "expected layer, reference, register, damage, landmark or tolerance; "
+      + "to continue a line, end it with \\",
   }
 
   match keyword {
@@ -71,6 +89,8 @@ fn Parser.read(edit self, statement: Statement) {
     :reference => @read_reference(statement)
     :register => @read_registration(statement)
     :damage => @read_outline(statement)
+    :landmark => @read_landmark(statement)
+    :tolerance => @read_tolerance(statement)
   }
 }
 
@@ -150,6 +170,57 @@ fn Parser.read_outline(edit self, statement: Statement) {
   kind = @kind_by_key.get_or_insert(key_of(kind_name), @kinds.size)
   if kind == @kinds.size { @kinds.push(kind_name) }
   @outlines.push(Outline { layer, kind, points, point_lines: body.map(word => word.line), line })
+}
+
+fn Parser.read_landmark(edit self, statement: Statement) {
+  line = statement.line
+  [_, _, ..] = statement.head else fail Keyword.landmark.misused(line)
+  body = statement.body else fail Keyword.landmark.misused(line)
+  name = statement.head[1..].join(" ")
+  check_name(name, line)
+  first_line = @landmark_line_by_key.get_or_insert(key_of(name), line)
+  if first_line != line {
+    fail Problem { line, message: "{name} was already declared on line {first_line}" }
+  }
+
+  var sightings = List<Sighting>()
+  for words in body.chunks(2) {
+    [layer, point] = words else fail Keyword.landmark.misused(line)
+    sightings.push(Sighting { layer: @find_layer(layer.text, line), point: read_point(point) })
+  }
+
+  sightings.sort_by(sighting => sighting.layer)
+  layers = Set.of(sightings.map(sighting => sighting.layer))
+  if layers.size < 2 or layers.size < sightings.size {
+    fail Problem { line, message: "a landmark needs two or more layers, with one place on each" }
+  }
+
+  @landmarks.push(Landmark { name, sightings, line })
+}
+
+fn Parser.read_tolerance(edit self, statement: Statement) {
+  line = statement.line
+  if @tolerance_line is some(earlier) {
+    fail Problem { line, message: "the tolerance was already given on line {earlier}" }
+  }
+
+  // The line is kept even if the rest is wrong, so that the tolerance isn't called missing too.
+  @tolerance_line = line
+  [_] = statement.head else fail Keyword.tolerance.misused(line)
+  some([length_word, unit]) = statement.body else fail Keyword.tolerance.misused(line)
+  length = read_number(length_word.text, line)
+  if length.sign() < 0 {
+    fail Problem { line, message: "the tolerance can't be below zero" }
+  }
+
+  if @reference is some(reference) and unit.text != reference.unit {
+    fail Problem {
+      line,
+      message: "the tolerance has to be in the reference's unit, {reference.unit}",
+    }
+  }
+
+  @tolerance = length
 }
 
 fn read_point(word: Word) -> Point {

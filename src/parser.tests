@@ -63,7 +63,8 @@ test "refuses a statement that's wrong" {
     ("damage uv crack: 1,5,2", "'5,2' isn't a number such as 12, -0.25 or 2/3"),
     (
       "0,0 1,1",
-      "expected layer, reference, register or damage; to continue a line, end it with \\",
+      "expected layer, reference, register, damage, landmark or tolerance; "
+        + "to continue a line, end it with \\",
     ),
   )
   expect problems_in(start + line) == ["4: {message}"]
@@ -190,6 +191,8 @@ const sound_statements: List<Text> = [
   "register uv to vis: scale 2 then shift 1 0",
   "damage vis paint loss: 0,0 1,0 0,1",
   "damage uv crack:",
+  "landmark top nail: vis 0,0 uv 1,1",
+  "tolerance: 1 cm",
 ]
 
 const continuations: List<Text> = ["\\\n", " \\ \r\n  ", " \\ # to do: this\r", " \\\n\n# a: \\\n"]
@@ -198,9 +201,71 @@ test "a stray backslash never makes one statement of two, however much of the fi
   (first, second) = (each(sound_statements), each(sound_statements))
   continuation = each(continuations)
 
-  // If the two were read as one statement, the file would have just one reference.
-  rest = if first.starts_with("reference") { start.cut_text("reference").0 } else { start }
+  // If the two were read as one statement, the file would have one reference, and any
+  // tolerance that it needs.
+  var rest: Text = if first.starts_with("reference") {
+    start.cut_text("reference").0
+  } else {
+    start
+  }
+
+  if first.starts_with("landmark") { rest += "tolerance: 1 cm\n" }
   for size in reverse 0..=first.size {
     expect parse("{rest}{first[..size]}{continuation}{second}") fails _
   }
+}
+
+test "reads landmarks and their tolerance, before or after what they name" {
+  survey = parse("tolerance: 0.05 cm\nlandmark top  nail: UV 1/2,0 \\\n  vis 3,-4\n" + start)
+  [landmark] = survey.landmarks else panic("there's one landmark")
+  expect landmark.name == "top nail" and landmark.line == 2
+  expect landmark.sightings.map(each => "{each.layer} {each.point}") == ["0 3,-4", "1 1/2,0"]
+  expect survey.tolerance.map(length => "{length}") == "1/20"
+}
+
+test "refuses a landmark that's wrong" {
+  too_few = "a landmark needs two or more layers, with one place on each"
+  misused = "expected 'landmark NAME: LAYER X,Y LAYER X,Y ...'"
+  (line, message) = each(
+    ("landmark: vis 0,0 uv 0,0", misused),
+    ("landmark knot", misused),
+    ("landmark knot: vis 0,0 uv", misused),
+    ("landmark knot:", too_few),
+    ("landmark knot: vis 0,0", too_few),
+    ("landmark knot: vis 0,0 VIS 0,0", too_few),
+    ("landmark knot: vis 0,0 uv 0,0 \\\n  vis 1,1", too_few),
+    ("landmark knot: vis 0,0 ir 0,0", "no layer is named ir"),
+    ("landmark knot: vis 0,0 uv 0", "'0' isn't a point such as 12,-0.5"),
+    ("landmark Top\u{a0}Nail: vis 0,0 uv 0,0", "Top\u{a0}Nail was already declared on line 5"),
+    ("landmark \u{200b}: vis 0,0 uv 0,0", "a name can't be blank"),
+    (
+      "landmark (a): vis 0,0 uv 0,0",
+      "a name can't hold a parenthesis, a comma or a control character",
+    ),
+  )
+  expect problems_in(start + "tolerance: 0 cm\nlandmark top nail: vis 0,0 uv 0,0\n" + line)
+    == ["6: {message}"]
+}
+
+test "refuses a tolerance that's wrong, and doesn't call it missing too" {
+  misused = "expected 'tolerance: LENGTH UNIT'"
+  (line, message) = each(
+    ("tolerance 1 cm", misused),
+    ("tolerance uv: 1 cm", misused),
+    ("tolerance: 1", misused),
+    ("tolerance: 1 1/2 cm", misused),
+    ("tolerance: a cm", "'a' isn't a number such as 12, -0.25 or 2/3"),
+    ("tolerance: -0.001 cm", "the tolerance can't be below zero"),
+    ("tolerance: 0.5 mm", "the tolerance has to be in the reference's unit, cm"),
+    ("tolerance: 0.5 CM", "the tolerance has to be in the reference's unit, cm"),
+  )
+  expect problems_in("{line}\n{start}landmark nail: vis 0,0 uv 0,0") == ["1: {message}"]
+}
+
+test "a survey has at most one tolerance, and needs it only if it has landmarks" {
+  expect problems_in(start + "tolerance: 0 cm").is_empty()
+  expect problems_in(start + "tolerance: 1 cm\ntolerance: 1 cm")
+    == ["5: the tolerance was already given on line 4"]
+  expect problems_in(start + "landmark a: vis 0,0 uv 0,0\nlandmark b: vis 0,0 uv 0,0")
+    == ["4: landmarks need a tolerance: add 'tolerance: LENGTH UNIT'"]
 }

@@ -29,12 +29,21 @@ pub data Reference { layer: Size, pixel_length: Fraction, unit: Text, line: Int 
 // The points are as they were written, and may cross. `kind` is a position in `Survey.kinds`.
 pub data Outline { layer: Size, kind: Size, points: List<Point>, point_lines: List<Int>, line: Int }
 
+// Where a landmark is on one layer.
+pub data Sighting { layer: Size, point: Point }
+
+// One spot on the artwork. It's on two or more different layers, in the order they were declared.
+pub data Landmark { name: Text, sightings: List<Sighting>, line: Int }
+
+// The tolerance is in the reference's unit. There's always one if there are landmarks.
 pub data Survey {
   layers: List<Layer>,
   reference: Reference,
   registrations: List<Registration>,
   kinds: List<Text>,
   outlines: List<Outline>,
+  landmarks: List<Landmark>,
+  tolerance: Fraction?,
 }
 
 // Something to tell the user about a line of the file, or about the whole of it.
