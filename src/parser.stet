@@ -1,10 +1,12 @@
 // Reads a survey file. README.md describes its syntax.
 import unicode
+import ./fit { best_fit, shared_places }
 import ./fraction { Fraction }
 import ./point { Point }
 import ./statements { Statement, Word, split_statements }
 import ./steps { read_number, read_steps }
 import ./survey { Landmark, Layer, Outline, Problem, Reference, Registration, Sighting, Survey }
+import ./transform { Transform }
 
 // All that's wrong with a file, in the order of its lines.
 pub data Invalid { problems: List<Problem> }
@@ -13,7 +15,7 @@ pub data Invalid { problems: List<Problem> }
 table Keyword | pass: Int | form: Str {
   layer       | 1         | "'layer NAME calibrated' or 'layer NAME uncalibrated'"
   reference   | 2         | "'reference LAYER: PIXELS px = LENGTH UNIT'"
-  register    | 2         | "'register LAYER to LAYER: STEPS'"
+  register    | 3         | "'register LAYER to LAYER: STEPS'"
   damage      | 2         | "'damage LAYER KIND: X,Y X,Y X,Y ...'"
   landmark    | 2         | "'landmark NAME: LAYER X,Y LAYER X,Y ...'"
   tolerance   | 3         | "'tolerance: LENGTH UNIT'"
@@ -31,6 +33,7 @@ type Parser {
   outlines: List<Outline> = [],
   landmarks: List<Landmark> = [],
   landmark_line_by_key: Map<Text, Int> = Map(),
+  has_bad_landmark: Bool = false,
   tolerance: Fraction? = none,
   tolerance_line: Int? = none,
 }
@@ -89,7 +92,10 @@ fn Parser.read(edit self, statement: Statement) {
     :reference => @read_reference(statement)
     :register => @read_registration(statement)
     :damage => @read_outline(statement)
-    :landmark => @read_landmark(statement)
+    :landmark => @read_landmark(statement) catch problem {
+      @has_bad_landmark = true
+      fail problem
+    }
     :tolerance => @read_tolerance(statement)
   }
 }
@@ -150,12 +156,31 @@ fn Parser.read_registration(edit self, statement: Statement) {
     fail Problem { line, message: "a layer can't be registered to itself" }
   }
 
-  transform = read_steps(body, line)
+  transform = if body.any(word => word.text == "fit") {
+    if body.size > 1 {
+      fail Problem { line, message: "'fit' stands alone, with no other step" }
+    }
+
+    // A fit without that landmark could be refused for a fault that it doesn't have.
+    if @has_bad_landmark { return }
+    @fit(from, to, line)
+  } else {
+    read_steps(body, line)
+  }
+
   if transform.is_singular() {
     fail Problem { line, message: "this transform flattens the image onto a line or a point" }
   }
 
   @registrations.push(Registration { from, to, transform, line })
+}
+
+fn Parser.fit(self, from: Size, to: Size, line: Int) -> Transform {
+  best_fit(shared_places(@landmarks, from, to)) else fail Problem {
+    line,
+    message: "'fit' needs three landmarks that are on both layers, "
+      + "and aren't in one line on {@layers[from].name}",
+  }
 }
 
 fn Parser.read_outline(edit self, statement: Statement) {

@@ -189,11 +189,20 @@ const sound_statements: List<Text> = [
   "layer ir calibrated",
   "reference vis: 40 px = 1 cm",
   "register uv to vis: scale 2 then shift 1 0",
+  "register uv to vis: fit",
   "damage vis paint loss: 0,0 1,0 0,1",
   "damage uv crack:",
   "landmark top nail: vis 0,0 uv 1,1",
   "tolerance: 1 cm",
 ]
+
+const nails = """
+  tolerance: 1 cm
+  landmark a: uv 0,0 vis 10,20
+  landmark b: uv 1,0 vis 12,20
+  landmark c: uv 0,1 vis 10,23
+
+  """
 
 const continuations: List<Text> = ["\\\n", " \\ \r\n  ", " \\ # to do: this\r", " \\\n\n# a: \\\n"]
 
@@ -202,7 +211,7 @@ test "a stray backslash never makes one statement of two, however much of the fi
   continuation = each(continuations)
 
   // If the two were read as one statement, the file would have one reference, and any
-  // tolerance that it needs.
+  // tolerance and landmarks that it needs.
   var rest: Text = if first.starts_with("reference") {
     start.cut_text("reference").0
   } else {
@@ -210,6 +219,7 @@ test "a stray backslash never makes one statement of two, however much of the fi
   }
 
   if first.starts_with("landmark") { rest += "tolerance: 1 cm\n" }
+  if first.ends_with("fit") { rest += nails }
   for size in reverse 0..=first.size {
     expect parse("{rest}{first[..size]}{continuation}{second}") fails _
   }
@@ -268,4 +278,52 @@ test "a survey has at most one tolerance, and needs it only if it has landmarks"
     == ["5: the tolerance was already given on line 4"]
   expect problems_in(start + "landmark a: vis 0,0 uv 0,0\nlandmark b: vis 0,0 uv 0,0")
     == ["4: landmarks need a tolerance: add 'tolerance: LENGTH UNIT'"]
+}
+
+test "a fit goes from its first layer to its second, by the landmarks that both have" {
+  survey = parse(
+    """
+      register uv to vis: fit
+      register ir to vis: same
+      register vis to uv: fit
+      layer ir calibrated
+      landmark d: ir 5,5 uv 9,9
+
+      """
+      + start
+      + nails
+  )
+  expect survey.registrations.map(each => "{each.line} {each.transform.apply(Point.whole(2, 2))}")
+    == ["1 14,26", "2 2,2", "3 -4,-6"]
+}
+
+test "a fit stands alone" {
+  steps = each("fit then same", "same then fit", "fit then fit", "fit 2", "same \\\n  then fit")
+  expect problems_in("{start}{nails}register uv to vis: {steps}")
+    == ["8: 'fit' stands alone, with no other step"]
+}
+
+test "a fit needs three landmarks that aren't in a line, and mustn't flatten the image" {
+  too_few = "'fit' needs three landmarks that are on both layers, and aren't in one line on uv"
+  flat = "this transform flattens the image onto a line or a point"
+  (places, message) = each(
+    ("", too_few),
+    ("uv 0,0 vis 0,0;uv 1,0 vis 1,0", too_few),
+    ("uv 0,0 vis 0,0;uv 1,0 vis 1,0;uv 1,0 vis 0,1", too_few),
+    ("uv 0,0 vis 0,0;uv 10,10 vis 20,21;uv 30,30 vis 60,60", too_few),
+    ("uv 0,0 vis 0,0;uv 1,0 vis 1,1;uv 0,1 vis 2,2", flat),
+    // Neither layer's places are in a line, but two of them are swapped.
+    ("uv 0,0 vis 0,0;uv 1,0 vis 1,0;uv 1,1 vis 0,1;uv 0,1 vis 1,1", flat),
+  )
+  var file = start + "register uv to vis: fit\ntolerance: 1 cm\n"
+  for at, body in places.split(';').filter(body => not body.is_empty()) {
+    file += "landmark n{at}: {body}\n"
+  }
+
+  expect problems_in(file) == ["4: {message}"]
+}
+
+test "a fit isn't blamed for a landmark that can't be read" {
+  expect problems_in(start + nails.replace("uv 1,0", "vu 1,0") + "register uv to vis: fit")
+    == ["6: no layer is named vu"]
 }

@@ -20,7 +20,7 @@ pub fn read_steps(words: [Word], line: Int) -> Transform {
 }
 
 const expected_step = "expected a step: same, shift X Y, scale S, scale X Y, rotate DEGREES, "
-  + "rotate COS SIN, shear X Y or matrix A B C D E F, with 'then' between steps"
+  + "rotate COS SIN, shear X Y or matrix A B C D E F, with 'then' between steps, or just 'fit'"
 
 const minus_one = Fraction.whole(-1)
 

@@ -1,0 +1,114 @@
+// Fits a transform to landmarks by least squares, in whole numbers.
+import big { Integer }
+import ./fraction { divide_exactly }
+import ./point { Point }
+import ./survey { Landmark }
+import ./transform { Row, Transform }
+
+// A landmark's places on the two layers of a registration.
+pub data Match { from: Point, to: Point }
+
+pub fn shared_places(landmarks: [Landmark], from: Size, to: Size) -> List<Match> {
+  landmarks.filter_map(landmark => Match {
+    from: (try landmark.sightings.first_where(sighting => sighting.layer == from)).point,
+    to: (try landmark.sightings.first_where(sighting => sighting.layer == to)).point,
+  })
+}
+
+// Returns the transform with the least sum of squared misses, which may be singular. Unless three
+// of the places that it starts from aren't in a line, many are as good, and it returns none.
+pub fn best_fit(matches: [Match]) -> Transform? {
+  denominator = common_denominator(matches)
+  samples = matches.map(each => Match {
+    from: rewritten(each.from, denominator),
+    to: rewritten(each.to, denominator),
+  })
+
+  Sums(samples).solve()
+}
+
+fn common_denominator(matches: [Match]) -> Integer {
+  var common = Integer.from_int(1)
+  for each in matches {
+    common = common_multiple(common_multiple(common, each.from.denominator), each.to.denominator)
+  }
+
+  common
+}
+
+fn common_multiple(a: Integer, b: Integer) -> Integer {
+  a.mul(divide_exactly(b, a.magnitude.gcd(b.magnitude).to_integer()))
+}
+
+// Returns the same point, over a multiple of its denominator.
+fn rewritten(point: Point, denominator: Integer) -> Point {
+  factor = divide_exactly(denominator, point.denominator)
+  Point { x: point.x.mul(factor), y: point.y.mul(factor), denominator }
+}
+
+data Vector {
+  x: Integer = Integer.from_int(0),
+  y: Integer = Integer.from_int(0),
+  w: Integer = Integer.from_int(0),
+}
+
+fn Vector.plus(self, point: Point, weight: Integer) -> Vector {
+  Vector {
+    x: @x.add(point.x.mul(weight)),
+    y: @y.add(point.y.mul(weight)),
+    w: @w.add(point.denominator.mul(weight)),
+  }
+}
+
+fn Vector.dot(self, other: Vector) -> Integer {
+  @x.mul(other.x).add(@y.mul(other.y)).add(@w.mul(other.w))
+}
+
+fn Vector.cross(self, other: Vector) -> Vector {
+  Vector {
+    x: @y.mul(other.w).sub(@w.mul(other.y)),
+    y: @w.mul(other.x).sub(@x.mul(other.w)),
+    w: @x.mul(other.y).sub(@y.mul(other.x)),
+  }
+}
+
+// The normal equations. Each vector adds up the first layer's places, weighted by one of their own
+// numbers or by one of the second layer's. All of the places have to have the same denominator.
+data Sums {
+  by_x: Vector = Vector {},
+  by_y: Vector = Vector {},
+  by_w: Vector = Vector {},
+  by_new_x: Vector = Vector {},
+  by_new_y: Vector = Vector {},
+}
+
+fn Sums.new(samples: [Match]) -> Sums {
+  var sums = Sums {}
+  for sample in samples {
+    sums = Sums {
+      by_x: sums.by_x.plus(sample.from, sample.from.x),
+      by_y: sums.by_y.plus(sample.from, sample.from.y),
+      by_w: sums.by_w.plus(sample.from, sample.from.denominator),
+      by_new_x: sums.by_new_x.plus(sample.from, sample.to.x),
+      by_new_y: sums.by_new_y.plus(sample.from, sample.to.y),
+    }
+  }
+
+  sums
+}
+
+// Uses Cramer's rule. The determinant is a sum of the squared areas of the places' triangles, times
+// a constant, so it's never negative.
+fn Sums.solve(self) -> Transform? {
+  determinant = @by_x.dot(@by_y.cross(@by_w))
+  if determinant.is_zero() { return none }
+  Transform { new_x: @row(@by_new_x), new_y: @row(@by_new_y), denominator: determinant }
+}
+
+fn Sums.row(self, goal: Vector) -> Row {
+  Row {
+    x: goal.dot(@by_y.cross(@by_w)),
+    y: goal.dot(@by_w.cross(@by_x)),
+    shift: goal.dot(@by_x.cross(@by_y)),
+  }
+}
