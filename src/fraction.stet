@@ -137,6 +137,17 @@ pub fn Fraction.rounded(self, places: u8, rounding: Round) -> Integer {
   scaled.div_rounded(@denominator, rounding) else panic("a denominator isn't zero")
 }
 
+// Returns the square root as a count of tenths, hundredths and so on, rounded up.
+pub fn Fraction.root_rounded_up(self, places: u8) -> Integer {
+  require @sign() >= 0
+
+  // The square of a count is whole, so rounding up before taking the root changes nothing.
+  scaled = @numerator.mul(Integer.from_int(100).pow(places))
+  square = scaled.div_rounded(@denominator, :up) else panic("a denominator isn't zero")
+  root = square.magnitude.sqrt().to_integer()
+  if root.mul(root) == square { root } else { root.add_int(1) }
+}
+
 // Returns the nearest finite float. No measurement goes through one.
 pub fn Fraction.to_float(self) -> F64 {
   @numerator.divide_to_float(@denominator) else F64(@sign()) * F64.max_value()

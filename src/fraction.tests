@@ -56,3 +56,20 @@ test "a Sum gives what adding one at a time does" (terms: List<(i8, Divisor)>) {
 
   expect sum.total().equals(expected)
 }
+
+test "a root that's rounded up is the least count that isn't too small" (
+  top: u32,
+  bottom: u16,
+  places: u8,
+) {
+  given = small(top, Int(bottom) + 1)
+  square = each(given, given.mul(given))
+  count = square.root_rounded_up(places)
+  step = Integer.from_int(10).pow(places)
+  (root, less) = (
+    Fraction { numerator: count, denominator: step },
+    Fraction { numerator: count.sub_int(1), denominator: step },
+  )
+  expect count.sign() == square.sign() and not root.mul(root).is_below(square)
+  expect count.is_zero() or less.mul(less).is_below(square)
+}

@@ -2,6 +2,7 @@
 import ./area { covered_area }
 import ./chain { Chain }
 import ./fraction { Fraction }
+import ./gaps { Pair, check_landmarks }
 import ./loops { Loop, miss_no_disagreement }
 import ./placement { Alignment, Placement, is_calibrated_chain }
 import ./polygon { Flaw, Polygon, corners_of }
@@ -86,6 +87,7 @@ spec fn has_row(rows: [Row], layer: Size?, kind: Size?) -> Bool {
 // There's a placement for each layer, and a verdict for each outline.
 pub data Findings {
   loops: List<Loop>,
+  pairs: List<Pair>,
   placements: List<Placement>,
   verdicts: List<Verdict>,
   rows: List<Row>,
@@ -146,9 +148,10 @@ pub fn measure(survey: Survey) -> Findings {
 
   alignment = Alignment(survey)
   placements = List.filled_by(survey.layers.size, layer => alignment.place(layer))
+  pairs = check_landmarks(survey, placements)
   verdicts = survey.outlines.map(outline => judge(outline, placements[outline.layer]))
   rows = tabulate(survey, verdicts)
-  Findings { loops: alignment.loops, placements, verdicts, rows }
+  Findings { loops: alignment.loops, pairs, placements, verdicts, rows }
 }
 
 // An outline is checked even on a refused layer, so that one run shows all that needs mending.

@@ -77,3 +77,13 @@ pub fn turn(a: Point, b: Point, c: Point) -> Int {
   (to_c_x, to_c_y) = (c.exact_x().sub(a.exact_x()), c.exact_y().sub(a.exact_y()))
   to_b_x.mul(to_c_y).compare(to_b_y.mul(to_c_x))
 }
+
+pub fn squared_distance(p: Point, q: Point) -> Fraction {
+  across = p.x.mul(q.denominator).sub(q.x.mul(p.denominator))
+  down = p.y.mul(q.denominator).sub(q.y.mul(p.denominator))
+  denominator = p.denominator.mul(q.denominator)
+  Fraction {
+    numerator: across.mul(across).add(down.mul(down)),
+    denominator: denominator.mul(denominator),
+  }
+}

@@ -1,6 +1,7 @@
-// Lays out the table of areas, and the chains that they were measured through.
+// Lays out the table of areas, the chains that they were measured through, and the landmarks' gaps.
 import big { Integer }
 import unicode
+import ./gaps { Gap, Pair }
 import ./measure { Figure, Findings, Row }
 import ./survey { Survey }
 
@@ -72,6 +73,40 @@ fn chains_text(survey: Survey, findings: Findings) -> Text {
   if text.is_empty() { "" } else { "\nMeasured through:\n{text}" }
 }
 
+// A gap is seldom a fraction, so even an exact report has to round it.
+const exact_gap_places: u8 = 6
+
+pub fn gap_text(survey: Survey, gap: Gap, precision: Precision) -> Text {
+  places = if precision is :places(chosen) { chosen } else { exact_gap_places }
+  "{decimal_text(gap.square.root_rounded_up(places), places)} {survey.reference.unit}"
+}
+
+// The pairs are all of the same two layers, in the order of their landmarks.
+fn pairs_text(survey: Survey, pairs: [Pair], precision: Precision) -> Text {
+  gaps = pairs.filter_map(pair => (copy try pair.gap, survey.landmarks[pair.landmark].line))
+  if gaps.is_empty() { return "not checked" }
+
+  var widest = 0
+  for at, (gap, _) in gaps {
+    if gaps[widest].0.square.is_below(gap.square) { widest = at }
+  }
+
+  (gap, line) = gaps[widest]
+  within = pairs.count(pair => not pair.has_failed())
+  "{within} of {pairs.size} within tolerance, widest gap {gap_text(survey, gap, precision)} (line {line})"
+}
+
+fn landmarks_text(survey: Survey, findings: Findings, precision: Precision) -> Text {
+  var text = ""
+  by_layers = findings.pairs.group_by(pair => (pair.first.layer, pair.second.layer))
+  for (first, second) in by_layers.keys().sorted() {
+    summary = pairs_text(survey, by_layers[(first, second)], precision)
+    text += "  {survey.layers[first].name} and {survey.layers[second].name}: {summary}\n"
+  }
+
+  if text.is_empty() { "" } else { "\nLandmarks:\n{text}" }
+}
+
 pub fn report(survey: Survey, findings: Findings, precision: Precision) -> Text {
   var lines: List<List<Text>> = [["Layer", "Damage", "Outlines", "Area ({survey.reference.unit}²)"]]
   for at, row in findings.rows {
@@ -80,5 +115,7 @@ pub fn report(survey: Survey, findings: Findings, precision: Precision) -> Text 
     }
   }
 
-  unicode.format_table(lines, [:left, :left, :right, :right]) + chains_text(survey, findings)
+  unicode.format_table(lines, [:left, :left, :right, :right])
+    + chains_text(survey, findings)
+    + landmarks_text(survey, findings, precision)
 }

@@ -49,3 +49,51 @@ test "lays out the rows, and then the chains" {
 
     """
 }
+
+fn landmark_lines(landmarks: Str, precision: Precision) -> Text {
+  survey = parse(
+    """
+      layer uv calibrated
+      layer vis calibrated
+      layer ir calibrated
+      layer xray uncalibrated
+      reference vis: 10 px = 1 mm
+      register uv to vis: scale 2
+      register ir to vis: same
+      register xray to vis: same
+      tolerance: 0.5 mm
+
+      """
+      + landmarks
+  ) catch invalid {
+    panic("{invalid}")
+  }
+
+  landmarks_text(survey, measure(survey), precision).trim_prefix("\nLandmarks:\n")
+}
+
+test "a landmark pairs the reference with each layer, or else every two, in the order declared" {
+  expect landmark_lines("landmark a: xray 0,0 ir 0,0 vis 0,0 uv 0,0", :places(0)) == """
+      uv and vis: 1 of 1 within tolerance, widest gap 0 mm (line 10)
+      vis and ir: 1 of 1 within tolerance, widest gap 0 mm (line 10)
+      vis and xray: not checked
+
+    """
+  expect landmark_lines(
+    "landmark a: xray 0,0 ir 0,0\nlandmark b: ir 0,0 xray 0,0 uv 0,5",
+    :places(0),
+  ) == """
+      uv and ir: 0 of 1 within tolerance, widest gap 1 mm (line 11)
+      uv and xray: not checked
+      ir and xray: not checked
+
+    """
+}
+
+test "gaps are compared exactly, and then rounded up" {
+  tied = "landmark a: vis 0,0 ir 1,1\nlandmark b: vis 0,0 ir 3,4\nlandmark c: vis 5,0 ir 0,0\n"
+  expect landmark_lines(tied, :places(2))
+    == "  vis and ir: 3 of 3 within tolerance, widest gap 0.50 mm (line 11)\n"
+  expect landmark_lines(tied + "landmark d: vis 5,0 ir 0,0.{"0".repeat(40)}1", :exact)
+    == "  vis and ir: 3 of 4 within tolerance, widest gap 0.500001 mm (line 13)\n"
+}
