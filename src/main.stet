@@ -20,13 +20,17 @@ import ./survey { Problem }
 //   damage uv flaking: 0,0 80,0 80,60
 data Options {
   file: cli.FileOrDash,
-  places: u8?,  // round areas to N decimal places, and not 2
+  places: u8?,  // round areas and gaps to N decimal places, and not 2
   exact: Bool,  // print areas as exact fractions
 } where not (exact and places is not none), "--exact doesn't go with --places"
 
 Options is cli.Cli { file as "FILE", places as "--places N" }
 
 const default_places: u8 = 2
+
+fn Options.precision(self) -> Precision {
+  if @exact { :exact } else { :places(@places else default_places) }
+}
 
 table Outcome  | exit_code: u8 {
   all_measured | 0
@@ -51,7 +55,8 @@ fn print_problems(file: cli.FileOrDash, problems: [Problem]) {
 
 spec fn is_complete(findings: Findings) -> Bool {
   (every verdict in findings.verdicts { verdict is :measured(_) })
-    and every circuit in findings.loops { circuit.disagreement is none }
+    and (every circuit in findings.loops { circuit.disagreement is none })
+    and every pair in findings.pairs { not pair.has_failed() }
 }
 
 fn run(options: Options) -> Outcome {
@@ -69,7 +74,9 @@ fn run(options: Options) -> Outcome {
   // No area is printed until all of the problems have been.
   claim before io.write_stdout(_) {
     any measure(survey) returned findings {
-      any print_problems(_, problems) returned _ { problems == problems_in(survey, findings) }
+      any print_problems(_, problems) returned _ {
+        problems == problems_in(survey, findings, options.precision())
+      }
     }
   }
 
@@ -84,16 +91,10 @@ fn run(options: Options) -> Outcome {
   }
 
   findings = measure(survey)
-  problems = problems_in(survey, findings)
+  problems = problems_in(survey, findings, options.precision())
   print_problems(options.file, problems)
 
-  precision: Precision = if options.exact {
-    :exact
-  } else {
-    :places(options.places else default_places)
-  }
-
-  io.write_stdout(report(survey, findings, precision)) catch e {
+  io.write_stdout(report(survey, findings, options.precision())) catch e {
     io.print_error("condition-map: the report is incomplete: {e.unquoted()}")
     return :output_lost
   }

@@ -209,6 +209,157 @@ test "says so if the report is lost" with scenarios {
   })
 }
 
+const four_nails = """
+  layer visible calibrated
+  layer uv calibrated
+  reference visible: 10 px = 1 cm
+  tolerance: 0.05 cm
+  register uv to visible: fit
+  landmark top left nail: visible 10,20 uv 0,0
+  landmark top right nail: visible 210,20 uv 100,0
+  landmark knot: uv 100,100 visible 212,220
+  landmark signature: visible 10,220 uv 0,100
+  damage visible crack: 300,0 400,0 400,10 300,10
+  damage uv loss: 0,0 50,0 50,50 0,50
+
+  """
+
+test "measures through a fit whose gaps are exactly the tolerance" with scenarios {
+  stdout = """
+    Layer    Damage  Outlines  Area (cm²)
+    visible  crack          1       10.00
+    uv       loss           1      100.50
+    (all)    crack          1       10.00
+    (all)    loss           1      100.50
+    (all)    (all)          2      110.50
+
+    Measured through:
+      uv -> visible (line 5)
+
+    Landmarks:
+      visible and uv: 4 of 4 within tolerance, widest gap 0.05 cm (line 6)
+
+    """
+  with_tool(() => {
+    expect run_command("-", input: four_nails) == CommandResult { stdout }
+  })
+}
+
+test "checks fits in either direction, and rounds gaps to 6 places in an exact report"
+    with scenarios {
+  input = """
+    layer visible calibrated
+    layer uv calibrated
+    layer xray calibrated
+    layer raking uncalibrated
+    reference visible: 10 px = 1 cm
+    register visible to uv: fit
+    register xray to visible: fit
+    register raking to visible: same
+    landmark a: visible 0,0 uv 0,0 xray 90,0
+    landmark b: visible 100,0 uv 300,0 xray 90,100
+    landmark c: visible 0,90 uv 0,270 xray 0,0 raking 500,500
+    landmark old fill: xray 41,51 uv 150,150
+    tolerance: 0.15 cm
+    damage uv loss: 0,0 100,0 100,100 0,100
+    damage xray loss: 90,20 90,50 70,50 70,20
+    """
+  stdout = """
+    Layer  Damage  Outlines  Area (cm²)
+    uv     loss           1       100/9
+    xray   loss           1           6
+    (all)  loss           2       130/9
+    (all)  (all)          2       130/9
+
+    Measured through:
+      uv -> visible (line 6)
+      xray -> visible (line 7)
+
+    Landmarks:
+      visible and uv: 3 of 3 within tolerance, widest gap 0.000000 cm (line 9)
+      visible and xray: 3 of 3 within tolerance, widest gap 0.000000 cm (line 9)
+      visible and raking: not checked
+      uv and xray: 1 of 1 within tolerance, widest gap 0.141422 cm (line 12)
+
+    """
+  with_tool(() => {
+    expect run_command("--exact -", input: input) == CommandResult { stdout }
+  })
+}
+
+test "finds no gap through an uncalibrated view" with scenarios {
+  input = """
+    layer visible calibrated
+    layer xray uncalibrated
+    layer detail calibrated
+    reference visible: 10 px = 1 cm
+    tolerance: 0 cm
+    register xray to visible: fit
+    register detail to xray: same
+    landmark a: visible 0,0 xray 0,0
+    landmark b: visible 100,0 xray 50,0
+    landmark c: visible 0,100 xray 0,50 detail 0,50
+    damage detail loss: 0,0 10,0 10,10 0,10
+    """
+  stdout = """
+    Layer   Damage  Outlines  Area (cm²)
+    detail  loss      0 of 1     refused
+    (all)   loss      0 of 1     refused
+    (all)   (all)     0 of 1     refused
+
+    Landmarks:
+      visible and xray: not checked
+      visible and detail: not checked
+
+    """
+  stderr = """
+    -:3: detail isn't measured: every chain to visible involves an uncalibrated view: xray (line 2)
+
+    """
+  with_tool(() => {
+    expect run_command("-", input: input) == CommandResult { exit_code: 1, stdout, stderr }
+  })
+}
+
+test "a landmark that misses is reported, even in a survey with no outlines" with scenarios {
+  input = four_nails.cut_text("damage").0 + "landmark stain: uv 0,0 visible 0,0\n"
+  with_tool(() => {
+    result =
+      run_command("--places 3 -", input: input.replace(": fit", ": scale 2 then shift 10 20"))
+    expect result.exit_code == 1
+    expect result.stderr == """
+      -:8: landmark knot misses the tolerance: visible and uv land 0.200 cm apart
+      -:10: landmark stain misses the tolerance: visible and uv land 2.237 cm apart
+
+      """
+  })
+}
+
+test "prints no areas for a fit that can't be made, or a tolerance in another unit" with scenarios {
+  in_a_line = """
+    layer visible calibrated
+    layer uv calibrated
+    reference visible: 10 px = 1 cm
+    tolerance: 0.1 cm
+    register uv to visible: fit
+    landmark a: visible 0,0 uv 0,0
+    landmark b: visible 20,21 uv 10,10
+    landmark c: visible 60,60 uv 30,30
+    damage uv loss: 0,0 50,0 50,50 0,50
+    """
+  with_tool(() => {
+    expect run_command("-", input: in_a_line) == CommandResult {
+      exit_code: 2,
+      stderr: "-:5: 'fit' needs three landmarks that are on both layers, and aren't in one line on uv\n",
+    }
+
+    expect run_command("-", input: four_nails.replace("0.05 cm", "0.5 mm")) == CommandResult {
+      exit_code: 2,
+      stderr: "-:4: the tolerance has to be in the reference's unit, cm\n",
+    }
+  })
+}
+
 type Cell = Int where 0 <= it <= 5
 type View = vis | uv | xray
 type Kind = crack | loss

@@ -1,9 +1,10 @@
 // Words what was refused or found wrong in a survey.
+import ./gaps { Gap, Pair }
 import ./loops { Disagreement, Loop }
 import ./measure { Findings }
 import ./placement { Refusal }
 import ./polygon { Edge, Flaw }
-import ./report { lines_text }
+import ./report { Precision, gap_text, lines_text }
 import ./survey { Outline, Problem, Survey }
 
 pub spec fn has_no_fault(survey: Survey, findings: Findings) -> Bool {
@@ -12,10 +13,11 @@ pub spec fn has_no_fault(survey: Survey, findings: Findings) -> Bool {
   })
     and (every circuit in findings.loops { circuit.disagreement is none })
     and (every verdict in findings.verdicts { verdict is not :flawed(_) })
+    and (every pair in findings.pairs { not pair.has_failed() })
 }
 
 // Returns them in the order of their lines. A layer with no outlines has nothing to refuse.
-pub fn problems_in(survey: Survey, findings: Findings) -> List<Problem> {
+pub fn problems_in(survey: Survey, findings: Findings, precision: Precision) -> List<Problem> {
   claim every outline in survey.outlines {
     if findings.placements.get(outline.layer) is some(:refused(refusal)) {
       result.has(refused_layer(survey, outline.layer, refusal))
@@ -29,6 +31,12 @@ pub fn problems_in(survey: Survey, findings: Findings) -> List<Problem> {
   claim every at, verdict in findings.verdicts {
     if verdict is :flawed(flaw) {
       at < survey.outlines.size and result.has(flawed_outline(survey.outlines[at], flaw))
+    }
+  }
+
+  claim every pair in findings.pairs {
+    if pair.gap is some(gap) and gap.is_too_wide {
+      result.has(missed_landmark(survey, pair, gap, precision))
     }
   }
 
@@ -83,6 +91,12 @@ pub fn problems_in(survey: Survey, findings: Findings) -> List<Problem> {
     if verdict is :flawed(flaw) { problems.push(flawed_outline(survey.outlines[at], flaw)) }
   }
 
+  for pair in findings.pairs {
+    if pair.gap is some(gap) and gap.is_too_wide {
+      problems.push(missed_landmark(survey, pair, gap, precision))
+    }
+  }
+
   problems.sorted_by(problem => problem.line else 0)
 }
 
@@ -125,6 +139,18 @@ fn disagreement(survey: Survey, circuit: Loop, found: Disagreement) -> Problem {
   Problem {
     line: registration.line,
     message: "chains from {from} to {to} disagree: {found.point} lands {directly}, but {by_detour}",
+  }
+}
+
+fn missed_landmark(survey: Survey, pair: Pair, gap: Gap, precision: Precision) -> Problem {
+  claim survey.landmarks.get(pair.landmark) is some(missed) and result.line == missed.line
+
+  landmark = survey.landmarks[pair.landmark]
+  layers = "{survey.layers[pair.first.layer].name} and {survey.layers[pair.second.layer].name}"
+  distance = gap_text(survey, gap, precision)
+  Problem {
+    line: landmark.line,
+    message: "landmark {landmark.name} misses the tolerance: {layers} land {distance} apart",
   }
 }
 
