@@ -360,6 +360,145 @@ test "prints no areas for a fit that can't be made, or a tolerance in another un
   })
 }
 
+test "stops a layer whose gaps are just above the tolerance" with scenarios {
+  input = four_nails.replace("0.05 cm", "0.0499 cm")
+  stdout = """
+    Layer    Damage  Outlines     Area (cm²)
+    visible  crack          1           10.0
+    uv       loss      0 of 1        refused
+    (all)    crack          1           10.0
+    (all)    loss      0 of 1        refused
+    (all)    (all)     1 of 2  at least 10.0
+
+    Landmarks:
+      visible and uv: 0 of 4 within tolerance, widest gap 0.1 cm (line 6)
+
+    """
+  stderr = """
+    -:2: uv isn't measured: landmarks miss the tolerance (see lines 6, 7, 8, 9)
+    -:6: landmark top left nail misses the tolerance: visible and uv land 0.1 cm apart
+    -:7: landmark top right nail misses the tolerance: visible and uv land 0.1 cm apart
+    -:8: landmark knot misses the tolerance: visible and uv land 0.1 cm apart
+    -:9: landmark signature misses the tolerance: visible and uv land 0.1 cm apart
+
+    """
+  with_tool(() => {
+    expect run_command("--places 1 -", input: input)
+      == CommandResult { exit_code: 1, stdout, stderr }
+  })
+}
+
+test "a registration that's written backward stops its layer, and those beyond it" with scenarios {
+  input = """
+    layer visible calibrated
+    layer uv calibrated
+    layer xray calibrated
+    layer detail calibrated
+    reference visible: 10 px = 1 cm
+    tolerance: 1/10 cm
+    register uv to visible: scale 2
+    register visible to xray: scale 2
+    register detail to xray: scale 1/4
+    landmark corner: visible 0,0 uv 0,0 xray 0,0
+    landmark nail: visible 60,80 uv 30,40 xray 30,40
+    damage uv loss: 0,0 50,0 50,50 0,50
+    damage xray loss: 0,0 50,0 50,50 0,50
+    damage detail loss: 0,0 40,0 40,40 0,40
+    """
+  stdout = """
+    Layer   Damage  Outlines       Area (cm²)
+    uv      loss           1           100.00
+    xray    loss      0 of 1          refused
+    detail  loss      0 of 1          refused
+    (all)   loss      1 of 3  at least 100.00
+    (all)   (all)     1 of 3  at least 100.00
+
+    Measured through:
+      uv -> visible (line 7)
+
+    Landmarks:
+      visible and uv: 2 of 2 within tolerance, widest gap 0.00 cm (line 10)
+      visible and xray: 1 of 2 within tolerance, widest gap 7.50 cm (line 11)
+
+    """
+  stderr = """
+    -:3: xray isn't measured: a landmark misses the tolerance (see line 11)
+    -:4: detail isn't measured: a landmark misses the tolerance (see line 11)
+    -:11: landmark nail misses the tolerance: visible and xray land 7.50 cm apart
+
+    """
+  with_tool(() => {
+    expect run_command("-", input: input) == CommandResult { exit_code: 1, stdout, stderr }
+  })
+}
+
+test "a failed pair stops both layers, except one that's on every chain of the other"
+    with scenarios {
+  input = """
+    layer uv calibrated
+    layer detail calibrated
+    layer xray calibrated
+    layer ir calibrated
+    layer visible calibrated
+    reference visible: 10 px = 1 cm
+    tolerance: 0.1 cm
+    register uv to visible: scale 2
+    register detail to uv: scale 1/4
+    register xray to visible: same
+    register ir to visible: shift 5 0
+    landmark blister: detail 40,40 uv 13,14
+    landmark hinge: ir 20,20 xray 20,20
+    damage uv loss: 0,0 50,0 50,50 0,50
+    damage detail loss: 0,0 40,0 40,40 0,40
+    damage xray loss: 200,0 210,0 210,10 200,10
+    damage ir loss: 300,0 310,0 310,10 300,10
+    """
+  stdout = """
+    Layer   Damage  Outlines       Area (cm²)
+    uv      loss           1           100.00
+    detail  loss      0 of 1          refused
+    xray    loss      0 of 1          refused
+    ir      loss      0 of 1          refused
+    (all)   loss      1 of 4  at least 100.00
+    (all)   (all)     1 of 4  at least 100.00
+
+    Measured through:
+      uv -> visible (line 8)
+
+    Landmarks:
+      uv and detail: 0 of 1 within tolerance, widest gap 1.00 cm (line 12)
+      xray and ir: 0 of 1 within tolerance, widest gap 0.50 cm (line 13)
+
+    """
+  stderr = """
+    -:2: detail isn't measured: a landmark misses the tolerance (see line 12)
+    -:3: xray isn't measured: a landmark misses the tolerance (see line 13)
+    -:4: ir isn't measured: a landmark misses the tolerance (see line 13)
+    -:12: landmark blister misses the tolerance: uv and detail land 1.00 cm apart
+    -:13: landmark hinge misses the tolerance: xray and ir land 0.50 cm apart
+
+    """
+  with_tool(() => {
+    expect run_command("-", input: input) == CommandResult { exit_code: 1, stdout, stderr }
+  })
+}
+
+test "a layer that's stopped, and whose chains disagree too, is given both reasons" with scenarios {
+  input = four_nails.replace("0.05 cm", "0 cm") + """
+    layer detail calibrated
+    register detail to uv: same
+    register detail to uv: scale 2
+    damage detail loss: 0,0 1,0 0,1
+    """
+  reasons = "its calibrated chains to visible disagree (see line 14), "
+    + "and landmarks miss the tolerance (see lines 6, 7, 8, 9)"
+  with_tool(() => {
+    expect run_command("-", input: input).stderr
+      .lines()
+      .has("-:12: detail isn't measured: {reasons}")
+  })
+}
+
 type Cell = Int where 0 <= it <= 5
 type View = vis | uv | xray
 type Kind = crack | loss

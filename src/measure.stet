@@ -6,6 +6,7 @@ import ./gaps { Pair, check_landmarks }
 import ./loops { Loop, miss_no_disagreement }
 import ./placement { Alignment, Placement, is_calibrated_chain }
 import ./polygon { Flaw, Polygon, corners_of }
+import ./stops { find_suspects, stop_if_suspect }
 import ./survey { Outline, Survey }
 
 // A measured outline is in the reference layer's pixels.
@@ -147,8 +148,13 @@ pub fn measure(survey: Survey) -> Findings {
   claim every circuit in result.loops { circuit.is_true_of(survey) }
 
   alignment = Alignment(survey)
-  placements = List.filled_by(survey.layers.size, layer => alignment.place(layer))
-  pairs = check_landmarks(survey, placements)
+  unchecked = List.filled_by(survey.layers.size, layer => alignment.place(layer))
+  pairs = check_landmarks(survey, unchecked)
+  suspects = find_suspects(alignment, pairs)
+  placements = List.filled_by(
+    unchecked.size,
+    layer => stop_if_suspect(alignment, suspects, layer, unchecked[layer]),
+  )
   verdicts = survey.outlines.map(outline => judge(outline, placements[outline.layer]))
   rows = tabulate(survey, verdicts)
   Findings { loops: alignment.loops, pairs, placements, verdicts, rows }

@@ -20,6 +20,8 @@ pub type Refusal =
   | uncalibrated(responsible: List<Size>, fewest: List<Size>)
   // The registrations that were found to disagree with the layer's other calibrated chains.
   | disputed(registrations: List<Size>)
+  // The landmarks that stopped it, and any registrations that it would be disputed by anyway.
+  | stopped(landmarks: List<Size>, disputes: List<Size>)
 
 // Whether the chain leads from the layer to the reference, and all of its views are calibrated.
 pub spec fn is_calibrated_chain(survey: Survey, layer: Int, chain: Chain) -> Bool {
@@ -84,6 +86,7 @@ pub spec fn Refusal.is_deserved(self, survey: Survey, layer: Int) -> Bool {
     :disputed(registrations) => registrations.size > 0
       and all_disagree(survey, registrations)
       and any chain: Chain { is_calibrated_chain(survey, layer, chain) }
+    :stopped(landmarks, disputes) => landmarks.size > 0 and all_disagree(survey, disputes)
   }
 }
 
@@ -159,6 +162,24 @@ fn Alignment.uncalibrated_views(self, chain: Chain) -> List<Size> {
 
   survey = @forest.survey
   is_used = @blocks.on_any_chain(chain.registrations)
+  views = views_along(survey, chain, is_used)
+  prove every other: Chain {
+    if other.leads(survey, chain.views[0], survey.reference.layer)
+        and other.visits_no_view_twice() {
+      every view in other.views { views.has(view) }
+    }
+  } by {
+    any_chain_is_marked(self, is_used, chain, other)
+    prove every i in 1..other.views.size {
+      is_marked(is_used, other.registrations[i - 1]) and views.has(other.views[i])
+    }
+  }
+
+  views.keys().filter(view => not survey.layers[view].is_calibrated).sorted()
+}
+
+// Returns the chain's own views, and those at both ends of each registration that's used.
+fn views_along(survey: Survey, chain: Chain, is_used: [Bool]) -> Set<Size> {
   var views = Set.of(chain.views)
   for at in 0..is_used.size {
     invariant views.has(chain.views[0])
@@ -175,19 +196,25 @@ fn Alignment.uncalibrated_views(self, chain: Chain) -> List<Size> {
     }
   }
 
-  prove every other: Chain {
-    if other.leads(survey, chain.views[0], survey.reference.layer)
-        and other.visits_no_view_twice() {
-      every view in other.views { views.has(view) }
-    }
-  } by {
-    any_chain_is_marked(self, is_used, chain, other)
-    prove every i in 1..other.views.size {
-      is_marked(is_used, other.registrations[i - 1]) and views.has(other.views[i])
-    }
-  }
+  views
+}
 
-  views.keys().filter(view => not survey.layers[view].is_calibrated).sorted()
+// Returns the views on any of the layer's calibrated chains. It has to have one.
+pub fn Alignment.calibrated_views(self, layer: Size) -> Set<Size> {
+  chain = @forest.chain(layer)
+  views_along(@forest.survey, chain, @calibrated_blocks.on_any_chain(chain.registrations))
+}
+
+// Whether the view is on every one of the layer's calibrated chains. It has to have one.
+pub fn Alignment.always_passes(self, layer: Size, view: Size) -> Bool {
+  chain = @forest.chain(layer)
+  at = chain.views.find(view) else return false
+  if at == 0 { return true }
+
+  // There's a way around a view in the middle of a block, but not around one between two blocks.
+  block_of = @calibrated_blocks.block_of
+  below = block_of[chain.registrations[at - 1]]
+  chain.registrations[at..].all(above => block_of[above] != below)
 }
 
 // A block with a loop that disagrees has chains that disagree between any two of its layers.

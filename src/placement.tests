@@ -17,6 +17,7 @@ fn verdict(layers: Str, registrations: [Str]) -> Text {
     :refused(:uncalibrated(all, fewest)) =>
       "blames {letters(survey, all)}, needs {letters(survey, fewest)}"
     :refused(:disputed(disputes)) => "disputed by {disputes}"
+    :refused(:stopped(_, _)) => "stopped"
   }
 }
 
@@ -61,6 +62,13 @@ fn check_against_model(model: Model) {
   for layer in 0..count {
     blockers = model.routes(layer, 0).map(route => model.uncalibrated_views(route))
     clear = model.calibrated_routes(layer)
+    if not clear.is_empty() {
+      expect alignment.calibrated_views(layer) == Set.of(clear.flat_map(route => copy route.views))
+      for view in 0..count {
+        expect alignment.always_passes(layer, view) == clear.all(route => route.views.has(view))
+      }
+    }
+
     match alignment.place(layer) {
       :refused(:unlinked) => expect blockers.is_empty()
       :refused(:uncalibrated(responsible, fewest)) => {
@@ -72,6 +80,7 @@ fn check_against_model(model: Model) {
         expect not all_agree(clear)
         expect disputes.all(at => clear.any(route => route.moves.has(at)))
       }
+      :refused(:stopped(_, _)) => panic("no landmark has been checked")
       :aligned(chain, transform) => {
         expect all_agree(clear) and clear.any(route => route.moves == chain.registrations)
         for probe in probes {

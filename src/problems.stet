@@ -4,7 +4,7 @@ import ./loops { Disagreement, Loop }
 import ./measure { Findings }
 import ./placement { Refusal }
 import ./polygon { Edge, Flaw }
-import ./report { Precision, gap_text, lines_text }
+import ./report { Precision, gap_text, line_numbers_text, lines_text }
 import ./survey { Outline, Problem, Survey }
 
 pub spec fn has_no_fault(survey: Survey, findings: Findings) -> Bool {
@@ -106,8 +106,13 @@ fn refused_layer(survey: Survey, layer: Size, refusal: Refusal) -> Problem {
   reference = survey.layers[survey.reference.layer].name
   reason = match refusal {
     :unlinked => "no chain of registrations leads to {reference}"
-    :disputed(registrations) =>
-      "its calibrated chains to {reference} disagree (see {lines_text(survey, registrations)})"
+    :disputed(registrations) => dispute_text(survey, registrations)
+    :stopped(landmarks, disputes) => {
+      lines = line_numbers_text(landmarks.map(at => survey.landmarks[at].line))
+      cause = if landmarks.size == 1 { "a landmark misses" } else { "landmarks miss" }
+      stop = "{cause} the tolerance (see {lines})"
+      if disputes.is_empty() { stop } else { "{dispute_text(survey, disputes)}, and {stop}" }
+    }
     :uncalibrated(responsible, fewest) => {
       views =
         responsible.map(view => "{survey.layers[view].name} (line {survey.layers[view].line})")
@@ -126,6 +131,11 @@ fn refused_layer(survey: Survey, layer: Size, refusal: Refusal) -> Problem {
     line: survey.layers[layer].line,
     message: "{survey.layers[layer].name} isn't measured: {reason}",
   }
+}
+
+fn dispute_text(survey: Survey, registrations: [Size]) -> Text {
+  reference = survey.layers[survey.reference.layer].name
+  "its calibrated chains to {reference} disagree (see {lines_text(survey, registrations)})"
 }
 
 fn disagreement(survey: Survey, circuit: Loop, found: Disagreement) -> Problem {

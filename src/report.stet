@@ -54,9 +54,13 @@ fn repeats(row: Row, previous: Row) -> Bool {
 }
 
 // Returns a phrase such as "line 3" or "lines 3, 5, 8".
+pub fn line_numbers_text(lines: [Int]) -> Text {
+  numbers = lines.map(line => "{line}").join(", ")
+  if lines.size == 1 { "line {numbers}" } else { "lines {numbers}" }
+}
+
 pub fn lines_text(survey: Survey, registrations: [Size]) -> Text {
-  numbers = registrations.map(at => "{survey.registrations[at].line}").join(", ")
-  if registrations.size == 1 { "line {numbers}" } else { "lines {numbers}" }
+  line_numbers_text(registrations.map(at => survey.registrations[at].line))
 }
 
 fn chains_text(survey: Survey, findings: Findings) -> Text {
