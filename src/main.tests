@@ -573,11 +573,51 @@ test "each row's area is the number of cells that its patches cover" (patches: L
 type Drawing = rectangle | bow_tie | stroke
 data Mark { layer: Size, patch: Patch, drawing: Drawing }
 
-// A random survey, and the line where each of its layers, registrations and outlines was written.
-data Sheet { model: Model, marks: List<Mark>, text: Text = "", lines: Map<Part, Int> = Map() }
-type Part = reference | layer(Size) | move(Size) | mark(Size)
+// How far from a landmark it was marked, in the reference's pixels, and the gaps that can come of
+// that. A pixel is 3 cm across, and so is the tolerance.
+const slips: List<(Int, Int)> = [(0, 0), (0, 0), (1, 0), (0, 1), (2, 0)]
 
-fn Sheet.random(edit rng: random.Rng) -> Sheet {
+const gap_by_square: Map<Int, Text> = Map.of_pairs([
+  (0, "0.000000"),
+  (1, "3.000000"),
+  (2, "4.242641"),
+  (4, "6.000000"),
+  (5, "6.708204"),
+])
+
+// A landmark, by where its place on each of its layers lands on the reference.
+data Nail { landings: Map<Size, (Int, Int)> }
+
+fn Nail.random(edit rng: random.Rng, layer_count: Size) -> Nail {
+  var layers = List.filled_by(layer_count, at => Size(at))
+  rng.shuffle(edit layers)
+  var landings = Map<Size, (Int, Int)>()
+  for layer in layers.first_items(2 + rng.below(3)) {
+    (x, y) = slips[rng.below(slips.size)]
+    landings[layer] = (7 + x, y - 3)
+  }
+
+  Nail { landings }
+}
+
+// Two layers that a landmark pairs, with the square of their gap in pixels if they're checked.
+data Trial { nail: Size, layers: (Size, Size), square: Int?, stopped: Set<Size> }
+
+fn Trial.has_failed(self) -> Bool { @square is some(square) and square > 1 }
+
+// A random survey, and the line where each of its statements was written.
+data Sheet {
+  model: Model,
+  marks: List<Mark>,
+  nails: List<Nail>,
+  text: Text = "",
+  lines: Map<Part, Int> = Map(),
+  trials: List<Trial> = [],
+}
+
+type Part = reference | tolerance | layer(Size) | move(Size) | mark(Size) | nail(Size)
+
+fn Sheet.random(edit rng: random.Rng, nail_count: Size = 0) -> Sheet {
   model = Model.random(edit rng)
   marks = List.filled_by(rng.below(7), _ => Mark {
     layer: rng.below(model.is_calibrated.size),
@@ -591,13 +631,17 @@ fn Sheet.random(edit rng: random.Rng) -> Sheet {
     drawing: Drawing.all[if rng.below(4) > 0 { 0 } else { 1 + rng.below(2) }],
   })
 
+  nails = List.filled_by(nail_count, _ => Nail.random(edit rng, model.is_calibrated.size))
+
   var parts: List<Part> = [:reference]
+  if nail_count > 0 { parts.push(:tolerance) }
+  for at in 0..nail_count { parts.push(:nail(at)) }
   for at in 0..model.is_calibrated.size { parts.push(:layer(at)) }
   for at in 0..model.moves.size { parts.push(:move(at)) }
   for at in 0..marks.size { parts.push(:mark(at)) }
   rng.shuffle(edit parts)
 
-  var sheet = Sheet { model, marks }
+  var sheet = Sheet { model, marks, nails }
   for part in parts {
     sheet.text += ["", "", "\n", "# a note\n"][rng.below(4)]
     sheet.lines[part] = sheet.text.count("\n") + 1
@@ -606,12 +650,81 @@ fn Sheet.random(edit rng: random.Rng) -> Sheet {
     sheet.text += "\n"
   }
 
+  sheet.trials = sheet.expected_trials()
   sheet
+}
+
+// Returns each two layers, in the order that they were declared.
+fn Sheet.layer_pairs(self) -> List<(Size, Size)> {
+  declared =
+    List.filled_by(@model.is_calibrated.size, at => Size(at)).sorted_by(at => @lines[:layer(at)])
+  var pairs = List<(Size, Size)>()
+  for at, a in declared {
+    for b in declared[at + 1..] { pairs.push((a, b)) }
+  }
+
+  pairs
+}
+
+fn Sheet.expected_trials(self) -> List<Trial> {
+  var trials = List<Trial>()
+  for at, nail in @nails {
+    for (a, b) in @layer_pairs() {
+      (some((x, y)), some((other_x, other_y))) =
+        (nail.landings.get(a), nail.landings.get(b)) else continue
+      if nail.landings.has(0) and a != 0 and b != 0 { continue }
+
+      var trial = Trial { nail: at, layers: (a, b), square: none, stopped: Set() }
+      if @model.can_align(a) and @model.can_align(b) {
+        trial.square = (x - other_x).pow(2) + (y - other_y).pow(2)
+      }
+
+      if trial.has_failed() { trial.stopped = @model.stopped_by(a, b) }
+      trials.push(trial)
+    }
+  }
+
+  trials.sorted_by(trial => @lines[:nail(trial.nail)])
+}
+
+// The lines of the landmarks that stop the layer.
+fn Sheet.stops(self, layer: Size) -> List<Int> {
+  Set.of(@trials.filter(trial => trial.stopped.has(layer)).map(trial => @lines[:nail(trial.nail)]))
+    .keys()
+}
+
+fn Sheet.expected_landmark_lines(self) -> List<Text> {
+  @layer_pairs().filter_map(((a, b)) => {
+    trials = @trials.filter(trial => trial.layers == (a, b))
+    if trials.is_empty() { return none }
+    widest =
+      trials.filter_map(trial => trial.square).max() else return "  v{a} and v{b}: not checked"
+    earliest = trials.filter(trial => trial.square == widest)[0]
+    within = trials.count(trial => not trial.has_failed())
+    "  v{a} and v{b}: {within} of {trials.size} within tolerance, "
+      + "widest gap {gap_by_square[widest]} cm (line {@lines[:nail(earliest.nail)]})"
+  })
+}
+
+fn Sheet.expected_misses(self) -> List<Text> {
+  @trials.filter(trial => trial.has_failed()).filter_map(trial => {
+    "-:{@lines[:nail(trial.nail)]}: landmark n{trial.nail} misses the tolerance: "
+      + "v{trial.layers.0} and v{trial.layers.1} land {gap_by_square[try trial.square]} cm apart"
+  })
 }
 
 fn Sheet.statement(self, part: Part) -> Text {
   match part {
     :reference => "reference v0: 1 px = 3 cm"
+    :tolerance => "tolerance: 3 cm"
+    :nail(at) => {
+      places = @nails[at].landings.map((layer, (x, y)) => {
+        spot = Spot.whole(x, y)
+        "v{layer} {@model.calibrated_routes(layer).first()?.carry_back(spot) else spot}"
+      })
+
+      "landmark n{at}: {places.join(" ")}"
+    }
     :layer(at) => "layer v{at} {if @model.is_calibrated[at] { "" } else { "un" }}calibrated"
     :move(at) => {
       move = @model.moves[at]
@@ -638,8 +751,7 @@ fn Sheet.statement(self, part: Part) -> Text {
 }
 
 fn Sheet.is_measured(self, mark: Mark) -> Bool {
-  routes = @model.calibrated_routes(mark.layer)
-  mark.drawing == :rectangle and not routes.is_empty() and all_agree(routes)
+  mark.drawing == :rectangle and @model.can_align(mark.layer) and @stops(mark.layer).is_empty()
 }
 
 fn Sheet.expected_rows(self) -> List<Text> {
@@ -694,13 +806,21 @@ fn Sheet.reason_to_refuse(self, layer: Size) -> Text? {
   (routes, clear) = (@model.routes(layer, 0), @model.calibrated_routes(layer))
   if routes.is_empty() { return "no chain of registrations leads to v0;" }
   if not all_agree(clear) { return "its calibrated chains to v0 disagree (see " }
-  if not clear.is_empty() { return none }
+  if not clear.is_empty() { return @reason_to_stop(layer) }
 
   views = Set.of(routes.flat_map(route => @model.uncalibrated_views(route)))
     .keys()
     .sorted_by(view => @lines[:layer(view)])
     .map(view => "v{view} (line {@lines[:layer(view)]})")
   "every chain to v0 involves an uncalibrated view: {views.join(", ")};"
+}
+
+fn Sheet.reason_to_stop(self, layer: Size) -> Text? {
+  match @stops(layer).map(line => "{line}") {
+    [] => none
+    [line] => "a landmark misses the tolerance (see line {line});"
+    lines => "landmarks miss the tolerance (see lines {lines.join(", ")});"
+  }
 }
 
 fn Sheet.lines_of(self, route: Route) -> Text {
@@ -738,10 +858,13 @@ fn Sheet.check_chains(self, listed: [Str]) {
 fn Sheet.check(self, result: CommandResult) {
   rows = result.stdout.cut_text("\n\n").0.lines()[1..].map(row => row.words().list().join(" "))
   expect rows.sorted() == @expected_rows()
-  @check_chains((result.stdout.cut_text("Measured through:\n").1 else "").lines())
+  (areas, landmarks) = result.stdout.cut_text("\nLandmarks:\n")
+  @check_chains((areas.cut_text("Measured through:\n").1 else "").lines())
+  expect (landmarks else "").lines().map(line => copy line) == @expected_landmark_lines()
 
-  var expected = @expected_messages(), reported = List<Int>()
-  expect result.exit_code == if expected.is_empty() and @model.is_consistent() { 0 } else { 1 }
+  var expected = @expected_messages(), reported = List<Int>(), misses = @expected_misses()
+  is_sound = expected.is_empty() and misses.is_empty() and @model.is_consistent()
+  expect result.exit_code == if is_sound { 0 } else { 1 }
 
   var unblamed = List.filled_by(@model.moves.size, at => at)
   for printed in result.stderr.lines() {
@@ -750,6 +873,15 @@ fn Sheet.check(self, result: CommandResult) {
     reported.push(line)
     if expected.swap_remove(line) is some(start) {
       expect "{message};".starts_with(start)
+
+      // A stopped layer's landmarks are given even if its chains disagree too.
+      for layer in 0..@model.is_calibrated.size {
+        if @lines[:layer(layer)] == line and @reason_to_stop(layer) is some(end) {
+          expect "{message};".ends_with(end)
+        }
+      }
+    } else if misses.first() == printed {
+      _ = misses.remove(0)
     } else {
       position = unblamed.find_where(at => @lines[:move(at)] == line) else panic("{printed}")
       expect @is_true_disagreement(unblamed.remove(position), message)
@@ -757,7 +889,7 @@ fn Sheet.check(self, result: CommandResult) {
   }
 
   // Nothing went unreported: without the registrations that were named, all the chains agree.
-  expect expected.is_empty() and reported.is_sorted()
+  expect expected.is_empty() and misses.is_empty() and reported.is_sorted()
   expect Model { ..@model, moves: unblamed.map(at => copy @model.moves[at]) }.is_consistent()
 }
 
@@ -765,6 +897,14 @@ test "a random survey's rows, messages, lines and exit code match the model" (se
     with scenarios {
   var rng = random.new(seed)
   sheets = List.filled_by(5, _ => Sheet.random(edit rng))
+  with_tool(() => {
+    for sheet in sheets { sheet.check(run_command("--exact -", input: sheet.text)) }
+  })
+}
+
+test "a random survey with landmarks matches the model too" (seed: u64) with scenarios {
+  var rng = random.new(seed)
+  sheets = List.filled_by(5, at => Sheet.random(edit rng, nail_count: at + 1))
   with_tool(() => {
     for sheet in sheets { sheet.check(run_command("--exact -", input: sheet.text)) }
   })

@@ -119,6 +119,24 @@ pub fn Model.calibrated_routes(self, layer: Size) -> List<Route> {
   @routes(layer, 0).filter(route => @uncalibrated_views(route).is_empty())
 }
 
+pub fn Model.can_align(self, layer: Size) -> Bool {
+  routes = @calibrated_routes(layer)
+  not routes.is_empty() and all_agree(routes)
+}
+
+// The layers that are stopped if a pair of these two fails.
+pub fn Model.stopped_by(self, a: Size, b: Size) -> Set<Size> {
+  var stopped = Set<Size>()
+  for (own, other) in [(a, b), (b, a)] {
+    if @calibrated_routes(other).all(route => route.views.has(own)) { continue }
+    for layer in 0..@is_calibrated.size {
+      if @calibrated_routes(layer).any(route => route.views.has(own)) { stopped.add(layer) }
+    }
+  }
+
+  stopped
+}
+
 pub fn Model.is_consistent(self) -> Bool {
   @moves.all(move => all_agree(@routes(move.from, move.to)))
 }

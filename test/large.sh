@@ -47,3 +47,31 @@ expect_total 'two outlines of 50,000 corners' 87500
 sed -E 's/([0-9]+),([0-9]+)/\2,\1/g' survey > upright
 mv upright survey
 expect_total 'two upright outlines of 50,000 corners' 87500
+
+# The places are off by a quarter of a pixel, in a checkered pattern that a fit averages away.
+begin
+awk 'BEGIN {
+  print "layer uv calibrated\nregister uv to v0: fit\ntolerance: 1/4 mm"
+  for (y = 0; y < 200; y++) for (x = 0; x < 500; x++)
+    print "landmark n" x " " y ": uv " x "," y " v0 " 3 * x + ((x + y) % 2 ? 0.25 : -0.25) "," y "/7"
+  print "damage uv loss: 0,0 1,0 1,1 0,1"
+}' >> survey
+expect_total 'a fit to 100,000 landmarks' 3/7
+
+# Every link is fitted and checked. Just the middle one is off, which stops the far half.
+begin
+awk 'BEGIN {
+  print "tolerance: 0 mm"
+  for (i = 1; i <= 2000; i++) {
+    print "layer v" i " calibrated\nregister v" i " to v" i - 1 ": fit"
+    for (k = 0; k < 4; k++) {
+      x = k % 2; y = int(k / 2)
+      print "landmark n" i " " k ": v" i " " x "," y " v" i - 1 " " x + 1 "," y + (i == 1001 && k == 3)
+    }
+    print "damage v" i " crack: 0,0 1,0 0,1"
+  }
+}' >> survey
+code=0
+timeout 90 "$PROGRAM" survey > out 2> err || code=$?
+[ "$code" = 1 ] && grep -q '^(all) *(all) *1000 of 2000 *at least 500.00$' out ||
+  { echo "a chain of 2,000 fits: exit code $code, and $(grep '^(all)' out)"; exit 1; }
