@@ -170,9 +170,6 @@ fn Alignment.uncalibrated_views(self, chain: Chain) -> List<Size> {
     }
   } by {
     any_chain_is_marked(self, is_used, chain, other)
-    prove every i in 1..other.views.size {
-      is_marked(is_used, other.registrations[i - 1]) and views.has(other.views[i])
-    }
   }
 
   views.keys().filter(view => not survey.layers[view].is_calibrated).sorted()
@@ -180,6 +177,19 @@ fn Alignment.uncalibrated_views(self, chain: Chain) -> List<Size> {
 
 // Returns the chain's own views, and those at both ends of each registration that's used.
 fn views_along(survey: Survey, chain: Chain, is_used: [Bool]) -> Set<Size> {
+  proved require chain.is_in(survey)
+  claim every other: Chain {
+    if other.is_in(survey)
+        and other.views[0] == chain.views[0]
+        and (every at in other.registrations { is_marked(is_used, at) }) {
+      every view in other.views { result.has(view) }
+    }
+  } by {
+    prove every i in 1..other.views.size {
+      is_marked(is_used, other.registrations[i - 1]) and result.has(other.views[i])
+    }
+  }
+
   var views = Set.of(chain.views)
   for at in 0..is_used.size {
     invariant views.has(chain.views[0])

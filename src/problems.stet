@@ -91,7 +91,19 @@ pub fn problems_in(survey: Survey, findings: Findings, precision: Precision) -> 
     if verdict is :flawed(flaw) { problems.push(flawed_outline(survey.outlines[at], flaw)) }
   }
 
-  for pair in findings.pairs {
+  spec before_misses = problems
+  for done, pair in findings.pairs {
+    invariant before_misses.is_prefix_of(problems)
+    invariant every earlier in findings.pairs[..done] {
+      if earlier.gap is some(gap) and gap.is_too_wide {
+        problems.has(missed_landmark(survey, earlier, gap, precision))
+      }
+    }
+
+    invariant problems.is_empty()
+      == (before_misses.is_empty()
+        and every earlier in findings.pairs[..done] { not earlier.has_failed() })
+
     if pair.gap is some(gap) and gap.is_too_wide {
       problems.push(missed_landmark(survey, pair, gap, precision))
     }
