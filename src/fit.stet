@@ -1,9 +1,11 @@
 // Fits a transform to landmarks by least squares, in whole numbers.
 import big { Integer }
-import ./fraction { divide_exactly }
-import ./point { Point }
+import ./fraction { Ratio, divide_exactly, order_is_kept }
+import ./point { Place, Point, distance_over }
 import ./survey { Landmark }
-import ./transform { Row, Transform }
+import ./transform { Row, Transform, moves_together }
+
+part proofs/fit
 
 // A landmark's places on the two layers of a registration.
 pub data Match { from: Point, to: Point }
@@ -15,16 +17,34 @@ pub fn shared_places(landmarks: [Landmark], from: Size, to: Size) -> List<Match>
   })
 }
 
+// The sum of the squared distances by which the transform misses, in the second layer's pixels.
+spec fn squared_misses(transform: Transform, matches: [Match]) -> Ratio {
+  last = matches.last() else return Ratio { top: 0, bottom: 1 }
+  miss = transform.moved(last.from.place()).squared_distance(last.to.place())
+  squared_misses(transform, matches[..matches.size - 1]).plus(miss)
+}
+
+spec fn is_best_fit(fit: Transform, matches: [Match]) -> Bool {
+  every other: Transform {
+    not squared_misses(other, matches).is_below(squared_misses(fit, matches))
+  }
+}
+
 // Returns the transform with the least sum of squared misses, which may be singular. Unless three
 // of the places that it starts from aren't in a line, many are as good, and it returns none.
 pub fn best_fit(matches: [Match]) -> Transform? {
+  claim if result is some(fit) { is_best_fit(fit, matches) }
+
   denominator = common_denominator(matches)
   samples = matches.map(each => Match {
     from: rewritten(each.from, denominator),
     to: rewritten(each.to, denominator),
   })
 
-  Sums(samples).solve()
+  sums = Sums(samples)
+  fit = try sums.solve()
+  proof solution_is_best(fit, sums, matches, samples, denominator.value())
+  fit
 }
 
 fn common_denominator(matches: [Match]) -> Integer {
@@ -42,6 +62,8 @@ fn common_multiple(a: Integer, b: Integer) -> Integer {
 
 // Returns the same point, over a multiple of its denominator.
 fn rewritten(point: Point, denominator: Integer) -> Point {
+  claim point.place().is_at(result.place()) and result.denominator.value() == denominator.value()
+
   factor = divide_exactly(denominator, point.denominator)
   Point { x: point.x.mul(factor), y: point.y.mul(factor), denominator }
 }
@@ -53,6 +75,8 @@ data Vector {
 }
 
 fn Vector.plus(self, point: Point, weight: Integer) -> Vector {
+  claim result.model() == @model().plus(triple(point).times(weight.value()))
+
   Vector {
     x: @x.add(point.x.mul(weight)),
     y: @y.add(point.y.mul(weight)),
@@ -61,10 +85,14 @@ fn Vector.plus(self, point: Point, weight: Integer) -> Vector {
 }
 
 fn Vector.dot(self, other: Vector) -> Integer {
+  claim result.value() == @model().dot(other.model())
+
   @x.mul(other.x).add(@y.mul(other.y)).add(@w.mul(other.w))
 }
 
 fn Vector.cross(self, other: Vector) -> Vector {
+  claim result.model() == @model().cross(other.model())
+
   Vector {
     x: @y.mul(other.w).sub(@w.mul(other.y)),
     y: @w.mul(other.x).sub(@x.mul(other.w)),
@@ -83,8 +111,12 @@ data Sums {
 }
 
 fn Sums.new(samples: [Match]) -> Sums {
+  claim result.are_of(samples)
+
   var sums = Sums {}
-  for sample in samples {
+  for done, sample in samples {
+    invariant sums.are_of(samples[..done])
+
     sums = Sums {
       by_x: sums.by_x.plus(sample.from, sample.from.x),
       by_y: sums.by_y.plus(sample.from, sample.from.y),
@@ -100,12 +132,19 @@ fn Sums.new(samples: [Match]) -> Sums {
 // Uses Cramer's rule. The determinant is a sum of the squared areas of the places' triangles, times
 // a constant, so it's never negative.
 fn Sums.solve(self) -> Transform? {
+  claim if result is some(fit) { @are_solved_by(fit) }
+
   determinant = @by_x.dot(@by_y.cross(@by_w))
   if determinant.is_zero() { return none }
   Transform { new_x: @row(@by_new_x), new_y: @row(@by_new_y), denominator: determinant }
 }
 
 fn Sums.row(self, goal: Vector) -> Row {
+  claim @equations().applied_to(coefficients(result))
+      == goal.model().times(@equations().determinant()) by {
+    cramers_rule(@equations(), goal.model(), coefficients(result))
+  }
+
   Row {
     x: goal.dot(@by_y.cross(@by_w)),
     y: goal.dot(@by_w.cross(@by_x)),

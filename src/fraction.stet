@@ -16,6 +16,18 @@ pub spec fn Fraction.is_ratio(self, numerator: Int, denominator: Int) -> Bool {
 pub spec fn Fraction.top(self) -> Int { @numerator.value() }
 pub spec fn Fraction.bottom(self) -> Int { @denominator.value() }
 
+// In claims, a fraction whose numbers have no limit.
+pub spec data Ratio { top: Int, bottom: Int } where bottom > 0
+
+pub spec fn Fraction.exact(self) -> Ratio { Ratio { top: @top(), bottom: @bottom() } }
+
+pub spec fn Ratio.plus(self, other: Ratio) -> Ratio {
+  Ratio { top: @top * other.bottom + other.top * @bottom, bottom: @bottom * other.bottom }
+}
+
+pub spec fn Ratio.equals(self, other: Ratio) -> Bool { @top * other.bottom == other.top * @bottom }
+pub spec fn Ratio.is_below(self, other: Ratio) -> Bool { @top * other.bottom < other.top * @bottom }
+
 pub fn Fraction.whole(n: Int) -> Fraction {
   claim result.top() == n and result.bottom() == 1
 
@@ -216,4 +228,13 @@ pub proof fn cancel(a: Int, b: Int, factor: Int) {
 pub proof fn ratios_chain(a: Int, a_w: Int, b: Int, b_w: Int, c: Int, c_w: Int) {
   require b_w != 0, a * b_w == b * a_w, b * c_w == c * b_w
   claim a * c_w == c * a_w
+}
+
+// It doesn't matter how two ratios are written when they're compared.
+pub proof fn order_is_kept(a: Ratio, b: Ratio, same_a: Ratio, same_b: Ratio) {
+  require a.equals(same_a), b.equals(same_b)
+  claim a.is_below(b) == same_a.is_below(same_b)
+
+  prove (a.top * b.bottom - b.top * a.bottom) * (same_a.bottom * same_b.bottom)
+    == (same_a.top * same_b.bottom - same_b.top * same_a.bottom) * (a.bottom * b.bottom)
 }

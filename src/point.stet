@@ -1,6 +1,8 @@
 // Points with exact coordinates.
 import big { Integer }
-import ./fraction { Fraction }
+import ./fraction { Fraction, Ratio }
+
+part proofs/point
 
 // The point (x / denominator, y / denominator). With one denominator for both coordinates, the
 // geometry needs only whole numbers. It isn't reduced, so compare points with `equals`.
@@ -78,7 +80,22 @@ pub fn turn(a: Point, b: Point, c: Point) -> Int {
   to_b_x.mul(to_c_y).compare(to_b_y.mul(to_c_x))
 }
 
+pub spec fn Place.squared_distance(self, other: Place) -> Ratio {
+  opaque
+  squared_length(@x * other.w - other.x * @w, @y * other.w - other.y * @w, @w * other.w)
+}
+
+spec fn squared_length(x: Int, y: Int, w: Int) -> Ratio {
+  opaque
+
+  require w != 0
+
+  Ratio { top: x * x + y * y, bottom: w * w }
+}
+
 pub fn squared_distance(p: Point, q: Point) -> Fraction {
+  claim result.exact() == p.place().squared_distance(q.place())
+
   across = p.x.mul(q.denominator).sub(q.x.mul(p.denominator))
   down = p.y.mul(q.denominator).sub(q.y.mul(p.denominator))
   denominator = p.denominator.mul(q.denominator)
