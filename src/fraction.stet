@@ -25,6 +25,10 @@ pub spec fn Ratio.plus(self, other: Ratio) -> Ratio {
   Ratio { top: @top * other.bottom + other.top * @bottom, bottom: @bottom * other.bottom }
 }
 
+pub spec fn Ratio.times(self, other: Ratio) -> Ratio {
+  Ratio { top: @top * other.top, bottom: @bottom * other.bottom }
+}
+
 pub spec fn Ratio.equals(self, other: Ratio) -> Bool { @top * other.bottom == other.top * @bottom }
 pub spec fn Ratio.is_below(self, other: Ratio) -> Bool { @top * other.bottom < other.top * @bottom }
 
@@ -85,6 +89,7 @@ pub fn Fraction.sub(self, other: Fraction) -> Fraction {
 
 pub fn Fraction.mul(self, other: Fraction) -> Fraction {
   claim result.is_ratio(@top() * other.top(), @bottom() * other.bottom())
+  claim result.exact() == @exact().times(other.exact())
 
   Fraction {
     numerator: @numerator.mul(other.numerator),
@@ -237,4 +242,9 @@ pub proof fn order_is_kept(a: Ratio, b: Ratio, same_a: Ratio, same_b: Ratio) {
 
   prove (a.top * b.bottom - b.top * a.bottom) * (same_a.bottom * same_b.bottom)
     == (same_a.top * same_b.bottom - same_b.top * same_a.bottom) * (a.bottom * b.bottom)
+}
+
+pub proof fn product_is_kept(a: Ratio, same_a: Ratio, factor: Ratio) {
+  require a.equals(same_a)
+  claim a.times(factor).equals(same_a.times(factor))
 }

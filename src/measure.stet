@@ -2,7 +2,7 @@
 import ./area { covered_area }
 import ./chain { Chain }
 import ./fraction { Fraction }
-import ./gaps { Pair, check_landmarks }
+import ./gaps { Pair, check_landmarks, has_every_pair }
 import ./loops { Loop, miss_no_disagreement }
 import ./placement { Alignment, Placement, is_calibrated_chain }
 import ./polygon { Flaw, Polygon, corners_of }
@@ -146,6 +146,10 @@ pub fn measure(survey: Survey) -> Findings {
   // Chains that disagree are always found, and no others.
   claim miss_no_disagreement(survey, result.loops)
   claim every circuit in result.loops { circuit.is_true_of(survey) }
+
+  // Each landmark is checked wherever it can be, exactly, and through calibrated views alone.
+  claim has_every_pair(survey, result.pairs)
+  claim every pair in result.pairs { pair.is_true_of(survey) }
 
   alignment = Alignment(survey)
   unchecked = List.filled_by(survey.layers.size, layer => alignment.place(layer))

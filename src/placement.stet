@@ -90,6 +90,19 @@ pub spec fn Refusal.is_deserved(self, survey: Survey, layer: Int) -> Bool {
   }
 }
 
+pub spec fn has_calibrated_chain(survey: Survey, layer: Int) -> Bool {
+  any chain: Chain { is_calibrated_chain(survey, layer, chain) }
+}
+
+// Whether it's right for the layer, going by the registrations alone.
+pub spec fn Placement.is_true_of(self, survey: Survey, layer: Int) -> Bool {
+  match self {
+    :aligned(used, transform) =>
+      is_calibrated_chain(survey, layer, used) and follows_every_chain(survey, transform, layer)
+    :refused(refusal) => refusal is not :stopped(_, _) and refusal.is_deserved(survey, layer)
+  }
+}
+
 pub type Alignment {
   pub readonly loops: List<Loop>,
   pub readonly forest: Forest,
@@ -120,6 +133,7 @@ pub fn Alignment.place(self, layer: Size) -> Placement {
   }
 
   claim if result is :refused(refusal) { refusal.is_deserved(@forest.survey, layer) }
+  claim result is not :refused(:stopped(_, _))
 
   survey = @forest.survey
   chain = @forest.chain(layer)

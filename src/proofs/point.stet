@@ -1,6 +1,21 @@
 // Why the distance between two places doesn't depend on how they're written.
 part of point
 
+pub proof fn distance_is_kept(p: Place, q: Place, same_p: Place, same_q: Place) {
+  require p.is_at(same_p), q.is_at(same_q)
+  claim p.squared_distance(q).equals(same_p.squared_distance(same_q))
+
+  (w, same_w) = (p.w * q.w, same_p.w * same_q.w)
+  (across, down) = (p.x * q.w - q.x * p.w, p.y * q.w - q.y * p.w)
+  same_across = same_p.x * same_q.w - same_q.x * same_p.w
+  same_down = same_p.y * same_q.w - same_q.y * same_p.w
+  prove across * same_w == same_across * w
+  prove down * same_w == same_down * w
+  squares_scale(across, down, w, same_across, same_down, same_w)
+  prove p.squared_distance(q) == squared_length(across, down, w)
+  prove same_p.squared_distance(same_q) == squared_length(same_across, same_down, same_w)
+}
+
 // The distance between two places that can be written over one denominator, `x / w` and `y / w`
 // apart.
 pub proof fn distance_over(
