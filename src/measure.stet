@@ -6,7 +6,7 @@ import ./gaps { Pair, check_landmarks, has_every_pair }
 import ./loops { Loop, miss_no_disagreement }
 import ./placement { Alignment, Placement, is_calibrated_chain }
 import ./polygon { Flaw, Polygon, corners_of }
-import ./stops { find_suspects, stop_if_suspect }
+import ./stops { find_suspects, is_missed, is_stopped_by, stop_if_suspect }
 import ./survey { Outline, Survey }
 
 // A measured outline is in the reference layer's pixels.
@@ -150,6 +150,28 @@ pub fn measure(survey: Survey) -> Findings {
   // Each landmark is checked wherever it can be, exactly, and through calibrated views alone.
   claim has_every_pair(survey, result.pairs)
   claim every pair in result.pairs { pair.is_true_of(survey) }
+
+  // A landmark that misses is named by each layer that it stops, and no other landmark is.
+  claim every pair in result.pairs {
+    every layer, placement in result.placements {
+      if is_stopped_by(survey, layer, pair) {
+        placement is :refused(:stopped(named, _)) and named.has(pair.landmark)
+      }
+    }
+  }
+
+  claim every placement in result.placements {
+    if placement is :refused(:stopped(named, _)) {
+      every landmark in named { is_missed(result.pairs, landmark) }
+    }
+  }
+
+  // Nothing is measured on or through a layer that's stopped.
+  claim every at, outline in survey.outlines {
+    if result.verdicts[at] is :measured(_) {
+      every pair in result.pairs { not is_stopped_by(survey, outline.layer, pair) }
+    }
+  }
 
   alignment = Alignment(survey)
   unchecked = List.filled_by(survey.layers.size, layer => alignment.place(layer))

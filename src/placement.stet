@@ -1,7 +1,8 @@
 // Decides whether a layer may be measured, and if not, why.
 import ./chain { Chain, is_calibrated, uncalibrated_count }
 import ./forest {
-  Forest, chain_stays_marked, fitting_chain_ends_at_root, is_marked, no_chain_is_better,
+  Forest, chain_stays_marked, chain_visits_gate, fitting_chain_ends_at_root, is_marked,
+  no_chain_is_better,
 }
 import ./loops {
   Blocks, Loop, are_all_loops, find_loops, miss_no_disagreement, tied_registration_keeps_gate,
@@ -92,6 +93,20 @@ pub spec fn Refusal.is_deserved(self, survey: Survey, layer: Int) -> Bool {
 
 pub spec fn has_calibrated_chain(survey: Survey, layer: Int) -> Bool {
   any chain: Chain { is_calibrated_chain(survey, layer, chain) }
+}
+
+pub spec fn has_chain_through(survey: Survey, layer: Int, view: Size) -> Bool {
+  opaque
+  any chain: Chain {
+    is_calibrated_chain(survey, layer, chain) and chain.views.has(view)
+  }
+}
+
+pub spec fn has_chain_around(survey: Survey, layer: Int, view: Size) -> Bool {
+  opaque
+  any chain: Chain {
+    is_calibrated_chain(survey, layer, chain) and not chain.views.has(view)
+  }
 }
 
 // Whether it's right for the layer, going by the registrations alone.
@@ -225,12 +240,28 @@ fn views_along(survey: Survey, chain: Chain, is_used: [Bool]) -> Set<Size> {
 
 // Returns the views on any of the layer's calibrated chains. It has to have one.
 pub fn Alignment.calibrated_views(self, layer: Size) -> Set<Size> {
+  claim every view: Size {
+    if has_chain_through(@forest.survey, layer, view) { result.has(view) }
+  }
+
   chain = @forest.chain(layer)
-  views_along(@forest.survey, chain, @calibrated_blocks.on_any_chain(chain.registrations))
+  is_used = @calibrated_blocks.on_any_chain(chain.registrations)
+  prove every other: Chain {
+    if is_calibrated_chain(@forest.survey, layer, other) {
+      every at in other.registrations { is_marked(is_used, at) }
+    }
+  } by {
+    own_chain_is_best(@forest, layer)
+    calibrated_chain_is_marked(self, is_used, chain, other)
+  }
+
+  views_along(@forest.survey, chain, is_used)
 }
 
 // Whether the view is on every one of the layer's calibrated chains. It has to have one.
 pub fn Alignment.always_passes(self, layer: Size, view: Size) -> Bool {
+  claim if result { not has_chain_around(@forest.survey, layer, view) }
+
   chain = @forest.chain(layer)
   at = chain.views.find(view) else return false
   if at == 0 { return true }
@@ -238,7 +269,9 @@ pub fn Alignment.always_passes(self, layer: Size, view: Size) -> Bool {
   // There's a way around a view in the middle of a block, but not around one between two blocks.
   block_of = @calibrated_blocks.block_of
   below = block_of[chain.registrations[at - 1]]
-  chain.registrations[at..].all(above => block_of[above] != below)
+  if chain.registrations[at..].any(above => block_of[above] == below) { return false }
+  proof block_ends_are_passed(self, layer, chain, at)
+  true
 }
 
 // A block with a loop that disagrees has chains that disagree between any two of its layers.

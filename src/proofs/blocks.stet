@@ -99,3 +99,65 @@ pub proof fn chain_stays_marked(
   path_keeps_gate(forest, marks, true, own, own.registrations.size)
   straying_is_remembered(forest, marks, other, other.registrations.size)
 }
+
+// Only by visiting a gate can a chain get from a layer that's behind it to one that isn't.
+proof fn gate_holds_back(forest: Forest, marks: [Bool], chain: Chain, gate: Int, count: Int) {
+  require chain.is_in(forest.survey), 0 <= count <= chain.registrations.size
+  require every at in chain.registrations { forest.keeps_gate(marks, at) }
+  require every i in 0..count + 1 { chain.views[i] != gate }
+  claim (forest.gate(marks, chain.views[0]) == gate)
+    == (forest.gate(marks, chain.views[count]) == gate)
+
+  if count > 0 {
+    gate_holds_back(forest, marks, chain, gate, count - 1)
+    prove forest.keeps_gate(marks, chain.registrations[count - 1])
+  }
+}
+
+proof fn marked_ending_has_no_gate(forest: Forest, marks: [Bool], own: Chain, from: Int) {
+  require own.leads(forest.survey, own.views.first() else 0, forest.survey.reference.layer),
+    forest.is_along(own)
+  require 0 <= from < own.views.size,
+    every i in from..own.registrations.size { is_marked(marks, own.registrations[i]) }
+  decreases own.views.size - from
+  claim forest.gate(marks, own.views[from]) is none
+
+  if from < own.registrations.size {
+    marked_ending_has_no_gate(forest, marks, own, from + 1)
+    link_keeps_gate(forest, marks, own.registrations[from])
+  }
+}
+
+// Every chain visits the view where the forest's own chain leaves its last unmarked link.
+pub proof fn chain_visits_gate(
+  forest: Forest,
+  marks: [Bool],
+  own: Chain,
+  at: Int,
+  other: Chain,
+  layer: Int,
+) {
+  require own.leads(forest.survey, layer, forest.survey.reference.layer), forest.is_along(own)
+  require own.visits_no_view_twice(),
+    0 < at < own.views.size,
+    not is_marked(marks, own.registrations[at - 1])
+  require every i in at..own.registrations.size { is_marked(marks, own.registrations[i]) }
+  require other.leads(forest.survey, layer, forest.survey.reference.layer)
+  require every step in other.registrations { forest.keeps_gate(marks, step) }
+  claim other.views.has(own.views[at])
+
+  gate = own.views[at]
+  marked_ending_has_no_gate(forest, marks, own, at)
+  prove every step in own.registrations { forest.keeps_gate(marks, step) } by {
+    link_keeps_gate(forest, marks, step)
+  }
+
+  prove forest.gate(marks, own.views[at - 1]) == gate by {
+    prove forest.keeps_gate(marks, own.registrations[at - 1])
+  }
+
+  gate_holds_back(forest, marks, own, gate, at - 1)
+  if not other.views.has(gate) {
+    gate_holds_back(forest, marks, other, gate, other.registrations.size)
+  }
+}

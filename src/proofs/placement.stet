@@ -53,14 +53,18 @@ proof fn calibrated_chain_is_clear(forest: Forest, chain: Chain, layer: Int) {
   }
 }
 
-proof fn calibrated_chain_is_marked(alignment: Alignment, marks: [Bool], own: Chain, other: Chain) {
-  require is_own_chain(alignment.forest, own), alignment.calibrated_blocks.are_whole_in(marks)
-  require every at in own.registrations { is_marked(marks, at) }
-  require is_calibrated_chain(alignment.forest.survey, own.views[0], other)
-  claim every at in other.registrations { is_marked(marks, at) }
+proof fn calibrated_chain_keeps_gate(
+  alignment: Alignment,
+  marks: [Bool],
+  layer: Int,
+  other: Chain,
+) {
+  require alignment.calibrated_blocks.are_whole_in(marks)
+  require is_calibrated_chain(alignment.forest.survey, layer, other)
+  claim every at in other.registrations { alignment.forest.keeps_gate(marks, at) }
 
   forest = alignment.forest
-  calibrated_chain_is_clear(forest, other, own.views[0])
+  calibrated_chain_is_clear(forest, other, layer)
   prove every i, at in other.registrations { forest.keeps_gate(marks, at) } by {
     prove forest.is_clear(other.views[i]) and forest.is_clear(other.views[i + 1])
     prove every circuit in alignment.loops {
@@ -71,8 +75,48 @@ proof fn calibrated_chain_is_marked(alignment: Alignment, marks: [Bool], own: Ch
 
     tied_registration_keeps_gate(forest, alignment.loops, alignment.calibrated_blocks, marks, at)
   }
+}
 
-  chain_stays_marked(forest, marks, own, other, own.views[0])
+proof fn calibrated_chain_is_marked(alignment: Alignment, marks: [Bool], own: Chain, other: Chain) {
+  require is_own_chain(alignment.forest, own), alignment.calibrated_blocks.are_whole_in(marks)
+  require every at in own.registrations { is_marked(marks, at) }
+  require is_calibrated_chain(alignment.forest.survey, own.views[0], other)
+  claim every at in other.registrations { is_marked(marks, at) }
+
+  calibrated_chain_keeps_gate(alignment, marks, own.views[0], other)
+  chain_stays_marked(alignment.forest, marks, own, other, own.views[0])
+}
+
+// No calibrated chain goes around the view where the forest's own chain leaves a block for good.
+proof fn block_ends_are_passed(alignment: Alignment, layer: Size, own: Chain, at: Int) {
+  require own.leads(alignment.forest.survey, layer, alignment.forest.route(layer).root)
+  require alignment.forest.is_along(own), own.visits_no_view_twice(), 0 < at < own.views.size
+  require own.registrations[at - 1] < alignment.calibrated_blocks.block_of.size
+  require every above in own.registrations[at..] {
+    alignment.calibrated_blocks.block_of.get(above) is some(block)
+      and block != alignment.calibrated_blocks.block_of[own.registrations[at - 1]]
+  }
+
+  claim not has_chain_around(alignment.forest.survey, layer, own.views[at])
+
+  (forest, block_of) = (alignment.forest, alignment.calibrated_blocks.block_of)
+  marks = block_of.map(block => block != block_of[own.registrations[at - 1]])
+  own_chain_is_best(forest, layer)
+  prove every other: Chain {
+    if is_calibrated_chain(forest.survey, layer, other) { other.views.has(own.views[at]) }
+  } by {
+    calibrated_chain_keeps_gate(alignment, marks, layer, other)
+    chain_visits_gate(forest, marks, own, at, other, layer)
+  }
+}
+
+pub proof fn refusal_leaves_no_chain(survey: Survey, layer: Int, refusal: Refusal) {
+  require refusal is :unlinked | :uncalibrated(_, _), refusal.is_deserved(survey, layer)
+  claim not has_calibrated_chain(survey, layer)
+
+  prove every chain: Chain { not is_calibrated_chain(survey, layer, chain) } by {
+    prove if chain.is_all_calibrated(survey) { uncalibrated_count(survey, chain.views) == 0 }
+  }
 }
 
 proof fn undisputed_chains_fit(alignment: Alignment, marks: [Bool], own: Chain) {
