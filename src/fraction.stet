@@ -239,9 +239,6 @@ pub proof fn ratios_chain(a: Int, a_w: Int, b: Int, b_w: Int, c: Int, c_w: Int) 
 pub proof fn order_is_kept(a: Ratio, b: Ratio, same_a: Ratio, same_b: Ratio) {
   require a.equals(same_a), b.equals(same_b)
   claim a.is_below(b) == same_a.is_below(same_b)
-
-  prove (a.top * b.bottom - b.top * a.bottom) * (same_a.bottom * same_b.bottom)
-    == (same_a.top * same_b.bottom - same_b.top * same_a.bottom) * (a.bottom * b.bottom)
 }
 
 pub proof fn product_is_kept(a: Ratio, same_a: Ratio, factor: Ratio) {

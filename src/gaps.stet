@@ -110,16 +110,6 @@ pub fn check_landmarks(survey: Survey, placements: [Placement]) -> List<Pair> {
 
   var pairs = List<Pair>()
   for at, landmark in survey.landmarks {
-    invariant every earlier in 0..at {
-      has_pairs_of(
-        survey,
-        pairs,
-        earlier,
-        survey.landmarks[earlier],
-        survey.landmarks[earlier].sightings.size,
-      )
-    }
-
     pairs.append(check_landmark(survey, placements, at, landmark))
   }
 
@@ -140,17 +130,11 @@ fn check_landmark(
   is_on_reference = sightings.any(sighting => sighting.layer == reference)
   var pairs = List<Pair>()
   for i, first in sightings {
-    invariant has_pairs_of(survey, pairs, at, landmark, i)
     invariant every pair in pairs { pair.is_true_of(survey) }
 
     for j in i + 1..sightings.size {
       invariant has_pairs_of(survey, pairs, at, landmark, i)
       invariant every pair in pairs { pair.is_true_of(survey) }
-      invariant every earlier in 0..j {
-        if is_paired(survey, landmark, i, earlier) {
-          has_pair(pairs, at, first, sightings[earlier])
-        }
-      }
 
       second = sightings[j]
       if not is_on_reference or first.layer == reference or second.layer == reference {

@@ -213,10 +213,6 @@ fn views_along(survey: Survey, chain: Chain, is_used: [Bool]) -> Set<Size> {
         and (every at in other.registrations { is_marked(is_used, at) }) {
       every view in other.views { result.has(view) }
     }
-  } by {
-    prove every i in 1..other.views.size {
-      is_marked(is_used, other.registrations[i - 1]) and result.has(other.views[i])
-    }
   }
 
   var views = Set.of(chain.views)

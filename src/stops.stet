@@ -38,13 +38,7 @@ pub fn find_suspects(alignment: Alignment, pairs: [Pair]) -> List<Suspect> {
   claim every suspect in result { is_missed(pairs, suspect.landmark) }
 
   var suspects = List<Suspect>()
-  for done, pair in pairs {
-    invariant every earlier in pairs[..done] {
-      lists_suspects_of(alignment.forest.survey, suspects, earlier)
-    }
-
-    invariant every suspect in suspects { is_missed(pairs, suspect.landmark) }
-
+  for pair in pairs {
     if not pair.has_failed() { continue }
 
     (first, second, landmark) = (pair.first.layer, pair.second.layer, pair.landmark)

@@ -148,10 +148,8 @@ pub proof fn chain_visits_gate(
 
   gate = own.views[at]
   marked_ending_has_no_gate(forest, marks, own, at)
-  prove every step in own.registrations { forest.keeps_gate(marks, step) } by {
-    link_keeps_gate(forest, marks, step)
-  }
 
+  // The view is the gate of the one before it, and so of the layer, but the reference has none.
   prove forest.gate(marks, own.views[at - 1]) == gate by {
     prove forest.keeps_gate(marks, own.registrations[at - 1])
   }

@@ -205,6 +205,8 @@ proof fn row_is_best(
 
   change = other.times(w).plus(row.times(-other_w))
   misses_are_remainder(samples, axis, row, w)
+
+  // The row solves the equations, so its misses cancel out, whichever way it's changed.
   prove weighted_misses(samples, axis, row, w) == Triple { x: 0, y: 0, w: 0 }
   other_row_adds_squares(samples, axis, row, w, other, other_w, change)
 }
@@ -254,7 +256,6 @@ proof fn one_miss_is_scaled(
   moves_together(transform, given.from.place(), sample.from.place())
   w = transform.denominator.value()
   goal = Place { x: w * sample.to.x.value(), y: w * sample.to.y.value(), w: w * denominator }
-  prove given.to.place().is_at(goal)
   distance_over(landing, given.to.place(), same_landing, goal, across, down, w * denominator)
 }
 

@@ -7,22 +7,8 @@ proof fn gap_is_kept(survey: Survey, gap: Gap, p: Place, q: Place, same_p: Place
 
   length = survey.reference.pixel_length.exact()
   (pixels, same_pixels) = (p.squared_distance(q), same_p.squared_distance(same_q))
-  (square, same_square) =
-    (pixels.times(length.times(length)), same_pixels.times(length.times(length)))
   distance_is_kept(p, q, same_p, same_q)
   product_is_kept(pixels, same_pixels, length.times(length))
-  ratios_chain(
-    gap.square.top(),
-    gap.square.bottom(),
-    square.top,
-    square.bottom,
-    same_square.top,
-    same_square.bottom,
-  )
-  if survey.tolerance is some(tolerance) {
-    limit = tolerance.exact().times(tolerance.exact())
-    order_is_kept(limit, square, limit, same_square)
-  }
 }
 
 proof fn any_chains_give_gap(

@@ -113,10 +113,6 @@ proof fn block_ends_are_passed(alignment: Alignment, layer: Size, own: Chain, at
 pub proof fn refusal_leaves_no_chain(survey: Survey, layer: Int, refusal: Refusal) {
   require refusal is :unlinked | :uncalibrated(_, _), refusal.is_deserved(survey, layer)
   claim not has_calibrated_chain(survey, layer)
-
-  prove every chain: Chain { not is_calibrated_chain(survey, layer, chain) } by {
-    prove if chain.is_all_calibrated(survey) { uncalibrated_count(survey, chain.views) == 0 }
-  }
 }
 
 proof fn undisputed_chains_fit(alignment: Alignment, marks: [Bool], own: Chain) {

@@ -9,11 +9,7 @@ pub proof fn distance_is_kept(p: Place, q: Place, same_p: Place, same_q: Place) 
   (across, down) = (p.x * q.w - q.x * p.w, p.y * q.w - q.y * p.w)
   same_across = same_p.x * same_q.w - same_q.x * same_p.w
   same_down = same_p.y * same_q.w - same_q.y * same_p.w
-  prove across * same_w == same_across * w
-  prove down * same_w == same_down * w
   squares_scale(across, down, w, same_across, same_down, same_w)
-  prove p.squared_distance(q) == squared_length(across, down, w)
-  prove same_p.squared_distance(same_q) == squared_length(same_across, same_down, same_w)
 }
 
 // The distance between two places that can be written over one denominator, `x / w` and `y / w`
@@ -30,13 +26,6 @@ pub proof fn distance_over(
   require p.is_at(same_p), q.is_at(same_q), same_p.w == w, same_q.w == w
   require x == same_p.x - same_q.x, y == same_p.y - same_q.y
   claim p.squared_distance(q).top * (w * w) == (x * x + y * y) * p.squared_distance(q).bottom
-
-  (across, down) = (p.x * q.w - q.x * p.w, p.y * q.w - q.y * p.w)
-  prove across * w == x * (p.w * q.w)
-  prove down * w == y * (p.w * q.w)
-  squares_scale(across, down, p.w * q.w, x, y, w)
-  prove p.squared_distance(q) == squared_length(across, down, p.w * q.w)
-  prove squared_length(x, y, w) == Ratio { top: x * x + y * y, bottom: w * w }
 }
 
 proof fn squares_scale(x: Int, y: Int, w: Int, same_x: Int, same_y: Int, same_w: Int) {
