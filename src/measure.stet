@@ -177,10 +177,15 @@ pub fn measure(survey: Survey) -> Findings {
   unchecked = List.filled_by(survey.layers.size, layer => alignment.place(layer))
   pairs = check_landmarks(survey, unchecked)
   suspects = find_suspects(alignment, pairs)
-  placements = List.filled_by(
-    unchecked.size,
-    layer => stop_if_suspect(alignment, suspects, layer, unchecked[layer]),
-  )
+  placements = if suspects.is_empty() {
+    take unchecked
+  } else {
+    List.filled_by(
+      unchecked.size,
+      layer => stop_if_suspect(alignment, suspects, layer, unchecked[layer]),
+    )
+  }
+
   verdicts = survey.outlines.map(outline => judge(outline, placements[outline.layer]))
   rows = tabulate(survey, verdicts)
   Findings { loops: alignment.loops, pairs, placements, verdicts, rows }

@@ -78,7 +78,6 @@ pub fn stop_if_suspect(
 
   claim if result is :refused(refusal) { refusal.is_deserved(alignment.forest.survey, layer) }
 
-  if suspects.is_empty() { return placement }
   disputes: List<Size> = match placement {
     :aligned(_, _) => []
     :refused(:disputed(registrations)) => copy registrations
