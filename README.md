@@ -2,7 +2,7 @@
 
 Reads the damage outlines from layered photographs of an artwork, aligns them through exact
 transforms, and prints the affected area by layer and kind of damage. It refuses to measure through
-an uncalibrated view.
+an uncalibrated view. Landmarks can fit the transforms, and check them.
 
     stet release -o out/condition-map
     out/condition-map examples/panel.txt
@@ -72,6 +72,67 @@ degrees. Coefficients from other software can go in a `matrix`, but check their 
 `matrix(a b c d e f)` is `matrix a c e b d f` here. A number never has a space in it, so
 `scale 1 1/2` is two numbers, and one and a half is `3/2`.
 
+## Landmarks
+
+A landmark is one spot, such as a nail, and its place on two or more different layers. Its name may
+be several words, and no two share one. A survey with landmarks needs one tolerance, which is zero
+or more, in the reference's unit, spelled the same. This is examples/landmarks.txt:
+
+```
+layer visible calibrated
+layer uv calibrated
+layer xray calibrated
+reference visible: 10 px = 1 cm
+tolerance: 0.05 cm
+register uv to visible: fit
+register visible to xray: scale 2    # written backwards
+landmark top left nail: visible 10,20 uv 0,0 xray 5,10
+landmark top right nail: visible 210,20 uv 100,0 xray 105,10
+landmark knot: visible 212,220 uv 100,100
+landmark signature: visible 10,220 uv 0,100
+damage uv loss: 0,0 50,0 50,50 0,50
+damage xray loss: 60,60 80,60 80,80 60,80
+```
+
+```
+examples/landmarks.txt:3: xray isn't measured: landmarks miss the tolerance (see lines 8, 9)
+examples/landmarks.txt:8: landmark top left nail misses the tolerance: visible and xray land 1.68 cm apart
+examples/landmarks.txt:9: landmark top right nail misses the tolerance: visible and xray land 15.83 cm apart
+Layer  Damage  Outlines       Area (cm²)
+uv     loss           1           100.50
+xray   loss      0 of 1          refused
+(all)  loss      1 of 2  at least 100.50
+(all)  (all)     1 of 2  at least 100.50
+
+Measured through:
+  uv -> visible (line 6)
+
+Landmarks:
+  visible and uv: 4 of 4 within tolerance, widest gap 0.05 cm (line 8)
+  visible and xray: 0 of 2 within tolerance, widest gap 15.83 cm (line 9)
+```
+
+`fit` stands alone, with no other step. It's the exact `matrix` that takes all the landmarks that
+both layers have from the first layer to the second, with the least sum of squared misses in the
+second's pixels. It needs three that aren't in one line on the first layer, and mustn't flatten the
+image. It's then a registration like any other, and chains still have to agree exactly.
+
+**Three landmarks always fit perfectly, so it takes a fourth to check a fit.** With just three, the
+gaps are zero even if one was marked in the wrong place. With more, a fit shares a slip among them
+all: above, only the knot is off, by 0.2 cm, and every gap is 0.05 cm.
+
+A landmark that's on the reference pairs it with each of its other layers, and any other pairs every
+two of its layers. Both places are carried to the reference by calibrated chains, and their distance
+there is the gap. A pair isn't checked if either layer has no calibrated chain, or has calibrated
+chains that disagree.
+
+A pair fails if its gap is above the tolerance, by however little. That stops both layers, except
+one that's on every calibrated chain of the other, as the reference always is. It also stops every
+layer that has a calibrated chain through one of those. A stopped layer is refused like any other.
+
+The report has a line for each two layers that a landmark pairs. Gaps round up, to as many places as
+areas have, or to 6 with `--exact`.
+
 ## What's refused
 
     out/condition-map examples/faults.txt
@@ -109,19 +170,28 @@ Proved:
   calibration only if every chain has an uncalibrated view. That refusal names every such view on
   any chain, and no calibrated one, and the views that it suggests calibrating are the fewest that
   would clear a chain. A layer is refused for a disagreement only if the registrations that are
-  named really disagree with another chain. So in a survey whose chains all agree, a layer that has
-  a calibrated chain is never refused.
+  named really disagree with another chain. A layer is stopped only if each landmark that's named
+  really misses the tolerance. So in a survey whose chains all agree and whose landmarks are all
+  within tolerance, a layer that has a calibrated chain is never refused.
 - **No disagreement is missed or invented.** If two chains between the same layers disagree, a
   registration on one of them is reported. Each report sets it against registrations that really
   lead between its two layers, with a point that really lands at the two different places given.
+- **No gap is measured through an uncalibrated view, and none is misjudged.** Every pair that a
+  landmark makes is checked, unless one of its layers has no calibrated chain or is refused for a
+  disagreement. A checked pair's layers both have calibrated chains, its gap is exactly what any of
+  them give, and it fails just if that's above the tolerance.
+- **Nothing is measured on or through a layer that a landmark stops.** Each layer that the rules
+  above stop is refused, and its refusal holds every landmark that stops it.
+- **No other matrix fits better than `fit` does,** given the places that two layers share, in any
+  order.
 - **A row leaves nothing out quietly.** Each outline is counted in the row for its layer and kind,
   and in its three totals, and in no other row. A figure is exact only if all of its row's outlines
   were measured, and is otherwise worded as "at least" or "refused". It's worked out from just the
   measured ones, times the square of the reference's scale.
-- **Every fault that's found is reported.** Each disagreement, each flawed outline and each refused
-  layer that has outlines gets a message for its own line, which is printed before any area is.
-  Unless the report can't be written, the exit code is 0 if every outline was measured and no chains
-  disagree, and is otherwise 1.
+- **Every fault that's found is reported.** Each disagreement, each pair that fails, each flawed
+  outline and each refused layer that has outlines gets a message for its own line, which is printed
+  before any area is. Unless the report can't be written, the exit code is 0 if every outline was
+  measured, no chains disagree and no pair fails, and is otherwise 1.
 - **A step that's accepted means what the table above says,** given its name and its numbers. A list of steps is
   chained from left to right, a registration that's followed backward takes every point back, and a
   rotation that's accepted changes no area.
@@ -135,13 +205,18 @@ Only tested, against slow, plain models:
   never measured, and that no other is left out unless its layer is refused.
 - That each view that a refusal names is on one of the layer's chains.
 - That a disagreement stops just the layers whose own calibrated chains disagree.
+- That a landmark makes no other pairs and stops no other layers than the rules say, and that a
+  printed gap is rounded up.
+- That there's a fit just if three places aren't in a line, and that it's the very same matrix in
+  any order.
 - That a line is continued only after its colon, and that a stray `\` never joins two statements.
 - The whole command, on random surveys: reading the file's words and numbers into layers, the scale,
-  steps and outlines, the line numbers that they get, which rows are shown, and the text of the
-  rows, chains and messages.
+  steps, outlines, landmarks and the tolerance, the line numbers that they get, which rows are shown,
+  and the text of the rows, chains, gaps and messages.
 
-Only tested by examples: the errors for a file that can't be read, the advice on which views to
-calibrate as it's worded, and how a rounded figure is printed.
+Only tested by examples: the errors for a file that can't be read, finding the landmarks that a
+fit's two layers share, the advice on which views to calibrate as it's worded, and how a rounded
+figure is printed.
 
 ## Speed
 
@@ -149,6 +224,9 @@ A thousand outlines of 20 corners, on three layers with 15-digit coefficients, t
 50,000 took 24 s and 1.4 GB. A crack that's traced on two layers with 20,000 corners each takes
 under a second, whichever way it runs. Time grows with the square of the number of outlines that are
 piled on the same spot: 200 in one pile took 2 to 4 s.
+
+A fit to 100,000 landmarks, with all of their gaps, took about a second. A landmark that isn't on the
+reference takes time and memory for every two of its layers: one on 500 layers took 2 s and 300 MB.
 
 With many overlaps, `--exact` is slow, and its fractions are too long to read. A thousand flakes,
 each traced on two layers, took 2 s to round, but over a minute to print as a fraction of 750,000

@@ -6,6 +6,7 @@ import ./samples { number }
 
 const panel: Str = embed "../examples/panel.txt"
 const faults: Str = embed "../examples/faults.txt"
+const nailed: Str = embed "../examples/landmarks.txt"
 
 fn with_tool(scene: fn()) {
   scenarios.run(main, autostart: false, files: [("panel", panel), ("faults", faults)], scene)
@@ -496,6 +497,33 @@ test "a layer that's stopped, and whose chains disagree too, is given both reaso
     expect run_command("-", input: input).stderr
       .lines()
       .has("-:12: detail isn't measured: {reasons}")
+  })
+}
+
+test "measures through a fit, and stops a layer that was registered backward" with scenarios {
+  stdout = """
+    Layer  Damage  Outlines       Area (cm²)
+    uv     loss           1           100.50
+    xray   loss      0 of 1          refused
+    (all)  loss      1 of 2  at least 100.50
+    (all)  (all)     1 of 2  at least 100.50
+
+    Measured through:
+      uv -> visible (line 6)
+
+    Landmarks:
+      visible and uv: 4 of 4 within tolerance, widest gap 0.05 cm (line 8)
+      visible and xray: 0 of 2 within tolerance, widest gap 15.83 cm (line 9)
+
+    """
+  stderr = """
+    -:3: xray isn't measured: landmarks miss the tolerance (see lines 8, 9)
+    -:8: landmark top left nail misses the tolerance: visible and xray land 1.68 cm apart
+    -:9: landmark top right nail misses the tolerance: visible and xray land 15.83 cm apart
+
+    """
+  with_tool(() => {
+    expect run_command("-", input: nailed) == CommandResult { exit_code: 1, stdout, stderr }
   })
 }
 
