@@ -211,8 +211,8 @@ Only tested, against slow, plain models:
   any order.
 - That a line is continued only after its colon, and that a stray `\` never joins two statements.
 - The whole command, on random surveys: reading the file's words and numbers into layers, the scale,
-  steps, outlines, landmarks and the tolerance, the line numbers that they get, which rows are shown,
-  and the text of the rows, chains, gaps and messages.
+  steps, outlines, landmarks and the tolerance, the line numbers that they get, which rows are
+  shown, and the text of the rows, chains, gaps and messages.
 
 Only tested by examples: the errors for a file that can't be read, finding the landmarks that a
 fit's two layers share, the advice on which views to calibrate as it's worded, and how a rounded
@@ -225,8 +225,9 @@ A thousand outlines of 20 corners, on three layers with 15-digit coefficients, t
 under a second, whichever way it runs. Time grows with the square of the number of outlines that are
 piled on the same spot: 200 in one pile took 2 to 4 s.
 
-A fit to 100,000 landmarks, with all of their gaps, took about a second. A landmark that isn't on the
-reference takes time and memory for every two of its layers: one on 500 layers took 2 s and 300 MB.
+A fit to 100,000 landmarks, with all of their gaps, took about a second. A landmark that isn't on
+the reference takes time and memory for every two of its layers: one on 500 layers took 2 s and
+300 MB.
 
 With many overlaps, `--exact` is slow, and its fractions are too long to read. A thousand flakes,
 each traced on two layers, took 2 s to round, but over a minute to print as a fraction of 750,000
