@@ -20,6 +20,8 @@ None.
    is measured on or through a layer that it stops.
 10. No gap is ever measured through an uncalibrated view.
 11. No other matrix fits the landmarks better than `fit` does, whatever their order.
+12. No share is ever above 100.
+13. Adding a surface changes no row's area, and no count of outlines.
 
 ## Other rules
 
@@ -38,7 +40,8 @@ None.
   reported. It's checked even if its layer is refused.
 - An outline needs three corners, so a crack is drawn as a thin shape. A point that repeats the one
   before it is ignored, and so is a last point that repeats the first.
-- A layer with no outlines has no rows and no refusal. A layer with one kind of damage has no total.
+- A layer with no outlines has no rows, and no refusal at its own line. A layer with one kind of
+  damage has no total.
 - Chains have to agree exactly, fitted or not. The tolerance is only for landmarks.
 - A layer whose calibrated chains disagree is refused. A chain through an uncalibrated view is
   reported if it disagrees, and never overrules a calibrated one.
@@ -61,3 +64,10 @@ None.
 - A stopped layer that has outlines gets one message, with the lines of all the landmarks that
   stopped it. If its calibrated chains also disagree, that message gives both reasons.
 - A pair's widest gap is found before rounding, and is the earliest landmark's on an exact tie.
+- A surface is refused whenever an outline in its place would be: also if it crosses or touches
+  itself, or if its layer has no calibrated chain, has calibrated chains that disagree or is stopped.
+- A refused surface gets a message at its own line for its layer's refusal, and another for a flaw
+  of its own. If that layer has outlines, it still gets its message too.
+- If a row's area is a lower bound, so is its share, which reads "at least" and rounds down.
+- A share just short of the whole rounds like any other, so 99.999 prints as 100.00.
+- "Measured through" lists a layer only for its damage, and not for the surface.
