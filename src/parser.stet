@@ -5,7 +5,9 @@ import ./fraction { Fraction }
 import ./point { Point }
 import ./statements { Statement, Word, split_statements }
 import ./steps { read_number, read_steps }
-import ./survey { Landmark, Layer, Outline, Problem, Reference, Registration, Sighting, Survey }
+import ./survey {
+  Landmark, Layer, Outline, Problem, Reference, Registration, Sighting, Surface, Survey,
+}
 import ./transform { Transform }
 
 // All that's wrong with a file, in the order of its lines.
@@ -17,6 +19,7 @@ table Keyword | pass: Int | form: Str {
   reference   | 2         | "'reference LAYER: PIXELS px = LENGTH UNIT'"
   register    | 3         | "'register LAYER to LAYER: STEPS'"
   damage      | 2         | "'damage LAYER KIND: X,Y X,Y X,Y ...'"
+  surface     | 2         | "'surface LAYER: X,Y X,Y X,Y ...'"
   landmark    | 2         | "'landmark NAME: LAYER X,Y LAYER X,Y ...'"
   tolerance   | 3         | "'tolerance: LENGTH UNIT'"
 }
@@ -31,6 +34,8 @@ type Parser {
   reference: Reference? = none,
   registrations: List<Registration> = [],
   outlines: List<Outline> = [],
+  surface: Surface? = none,
+  surface_line: Int? = none,
   landmarks: List<Landmark> = [],
   landmark_line_by_key: Map<Text, Int> = Map(),
   has_bad_landmark: Bool = false,
@@ -72,6 +77,7 @@ pub fn parse(file: [u8]) -> Survey {
     registrations: take parser.registrations,
     kinds: take parser.kinds,
     outlines: take parser.outlines,
+    surface: take parser.surface,
     landmarks: take parser.landmarks,
     tolerance: take parser.tolerance,
   }
@@ -83,7 +89,7 @@ fn Parser.read(edit self, statement: Statement) {
   line = statement.line
   keyword = keyword_of(statement) else fail Problem {
     line,
-    message: "expected layer, reference, register, damage, landmark or tolerance; "
+    message: "expected layer, reference, register, damage, surface, landmark or tolerance; "
       + "to continue a line, end it with \\",
   }
 
@@ -92,6 +98,7 @@ fn Parser.read(edit self, statement: Statement) {
     :reference => @read_reference(statement)
     :register => @read_registration(statement)
     :damage => @read_outline(statement)
+    :surface => @read_surface(statement)
     :landmark => @read_landmark(statement) catch problem {
       @has_bad_landmark = true
       fail problem
@@ -195,6 +202,21 @@ fn Parser.read_outline(edit self, statement: Statement) {
   kind = @kind_by_key.get_or_insert(key_of(kind_name), @kinds.size)
   if kind == @kinds.size { @kinds.push(kind_name) }
   @outlines.push(Outline { layer, kind, points, point_lines: body.map(word => word.line), line })
+}
+
+fn Parser.read_surface(edit self, statement: Statement) {
+  line = statement.line
+  if @surface_line is some(earlier) {
+    fail Problem { line, message: "the surface was already given on line {earlier}" }
+  }
+
+  // The line is kept even if the rest is wrong, so that a second surface is still reported.
+  @surface_line = line
+  [_, layer_name] = statement.head else fail Keyword.surface.misused(line)
+  body = statement.body else fail Keyword.surface.misused(line)
+  layer = @find_layer(layer_name, line)
+  points = body.map(word => read_point(word))
+  @surface = Surface { layer, points, point_lines: body.map(word => word.line), line }
 }
 
 fn Parser.read_landmark(edit self, statement: Statement) {

@@ -63,7 +63,7 @@ test "refuses a statement that's wrong" {
     ("damage uv crack: 1,5,2", "'5,2' isn't a number such as 12, -0.25 or 2/3"),
     (
       "0,0 1,1",
-      "expected layer, reference, register, damage, landmark or tolerance; "
+      "expected layer, reference, register, damage, surface, landmark or tolerance; "
         + "to continue a line, end it with \\",
     ),
   )
@@ -192,6 +192,7 @@ const sound_statements: List<Text> = [
   "register uv to vis: fit",
   "damage vis paint loss: 0,0 1,0 0,1",
   "damage uv crack:",
+  "surface vis: 0,0 1,0 0,1",
   "landmark top nail: vis 0,0 uv 1,1",
   "tolerance: 1 cm",
 ]
@@ -326,4 +327,31 @@ test "a fit needs three landmarks that aren't in a line, and mustn't flatten the
 test "a fit isn't blamed for a landmark that can't be read" {
   expect problems_in(start + nails.replace("uv 1,0", "vu 1,0") + "register uv to vis: fit")
     == ["6: no layer is named vu"]
+}
+
+test "reads a surface, which is no outline and no kind of damage" {
+  survey = parse("surface UV: 0,0 1/2,0 \\\n  0,-1.5\n" + start)
+  expect survey.surface.map(each => "{each.layer} {each.points} {each.point_lines} {each.line}")
+    == "1 [0,0, 1/2,0, 0,-3/2] [1, 1, 2] 1"
+  expect survey.outlines.is_empty() and survey.kinds.is_empty()
+  expect parse(start + "layer surface calibrated\ndamage surface surface:").surface is none
+}
+
+test "refuses a surface that's wrong" {
+  misused = "4: expected 'surface LAYER: X,Y X,Y X,Y ...'"
+  (line, message) = each(
+    ("surface vis", misused),
+    ("surface: 0,0 1,0 0,1", misused),
+    ("surface vis front: 0,0 1,0 0,1", misused),
+    ("surface ir: 0,0 1,0 0,1", "4: no layer is named ir"),
+    ("surface vis: 0,0 1 0,1", "4: '1' isn't a point such as 12,-0.5"),
+    ("surface vis: 0,0 \\\n  1 0,1", "5: '1' isn't a point such as 12,-0.5"),
+  )
+  expect problems_in(start + line) == [message]
+}
+
+test "refuses a second surface, even if the first is wrong" {
+  again = "5: the surface was already given on line 4"
+  expect problems_in(start + "surface vis: 0,0 1,0 0,1\n".repeat(2)) == [again]
+  expect problems_in(start + "surface ir:\nsurface uv:") == ["4: no layer is named ir", again]
 }

@@ -29,6 +29,9 @@ pub data Reference { layer: Size, pixel_length: Fraction, unit: Text, line: Int 
 // The points are as they were written, and may cross. `kind` is a position in `Survey.kinds`.
 pub data Outline { layer: Size, kind: Size, points: List<Point>, point_lines: List<Int>, line: Int }
 
+// The painting's edge. Its points are as they were written too.
+pub data Surface { layer: Size, points: List<Point>, point_lines: List<Int>, line: Int }
+
 // Where a landmark is on one layer.
 pub data Sighting { layer: Size, point: Point }
 
@@ -42,6 +45,7 @@ pub data Survey {
   registrations: List<Registration>,
   kinds: List<Text>,
   outlines: List<Outline>,
+  surface: Surface?,
   landmarks: List<Landmark>,
   tolerance: Fraction?,
 }
