@@ -527,6 +527,54 @@ test "measures through a fit, and stops a layer that was registered backward" wi
   })
 }
 
+test "carries the surface to the reference, and prints its area after the table" with scenarios {
+  input = four_nails + "surface uv: 0,0 100,0 100,100 0,100"
+  with_tool(() => {
+    result = run_command("-", input: input)
+    expect result.exit_code == 0 and result.stderr == ""
+    expect result.stdout.split_text("\n\n").get(1) == "Surface: 402.00 cm² (line 12)"
+  })
+}
+
+test "a surface is refused whenever an outline would be, with the reasons at its line"
+    with scenarios {
+  start = """
+    layer vis calibrated
+    layer back calibrated
+    layer xray uncalibrated
+    layer detail calibrated
+    reference vis: 1 px = 1 cm
+    register xray to vis: same
+    register detail to xray: same
+
+    """
+  unlinked = "-:8: surface on back isn't measured: no chain of registrations leads to vis\n"
+  too_few = "-:8: surface has fewer than three corners\n"
+  cases: List<(Text, Text)> = [
+    ("vis:", too_few),
+    ("vis: 0,0 4,4 0,0", too_few),
+    ("back: 0,0 4,0 0,4", unlinked),
+    ("back: 0,0", unlinked + too_few),
+    (
+      "vis: 0,0 4,4 \\\n  4,0 0,4",
+      "-:8: surface crosses or touches itself: "
+        + "the edge from 0,0 to 4,4 meets the edge from 4,0 (line 9) to 0,4\n",
+    ),
+    (
+      "detail: 0,0 4,0 0,4",
+      "-:8: surface on detail isn't measured: "
+        + "every chain to vis involves an uncalibrated view: xray (line 3)\n",
+    ),
+  ]
+  with_tool(() => {
+    for (surface, stderr) in cases {
+      result = run_command("-", input: "{start}surface {surface}")
+      expect result.exit_code == 1 and result.stderr == stderr
+      expect result.stdout.ends_with("\n\nSurface: refused (line 8)\n")
+    }
+  })
+}
+
 type Cell = Int where 0 <= it <= 5
 type View = vis | uv | xray
 type Kind = crack | loss

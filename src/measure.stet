@@ -5,9 +5,10 @@ import ./fraction { Fraction }
 import ./gaps { Pair, check_landmarks, has_every_pair }
 import ./loops { Loop, miss_no_disagreement }
 import ./placement { Alignment, Placement, is_calibrated_chain }
+import ./point { Point }
 import ./polygon { Flaw, Polygon, corners_of }
 import ./stops { find_suspects, is_missed, is_stopped_by, stop_if_suspect }
-import ./survey { Outline, Survey }
+import ./survey { Outline, Surface, Survey }
 
 // A measured outline is in the reference layer's pixels.
 pub type Verdict = measured(Polygon) | flawed(Flaw) | layer_refused
@@ -24,6 +25,9 @@ spec fn Figure.suits(self, measured: Int, all: Int) -> Bool {
     :refused => measured == 0 and all > 0
   }
 }
+
+// What was made of the painting's surface, and its own area.
+pub data Extent { verdict: Verdict, figure: Figure }
 
 // The layer or the kind is none in a total over all of them.
 pub data Row { layer: Size?, kind: Size?, outline_count: Int, measured_count: Int, figure: Figure }
@@ -85,12 +89,13 @@ spec fn has_row(rows: [Row], layer: Size?, kind: Size?) -> Bool {
   any row in rows { row.layer == layer and row.kind == kind }
 }
 
-// There's a placement for each layer, and a verdict for each outline.
+// There's a placement for each layer, a verdict for each outline, and an extent for a surface.
 pub data Findings {
   loops: List<Loop>,
   pairs: List<Pair>,
   placements: List<Placement>,
   verdicts: List<Verdict>,
+  extent: Extent?,
   rows: List<Row>,
 }
 
@@ -186,16 +191,26 @@ pub fn measure(survey: Survey) -> Findings {
     )
   }
 
-  verdicts = survey.outlines.map(outline => judge(outline, placements[outline.layer]))
+  verdicts = survey.outlines.map(outline => judge(outline.points, placements[outline.layer]))
+  extent = survey.surface.map(surface => {
+    Extent(surface, placements[surface.layer], survey.reference.pixel_length)
+  })
+
   rows = tabulate(survey, verdicts)
-  Findings { loops: alignment.loops, pairs, placements, verdicts, rows }
+  Findings { loops: alignment.loops, pairs, placements, verdicts, extent, rows }
 }
 
 // An outline is checked even on a refused layer, so that one run shows all that needs mending.
-fn judge(outline: Outline, placement: Placement) -> Verdict {
-  polygon = Polygon(outline.points) catch flaw { return :flawed(flaw) }
+fn judge(points: [Point], placement: Placement) -> Verdict {
+  polygon = Polygon(points) catch flaw { return :flawed(flaw) }
   :aligned(_, transform) = placement else return :layer_refused
   :measured(polygon.transformed(transform))
+}
+
+fn Extent.new(surface: Surface, placement: Placement, pixel_length: Fraction) -> Extent {
+  verdict = judge(surface.points, placement)
+  :measured(edge) = verdict else return Extent { verdict, figure: :refused }
+  Extent { verdict, figure: :exactly(area_in_units([edge], pixel_length)) }
 }
 
 data Group { layer: Size?, kind: Size?, outlines: List<Int> }
@@ -284,6 +299,10 @@ fn figure_for(outlines: [Int], verdicts: [Verdict], pixel_length: Fraction) -> F
   }
 
   if polygons.is_empty() and not outlines.is_empty() { return :refused }
-  area = covered_area(polygons).mul(pixel_length).mul(pixel_length)
+  area = area_in_units(polygons, pixel_length)
   if polygons.size == outlines.size { :exactly(area) } else { :at_least(area) }
+}
+
+fn area_in_units(polygons: [Polygon], pixel_length: Fraction) -> Fraction {
+  covered_area(polygons).mul(pixel_length).mul(pixel_length)
 }

@@ -3,6 +3,7 @@ import ./gaps { Gap, Pair }
 import ./loops { Disagreement, Loop }
 import ./measure { Findings }
 import ./placement { Refusal }
+import ./point { Point }
 import ./polygon { Edge, Flaw }
 import ./report { Precision, gap_text, line_numbers_text, lines_text }
 import ./survey { Outline, Problem, Survey }
@@ -14,6 +15,13 @@ pub spec fn has_no_fault(survey: Survey, findings: Findings) -> Bool {
     and (every circuit in findings.loops { circuit.disagreement is none })
     and (every verdict in findings.verdicts { verdict is not :flawed(_) })
     and (every pair in findings.pairs { not pair.has_failed() })
+    and not has_faulty_surface(survey, findings)
+}
+
+spec fn has_faulty_surface(survey: Survey, findings: Findings) -> Bool {
+  survey.surface is some(surface)
+    and (findings.placements.get(surface.layer) is some(:refused(_))
+      or findings.extent?.verdict is some(:flawed(_)))
 }
 
 // Returns them in the order of their lines. A layer with no outlines has nothing to refuse.
@@ -109,14 +117,22 @@ pub fn problems_in(survey: Survey, findings: Findings, precision: Precision) -> 
     }
   }
 
+  problems.append(surface_problems(survey, findings))
   problems.sorted_by(problem => problem.line else 0)
 }
 
 fn refused_layer(survey: Survey, layer: Size, refusal: Refusal) -> Problem {
   claim layer < survey.layers.size and result.line == survey.layers[layer].line
 
+  Problem {
+    line: survey.layers[layer].line,
+    message: "{survey.layers[layer].name} isn't measured: {refusal_text(survey, refusal)}",
+  }
+}
+
+fn refusal_text(survey: Survey, refusal: Refusal) -> Text {
   reference = survey.layers[survey.reference.layer].name
-  reason = match refusal {
+  match refusal {
     :unlinked => "no chain of registrations leads to {reference}"
     :disputed(registrations) => dispute_text(survey, registrations)
     :stopped(landmarks, disputes) => {
@@ -137,11 +153,6 @@ fn refused_layer(survey: Survey, layer: Size, refusal: Refusal) -> Problem {
 
       "every chain to {reference} involves an uncalibrated view: {views.join(", ")}{advice}"
     }
-  }
-
-  Problem {
-    line: survey.layers[layer].line,
-    message: "{survey.layers[layer].name} isn't measured: {reason}",
   }
 }
 
@@ -179,16 +190,38 @@ fn missed_landmark(survey: Survey, pair: Pair, gap: Gap, precision: Precision) -
 fn flawed_outline(outline: Outline, flaw: Flaw) -> Problem {
   claim result.line == outline.line
 
-  message = match flaw {
-    :too_few_corners => "outline has fewer than three corners"
-    :crossing(first, second) => "outline crosses or touches itself: {edge_text(outline, first)} meets {edge_text(outline, second)}"
-  }
-
-  Problem { line: outline.line, message }
+  fault = flaw_text(flaw, outline.points, outline.point_lines, outline.line)
+  Problem { line: outline.line, message: "outline {fault}" }
 }
 
-fn edge_text(outline: Outline, edge: Edge) -> Text {
-  line = outline.point_lines[edge.from]
-  place = if line == outline.line { "" } else { " (line {line})" }
-  "the edge from {outline.points[edge.from]}{place} to {outline.points[edge.to]}"
+// The surface's layer may have no outlines, and so no message of its own to give the reason.
+fn surface_problems(survey: Survey, findings: Findings) -> List<Problem> {
+  surface = survey.surface else return []
+  var messages = List<Text>()
+  if findings.placements[surface.layer] is :refused(refusal) {
+    layer = survey.layers[surface.layer].name
+    messages.push("surface on {layer} isn't measured: {refusal_text(survey, refusal)}")
+  }
+
+  if findings.extent?.verdict is some(:flawed(flaw)) {
+    messages.push("surface {flaw_text(flaw, surface.points, surface.point_lines, surface.line)}")
+  }
+
+  messages.map(message => Problem { line: surface.line, message })
+}
+
+fn flaw_text(flaw: Flaw, points: [Point], point_lines: [Int], first_line: Int) -> Text {
+  match flaw {
+    :too_few_corners => "has fewer than three corners"
+    :crossing(first, second) => {
+      edges = [first, second].map(edge => edge_text(edge, points, point_lines, first_line))
+      "crosses or touches itself: {edges.join(" meets ")}"
+    }
+  }
+}
+
+fn edge_text(edge: Edge, points: [Point], point_lines: [Int], first_line: Int) -> Text {
+  line = point_lines[edge.from]
+  place = if line == first_line { "" } else { " (line {line})" }
+  "the edge from {points[edge.from]}{place} to {points[edge.to]}"
 }

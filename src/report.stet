@@ -1,4 +1,5 @@
-// Lays out the table of areas, the chains that they were measured through, and the landmarks' gaps.
+// Lays out the table of areas, the surface's own area, the chains that damage was measured through,
+// and the landmarks' gaps.
 import big { Integer }
 import unicode
 import ./gaps { Gap, Pair }
@@ -63,6 +64,12 @@ pub fn lines_text(survey: Survey, registrations: [Size]) -> Text {
   line_numbers_text(registrations.map(at => survey.registrations[at].line))
 }
 
+fn surface_text(survey: Survey, findings: Findings, precision: Precision) -> Text {
+  (some(surface), some(extent)) = (survey.surface, findings.extent) else return ""
+  unit = if extent.figure is :refused { "" } else { " {survey.reference.unit}²" }
+  "\nSurface: {figure_text(extent.figure, precision)}{unit} (line {surface.line})\n"
+}
+
 fn chains_text(survey: Survey, findings: Findings) -> Text {
   var text = ""
   for row in findings.rows {
@@ -120,6 +127,7 @@ pub fn report(survey: Survey, findings: Findings, precision: Precision) -> Text 
   }
 
   unicode.format_table(lines, [:left, :left, :right, :right])
+    + surface_text(survey, findings, precision)
     + chains_text(survey, findings)
     + landmarks_text(survey, findings, precision)
 }
