@@ -1,4 +1,4 @@
-// Works out a survey's areas, by layer and kind of damage.
+// Works out a survey's areas and their shares of its surface, by layer and kind of damage.
 import ./area { covered_area }
 import ./chain { Chain }
 import ./fraction { Fraction }
@@ -13,8 +13,8 @@ import ./survey { Outline, Surface, Survey }
 // A measured outline is in the reference layer's pixels.
 pub type Verdict = measured(Polygon) | flawed(Flaw) | layer_refused
 
-// An area in the survey's unit, squared. Leaving out an outline can only make a union smaller, so
-// what's left is a true lower bound.
+// An area in the survey's unit, squared, or a percentage of its surface. Leaving out an outline can
+// only make a union smaller, so what's left is a true lower bound.
 pub type Figure = exactly(Fraction) | at_least(Fraction) | refused
 
 // A figure that leaves something out never looks complete, and one with nothing in it is refused.
@@ -29,8 +29,15 @@ spec fn Figure.suits(self, measured: Int, all: Int) -> Bool {
 // What was made of the painting's surface, and its own area.
 pub data Extent { verdict: Verdict, figure: Figure }
 
-// The layer or the kind is none in a total over all of them.
-pub data Row { layer: Size?, kind: Size?, outline_count: Int, measured_count: Int, figure: Figure }
+// The layer or the kind is none in a total over all of them. There's a share if there's a surface.
+pub data Row {
+  layer: Size?,
+  kind: Size?,
+  outline_count: Int,
+  measured_count: Int,
+  figure: Figure,
+  share: Figure?,
+}
 
 // The positions of a row's outlines, among the survey's first `count`.
 spec fn members_of(survey: Survey, layer: Size?, kind: Size?, count: Int) -> [Int] {
@@ -196,7 +203,7 @@ pub fn measure(survey: Survey) -> Findings {
     Extent(surface, placements[surface.layer], survey.reference.pixel_length)
   })
 
-  rows = tabulate(survey, verdicts)
+  rows = tabulate(survey, verdicts, extent)
   Findings { loops: alignment.loops, pairs, placements, verdicts, extent, rows }
 }
 
@@ -246,7 +253,7 @@ fn groups(survey: Survey) -> List<Group> {
     .sorted_by(group => (group.layer else survey.layers.size, group.kind else survey.kinds.size))
 }
 
-fn tabulate(survey: Survey, verdicts: [Verdict]) -> List<Row> {
+fn tabulate(survey: Survey, verdicts: [Verdict], extent: Extent?) -> List<Row> {
   claim every row in result { row.is_true_of(survey, verdicts) }
   claim every at, outline in survey.outlines { has_rows(result, outline) } by {
     prove members_of(survey, outline.layer, outline.kind, survey.outlines.size).has(at)
@@ -258,17 +265,20 @@ fn tabulate(survey: Survey, verdicts: [Verdict]) -> List<Row> {
   pixel_length = survey.reference.pixel_length
 
   // A total often has just the same outlines as another row.
-  var known = Map<List<Int>, Figure>(), rows = List<Row>()
+  var known = Map<List<Int>, (Figure, Figure?)>(), rows = List<Row>()
   all_groups = groups(survey)
   for done, group in all_groups {
-    invariant every outlines, figure in known { figure.is_for(outlines, verdicts, pixel_length) }
+    invariant every outlines, figures in known {
+      figures.0.is_for(outlines, verdicts, pixel_length)
+    }
+
     invariant rows.size == done and every at, row in rows {
       row.layer == all_groups[at].layer and row.kind == all_groups[at].kind
     }
 
-    figure = known.get_or_insert_by(
+    (figure, share) = known.get_or_insert_by(
       group.outlines,
-      () => figure_for(group.outlines, verdicts, pixel_length),
+      () => figures_for(group.outlines, verdicts, extent, pixel_length),
     )
     rows.push(Row {
       layer: group.layer,
@@ -276,6 +286,7 @@ fn tabulate(survey: Survey, verdicts: [Verdict]) -> List<Row> {
       outline_count: group.outlines.size,
       measured_count: measured_count(group.outlines, verdicts),
       figure,
+      share,
     })
   }
 
@@ -288,8 +299,14 @@ fn measured_count(outlines: [Int], verdicts: [Verdict]) -> Int {
   outlines.count(at => verdicts[at] is :measured(_))
 }
 
-fn figure_for(outlines: [Int], verdicts: [Verdict], pixel_length: Fraction) -> Figure {
-  claim result.is_for(outlines, verdicts, pixel_length)
+// Returns the outlines' area, and their share if there's a surface.
+fn figures_for(
+  outlines: [Int],
+  verdicts: [Verdict],
+  extent: Extent?,
+  pixel_length: Fraction,
+) -> (Figure, Figure?) {
+  claim result.0.is_for(outlines, verdicts, pixel_length)
 
   var polygons = List<Polygon>()
   for done, at in outlines {
@@ -298,9 +315,32 @@ fn figure_for(outlines: [Int], verdicts: [Verdict], pixel_length: Fraction) -> F
     if verdicts[at] is :measured(polygon) { polygons.push(polygon) }
   }
 
-  if polygons.is_empty() and not outlines.is_empty() { return :refused }
   area = area_in_units(polygons, pixel_length)
-  if polygons.size == outlines.size { :exactly(area) } else { :at_least(area) }
+  share = extent.map(surface => {
+    (:measured(edge), :exactly(whole)) =
+      (surface.verdict, surface.figure) else return Figure.refused
+    together = area_in_units(polygons + [edge], pixel_length)
+    Figure.of(percentage_covered(whole, area, together), polygons.size, outlines.size)
+  })
+
+  (Figure.of(area, polygons.size, outlines.size), share)
+}
+
+fn Figure.of(amount: Fraction, measured: Int, all: Int) -> Figure {
+  if measured == all { return :exactly(amount) }
+  if measured == 0 { :refused } else { :at_least(amount) }
+}
+
+// Whatever the damage adds to the surface's area, when they're measured together, is beyond its
+// edge.
+fn percentage_covered(surface: Fraction, damage: Fraction, together: Fraction) -> Fraction {
+  within = damage.sub(together.sub(surface))
+  share = within.mul(Fraction.whole(100)).div(surface) else panic("a polygon has an area")
+  if share.sign() < 0 or Fraction.whole(100).is_below(share) {
+    panic("an overlap is a part of the surface")
+  }
+
+  share
 }
 
 fn area_in_units(polygons: [Polygon], pixel_length: Fraction) -> Fraction {

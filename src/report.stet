@@ -46,7 +46,9 @@ fn cells(survey: Survey, row: Row, precision: Precision) -> List<Text> {
     "{row.measured_count} of {row.outline_count}"
   }
 
-  [layer, kind, outlines, figure_text(row.figure, precision)]
+  var texts: List<Text> = [layer, kind, outlines, figure_text(row.figure, precision)]
+  if row.share is some(share) { texts.push(figure_text(share, precision)) }
+  texts
 }
 
 // A layer with just one kind of damage needs no total.
@@ -120,13 +122,14 @@ fn landmarks_text(survey: Survey, findings: Findings, precision: Precision) -> T
 
 pub fn report(survey: Survey, findings: Findings, precision: Precision) -> Text {
   var lines: List<List<Text>> = [["Layer", "Damage", "Outlines", "Area ({survey.reference.unit}²)"]]
+  if survey.surface is not none { lines[0].push("Share (%)") }
   for at, row in findings.rows {
     if at == 0 or not repeats(row, findings.rows[at - 1]) {
       lines.push(cells(survey, row, precision))
     }
   }
 
-  unicode.format_table(lines, [:left, :left, :right, :right])
+  unicode.format_table(lines, [:left, :left, :right, :right, :right])
     + surface_text(survey, findings, precision)
     + chains_text(survey, findings)
     + landmarks_text(survey, findings, precision)

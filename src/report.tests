@@ -97,3 +97,36 @@ test "gaps are compared exactly, and then rounded up" {
   expect landmark_lines(tied + "landmark d: vis 5,0 ir 0,0.{"0".repeat(40)}1", :exact)
     == "  vis and ir: 3 of 4 within tolerance, widest gap 0.500001 mm (line 13)\n"
 }
+
+test "the share of a row that leaves something out is a lower bound, and is rounded down" {
+  survey = parse("""
+    layer vis calibrated
+    reference vis: 1 px = 1 mm
+    surface vis: 0,0 3,0 3,1 0,1
+    damage vis loss: 1,0 4,0 4,1 1,1
+    damage vis crack: 0,0 1,1
+    """)
+  expect report(survey, measure(survey), :places(1)) == """
+    Layer  Damage  Outlines    Area (mm²)      Share (%)
+    vis    loss           1           3.0           66.7
+    vis    crack     0 of 1       refused        refused
+    vis    (all)     1 of 2  at least 3.0  at least 66.6
+    (all)  loss           1           3.0           66.7
+    (all)  crack     0 of 1       refused        refused
+    (all)  (all)     1 of 2  at least 3.0  at least 66.6
+
+    Surface: 3.0 mm² (line 3)
+
+    """
+}
+
+test "a surface with no damage has a share of zero, however small it is" {
+  survey = parse("layer vis calibrated\nreference vis: 100 px = 1 in\nsurface vis: 0,0 1,0 0,1")
+  expect report(survey, measure(survey), :places(2)) == """
+    Layer  Damage  Outlines  Area (in²)  Share (%)
+    (all)  (all)          0        0.00       0.00
+
+    Surface: under 0.01 in² (line 3)
+
+    """
+}
