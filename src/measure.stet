@@ -315,15 +315,15 @@ fn figures_for(
     if verdicts[at] is :measured(polygon) { polygons.push(polygon) }
   }
 
-  area = area_in_units(polygons, pixel_length)
-  share = extent.map(surface => {
-    (:measured(edge), :exactly(whole)) =
-      (surface.verdict, surface.figure) else return Figure.refused
-    together = area_in_units(polygons + [edge], pixel_length)
-    Figure.of(percentage_covered(whole, area, together), polygons.size, outlines.size)
-  })
+  (area, measured) = (area_in_units(polygons, pixel_length), polygons.size)
+  figure = Figure.of(area, measured, outlines.size)
+  surface = extent else return (figure, none)
+  :measured(edge) = surface.verdict else return (figure, Figure.refused)
+  :exactly(whole) = surface.figure else panic("a measured surface has an area")
 
-  (Figure.of(area, polygons.size, outlines.size), share)
+  polygons.push(edge)
+  share = percentage_covered(whole, area, area_in_units(polygons, pixel_length))
+  (figure, Figure.of(share, measured, outlines.size))
 }
 
 fn Figure.of(amount: Fraction, measured: Int, all: Int) -> Figure {
