@@ -864,6 +864,20 @@ test "each row's area is the number of cells that its patches cover" (patches: L
 type Drawing = rectangle | bow_tie | stroke
 data Mark { layer: Size, patch: Patch, drawing: Drawing }
 
+fn Mark.random(edit rng: random.Rng, layer_count: Size) -> Mark {
+  Mark {
+    layer: rng.below(layer_count),
+    patch: Patch {
+      kind: Kind.all[rng.below(2)],
+      x: rng.below(6),
+      y: rng.below(6),
+      extra_width: rng.below(6),
+      extra_height: rng.below(6),
+    },
+    drawing: Drawing.all[if rng.below(4) > 0 { 0 } else { 1 + rng.below(2) }],
+  }
+}
+
 // How far from a landmark it was marked, in the reference's pixels, and the gaps that can come of
 // that. A pixel is 3 cm across, and so is the tolerance.
 const slips: List<(Int, Int)> = [(0, 0), (0, 0), (1, 0), (0, 1), (2, 0)]
@@ -910,17 +924,7 @@ type Part = reference | tolerance | layer(Size) | move(Size) | mark(Size) | nail
 
 fn Sheet.random(edit rng: random.Rng, nail_count: Size = 0) -> Sheet {
   model = Model.random(edit rng)
-  marks = List.filled_by(rng.below(7), _ => Mark {
-    layer: rng.below(model.is_calibrated.size),
-    patch: Patch {
-      kind: Kind.all[rng.below(2)],
-      x: rng.below(6),
-      y: rng.below(6),
-      extra_width: rng.below(6),
-      extra_height: rng.below(6),
-    },
-    drawing: Drawing.all[if rng.below(4) > 0 { 0 } else { 1 + rng.below(2) }],
-  })
+  marks = List.filled_by(rng.below(7), _ => Mark.random(edit rng, model.is_calibrated.size))
 
   nails = List.filled_by(nail_count, _ => Nail.random(edit rng, model.is_calibrated.size))
 
@@ -1023,22 +1027,26 @@ fn Sheet.statement(self, part: Part) -> Text {
     }
     :mark(at) => {
       mark = @marks[at]
-      box = mark.patch.corners()
-      order: List<Size> = match mark.drawing {
-        :rectangle => [0, 1, 2, 3]
-        :bow_tie => [0, 2, 1, 3]
-        :stroke => [0, 2, 0]
-      }
-
-      routes = @model.calibrated_routes(mark.layer)
-      corners = order.map(corner => {
-        spot = Spot.whole(box[corner].0, box[corner].1)
-        "{routes.first()?.carry_back(spot) else spot}"
-      })
-
-      "damage v{mark.layer} {mark.patch.kind.name}: {corners.join(" ")}"
+      "damage v{mark.layer} {mark.patch.kind.name}: {@written_corners(mark)}"
     }
   }
+}
+
+fn Sheet.written_corners(self, mark: Mark) -> Text {
+  box = mark.patch.corners()
+  order: List<Size> = match mark.drawing {
+    :rectangle => [0, 1, 2, 3]
+    :bow_tie => [0, 2, 1, 3]
+    :stroke => [0, 2, 0]
+  }
+
+  routes = @model.calibrated_routes(mark.layer)
+  corners = order.map(corner => {
+    spot = Spot.whole(box[corner].0, box[corner].1)
+    "{routes.first()?.carry_back(spot) else spot}"
+  })
+
+  corners.join(" ")
 }
 
 fn Sheet.is_measured(self, mark: Mark) -> Bool {
@@ -1198,5 +1206,87 @@ test "a random survey with landmarks matches the model too" (seed: u64) with sce
   sheets = List.filled_by(5, at => Sheet.random(edit rng, nail_count: at + 1))
   with_tool(() => {
     for sheet in sheets { sheet.check(run_command("--exact -", input: sheet.text)) }
+  })
+}
+
+fn Patch.has_cell(self, x: Int, y: Int) -> Bool {
+  @x <= x <= @x + @extra_width and @y <= y <= @y + @extra_height
+}
+
+// Looks at each of the surface's cells, to see whether any of the row's outlines covers it.
+fn Sheet.expected_share(self, surface: Mark, layer: Str, kind: Str) -> Text {
+  members = @marks
+    .filter(mark => layer == "(all)" or layer == "v{mark.layer}")
+    .filter(mark => kind == "(all)" or kind == mark.patch.kind.name)
+  measured = members.filter(mark => @is_measured(mark))
+  is_whole = measured.size == members.size
+  if not @is_measured(surface) or (measured.is_empty() and not is_whole) { return "refused" }
+
+  var cells = 0, damaged = 0
+  patch = surface.patch
+  for x in patch.x..=patch.x + patch.extra_width {
+    for y in patch.y..=patch.y + patch.extra_height {
+      cells += 1
+      if measured.any(mark => mark.patch.has_cell(x, y)) { damaged += 1 }
+    }
+  }
+
+  share = number("{100 * damaged}/{cells}")
+  if is_whole { "{share}" } else { "at least {share}" }
+}
+
+// Returns how each of the messages at the surface's line begins.
+fn Sheet.expected_surface_messages(self, surface: Mark) -> List<Text> {
+  var messages = List<Text>()
+  if @reason_to_refuse(surface.layer) is some(reason) {
+    messages.push("surface on v{surface.layer} isn't measured: {reason}")
+  }
+
+  match surface.drawing {
+    :rectangle => {}
+    :bow_tie => messages.push("surface crosses or touches itself: ")
+    :stroke => messages.push("surface has fewer than three corners;")
+  }
+
+  messages
+}
+
+// Runs the survey as it is, and again with a surface on its last line.
+fn Sheet.check_surface(self, surface: Mark) {
+  line = @text.count("\n") + 1
+  statement = "surface v{surface.layer}: {@written_corners(surface)}"
+  plain = run_command("--exact -", input: @text)
+  result = run_command("--exact -", input: @text + statement)
+
+  area = if @is_measured(surface) { "{9 * covered_cells([surface.patch])} cm²" } else { "refused" }
+  (rows, some(sections)) =
+    result.stdout.cut_text("\nSurface: {area} (line {line})\n") else panic("{result.stdout}")
+  var without_shares = ""
+  for at, row in rows.lines() {
+    plain_row = plain.stdout.lines()[at]
+    words = row.words().list()
+    share = if at == 0 { "Share (%)" } else { @expected_share(surface, words[0], words[1]) }
+    expect row.strip_prefix(plain_row)?.trim_start() == share
+    without_shares += "{plain_row}\n"
+  }
+
+  expect without_shares + sections == plain.stdout
+
+  (printed, place) = (result.stderr.lines(), "-:{line}: ")
+  expect printed.filter(message => not message.starts_with(place)) == plain.stderr.lines()
+  messages = printed.filter_map(message => message.strip_prefix(place))
+  starts = @expected_surface_messages(surface)
+  expect messages.size == starts.size
+  for at, message in messages { expect "{message};".starts_with(starts[at]) }
+  expect result.exit_code == if @is_measured(surface) { plain.exit_code } else { 1 }
+}
+
+test "a surface adds the model's shares to a random survey, and changes nothing else" (seed: u64)
+    with scenarios {
+  var rng = random.new(seed)
+  sheets = List.filled_by(3, at => Sheet.random(edit rng, nail_count: at))
+  surfaces = sheets.map(sheet => Mark.random(edit rng, sheet.model.is_calibrated.size))
+  with_tool(() => {
+    for at, sheet in sheets { sheet.check_surface(surfaces[at]) }
   })
 }

@@ -1,4 +1,5 @@
 import ./parser { parse }
+import ./samples { number }
 
 const layers = """
   layer vis calibrated
@@ -56,4 +57,31 @@ test "an outline that's left out adds nothing, and makes each of its totals a lo
 
 test "a survey with no damage has only a total of zero" {
   expect rows_for("") == ["* * 0/0 exactly(0)"]
+}
+
+// On so small a grid, damage often shares corners and parts of edges with the surface.
+type Coordinate = Int where 0 <= it <= 4
+type Corners = [(Coordinate, Coordinate); 4]
+
+fn total_share(damage: [Corners], surface: Str) -> Fraction? {
+  var file = layers + "surface vis: {surface}\n"
+  for corners in damage {
+    file += "damage vis loss: {corners.map(((x, y)) => "{x},{y}").join(" ")}\n"
+  }
+
+  survey = parse(file) catch invalid { panic("{invalid}") }
+  match try measure(survey).rows.last()?.share {
+    :exactly(share) | :at_least(share) => share
+    :refused => none
+  }
+}
+
+test "the share of a slanted surface is the mean of its two halves', and is at most 100" (
+  damage: [Corners; 3],
+) {
+  whole = total_share(damage, "0,0 4,1 1,3") else return
+  first = total_share(damage, "0,0 4,1 5/2,2") else panic("the damage was measured")
+  second = total_share(damage, "0,0 1,3 5/2,2") else panic("the damage was measured")
+  expect first.add(second).equals(whole.add(whole))
+  expect [whole, first, second].all(share => not number("100").is_below(share))
 }

@@ -8,6 +8,14 @@ expect_total() {
   [ "$total" = "$2" ] || { echo "$1: expected $2, but got $total"; exit 1; }
 }
 
+# Adds a surface to the survey, and checks the total's area and share.
+expect_share() {
+  { cat survey; echo "$2"; } > framed
+  timeout 90 "$PROGRAM" --exact framed > out || { echo "$1: exit code $?"; exit 1; }
+  total=$(awk '$1 == "(all)" && $2 == "(all)" { print $4, $5 }' out)
+  [ "$total" = "$3" ] || { echo "$1: expected $3, but got $total"; exit 1; }
+}
+
 begin() {
   printf 'layer v0 calibrated\nreference v0: 1 px = 1 mm\n' > survey
 }
@@ -33,6 +41,10 @@ awk 'BEGIN {
 }' >> survey
 expect_total '20,000 overlapping outlines' $((100 * (200 * 18 - 199 * 2)))
 
+# The surface is 4,000 by 500, and holds 49 whole rows of diamonds and two half rows.
+expect_share 'a surface that cuts through them' 'surface uv: -100,0 3900,0 3900,500 -100,500' \
+  '320200 1601/200'
+
 # Two saws whose teeth cross. Each column has 1 below the teeth, and 3/4 of them.
 begin
 awk 'BEGIN {
@@ -42,6 +54,10 @@ awk 'BEGIN {
   }
 }' >> survey
 expect_total 'two outlines of 50,000 corners' 87500
+
+# This saw has 2 in each column, with its teeth just above those of the other two.
+edge=$(awk 'BEGIN { for (x = 0; x <= 100000; x++) printf " %d/2,%s", x, x % 2 ? 1.5 : 2.5 }')
+expect_share 'a surface of 100,000 corners' "surface v0: 50000,0 0,0$edge" '87500 175/2'
 
 # The same saws, upright, so that each one's teeth are all above one another.
 sed -E 's/([0-9]+),([0-9]+)/\2,\1/g' survey > upright
