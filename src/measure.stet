@@ -29,6 +29,11 @@ spec fn Figure.suits(self, measured: Int, all: Int) -> Bool {
 // What was made of the painting's surface, and its own area.
 pub data Extent { verdict: Verdict, figure: Figure }
 
+spec fn Extent.has_true_area(self, pixel_length: Fraction) -> Bool {
+  :measured(edge) = @verdict else return @figure is :refused
+  @figure is :exactly(area) and is_area_of(area, [edge], pixel_length)
+}
+
 // The layer or the kind is none in a total over all of them. There's a share if there's a surface.
 pub data Row {
   layer: Size?,
@@ -61,13 +66,15 @@ spec fn Figure.is_for(self, outlines: [Int], verdicts: [Verdict], pixel_length: 
   opaque
   measured = measured_polygons(outlines, verdicts)
   @suits(measured.size, outlines.size)
-    and if self is :exactly(area) | :at_least(area) {
-      any polygons: List<Polygon> {
-        polygons == measured
-          and covered_area(polygons) returns _
-          and is_scaled(area, covered_area(polygons), pixel_length)
-      }
-    }
+    and if self is :exactly(area) | :at_least(area) { is_area_of(area, measured, pixel_length) }
+}
+
+spec fn is_area_of(area: Fraction, measured: [Polygon], pixel_length: Fraction) -> Bool {
+  any polygons: List<Polygon> {
+    polygons == measured
+      and covered_area(polygons) returns _
+      and is_scaled(area, covered_area(polygons), pixel_length)
+  }
 }
 
 spec fn is_scaled(area: Fraction, pixels: Fraction, length: Fraction) -> Bool {
@@ -106,9 +113,10 @@ pub data Findings {
   rows: List<Row>,
 }
 
-// Whether the polygon is the outline, with each corner just where the chain takes it.
-spec fn is_carried_by(survey: Survey, chain: Chain, outline: Outline, polygon: Polygon) -> Bool {
-  corners = corners_of(outline.points)
+// Whether the polygon is the one that the points trace, with each corner just where the chain takes
+// it.
+spec fn is_carried_by(survey: Survey, chain: Chain, points: [Point], polygon: Polygon) -> Bool {
+  corners = corners_of(points)
   polygon.corners.size == corners.size and every at, corner in corners {
     polygon.corners[at].place().is_at(chain.landing(survey, corner.place()))
   }
@@ -125,7 +133,7 @@ pub fn measure(survey: Survey) -> Findings {
     if result.verdicts[at] is :measured(polygon) {
       result.placements.get(outline.layer) is some(:aligned(chain, _))
         and is_calibrated_chain(survey, outline.layer, chain)
-        and is_carried_by(survey, chain, outline, polygon)
+        and is_carried_by(survey, chain, outline.points, polygon)
     }
   }
 
@@ -134,7 +142,7 @@ pub fn measure(survey: Survey) -> Findings {
     if result.verdicts[at] is :measured(polygon) {
       every chain: Chain {
         if is_calibrated_chain(survey, outline.layer, chain) {
-          is_carried_by(survey, chain, outline, polygon)
+          is_carried_by(survey, chain, outline.points, polygon)
         }
       }
     }
@@ -184,6 +192,27 @@ pub fn measure(survey: Survey) -> Findings {
       every pair in result.pairs { not is_stopped_by(survey, outline.layer, pair) }
     }
   }
+
+  // The surface is measured or left out by the same rules as an outline.
+  claim (result.extent is none) == (survey.surface is none)
+  claim if survey.surface is some(surface) and result.extent is some(extent) {
+    match extent.verdict {
+      :flawed(flaw) => Polygon(surface.points) fails found and found == flaw
+      :layer_refused => Polygon(surface.points) succeeds
+        and result.placements.get(surface.layer) is some(:refused(_))
+      :measured(edge) => Polygon(surface.points) succeeds
+        and result.placements.get(surface.layer) is some(:aligned(used, _))
+        and is_calibrated_chain(survey, surface.layer, used)
+        and (every pair in result.pairs { not is_stopped_by(survey, surface.layer, pair) })
+        and every chain: Chain {
+          if is_calibrated_chain(survey, surface.layer, chain) {
+            is_carried_by(survey, chain, surface.points, edge)
+          }
+        }
+    }
+  }
+
+  claim if result.extent is some(extent) { extent.has_true_area(survey.reference.pixel_length) }
 
   alignment = Alignment(survey)
   unchecked = List.filled_by(survey.layers.size, layer => alignment.place(layer))

@@ -48,6 +48,10 @@ pub fn problems_in(survey: Survey, findings: Findings, precision: Precision) -> 
     }
   }
 
+  claim if survey.surface is some(surface) and has_faulty_surface(survey, findings) {
+    any problem in result { problem.line == surface.line }
+  }
+
   claim result.is_empty() == has_no_fault(survey, findings)
 
   var problems = List<Problem>()
