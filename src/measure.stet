@@ -1,7 +1,7 @@
 // Works out a survey's areas and their shares of its surface, by layer and kind of damage.
 import ./area { covered_area }
 import ./chain { Chain }
-import ./fraction { Fraction }
+import ./fraction { Fraction, Ratio }
 import ./gaps { Pair, check_landmarks, has_every_pair }
 import ./loops { Loop, miss_no_disagreement }
 import ./placement { Alignment, Placement, is_calibrated_chain }
@@ -90,6 +90,51 @@ spec fn Row.is_true_of(self, survey: Survey, verdicts: [Verdict]) -> Bool {
     and @measured_count == measured_polygons(members, verdicts).size
     and @figure.suits(@measured_count, @outline_count)
     and @figure.is_for(members, verdicts, survey.reference.pixel_length)
+}
+
+spec fn Figure.is_percentage(self) -> Bool {
+  if self is :exactly(share) | :at_least(share) { 0 <= share.top() <= 100 * share.bottom() }
+}
+
+// Whether it's the share of the surface that the measured ones cover, and looks as it should.
+spec fn is_share_for(
+  share: Figure?,
+  outlines: [Int],
+  verdicts: [Verdict],
+  extent: Extent?,
+  pixel_length: Fraction,
+) -> Bool {
+  opaque
+  surface = extent else return share is none
+  figure = share else return false
+  :measured(edge) = surface.verdict else return figure is :refused
+  measured = measured_polygons(outlines, verdicts)
+  figure.suits(measured.size, outlines.size)
+    and if figure is :exactly(percentage) | :at_least(percentage) {
+      surface.figure is :exactly(whole) and any damage: Fraction {
+        is_area_of(damage, measured, pixel_length) and any together: Fraction {
+          is_area_of(together, measured + [edge], pixel_length)
+            and is_overlap(percentage, whole, damage, together)
+        }
+      }
+    }
+}
+
+// Whether that percentage of the surface is what adding the two areas would count twice.
+spec fn is_overlap(
+  percentage: Fraction,
+  surface: Fraction,
+  damage: Fraction,
+  together: Fraction,
+) -> Bool {
+  opaque
+  overlap = percentage.exact().times(surface.exact()).times(Ratio { top: 1, bottom: 100 })
+  overlap.plus(together.exact()).equals(surface.exact().plus(damage.exact()))
+}
+
+spec fn Row.has_true_share(self, survey: Survey, verdicts: [Verdict], extent: Extent?) -> Bool {
+  members = members_of(survey, @layer, @kind, survey.outlines.size)
+  is_share_for(@share, members, verdicts, extent, survey.reference.pixel_length)
 }
 
 spec fn has_rows(rows: [Row], outline: Outline) -> Bool {
@@ -214,6 +259,12 @@ pub fn measure(survey: Survey) -> Findings {
 
   claim if result.extent is some(extent) { extent.has_true_area(survey.reference.pixel_length) }
 
+  // Each row has its own share, and none is above 100.
+  claim every row in result.rows { row.has_true_share(survey, result.verdicts, result.extent) }
+  claim every row in result.rows {
+    if row.share is some(share) { share.is_percentage() }
+  }
+
   alignment = Alignment(survey)
   unchecked = List.filled_by(survey.layers.size, layer => alignment.place(layer))
   pairs = check_landmarks(survey, unchecked)
@@ -284,6 +335,11 @@ fn groups(survey: Survey) -> List<Group> {
 
 fn tabulate(survey: Survey, verdicts: [Verdict], extent: Extent?) -> List<Row> {
   claim every row in result { row.is_true_of(survey, verdicts) }
+  claim every row in result { row.has_true_share(survey, verdicts, extent) }
+  claim every row in result {
+    if row.share is some(share) { share.is_percentage() }
+  }
+
   claim every at, outline in survey.outlines { has_rows(result, outline) } by {
     prove members_of(survey, outline.layer, outline.kind, survey.outlines.size).has(at)
     prove members_of(survey, outline.layer, none, survey.outlines.size).has(at)
@@ -299,6 +355,11 @@ fn tabulate(survey: Survey, verdicts: [Verdict], extent: Extent?) -> List<Row> {
   for done, group in all_groups {
     invariant every outlines, figures in known {
       figures.0.is_for(outlines, verdicts, pixel_length)
+    }
+
+    invariant every outlines, figures in known {
+      is_share_for(figures.1, outlines, verdicts, extent, pixel_length)
+        and if figures.1 is some(found) { found.is_percentage() }
     }
 
     invariant rows.size == done and every at, row in rows {
@@ -336,6 +397,8 @@ fn figures_for(
   pixel_length: Fraction,
 ) -> (Figure, Figure?) {
   claim result.0.is_for(outlines, verdicts, pixel_length)
+  claim is_share_for(result.1, outlines, verdicts, extent, pixel_length)
+  claim if result.1 is some(found) { found.is_percentage() }
 
   var polygons = List<Polygon>()
   for done, at in outlines {
@@ -363,13 +426,39 @@ fn Figure.of(amount: Fraction, measured: Int, all: Int) -> Figure {
 // Whatever the damage adds to the surface's area, when they're measured together, is beyond its
 // edge.
 fn percentage_covered(surface: Fraction, damage: Fraction, together: Fraction) -> Fraction {
-  within = damage.sub(together.sub(surface))
+  claim is_overlap(result, surface, damage, together)
+  claim 0 <= result.top() <= 100 * result.bottom()
+
+  beyond = together.sub(surface)
+  within = damage.sub(beyond)
   share = within.mul(Fraction.whole(100)).div(surface) else panic("a polygon has an area")
+  spec overlap = share.exact().times(surface.exact()).times(Ratio { top: 1, bottom: 100 })
+  proof overlap_adds_up(
+    overlap,
+    within.exact(),
+    beyond.exact(),
+    surface.exact(),
+    damage.exact(),
+    together.exact(),
+  )
   if share.sign() < 0 or Fraction.whole(100).is_below(share) {
     panic("an overlap is a part of the surface")
   }
 
   share
+}
+
+proof fn overlap_adds_up(
+  overlap: Ratio,
+  within: Ratio,
+  beyond: Ratio,
+  surface: Ratio,
+  damage: Ratio,
+  together: Ratio,
+) {
+  require beyond.plus(surface).equals(together), within.plus(beyond).equals(damage)
+  require overlap.equals(within)
+  claim overlap.plus(together).equals(surface.plus(damage))
 }
 
 fn area_in_units(polygons: [Polygon], pixel_length: Fraction) -> Fraction {

@@ -2,6 +2,7 @@
 // and the landmarks' gaps.
 import big { Integer }
 import unicode
+import ./fraction { Fraction }
 import ./gaps { Gap, Pair }
 import ./measure { Figure, Findings, Row }
 import ./survey { Survey }
@@ -35,6 +36,13 @@ fn figure_text(figure: Figure, precision: Precision) -> Text {
       decimal_text(nearest, places)
     }
   }
+}
+
+// Rounding a share for printing can't take it above 100.
+pub proof fn rounding_keeps_percentage(share: Fraction, places: u8) {
+  require 0 <= share.top() <= 100 * share.bottom()
+  claim share.rounded(places, :half_up).value() <= 100 * big.power(10, places)
+  claim share.rounded(places, :down).value() <= 100 * big.power(10, places)
 }
 
 fn cells(survey: Survey, row: Row, precision: Precision) -> List<Text> {
