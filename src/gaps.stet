@@ -133,9 +133,6 @@ fn check_landmark(
     invariant every pair in pairs { pair.is_true_of(survey) }
 
     for j in i + 1..sightings.size {
-      invariant has_pairs_of(survey, pairs, at, landmark, i)
-      invariant every pair in pairs { pair.is_true_of(survey) }
-
       second = sightings[j]
       if not is_on_reference or first.layer == reference or second.layer == reference {
         gap = gap_between(survey, placements, first, second)

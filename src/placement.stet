@@ -177,8 +177,6 @@ fn Alignment.blockers(self, chain: Chain) -> List<Size> {
 
   survey = @forest.survey
   views = chain.views.filter(view => not survey.layers[view].is_calibrated)
-  prove every view in chain.views { view < survey.layers.size }
-  prove views == chain.views.filter(view => not is_calibrated(survey, view))
   prove views.size == uncalibrated_count(survey, chain.views)
   proof own_chain_is_best(@forest, chain.views[0])
   views.sorted()

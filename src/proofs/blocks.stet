@@ -150,9 +150,7 @@ pub proof fn chain_visits_gate(
   marked_ending_has_no_gate(forest, marks, own, at)
 
   // The view is the gate of the one before it, and so of the layer, but the reference has none.
-  prove forest.gate(marks, own.views[at - 1]) == gate by {
-    prove forest.keeps_gate(marks, own.registrations[at - 1])
-  }
+  prove forest.gate(marks, own.views[at - 1]) == gate
 
   gate_holds_back(forest, marks, own, gate, at - 1)
   if not other.views.has(gate) {

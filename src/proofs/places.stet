@@ -7,18 +7,11 @@ proof fn moved_is_image(transform: Transform, place: Place) {
   claim vector(transform.moved(place)) == image(transform.model(), vector(place))
 }
 
-proof fn images_stay_together(matrix: Matrix, p: Vector, q: Vector) {
-  require is_same_place(p, q)
-  claim is_same_place(image(matrix, p), image(matrix, q))
-}
-
 // It doesn't matter how a place is written.
 pub proof fn moves_together(transform: Transform, p: Place, q: Place) {
   require p.is_at(q)
   claim transform.moved(p).is_at(transform.moved(q))
   claim transform.moved_back(p).is_at(transform.moved_back(q))
-
-  images_stay_together(adjugate(transform.model(), 1), vector(p), vector(q))
 }
 
 proof fn adjugate_is_undone(matrix: Matrix) {
