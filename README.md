@@ -2,7 +2,8 @@
 
 Reads the damage outlines from layered photographs of an artwork, aligns them through exact
 transforms, and prints the affected area by layer and kind of damage. It refuses to measure through
-an uncalibrated view. Landmarks can fit the transforms, and check them.
+an uncalibrated view. Landmarks can fit the transforms, and check them. Trace the painting's edge,
+and it also gives the damage as a share of the surface.
 
     stet release -o out/condition-map
     out/condition-map examples/panel.txt
@@ -71,6 +72,42 @@ A rotation is about 0,0, and is clockwise on an image whose y runs down. It has 
 degrees. Coefficients from other software can go in a `matrix`, but check their order: SVG's
 `matrix(a b c d e f)` is `matrix a c e b d f` here. A number never has a space in it, so
 `scale 1 1/2` is two numbers, and one and a half is `3/2`.
+
+## Shares of the surface
+
+A survey may have one `surface`, which traces the painting's edge on any layer. Its corners are
+written as an outline's are, but it isn't damage, so it adds no row and isn't counted as an outline.
+This is examples/surface.txt:
+
+```
+layer visible calibrated
+layer xray calibrated
+reference visible: 10 px = 1 cm
+register xray to visible: scale 2
+surface xray: 0,0 150,0 150,100 0,100
+damage visible flaking: 0,0 60,0 60,40 0,40
+damage visible loss: 270,0 330,0 330,100 270,100    # half is beyond the edge
+```
+
+```
+Layer    Damage   Outlines  Area (cm²)  Share (%)
+visible  flaking         1       24.00       4.00
+visible  loss            1       60.00       5.00
+visible  (all)           2       84.00       9.00
+(all)    flaking         1       24.00       4.00
+(all)    loss            1       60.00       5.00
+(all)    (all)           2       84.00       9.00
+
+Surface: 600.00 cm² (line 5)
+```
+
+A share is the percentage of the surface that the row's outlines cover. **Damage beyond the edge
+counts in the area, but not in the share.** A share is printed as an area is: rounded to the same
+places or as a fraction, and with "under", "at least" or "refused" by the same rules.
+
+A surface is refused whenever an outline in its place would be, as when it has fewer than three
+corners, crosses itself or is on a layer that can't be measured. A message at its line says why, the
+exit code is 1, and its area and every share read `refused`. The damage is still measured.
 
 ## Landmarks
 
@@ -188,10 +225,21 @@ Proved:
   and in its three totals, and in no other row. A figure is exact only if all of its row's outlines
   were measured, and is otherwise worded as "at least" or "refused". It's worked out from just the
   measured ones, times the square of the reference's scale.
+- **The surface is no part of any row's area or count.** Those come from the row's damage alone, and
+  no outline is left out on the surface's account.
+- **The surface is measured as an outline is:** just where every calibrated chain takes it, and never
+  through an uncalibrated view or a stopped layer. It's refused only for a flaw that's found in it,
+  or because its layer is.
+- **A share is the row's overlap with the surface,** taken as their two areas less the area that
+  they cover together, as a percentage of the surface's. It's refused if the surface is, and is
+  otherwise exact, a lower bound or refused just as the row's area is.
+- **No share is above 100.** That's checked on every call that works one out, and the run would stop
+  before printing one. Rounding is proved not to take a share above 100.
 - **Every fault that's found is reported.** Each disagreement, each pair that fails, each flawed
-  outline and each refused layer that has outlines gets a message for its own line, which is printed
-  before any area is. Unless the report can't be written, the exit code is 0 if every outline was
-  measured, no chains disagree and no pair fails, and is otherwise 1.
+  outline, each refused layer that has outlines and a refused surface gets a message for its own
+  line, which is printed before any area is. Unless the report can't be written, the exit code is 0
+  if every outline and any surface was measured, no chains disagree and no pair fails, and is
+  otherwise 1.
 - **A step that's accepted means what the table above says,** given its name and its numbers. A list of steps is
   chained from left to right, a registration that's followed backward takes every point back, and a
   rotation that's accepted changes no area.
@@ -200,7 +248,8 @@ Proved:
 
 Only tested, against slow, plain models:
 - The area that outlines cover, with overlaps counted once, and so that "at least" is a true bound.
-  That includes adding up its pieces.
+  That includes adding up its pieces. Shares rest on it, and so does their check never stopping a run.
+- That a survey prints the very same rows, sections and other messages with a surface as without.
 - Whether an outline crosses itself. The proofs only say that one that's found to is reported and
   never measured, and that no other is left out unless its layer is refused.
 - That each view that a refusal names is on one of the layer's chains.
@@ -211,8 +260,8 @@ Only tested, against slow, plain models:
   any order.
 - That a line is continued only after its colon, and that a stray `\` never joins two statements.
 - The whole command, on random surveys: reading the file's words and numbers into layers, the scale,
-  steps, outlines, landmarks and the tolerance, the line numbers that they get, which rows are
-  shown, and the text of the rows, chains, gaps and messages.
+  steps, outlines, the surface, landmarks and the tolerance, the line numbers that they get, which
+  rows are shown, and the text of the rows, shares, chains, gaps and messages.
 
 Only tested by examples: the errors for a file that can't be read, finding the landmarks that a
 fit's two layers share, the advice on which views to calibrate as it's worded, and how a rounded
@@ -224,6 +273,9 @@ A thousand outlines of 20 corners, on three layers with 15-digit coefficients, t
 50,000 took 24 s and 1.4 GB. A crack that's traced on two layers with 20,000 corners each takes
 under a second, whichever way it runs. Time grows with the square of the number of outlines that are
 piled on the same spot: 200 in one pile took 2 to 4 s.
+
+A surface about doubles the time, and each row also takes time for each of the surface's corners: an
+edge of 20,000 corners added 3 s to a table of 36 rows.
 
 A fit to 100,000 landmarks, with all of their gaps, took about a second. A landmark that isn't on
 the reference takes time and memory for every two of its layers: one on 500 layers took 2 s and

@@ -20,8 +20,8 @@ import ./survey { Problem }
 //   damage uv flaking: 0,0 80,0 80,60
 data Options {
   file: cli.FileOrDash,
-  places: u8?,  // round areas and gaps to N decimal places, and not 2
-  exact: Bool,  // print areas as exact fractions
+  places: u8?,  // round areas, shares and gaps to N decimal places, and not 2
+  exact: Bool,  // print areas and shares as exact fractions
 } where not (exact and places is not none), "--exact doesn't go with --places"
 
 Options is cli.Cli { file as "FILE", places as "--places N" }

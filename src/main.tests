@@ -7,6 +7,7 @@ import ./samples { number }
 const panel: Str = embed "../examples/panel.txt"
 const faults: Str = embed "../examples/faults.txt"
 const nailed: Str = embed "../examples/landmarks.txt"
+const framed: Str = embed "../examples/surface.txt"
 
 fn with_tool(scene: fn()) {
   scenarios.run(main, autostart: false, files: [("panel", panel), ("faults", faults)], scene)
@@ -787,6 +788,24 @@ test "a second surface makes the file invalid" with scenarios {
   stderr = "-:6: the surface was already given on line 5\n"
   with_tool(() => {
     expect run_command("-", input: input) == CommandResult { exit_code: 2, stderr }
+  })
+}
+
+test "gives shares of a surface that was traced on a layer with no damage" with scenarios {
+  stdout = """
+    Layer    Damage   Outlines  Area (cm²)  Share (%)
+    visible  flaking         1       24.00       4.00
+    visible  loss            1       60.00       5.00
+    visible  (all)           2       84.00       9.00
+    (all)    flaking         1       24.00       4.00
+    (all)    loss            1       60.00       5.00
+    (all)    (all)           2       84.00       9.00
+
+    Surface: 600.00 cm² (line 5)
+
+    """
+  with_tool(() => {
+    expect run_command("-", input: framed) == CommandResult { stdout }
   })
 }
 
