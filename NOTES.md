@@ -65,7 +65,8 @@ None.
   stopped it. If its calibrated chains also disagree, that message gives both reasons.
 - A pair's widest gap is found before rounding, and is the earliest landmark's on an exact tie.
 - A surface is refused whenever an outline in its place would be: also if it crosses or touches
-  itself, or if its layer has no calibrated chain, has calibrated chains that disagree or is stopped.
+  itself, or if its layer has no calibrated chain, has calibrated chains that disagree or is
+  stopped.
 - A refused surface gets a message at its own line for its layer's refusal, and another for a flaw
   of its own. If that layer has outlines, it still gets its message too.
 - If a row's area is a lower bound, so is its share, which reads "at least" and rounds down.

@@ -227,9 +227,9 @@ Proved:
   measured ones, times the square of the reference's scale.
 - **The surface is no part of any row's area or count.** Those come from the row's damage alone, and
   no outline is left out on the surface's account.
-- **The surface is measured as an outline is:** just where every calibrated chain takes it, and never
-  through an uncalibrated view or a stopped layer. It's refused only for a flaw that's found in it,
-  or because its layer is.
+- **The surface is measured as an outline is:** just where every calibrated chain takes it, and
+  never through an uncalibrated view or a stopped layer. It's refused only for a flaw that's found
+  in it, or because its layer is.
 - **A share is the row's overlap with the surface,** taken as their two areas less the area that
   they cover together, as a percentage of the surface's. It's refused if the surface is, and is
   otherwise exact, a lower bound or refused just as the row's area is.
