@@ -194,66 +194,70 @@ printed), and 3 if the report couldn't be written.
 
 ## What's proved and what's tested
 
-The proofs begin with a survey that has been read, and hold for runs that finish. A chain here is
-any series of registrations, followed in either direction, that visits no view twice.
+The proofs begin with a survey that has been read, and hold for runs that finish. They say where
+each corner lands and which outlines go into each figure. **Working out the area that those outlines
+cover is only tested,** and every area and share rests on it.
+
+A chain here is any series of registrations, followed in either direction, that visits no view
+twice. It's calibrated if all of its views are. A pair is a landmark's places on two layers.
 
 Proved:
-- **Nothing is measured through an uncalibrated view, and nothing drifts.** A measured outline's
-  layer has a chain to the reference with every view calibrated, and each corner lands exactly where
-  that chain's registrations take it, one at a time.
-- **It doesn't matter which chain is picked.** Every other calibrated chain from that layer takes
-  each corner to the same place.
-- **A refusal has a cause.** A layer is called unlinked only if it has no chain, and is refused for
-  calibration only if every chain has an uncalibrated view. That refusal names every such view on
-  any chain, and no calibrated one, and the views that it suggests calibrating are the fewest that
-  would clear a chain. A layer is refused for a disagreement only if the registrations that are
-  named really disagree with another chain. A layer is stopped only if each landmark that's named
-  really misses the tolerance. So in a survey whose chains all agree and whose landmarks are all
-  within tolerance, a layer that has a calibrated chain is never refused.
+- **Nothing is measured through an uncalibrated view, and no corner drifts.** A measured outline's
+  layer has a calibrated chain to the reference, and each corner lands exactly where that chain's
+  registrations take it, one at a time.
+- **It doesn't matter which calibrated chain is picked.** They all take each measured corner to the
+  same place.
+- **A refusal has a cause.** A layer is refused for having no chain only if it has none, and for
+  calibration only if every chain has an uncalibrated view. Any other refusal of a layer names
+  registrations that really disagree with another chain, or landmarks that each have a pair that
+  fails. So if all chains agree and no pair fails, a layer with a calibrated chain is never refused.
+- **A refusal for calibration names the views responsible:** every uncalibrated view on any of the
+  layer's chains, and no calibrated one. Those that it suggests calibrating are the fewest that
+  would clear a chain.
 - **No disagreement is missed or invented.** If two chains between the same layers disagree, a
-  registration on one of them is reported. Each report sets it against registrations that really
-  lead between its two layers, with a point that really lands at the two different places given.
-- **No gap is measured through an uncalibrated view, and none is misjudged.** Every pair that a
-  landmark makes is checked, unless one of its layers has no calibrated chain or is refused for a
-  disagreement. A checked pair's layers both have calibrated chains, its gap is exactly what any of
-  them give, and it fails just if that's above the tolerance.
-- **Nothing is measured on or through a layer that a landmark stops.** Each layer that the rules
-  above stop is refused, and its refusal holds every landmark that stops it.
+  registration on one of them is reported. Each report gives a real way between that registration's
+  layers, and a point that really lands at the two different places given.
+- **No gap is measured through an uncalibrated view, and none is misjudged.** A checked pair's
+  layers both have calibrated chains, and its gap is exactly what any of them give. It fails if
+  that's above the tolerance, and not otherwise.
+- **A pair is checked wherever it can be,** which is proved only for a survey whose chains all
+  agree. There, every pair is checked if both of its layers have calibrated chains.
+- **Nothing is measured on or through a layer that a landmark stops.** Each layer that a failed pair
+  stops, by the rules above, is refused, and its refusal names every landmark that stops it.
 - **No other matrix fits better than `fit` does,** given the places that two layers share, in any
   order.
 - **A row leaves nothing out quietly.** Each outline is counted in the row for its layer and kind,
-  and in its three totals, and in no other row. A figure is exact only if all of its row's outlines
-  were measured, and is otherwise worded as "at least" or "refused". It's worked out from just the
-  measured ones, times the square of the reference's scale.
+  and in its three totals, and in no other row. A row's area comes from just its measured outlines,
+  at the reference's scale. If any weren't measured, it reads "at least" or "refused".
 - **The surface is no part of any row's area or count.** Those come from the row's damage alone, and
   no outline is left out on the surface's account.
 - **The surface is measured as an outline is:** just where every calibrated chain takes it, and
   never through an uncalibrated view or a stopped layer. It's refused only for a flaw that's found
-  in it, or because its layer is.
-- **A share is the row's overlap with the surface,** taken as their two areas less the area that
-  they cover together, as a percentage of the surface's. It's refused if the surface is, and is
-  otherwise exact, a lower bound or refused just as the row's area is.
+  in it, or because its layer is refused.
+- **A share is the row's overlap with the surface,** as a percentage of the surface. The overlap is
+  the sum of their two areas, less the area that they cover together. A share is refused if the
+  surface is, and is otherwise exact, a lower bound or refused just as the row's area is.
 - **No share is above 100.** That's checked on every call that works one out, and the run would stop
   before printing one. Rounding is proved not to take a share above 100.
-- **Every fault that's found is reported.** Each disagreement, each pair that fails, each flawed
-  outline, each refused layer that has outlines and a refused surface gets a message for its own
-  line, which is printed before any area is. Unless the report can't be written, the exit code is 0
-  if every outline and any surface was measured, no chains disagree and no pair fails, and is
-  otherwise 1.
-- **A step that's accepted means what the table above says,** given its name and its numbers. A list of steps is
-  chained from left to right, a registration that's followed backward takes every point back, and a
+- **Every fault that's found is reported** at its own line, before any area is printed. That covers
+  disagreements, failed pairs, flawed outlines, refused layers that have outlines, and a refused
+  surface. Unless the report can't be written, the exit code is 1 if there's any such fault, and 0
+  if there's none.
+- **A step that's accepted means what the table above says,** given its name and its numbers. Steps
+  apply from left to right, a registration that's followed backward takes every point back, and a
   rotation that's accepted changes no area.
-- Adding, subtracting, multiplying, dividing, comparing and rounding fractions are right. That a
-  common factor divides exactly is checked on every call that cancels one.
+- **Arithmetic on fractions is right:** adding, subtracting, multiplying, dividing, comparing and
+  rounding. That a common factor divides exactly is checked on every call that cancels one.
 
 Only tested, against slow, plain models:
-- The area that outlines cover, with overlaps counted once, and so that "at least" is a true bound.
-  That includes adding up its pieces. Shares rest on it, and so does their check never stopping a run.
+- The area that outlines cover, with overlaps counted once. So it's also only tested that "at least"
+  is a true bound, and that the check on shares never stops a run.
 - That a survey prints the very same rows, sections and other messages with a surface as without.
-- Whether an outline crosses itself. The proofs only say that one that's found to is reported and
-  never measured, and that no other is left out unless its layer is refused.
+- Whether an outline crosses itself. The proofs only say that one with a flaw that's found is
+  reported and never measured, and that no other is left out unless its layer is refused.
 - That each view that a refusal names is on one of the layer's chains.
-- That a disagreement stops just the layers whose own calibrated chains disagree.
+- That a disagreement refuses just the layers whose own calibrated chains disagree, and leaves just
+  their pairs unchecked.
 - That a landmark makes no other pairs and stops no other layers than the rules say, and that a
   printed gap is rounded up.
 - That there's a fit just if three places aren't in a line, and that it's the very same matrix in
