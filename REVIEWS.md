@@ -55,3 +55,76 @@ Two sentences said more than their claims. The program got both cases right when
 - "In a survey whose chains all agree and whose landmarks are all within tolerance, a layer that has
   a calibrated chain is never refused." No claim rules out an extra pair that fails, such as two
   places on opposite sides of the reference's, each just within the tolerance of it.
+
+## 2027-01-06, at e42eb69
+
+A second review, which looked where the first didn't. **One bug found, of speed. No wrong figure.**
+Tried on the built program:
+
+- 600 surveys built from known sets of cells, with winding outlines of up to 566 corners, sheared,
+  mirrored, repeated and moved out to 10¹⁷. Every exact area, count and share matched.
+- 5,000 suggested rotations, which were all exact and within 0.001 degrees.
+- Bad and repeated options, odd file names, a slow pipe, closed streams, UTF-16, a file padded with
+  zeros, two surveys in one file, and kinds with punctuation or in other scripts.
+- Spirals, combs, spiky outlines, 10,000 flakes on a patch of 50,000 corners, and a grid of 2,500
+  tiles whose loops agree or don't. Each took 7 s or less. Mosaics of fitted tiles didn't.
+
+### Bug: a mosaic of fitted tiles takes minutes
+
+Infrared and X-ray images of a large painting are often shot as overlapping tiles. This script,
+given `N DECIMALS`, writes N by N tiles. Each is fitted to one neighbor by six landmarks with that
+many decimals, as software would find them, and five small flakes are traced on both tiles.
+
+```python
+import math, random, sys
+n, d, u = int(sys.argv[1]), int(sys.argv[2]), random.Random(1).uniform
+print("reference t0: 100 px = 1 cm\ntolerance: 0.05 cm")
+for t in range(n * n):
+    print(f"layer t{t} calibrated")
+    if t == 0: continue
+    to, dx, dy = (t - 1, 800, 0) if t % n else (t - n, 0, 800)
+    spot = lambda: (u(0, 1000 - dx), u(0, 1000 - dy))
+    print(f"register t{t} to t{to}: fit")
+    for k in range(6):
+        x, y = spot()
+        print(f"landmark m{t} {k}: t{t} {x:.{d}f},{y:.{d}f}",
+              f"t{to} {x + dx + u(-.5, .5):.{d}f},{y + dy + u(-.5, .5):.{d}f}")
+    for k in range(5):  # a flake in the overlap, traced on both tiles
+        x, y = spot()
+        for on, a, b in (t, x, y), (to, x + dx, y + dy):
+            rays = [(u(17, 23), i * math.pi / 10) for i in range(20)]
+            print(f"damage t{on} flaking:", *(
+                f"{round(a + r * math.cos(w))},{round(b + r * math.sin(w))}" for r, w in rays))
+```
+
+**The right answer** is the same report in seconds. README.md gives 24 s for 50,000 outlines of this
+size, and none of its warnings fits: there's no pile, no surface and no `--exact`. A separate Python
+script, with exact fits and crossings and sums kept to 40 places, got the same totals as the first
+two rows below in 9 s and 19 s.
+
+**What the release build did,** with three runs at a time on four cores. Each ended with exit code
+0. The first had `--places 20`, and the rest had no options.
+
+| Arguments | Outlines | Time | Memory | Total (cm²) |
+|-|-|-|-|-|
+| `15 12` | 2,240 | 2 min 25 s | 0.8 GB | 148.69 |
+| `20 12` | 3,990 | 6 min 21 s | 1.7 GB | 263.31 |
+| `20 2` | 3,990 | 77 s | 0.6 GB | 263.34 |
+| `20 0` | 3,990 | 26 s | 0.3 GB | 263.68 |
+
+Each file is under 1 MB. `6 12` took 3 s, and `10 12` took 24 s. `20 12` took 0.2 s without its
+damage, and 45 s with each fit written as a `matrix` of 15 decimals.
+
+### For the owner to decide
+
+Both follow the rule for `fit`, exit with 0, and say "4 of 4 within tolerance, widest gap 0.00 cm".
+In each, `u` is fitted to the reference `v`, at 1 px = 1 cm, and a 10 by 10 patch on `u` is really
+100.00.
+
+1. **A fourth landmark doesn't always check a fit.** Put three in a line, as nails along an edge
+   are: 0,0, 50,0 and 100,0 on both layers. Mark the fourth `v 50,100 u 50,10`, a slip for 50,100.
+   The patch is 1000.00, even with a tolerance of 0.01 cm. README.md says that with more than three
+   "a fit shares a slip among them all", which isn't so here.
+2. **Landmarks that are nearly in a line turn a pixel's error into a large one.** With 0,0 100,2
+   200,0 300,2 on `v`, and 0,0 100,1 200,0 300,1 on `u`, the patch is 200.00. Should a fit warn when
+   its landmarks span so little of the image?
