@@ -282,10 +282,85 @@ test "checks fits in either direction, and rounds gaps to 6 places in an exact r
       visible and xray: 3 of 3 within tolerance, widest gap 0.000000 cm (line 9)
       visible and raking: not checked
       uv and xray: 1 of 1 within tolerance, widest gap 0.141422 cm (line 12)
+      fit of visible to uv (line 6): can't check the landmarks on lines 9, 10, 11
+      fit of xray to visible (line 7): can't check the landmarks on lines 9, 10, 11
 
     """
   with_tool(() => {
     expect run_command("--exact -", input: input) == CommandResult { stdout }
+  })
+}
+
+test "says that a fit can't check a mistyped knot beside three nails in a line" with scenarios {
+  input = """
+    layer visible calibrated
+    layer uv calibrated
+    reference visible: 1 px = 1 cm
+    tolerance: 0.01 cm
+    register uv to visible: fit
+    landmark left nail: visible 0,0 uv 0,0
+    landmark middle nail: visible 50,0 uv 50,0
+    landmark right nail: visible 100,0 uv 100,0
+    landmark knot: visible 50,100 uv 50,10
+    damage uv loss: 0,0 10,0 10,10 0,10
+    """
+  stdout = """
+    Layer  Damage  Outlines  Area (cm²)
+    uv     loss           1     1000.00
+    (all)  loss           1     1000.00
+    (all)  (all)          1     1000.00
+
+    Measured through:
+      uv -> visible (line 5)
+
+    Landmarks:
+      visible and uv: 4 of 4 within tolerance, widest gap 0.00 cm (line 6)
+      fit of uv to visible (line 5): can't check the landmark on line 9
+
+    """
+  with_tool(() => {
+    expect run_command("-", input: input) == CommandResult { stdout }
+  })
+}
+
+test "lists fits in the file's order, and two landmarks on one spot check each other"
+    with scenarios {
+  input = """
+    layer visible calibrated
+    layer uv calibrated
+    layer xray calibrated
+    layer ir calibrated
+    reference visible: 10 px = 1 cm
+    tolerance: 0.05 cm
+    register VISIBLE to IR: fit
+    register uv to visible: fit
+    register xray to visible: fit
+    landmark a: visible 0,0 uv 0,0 xray 5,0 ir 0,0
+    landmark b: visible 100,0 uv 50,0 xray 105,0
+    landmark c: visible 100,100 uv 50,50 ir 300,300
+    landmark d: visible 0,100 uv 0,50 xray 5,100 ir 0,300
+    landmark a again: visible 0,0 xray 5,0
+    damage uv loss: 0,0 10,0 10,10 0,10
+    """
+  stdout = """
+    Layer  Damage  Outlines  Area (cm²)
+    uv     loss           1        4.00
+    (all)  loss           1        4.00
+    (all)  (all)          1        4.00
+
+    Measured through:
+      uv -> visible (line 8)
+
+    Landmarks:
+      visible and uv: 4 of 4 within tolerance, widest gap 0.00 cm (line 10)
+      visible and xray: 4 of 4 within tolerance, widest gap 0.00 cm (line 10)
+      visible and ir: 3 of 3 within tolerance, widest gap 0.00 cm (line 10)
+      fit of visible to ir (line 7): can't check the landmarks on lines 10, 12, 13
+      fit of xray to visible (line 9): can't check the landmarks on lines 11, 13
+
+    """
+  with_tool(() => {
+    expect run_command("-", input: input) == CommandResult { stdout }
   })
 }
 
@@ -312,6 +387,7 @@ test "finds no gap through an uncalibrated view" with scenarios {
     Landmarks:
       visible and xray: not checked
       visible and detail: not checked
+      fit of xray to visible (line 6): can't check the landmarks on lines 8, 9, 10
 
     """
   stderr = """
@@ -695,6 +771,7 @@ test "a share is rounded as an area is, and the other sections follow the surfac
 
     Landmarks:
       visible and uv: 3 of 3 within tolerance, widest gap 0.0 cm (line 6)
+      fit of uv to visible (line 5): can't check the landmarks on lines 6, 7, 8
 
     """
   with_tool(() => {
