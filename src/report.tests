@@ -1,5 +1,7 @@
+import random
 import ./measure { measure }
 import ./parser { parse }
+import ./point { Point }
 import ./samples { number }
 
 test "rounds an area to the nearest, and halves up" {
@@ -96,6 +98,66 @@ test "gaps are compared exactly, and then rounded up" {
     == "  vis and ir: 3 of 3 within tolerance, widest gap 0.50 mm (line 11)\n"
   expect landmark_lines(tied + "landmark d: vis 5,0 ir 0,0.{"0".repeat(40)}1", :exact)
     == "  vis and ir: 3 of 4 within tolerance, widest gap 0.500001 mm (line 13)\n"
+}
+
+// A landmark's places on a fit's first and second layers.
+data Nail { first: Point, second: Point }
+
+// The nails are on the lines from 2 on. Returns none if they give no fit.
+fn fitted(nails: [Nail], status: Str) -> Survey? {
+  var file = "landmark unshared: a 7,9 c 7,9\n"
+  for at, nail in nails { file += "landmark n{at}: a {nail.first} b {nail.second}\n" }
+  file += """
+    register a to b: fit
+    layer b calibrated
+    layer a {status}
+    layer c calibrated
+    reference b: 1 px = 1 cm
+    tolerance: 1 cm
+    """
+  parse(file) catch _ { return none }
+}
+
+// A fit's miss changes in step with the mark, so if it's zero at two spots, it's zero at them all.
+fn is_matched_anywhere(nails: [Nail], at: Size) -> Bool {
+  [Point.whole(1009, -7919), Point.whole(-104_729, 6007)].all(spot => {
+    var moved = copy nails
+    moved[at].second = spot
+    survey = fitted(moved, "calibrated") else panic("so odd a spot doesn't flatten the image")
+    survey.registrations[0].transform.apply(nails[at].first).equals(spot)
+  })
+}
+
+// On so small a grid, places often repeat or fall in a line. A few are a hair off it.
+fn random_place(edit rng: random.Rng) -> Point {
+  hair = if rng.below(12) == 0 { "0".repeat(30) + "1" } else { "" }
+  Point(number("{rng.below(3)}/2"), number("{rng.below(3)}.{hair}"))
+}
+
+test "the report names just the landmarks that a fit would match wherever they were marked" (
+  seed: u64,
+) {
+  var rng = random.new(seed)
+  for count in 3..=7 {
+    nails = List.filled_by(count, _ => Nail {
+      first: random_place(edit rng),
+      second: random_place(edit rng),
+    })
+
+    survey = fitted(nails, ["calibrated", "uncalibrated"][rng.below(2)]) else continue
+    var lines = List<Text>()
+    for at in 0..count {
+      if is_matched_anywhere(nails, at) { lines.push("{at + 2}") }
+    }
+
+    start = "a to b (line {count + 2}): can't check the"
+    warning = report(survey, measure(survey), :places(2)).cut_text("\n  fit of ").1
+    match lines {
+      [] => expect warning is none
+      [line] => expect warning == "{start} landmark on line {line}\n"
+      else => expect warning == "{start} landmarks on lines {lines.join(", ")}\n"
+    }
+  }
 }
 
 test "the share of a row that leaves something out is a lower bound, and is rounded down" {
