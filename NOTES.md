@@ -22,6 +22,8 @@ None.
 11. No other matrix fits the landmarks better than `fit` does, whatever their order.
 12. No share is ever above 100.
 13. Adding a surface changes no row's area, and no count of outlines.
+14. If a fit would match a landmark perfectly wherever I marked it on the second layer, the report
+    says so.
 
 ## Other rules
 
@@ -59,6 +61,8 @@ None.
 - While a landmark can't be read, no `fit` is tried, so its faults show only once that's mended.
 - A `fit` uses its landmarks whether or not its layers are calibrated, and whether or not they're
   within the tolerance.
+- A landmark that a fit can't check is listed for that fit even if another fit checks it. Two
+  landmarks on the same spot of a fit's first layer check each other.
 - All gaps are found before any layer is stopped, so a stopped layer's pairs are still checked.
 - A pair that isn't checked gives no message, and doesn't change the exit code.
 - A stopped layer that has outlines gets one message, with the lines of all the landmarks that

@@ -154,9 +154,19 @@ both layers have from the first layer to the second, with the least sum of squar
 second's pixels. It needs three that aren't in one line on the first layer, and mustn't flatten the
 image. It's then a registration like any other, and chains still have to agree exactly.
 
-**Three landmarks always fit perfectly, so it takes a fourth to check a fit.** With just three, the
-gaps are zero even if one was marked in the wrong place. With more, a fit shares a slip among them
-all: above, only the knot is off, by 0.2 cm, and every gap is 0.05 cm.
+**A fit can't check a landmark if all of its other landmarks lie exactly in one line** on its first
+layer, as two always do. It matches that landmark perfectly, even if it was marked in the wrong
+place. Each fit that has such landmarks, calibrated or not, gets a line at the end of the report's
+Landmarks section, which changes no figure and no exit code:
+
+```
+  fit of uv to visible (line 5): can't check the landmark on line 9
+```
+
+**Landmarks that are only nearly in a line get no warning,** though a pixel's error in them can
+double an area. So spread four or more across the image. Even then, a fit takes up part of a slip,
+and the rest can show at other landmarks: in examples/landmarks.txt, only the knot is off, by
+0.2 cm, and each of the fit's gaps is 0.05 cm.
 
 A landmark that's on the reference pairs it with each of its other layers, and any other pairs every
 two of its layers. Both places are carried to the reference by calibrated chains, and their distance
@@ -262,6 +272,8 @@ Only tested, against slow, plain models:
   printed gap is rounded up.
 - That there's a fit just if three places aren't in a line, and that it's the very same matrix in
   any order.
+- That the report names just the landmarks that a fit would match wherever they were marked on its
+  second layer.
 - That a line is continued only after its colon, and that a stray `\` never joins two statements.
 - The whole command, on random surveys: reading the file's words and numbers into layers, the scale,
   steps, outlines, the surface, landmarks and the tolerance, the line numbers that they get, which

@@ -1,20 +1,39 @@
 // Fits a transform to landmarks by least squares, in whole numbers.
 import big { Integer }
 import ./fraction { Ratio, divide_exactly, order_is_kept }
-import ./point { Place, Point, distance_over }
+import ./point { Place, Point, distance_over, turn }
 import ./survey { Landmark }
 import ./transform { Row, Transform, moves_together }
 
 part proofs/fit
 
-// A landmark's places on the two layers of a registration.
-pub data Match { from: Point, to: Point }
+// A landmark's places on the two layers of a registration, and its line.
+pub data Match { from: Point, to: Point, line: Int }
 
 pub fn shared_places(landmarks: [Landmark], from: Size, to: Size) -> List<Match> {
   landmarks.filter_map(landmark => Match {
     from: (try landmark.sightings.first_where(sighting => sighting.layer == from)).point,
     to: (try landmark.sightings.first_where(sighting => sighting.layer == to)).point,
+    line: landmark.line,
   })
+}
+
+// Returns the lines of the landmarks that a fit can't check, since all the others lie in one line
+// on its first layer. Only a triangle's own corners can be among them: without any other landmark,
+// the triangle is still there.
+pub fn unchecked_lines(matches: [Match]) -> List<Int> {
+  corners = find_triangle(matches) else panic("a fit has three places that aren't in a line")
+  corners
+    .filter(at => find_triangle(matches[..at] + matches[at + 1..]) is none)
+    .map(at => matches[at].line)
+}
+
+// Returns the positions, in order, of three places on the first layer that aren't in a line.
+fn find_triangle(matches: [Match]) -> List<Size>? {
+  first = (try matches.first()).from
+  second = try matches.find_where(each => not each.from.equals(first))
+  third = try matches.find_where(each => turn(first, matches[second].from, each.from) != 0)
+  [0, second, third]
 }
 
 // The sum of the squared distances by which the transform misses, in the second layer's pixels.
@@ -39,6 +58,7 @@ pub fn best_fit(matches: [Match]) -> Transform? {
   samples = matches.map(each => Match {
     from: rewritten(each.from, denominator),
     to: rewritten(each.to, denominator),
+    line: each.line,
   })
 
   sums = Sums(samples)

@@ -1,12 +1,11 @@
 import random
 import ./fraction { Fraction }
-import ./point { turn }
 import ./samples { number, points }
 import ./transform { one, zero }
 
 fn matched(from: Str, to: Str) -> List<Match> {
   goals = points(to)
-  List.filled_by(goals.size, at => Match { from: points(from)[at], to: goals[at] })
+  List.filled_by(goals.size, at => Match { from: points(from)[at], to: goals[at], line: at })
 }
 
 fn landings(matches: [Match]) -> Text {
@@ -30,9 +29,10 @@ fn random_number(edit rng: random.Rng) -> Fraction {
 }
 
 fn random_matches(edit rng: random.Rng) -> List<Match> {
-  List.filled_by(rng.below(8), _ => Match {
+  List.filled_by(rng.below(8), line => Match {
     from: Point(random_number(edit rng), random_number(edit rng)),
     to: Point(random_number(edit rng), random_number(edit rng)),
+    line,
   })
 }
 

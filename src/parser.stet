@@ -1,6 +1,6 @@
 // Reads a survey file. README.md describes its syntax.
 import unicode
-import ./fit { best_fit, shared_places }
+import ./fit { Match, best_fit, shared_places, unchecked_lines }
 import ./fraction { Fraction }
 import ./point { Point }
 import ./statements { Statement, Word, split_statements }
@@ -163,27 +163,28 @@ fn Parser.read_registration(edit self, statement: Statement) {
     fail Problem { line, message: "a layer can't be registered to itself" }
   }
 
-  transform = if body.any(word => word.text == "fit") {
+  (transform, unchecked) = if body.any(word => word.text == "fit") {
     if body.size > 1 {
       fail Problem { line, message: "'fit' stands alone, with no other step" }
     }
 
     // A fit without that landmark could be refused for a fault that it doesn't have.
     if @has_bad_landmark { return }
-    @fit(from, to, line)
+    matches = shared_places(@landmarks, from, to)
+    (@fit(matches, from, line), unchecked_lines(matches))
   } else {
-    read_steps(body, line)
+    (read_steps(body, line), List<Int>())
   }
 
   if transform.is_singular() {
     fail Problem { line, message: "this transform flattens the image onto a line or a point" }
   }
 
-  @registrations.push(Registration { from, to, transform, line })
+  @registrations.push(Registration { from, to, transform, line, unchecked_lines: unchecked })
 }
 
-fn Parser.fit(self, from: Size, to: Size, line: Int) -> Transform {
-  best_fit(shared_places(@landmarks, from, to)) else fail Problem {
+fn Parser.fit(self, matches: [Match], from: Size, line: Int) -> Transform {
+  best_fit(matches) else fail Problem {
     line,
     message: "'fit' needs three landmarks that are on both layers, "
       + "and aren't in one line on {@layers[from].name}",

@@ -1,11 +1,11 @@
 // Lays out the table of areas, the surface's own area, the chains that damage was measured through,
-// and the landmarks' gaps.
+// the landmarks' gaps, and the landmarks that a fit can't check.
 import big { Integer }
 import unicode
 import ./fraction { Fraction }
 import ./gaps { Gap, Pair }
 import ./measure { Figure, Findings, Row }
-import ./survey { Survey }
+import ./survey { Registration, Survey }
 
 pub type Precision = exact | places(u8)
 
@@ -117,6 +117,15 @@ fn pairs_text(survey: Survey, pairs: [Pair], precision: Precision) -> Text {
   "{within} of {pairs.size} within tolerance, widest gap {gap_text(survey, gap, precision)} (line {line})"
 }
 
+fn unchecked_text(survey: Survey, fit: Registration) -> Text {
+  lines = fit.unchecked_lines
+  if lines.is_empty() { return "" }
+
+  noun = if lines.size == 1 { "landmark" } else { "landmarks" }
+  "  fit of {survey.layers[fit.from].name} to {survey.layers[fit.to].name} (line {fit.line}): "
+    + "can't check the {noun} on {line_numbers_text(lines)}\n"
+}
+
 fn landmarks_text(survey: Survey, findings: Findings, precision: Precision) -> Text {
   var text = ""
   by_layers = findings.pairs.group_by(pair => (pair.first.layer, pair.second.layer))
@@ -125,6 +134,7 @@ fn landmarks_text(survey: Survey, findings: Findings, precision: Precision) -> T
     text += "  {survey.layers[first].name} and {survey.layers[second].name}: {summary}\n"
   }
 
+  for registration in survey.registrations { text += unchecked_text(survey, registration) }
   if text.is_empty() { "" } else { "\nLandmarks:\n{text}" }
 }
 
