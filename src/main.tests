@@ -128,6 +128,52 @@ test "a stray backslash doesn't get an uncalibrated layer's outline measured" wi
   })
 }
 
+test "a backslash inside a line doesn't join two outlines, or two landmarks" with scenarios {
+  outlines = """
+    layer visible calibrated
+    layer xray uncalibrated
+    reference visible: 10 px = 1 cm
+    register xray to visible: scale 2
+    damage visible crack \\ damage xray loss: 0,0 100,0 100,100 0,100
+    """
+  landmarks = """
+    layer visible calibrated
+    layer uv calibrated
+    reference visible: 10 px = 1 cm
+    tolerance: 0.05 cm
+    register uv to visible: same
+    landmark nail\\landmark knot: visible 5,5 uv 5,5
+    damage uv loss: 0,0 100,0 100,100 0,100
+    """
+  message = "a \\ can only stand at the end of a line, to continue it\n"
+  with_tool(() => {
+    for (input, line) in [(outlines, 5), (landmarks, 6)] {
+      expect run_command("-", input: input)
+        == CommandResult { exit_code: 2, stderr: "-:{line}: {message}" }
+    }
+  })
+}
+
+test "a comment may hold a backslash, and a kind may hold a no-break space" with scenarios {
+  input = """
+    layer visible calibrated  # scans\\front.tif
+    reference visible: 10 px = 1 cm
+    damage visible paint loss: 0,0 100,0 \\  # see scans\\notes.txt
+      100,100 0,100
+    damage visible paint\u{a0}loss: 50,0 150,0 150,100 50,100
+    """
+  stdout = """
+    Layer    Damage      Outlines  Area (cm²)
+    visible  paint loss         2      150.00
+    (all)    paint loss         2      150.00
+    (all)    (all)              2      150.00
+
+    """
+  with_tool(() => {
+    expect run_command("-", input: input) == CommandResult { stdout }
+  })
+}
+
 test "a backslash in a comment continues nothing" with scenarios {
   input = """
     layer visible calibrated
