@@ -226,6 +226,32 @@ test "a stray backslash never makes one statement of two, however much of the fi
   }
 }
 
+// A sound survey that ends with this one.
+fn ending_with(statement: Str) -> Text {
+  keyword = statement.cut(' ').0
+  is_unique = keyword is "reference" | "tolerance:"
+  others =
+    (start + nails).lines().filter(line => not (is_unique and line.starts_with(keyword))).join("\n")
+  "{others}\n{statement}"
+}
+
+test "a backslash that doesn't end its line is refused at that line, wherever it stands" {
+  statement = each(sound_statements)
+  written = each(statement, statement.replace(": ", ": \\\n  "))
+  file = ending_with(written)
+  expect problems_in(file).is_empty()
+
+  gap = each("", " ", "\t", "\u{a0}", "\u{c}", "\u{2028}")
+  for at in reverse file.size - written.size..=file.size {
+    line = file[..at].count("\n") + 1
+    for rest in sound_statements + [copy file[at..], "\\\n0,0"] {
+      if "{gap}{rest}".cut('\n').0.trim().is_empty() { continue }
+      broken = "{file[..at]}{gap}\\{gap}{rest}"
+      expect problems_in(broken).any(problem => problem.starts_with("{line}: "))
+    }
+  }
+}
+
 test "reads landmarks and their tolerance, before or after what they name" {
   survey = parse("tolerance: 0.05 cm\nlandmark top  nail: UV 1/2,0 \\\n  vis 3,-4\n" + start)
   [landmark] = survey.landmarks else panic("there's one landmark")
