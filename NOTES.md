@@ -15,7 +15,8 @@ None.
    on which calibrated chain was picked.
 6. An outline that crosses itself is always reported with its line, and is never measured.
 7. A figure that leaves something out never looks complete.
-8. A stray `\` never turns two statements into one that's accepted, whichever two they are.
+8. A stray `\` never turns two statements into one that's accepted, whichever two they are and
+   wherever it stands.
 9. A checked landmark that misses the tolerance, by however little, is always reported, and nothing
    is measured on or through a layer that it stops.
 10. No gap is ever measured through an uncalibrated view.
@@ -32,8 +33,9 @@ None.
   blank, or hold a parenthesis, a comma or a control character.
 - A line ends at LF, CR LF or CR. A comment that holds another kind of line break, such as U+2028,
   makes the file invalid.
-- A `\` before its statement's colon is reported at its own line, and a colon in a comment doesn't
-  count. Reading stops there, so the file's other mistakes are reported only once it's mended.
+- A `\` inside a line, or before its statement's colon, is reported at its own line, and a colon in
+  a comment doesn't count. Reading stops there, so the file's other mistakes are reported only once
+  it's mended.
 - A unit is only a label, and is never converted. It can't hold a numeral, so `1 1/2"` and `1 cm²`
   aren't scales. The reference's pixels are square.
 - A number has no exponent, and no limit on its digits.

@@ -42,7 +42,8 @@ damage uv paint loss: 0,0 120,0 \
 
 Statements can come in any order, and `#` starts a comment. A line that ends with `\` goes on in the
 next, across blank lines and comments, but only once its statement's colon has been given. Any other
-line that ends with `\` makes the file invalid, so a `layer` statement is always one line.
+`\` outside a comment makes the file invalid, even in a name or a unit. So a `layer` statement is
+always one line.
 
 Numbers are written as `12`, `-0.25` or `2/3`, and are taken exactly. A layer's name is one word,
 and a kind of damage may be several. An outline lists its corners in its own layer's pixels, and

@@ -62,8 +62,13 @@ pub fn split_statements(file: [u8]) -> List<Statement> {
 
     if not is_continued { statements.push(Statement { line }) }
     is_continued = text.ends_with("\\")
+    content = text.trim_suffix("\\")
+    if content.has('\\') {
+      fail Problem { line, message: "a \\ can only stand at the end of a line, to continue it" }
+    }
+
     edit statement = statements[statements.size - 1]
-    statement.add_line(text.trim_suffix("\\"), line)
+    statement.add_line(content, line)
     if is_continued { statement.check_can_continue(line) }
   }
 
