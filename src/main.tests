@@ -200,6 +200,20 @@ test "a backslash in a comment continues nothing" with scenarios {
   })
 }
 
+test "a no-break space in a layer's name doesn't get its damage measured on another"
+    with scenarios {
+  input = """
+    layer visible calibrated
+    layer visible\u{a0}detail uncalibrated
+    reference visible: 10 px = 1 cm
+    damage visible detail loss: 0,0 100,0 100,100 0,100
+    """
+  stderr = "-:2: a layer's name has to be one word, with no kind of space in it\n"
+  with_tool(() => {
+    expect run_command("-", input: input) == CommandResult { exit_code: 2, stderr }
+  })
+}
+
 test "a statement goes on after its colon, across blank lines and comments" with scenarios {
   input = """
     layer visible calibrated
