@@ -179,6 +179,31 @@ test "no two layers read the same" (hidden: Hidden, at: u8) {
   expect parse(start + "damage {name} crack:").outlines[0].layer == 1
 }
 
+// Every character that Unicode counts as a space. The last of them is U+3000.
+fn every_space() -> List<Char> {
+  List
+    .filled_by(0x3001, code => u32(code))
+    .filter_map(code => Char.of(code))
+    .filter(c => c.is_space())
+}
+
+test "damage that's typed as its layer's name reads is on that layer, or the name is refused" {
+  (space, hidden) = (each(every_space()), each(Hidden.all).written)
+  typed = each("vis detail", "vis  detail", "x ray", " xray", "xray ")
+  pasted = typed.replace(" ", "{hidden}{space}{hidden}")
+  declared = "{start}layer {pasted} uncalibrated\n"
+  if problems_in(declared).first() is some(problem) {
+    expect problem.starts_with("4: ")
+  } else {
+    expect parse("{declared}damage {typed} loss:").outlines[0].layer == 2
+  }
+}
+
+test "a space that was pasted at either end of a layer's name does no harm" {
+  space = each(Space.all).written
+  expect problems_in("{start}layer {space}xray{space} calibrated").is_empty()
+}
+
 test "a name that can't be seen is refused" (space: Space, hidden: Hidden) {
   name = space.written + hidden.written
   expect parse(start + each("layer {name} calibrated", "damage vis {name}:")) fails _
