@@ -31,6 +31,8 @@ None.
 - Names of layers, kinds and landmarks are compared without regard to case, to the kind of space
   between their words, or to invisible characters, and print as first declared. A name can't be
   blank, or hold a parenthesis, a comma or a control character.
+- A space at either end of a layer's name is ignored. A zero-width space is an invisible character,
+  so it doesn't make a name two words.
 - A line ends at LF, CR LF or CR. A comment that holds another kind of line break, such as U+2028,
   makes the file invalid.
 - A `\` inside a line, or before its statement's colon, is reported at its own line, and a colon in

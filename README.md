@@ -46,8 +46,8 @@ next, across blank lines and comments, but only once its statement's colon has b
 always one line.
 
 Numbers are written as `12`, `-0.25` or `2/3`, and are taken exactly. A layer's name is one word,
-and a kind of damage may be several. An outline lists its corners in its own layer's pixels, and
-closes itself.
+with no kind of space inside it, not even a no-break one. A kind of damage may be several words. An
+outline lists its corners in its own layer's pixels, and closes itself.
 
 **An outline has no holes.** Draw a loss around an island of sound paint as pieces of the same kind,
 which may touch or overlap.

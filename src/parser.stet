@@ -124,6 +124,11 @@ fn Parser.read_layer(edit self, statement: Statement) {
   }
 
   check_name(name, line)
+
+  // Typed with a plain space, its second word would be read as part of a kind of damage.
+  if key.has(' ') {
+    fail Problem { line, message: "a layer's name has to be one word, with no kind of space in it" }
+  }
 }
 
 fn Parser.read_reference(edit self, statement: Statement) {
