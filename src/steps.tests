@@ -54,3 +54,8 @@ test "a rounded cosine and sine are refused" {
   expect moved("rotate 0.7071 0.7071")
     == "COS² + SIN² isn't exactly 1, so this would change areas; within 0.001 degrees of it is 'rotate 24552440/34722161 24552111/34722161'"
 }
+
+test "two zeros have no angle, however they're written" {
+  (cosine, sine) = (each("0", "-0", "0.00", "0/7"), each("0", "+0", "-.0"))
+  expect moved("rotate {cosine} {sine}") == "COS and SIN are both zero, so this step has no angle"
+}
