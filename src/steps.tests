@@ -59,3 +59,20 @@ test "two zeros have no angle, however they're written" {
   (cosine, sine) = (each("0", "-0", "0.00", "0/7"), each("0", "+0", "-.0"))
   expect moved("rotate {cosine} {sine}") == "COS and SIN are both zero, so this step has no angle"
 }
+
+test "a suggestion points the way that the cosine and sine do, whatever their size" (x: i8, y: i8) {
+  zeros = "0".repeat(400)
+  size = each("", zeros, "/1{zeros}")
+  (across, down) = (each(x, 0), each(y, 0))
+  step = "rotate {across}{size} {down}{size}"
+  suggested = moved(step).split('\'').get(1) else {
+    length_squared = Int(across).pow(2) + Int(down).pow(2)
+    expect length_squared == 0 or (length_squared == 1 and size == "")
+    return
+  }
+
+  [_, cosine, sine] = suggested.words().list() else panic("not a rotation")
+  (c, s) = (read_number(cosine, 1).to_float(), read_number(sine, 1).to_float())
+  (along, aside) = (c * F64(across) + s * F64(down), c * F64(down) - s * F64(across))
+  expect aside.abs() < along * (0.001).to_radians()
+}
