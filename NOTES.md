@@ -41,6 +41,7 @@ None.
 - A unit is only a label, and is never converted. It can't hold a numeral, so `1 1/2"` and `1 cm²`
   aren't scales. The reference's pixels are square.
 - A number has no exponent, and no limit on its digits.
+- `rotate 0 0` has no angle, so its error suggests no rotation.
 - A registration that flattens the image, or joins a layer to itself, makes the file invalid.
 - An outline that touches itself or doubles back counts as crossing, and only its first crossing is
   reported. It's checked even if its layer is refused.

@@ -62,6 +62,10 @@ pub fn Fraction.neg(self) -> Fraction {
   Fraction { numerator: @numerator.neg(), denominator: @denominator }
 }
 
+pub fn Fraction.abs(self) -> Fraction {
+  Fraction { numerator: @numerator.abs(), denominator: @denominator }
+}
+
 pub fn Fraction.add(self, other: Fraction) -> Fraction {
   claim result.is_ratio(
     @top() * other.bottom() + other.top() * @bottom(),

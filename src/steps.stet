@@ -67,11 +67,8 @@ fn step_transform(name: Str, numbers: [Fraction], line: Int) -> Transform {
       degrees_to_radians(degrees),
       line,
     )
-    ("rotate", [cosine, sine]) => Transform.rotation(cosine, sine) else fail inexact_rotation(
-      "COS² + SIN² isn't exactly 1, so this would change areas",
-      angle_of(cosine, sine),
-      line,
-    )
+    ("rotate", [cosine, sine]) =>
+      Transform.rotation(cosine, sine) else fail off_unit_circle(cosine, sine, line)
     else => fail Problem { line, message: expected_step }
   }
 }
@@ -102,7 +99,18 @@ fn within_one_turn(degrees: Fraction) -> Fraction {
 }
 
 fn degrees_to_radians(degrees: Fraction) -> F64 { within_one_turn(degrees).to_float().to_radians() }
-fn angle_of(cosine: Fraction, sine: Fraction) -> F64 { sine.to_float().atan2(cosine.to_float()) }
+
+// Returns none if both are zero. They're scaled first, since they may not fit in floats.
+fn angle_of(cosine: Fraction, sine: Fraction) -> F64? {
+  size = cosine.abs().add(sine.abs())
+  (try sine.div(size)).to_float().atan2((try cosine.div(size)).to_float())
+}
+
+fn off_unit_circle(cosine: Fraction, sine: Fraction, line: Int) -> Problem {
+  radians = angle_of(cosine, sine)
+    else return Problem { line, message: "COS and SIN are both zero, so this step has no angle" }
+  inexact_rotation("COS² + SIN² isn't exactly 1, so this would change areas", radians, line)
+}
 
 // The program never picks a rotation itself, but it suggests an exact one near the angle. Any two
 // whole numbers p and q give one, whose angle is twice that of the point (p, q).

@@ -45,8 +45,8 @@ test "an inexact rotation is refused, and the one that's suggested is exact and 
   suggested = moved("rotate {hundredths}/100").split('\'').get(1) else panic("no suggestion")
   expect not moved(suggested).contains("rotate")
   [_, cosine, sine] = suggested.words().list() else panic("not a rotation")
-  error =
-    angle_of(read_number(cosine, 1), read_number(sine, 1)) - (F64(hundredths) / 100.0).to_radians()
+  angle = angle_of(read_number(cosine, 1), read_number(sine, 1)) else panic("no angle")
+  error = angle - (F64(hundredths) / 100.0).to_radians()
   expect error.cos() > 0.0 and error.sin().abs() < (0.001).to_radians()
 }
 
@@ -65,7 +65,7 @@ test "a suggestion points the way that the cosine and sine do, whatever their si
   size = each("", zeros, "/1{zeros}")
   (across, down) = (each(x, 0), each(y, 0))
   step = "rotate {across}{size} {down}{size}"
-  suggested = moved(step).split('\'').get(1) else {
+  (_, some(suggested)) = moved(step).trim_suffix("'").cut_text(" is '") else {
     length_squared = Int(across).pow(2) + Int(down).pow(2)
     expect length_squared == 0 or (length_squared == 1 and size == "")
     return
