@@ -946,6 +946,20 @@ test "gives shares of a surface that was traced on a layer with no damage" with 
   })
 }
 
+test "a rotation with no angle makes the file invalid" with scenarios {
+  input = """
+    layer visible calibrated
+    layer uv calibrated
+    reference visible: 10 px = 1 cm
+    register uv to visible: scale 2 then rotate 0 0
+    damage uv loss: 0,0 100,0 100,100 0,100
+    """
+  stderr = "-:4: COS and SIN are both zero, so this step has no angle\n"
+  with_tool(() => {
+    expect run_command("-", input: input) == CommandResult { exit_code: 2, stderr }
+  })
+}
+
 type Cell = Int where 0 <= it <= 5
 type View = vis | uv | xray
 type Kind = crack | loss
