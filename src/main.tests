@@ -960,6 +960,48 @@ test "a rotation with no angle makes the file invalid" with scenarios {
   })
 }
 
+test "measures tiles that are fitted to landmarks with many decimals" with scenarios {
+  input = """
+    layer t0 calibrated
+    layer t1 calibrated
+    layer t2 calibrated
+    reference t0: 100 px = 1 cm
+    tolerance: 0 cm
+    register t1 to t0: fit
+    register t2 to t1: fit
+    landmark m1 1: t1 13,27 t0 813.156790122069,27.987654321098
+    landmark m1 2: t1 181,43 t0 981.176543208325,43.987654321098
+    landmark m1 3: t1 167,911 t0 968.248148137713,911.987654321098
+    landmark m1 4: t1 29,873 t0 830.201234557855,873.987654321098
+    landmark m2 1: t2 13,27 t1 812.314159265359,27.302322008702
+    landmark m2 2: t2 181,43 t1 980.314159265359,43.696396065918
+    landmark m2 3: t2 167,911 t1 966.314159265359,911.663556561150
+    landmark m2 4: t2 29,873 t1 828.314159265359,873.339852871294
+    damage t2 flaking: 20,20 50,20 50,50 20,50
+    damage t2 flaking: 40,35 65,35 65,55 40,55
+    damage t1 flaking: 825,25 835,25 830,35
+    """
+  stdout = """
+    Layer  Damage   Outlines  Area (cm²)
+    t1     flaking         1        0.01
+    t2     flaking         2        0.13
+    (all)  flaking         3        0.13
+    (all)  (all)           3        0.13
+
+    Measured through:
+      t1 -> t0 (line 6)
+      t2 -> t1 -> t0 (lines 7, 6)
+
+    Landmarks:
+      t0 and t1: 4 of 4 within tolerance, widest gap 0.00 cm (line 8)
+      t1 and t2: 4 of 4 within tolerance, widest gap 0.00 cm (line 12)
+
+    """
+  with_tool(() => {
+    expect run_command("-", input: input) == CommandResult { stdout }
+  })
+}
+
 type Cell = Int where 0 <= it <= 5
 type View = vis | uv | xray
 type Kind = crack | loss
