@@ -1502,3 +1502,89 @@ test "a surface adds the model's shares to a random survey, and changes nothing 
     for at, sheet in sheets { sheet.check_surface(surfaces[at]) }
   })
 }
+
+// Has 40 decimals, and is less than 1 away from the given number.
+fn long_decimal(edit rng: random.Rng, whole: Int) -> Text {
+  "{whole}." + List.filled_by(5, _ => rng.below(100_000_000).zero_pad(8)).join("")
+}
+
+// On so small a grid, triangles often share corners and parts of edges. A few are mere slivers.
+fn random_triangle(edit rng: random.Rng) -> Text {
+  (x, y, width) = (rng.below(4), rng.below(4), 1 + rng.below(3))
+  top = if rng.below(6) == 0 { "{y}.{"0".repeat(60)}1" } else { "{y + 1 + rng.below(3)}" }
+  "{x},{y} {x + width},{y} {rng.below(6)},{top}"
+}
+
+// The layers b and c reach the reference through long numbers. A few surveys have lower bounds.
+fn random_tiles(edit rng: random.Rng) -> Text {
+  var text = "reference a: 1 px = 1 cm\nlayer a calibrated\nlayer d uncalibrated\n"
+  for (layer, to) in [("b", "a"), ("c", "b")] {
+    coefficients = [1, 0, rng.below(3), 0, 1, 0].map(whole => long_decimal(edit rng, whole))
+    text += "layer {layer} calibrated\nregister {layer} to {to}: matrix {coefficients.join(" ")}\n"
+  }
+
+  for layer in ["a", "b", "c", "c"] {
+    text += "damage {layer} {["crack", "loss"][rng.below(2)]}: {random_triangle(edit rng)}\n"
+  }
+
+  if rng.below(3) == 0 { text + "damage d loss: 0,0 1,0 0,1\n" } else { text }
+}
+
+// Returns the areas and shares as they're printed, row by row.
+fn printed_figures(options: Str, input: Str) -> List<Text> {
+  table = run_command("{options} -", input: input).stdout.cut_text("\n\n").0
+  table.lines()[1..].flat_map(row => {
+    cells = row.split_text("  ").map(cell => Text(cell.trim())).filter(cell => not cell.is_empty())
+    copy cells[3..]
+  })
+}
+
+// Rounds an exact figure by the rules in NOTES.md.
+fn rounded_figure(exact: Str, places: Size) -> Text {
+  if exact == "refused" { return exact }
+
+  is_bound = exact.starts_with("at least ")
+  count = number(exact.trim_prefix("at least ")).mul(number("1" + "0".repeat(places)))
+  raised = if is_bound { copy count } else { count.add(number("1/2")) }
+  whole = (raised.numerator.div_rem_floor(raised.denominator) else panic("zero")).quotient
+  is_speck = not is_bound and whole.is_zero() and count.sign() > 0
+  digits = (if is_speck { "1" } else { "{whole}" }).pad_start(places + 1, '0')
+  point = digits.size - places
+  decimal = if places == 0 { digits } else { "{digits[..point]}.{digits[point..]}" }
+  if is_bound { "at least {decimal}" } else if is_speck { "under {decimal}" } else { decimal }
+}
+
+fn expect_rounded_once(input: Str, places: Size) {
+  expect printed_figures("--places {places}", input)
+    == printed_figures("--exact", input).map(exact => rounded_figure(exact, places))
+}
+
+test "every area and share is the exact figure, rounded once, however long its numbers" (seed: u64)
+    with scenarios {
+  var rng = random.new(seed)
+  surface = "surface {["a", "c"][rng.below(2)]}: {random_triangle(edit rng)}\n"
+  input = random_tiles(edit rng) + if rng.below(4) == 0 { "" } else { surface }
+  places = [0, 2, 20, 255][rng.below(4)]
+  with_tool(() => expect_rounded_once(input, places))
+}
+
+test "an area or a share at a tipping point, or a hair from one, is rounded as it is exactly" (
+  seed: u64,
+) with scenarios {
+  var rng = random.new(seed)
+  tiles = random_tiles(edit rng)
+  hair = number("{rng.below(3) - 1}/1{"0".repeat([20, 30, 31, 32, 100][rng.below(5)])}")
+  with_tool(() => {
+    total = printed_figures("--exact", tiles).last() else panic("there's a total")
+    area = number(total.trim_prefix("at least "))
+    goal = number(if total.starts_with("at least ") { "0.01" } else { "0.005" }).add(hair)
+
+    // A strip that's clear of the rest brings the area to 1000 more than the goal.
+    length = goal.add(number("1000")).sub(area)
+    expect_rounded_once("{tiles}damage a loss: -2,0 -1,0 -1,{length} -2,{length}", 2)
+
+    // A surface around it all brings the share to the goal.
+    width = area.div(goal) else panic("the goal isn't zero")
+    expect_rounded_once("{tiles}surface a: 0,0 {width},0 {width},100 0,100", 2)
+  })
+}
