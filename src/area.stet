@@ -158,7 +158,10 @@ fn Edge.add_exposed_area(self, take steps: List<Step>, edit area: Sum) {
   }
 }
 
-pub fn covered_area(polygons: [Polygon]) -> Fraction {
+pub fn covered_area(polygons: [Polygon]) -> Fraction { exposed_areas(polygons).total() }
+
+// Returns the terms that add up to the covered area.
+pub fn exposed_areas(polygons: [Polygon]) -> Sum {
   shapes = polygons.map(polygon => Shape(polygon))
   index = Index(shapes.map(shape => shape.whole.bounds))
   var area = Sum()
@@ -173,5 +176,5 @@ pub fn covered_area(polygons: [Polygon]) -> Fraction {
     }
   }
 
-  area.total()
+  area
 }

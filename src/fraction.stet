@@ -158,6 +158,15 @@ pub fn Fraction.rounded(self, places: u8, rounding: Round) -> Integer {
   scaled.div_rounded(@denominator, rounding) else panic("a denominator isn't zero")
 }
 
+// Returns the number as a count of halves, quarters and so on, rounded toward minus infinity.
+pub fn Fraction.floor_in_bits(self, bits: Size) -> Integer {
+  @numerator.shl(bits).div_rounded(@denominator, :floor) else panic("a denominator isn't zero")
+}
+
+pub fn Fraction.from_bits(take count: Integer, bits: Size) -> Fraction {
+  Fraction { numerator: count, denominator: Integer.from_int(1).shl(bits) }
+}
+
 // Returns the square root as a count of tenths, hundredths and so on, rounded up.
 pub fn Fraction.root_rounded_up(self, places: u8) -> Integer {
   require @sign() >= 0
@@ -174,6 +183,9 @@ pub fn Fraction.to_float(self) -> F64 {
   @numerator.divide_to_float(@denominator) else F64(@sign()) * F64.max_value()
 }
 
+// The numbers from `low` to `high`, both included.
+pub data Range { low: Fraction, high: Fraction }
+
 // Adds up many fractions. Those with the same denominator are added first, and the rest in pairs,
 // since adding each to one ever longer total would take quadratic time.
 pub type Sum { numerators: Map<Integer, Integer> = Map() }
@@ -189,6 +201,20 @@ pub fn Sum.total(self) -> Fraction {
   add_in_pairs(
     @numerators.map((denominator, numerator) => Fraction { numerator, denominator }.reduced())
   )
+}
+
+// Returns bounds on the total, by rounding each term to that many binary places. Unlike the total,
+// they don't grow longer with every term.
+pub fn Sum.range(self, bits: Size) -> Range {
+  var low = Integer.from_int(0)
+  for denominator, numerator in @numerators {
+    low = low.add(Fraction { numerator, denominator }.floor_in_bits(bits))
+  }
+
+  Range {
+    low: Fraction.from_bits(low, bits),
+    high: Fraction.from_bits(low.add_int(@numerators.size), bits),
+  }
 }
 
 fn add_in_pairs(terms: [Fraction]) -> Fraction {

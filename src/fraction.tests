@@ -57,6 +57,13 @@ test "a Sum gives what adding one at a time does" (terms: List<(i8, Divisor)>) {
   expect sum.total().equals(expected)
 }
 
+test "a Sum's range holds its total" (terms: List<(i8, Divisor)>, bits: u8) {
+  var sum = Sum()
+  for (numerator, denominator) in terms { sum.add(small(numerator, denominator)) }
+  (range, total) = (sum.range(bits), sum.total())
+  expect not total.is_below(range.low) and not range.high.is_below(total)
+}
+
 test "a root that's rounded up is the least count that isn't too small" (
   top: u32,
   bottom: u16,
