@@ -9,6 +9,10 @@ import ./fraction { Fraction, Range }
 import ./point { Point }
 import ./polygon { Polygon }
 
+// A grid this fine nearly always settles a figure of that many places. If it doesn't, that costs
+// only time.
+pub fn bits_for(places: u8) -> Size { 96 + 4 * Int(places) }
+
 // Whether moving it to the grid would make its numbers shorter.
 pub fn has_long_corners(polygon: Polygon, bits: Size) -> Bool {
   polygon.corners.any(corner => corner.denominator.magnitude.bit_length() > bits)

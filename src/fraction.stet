@@ -186,6 +186,30 @@ pub fn Fraction.to_float(self) -> F64 {
 // The numbers from `low` to `high`, both included.
 pub data Range { low: Fraction, high: Fraction }
 
+pub spec fn Range.holds(self, number: Ratio) -> Bool {
+  not number.is_below(@low.exact()) and not @high.exact().is_below(number)
+}
+
+// Whether the two have the same sign, and round to the same figure.
+pub spec fn Ratio.rounds_as(self, other: Ratio, places: u8, rounding: Round) -> Bool {
+  opaque
+  @top.sign() == other.top.sign() and any count: Int {
+    big.is_rounded_quotient(count, @top * big.power(10, places), @bottom, rounding)
+      and big.is_rounded_quotient(count, other.top * big.power(10, places), other.bottom, rounding)
+  }
+}
+
+// Whether all of its numbers have the same sign, and round to the same figure.
+pub fn Range.is_settled(self, places: u8, rounding: Round) -> Bool {
+  claim if result {
+    every number: Ratio {
+      if @holds(number) { @low.exact().rounds_as(number, places, rounding) }
+    }
+  }
+
+  @low.sign() == @high.sign() and @low.rounded(places, rounding) == @high.rounded(places, rounding)
+}
+
 // Adds up many fractions. Those with the same denominator are added first, and the rest in pairs,
 // since adding each to one ever longer total would take quadratic time.
 pub type Sum { numerators: Map<Integer, Integer> = Map() }

@@ -4,10 +4,10 @@
 import cli
 import io
 import printf
-import ./measure { Findings, measure }
+import ./measure { Findings, Precision, measure }
 import ./parser { parse }
 import ./problems { problems_in }
-import ./report { Precision, report }
+import ./report { report }
 import ./survey { Problem }
 
 // Prints the damaged area of an artwork, by layer and kind, from a survey file (- for standard
@@ -65,16 +65,19 @@ fn run(options: Options) -> Outcome {
   claim result is not :bad_input or measure never called
   claim result is not :output_lost or io.write_stdout failed _
   claim if result is :all_measured {
-    any measure(_) returned findings { is_complete(findings) }
+    any measure(_, _) returned findings { is_complete(findings) }
   }
 
   claim if result is :has_problems {
-    any measure(_) returned findings { not is_complete(findings) }
+    any measure(_, _) returned findings { not is_complete(findings) }
   }
+
+  // The figures are worked out for the places that they're printed to.
+  claim before measure(_, precision) { precision == options.precision() }
 
   // No area is printed until all of the problems have been.
   claim before io.write_stdout(_) {
-    any measure(survey) returned findings {
+    any measure(survey, _) returned findings {
       any print_problems(_, problems) returned _ {
         problems == problems_in(survey, findings, options.precision())
       }
@@ -91,7 +94,7 @@ fn run(options: Options) -> Outcome {
     return :bad_input
   }
 
-  findings = measure(survey)
+  findings = measure(survey, options.precision())
   problems = problems_in(survey, findings, options.precision())
   print_problems(options.file, problems)
 

@@ -1,7 +1,8 @@
 // Works out a survey's areas and their shares of its surface, by layer and kind of damage.
 import ./area { covered_area }
 import ./chain { Chain }
-import ./fraction { Fraction, Ratio }
+import ./estimate { area_range, bits_for, has_long_corners }
+import ./fraction { Fraction, Range, Ratio }
 import ./gaps { Pair, check_landmarks, has_every_pair }
 import ./loops { Loop, miss_no_disagreement }
 import ./placement { Alignment, Placement, is_calibrated_chain }
@@ -13,8 +14,13 @@ import ./survey { Outline, Surface, Survey }
 // A measured outline is in the reference layer's pixels.
 pub type Verdict = measured(Polygon) | flawed(Flaw) | layer_refused
 
+pub type Precision = exact | places(u8)
+
 // An area in the survey's unit, squared, or a percentage of its surface. Leaving out an outline can
 // only make a union smaller, so what's left is a true lower bound.
+//
+// If it was measured for a number of places, it may hold a shorter fraction than the exact one,
+// which is printed just the same to those places.
 pub type Figure = exactly(Fraction) | at_least(Fraction) | refused
 
 // A figure that leaves something out never looks complete, and one with nothing in it is refused.
@@ -23,6 +29,20 @@ spec fn Figure.suits(self, measured: Int, all: Int) -> Bool {
     :exactly(_) => measured == all
     :at_least(_) => 0 < measured < all
     :refused => measured == 0 and all > 0
+  }
+}
+
+// Whether it's printed as every number in the range would be.
+spec fn Figure.stands_for(self, range: Range, places: u8) -> Bool {
+  opaque
+  every number: Ratio {
+    if range.holds(number) {
+      match self {
+        :exactly(amount) => amount.exact().rounds_as(number, places, :half_up)
+        :at_least(amount) => amount.exact().rounds_as(number, places, :down)
+        :refused => true
+      }
+    }
   }
 }
 
@@ -62,11 +82,40 @@ spec fn measured_polygons(outlines: [Int], verdicts: [Verdict]) -> [Polygon] {
 }
 
 // Whether it's the area that the measured ones cover, in the survey's unit, and looks as it should.
-spec fn Figure.is_for(self, outlines: [Int], verdicts: [Verdict], pixel_length: Fraction) -> Bool {
+spec fn Figure.is_for(
+  self,
+  outlines: [Int],
+  verdicts: [Verdict],
+  pixel_length: Fraction,
+  precision: Precision,
+) -> Bool {
   opaque
   measured = measured_polygons(outlines, verdicts)
   @suits(measured.size, outlines.size)
-    and if self is :exactly(area) | :at_least(area) { is_area_of(area, measured, pixel_length) }
+    and if self is :exactly(area) | :at_least(area) {
+      is_area_of(area, measured, pixel_length)
+        or (precision is :places(places) and @is_estimate_of(measured, pixel_length, places))
+    }
+}
+
+spec fn Figure.is_estimate_of(
+  self,
+  measured: [Polygon],
+  pixel_length: Fraction,
+  places: u8,
+) -> Bool {
+  any range: Range {
+    is_range_of(range, measured, pixel_length, places) and @stands_for(range, places)
+  }
+}
+
+spec fn is_range_of(range: Range, measured: [Polygon], pixel_length: Fraction, places: u8) -> Bool {
+  any polygons: List<Polygon> {
+    polygons == measured
+      and area_range(polygons, bits_for(places)) returns _
+      and is_scaled(range.low, area_range(polygons, bits_for(places)).low, pixel_length)
+      and is_scaled(range.high, area_range(polygons, bits_for(places)).high, pixel_length)
+  }
 }
 
 spec fn is_area_of(area: Fraction, measured: [Polygon], pixel_length: Fraction) -> Bool {
@@ -84,12 +133,12 @@ spec fn is_scaled(area: Fraction, pixels: Fraction, length: Fraction) -> Bool {
   )
 }
 
-spec fn Row.is_true_of(self, survey: Survey, verdicts: [Verdict]) -> Bool {
+spec fn Row.is_true_of(self, survey: Survey, verdicts: [Verdict], precision: Precision) -> Bool {
   members = members_of(survey, @layer, @kind, survey.outlines.size)
   @outline_count == members.size
     and @measured_count == measured_polygons(members, verdicts).size
     and @figure.suits(@measured_count, @outline_count)
-    and @figure.is_for(members, verdicts, survey.reference.pixel_length)
+    and @figure.is_for(members, verdicts, survey.reference.pixel_length, precision)
 }
 
 spec fn Figure.is_percentage(self) -> Bool {
@@ -167,9 +216,9 @@ spec fn is_carried_by(survey: Survey, chain: Chain, points: [Point], polygon: Po
   }
 }
 
-pub fn measure(survey: Survey) -> Findings {
+pub fn measure(survey: Survey, precision: Precision) -> Findings {
   // Each row holds every outline of its layer and kind, and each outline has all of its rows.
-  claim every row in result.rows { row.is_true_of(survey, result.verdicts) }
+  claim every row in result.rows { row.is_true_of(survey, result.verdicts, precision) }
   claim every outline in survey.outlines { has_rows(result.rows, outline) }
 
   // Nothing is measured through an uncalibrated view, and nothing drifts on its way.
@@ -283,7 +332,7 @@ pub fn measure(survey: Survey) -> Findings {
     Extent(surface, placements[surface.layer], survey.reference.pixel_length)
   })
 
-  rows = tabulate(survey, verdicts, extent)
+  rows = tabulate(survey, verdicts, extent, precision)
   Findings { loops: alignment.loops, pairs, placements, verdicts, extent, rows }
 }
 
@@ -333,8 +382,13 @@ fn groups(survey: Survey) -> List<Group> {
     .sorted_by(group => (group.layer else survey.layers.size, group.kind else survey.kinds.size))
 }
 
-fn tabulate(survey: Survey, verdicts: [Verdict], extent: Extent?) -> List<Row> {
-  claim every row in result { row.is_true_of(survey, verdicts) }
+fn tabulate(
+  survey: Survey,
+  verdicts: [Verdict],
+  extent: Extent?,
+  precision: Precision,
+) -> List<Row> {
+  claim every row in result { row.is_true_of(survey, verdicts, precision) }
   claim every row in result { row.has_true_share(survey, verdicts, extent) }
   claim every row in result {
     if row.share is some(share) { share.is_percentage() }
@@ -354,7 +408,7 @@ fn tabulate(survey: Survey, verdicts: [Verdict], extent: Extent?) -> List<Row> {
   all_groups = groups(survey)
   for done, group in all_groups {
     invariant every outlines, figures in known {
-      figures.0.is_for(outlines, verdicts, pixel_length)
+      figures.0.is_for(outlines, verdicts, pixel_length, precision)
     }
 
     invariant every outlines, figures in known {
@@ -368,7 +422,7 @@ fn tabulate(survey: Survey, verdicts: [Verdict], extent: Extent?) -> List<Row> {
 
     (figure, share) = known.get_or_insert_by(
       group.outlines,
-      () => figures_for(group.outlines, verdicts, extent, pixel_length),
+      () => figures_for(group.outlines, verdicts, extent, pixel_length, precision),
     )
     rows.push(Row {
       layer: group.layer,
@@ -395,8 +449,9 @@ fn figures_for(
   verdicts: [Verdict],
   extent: Extent?,
   pixel_length: Fraction,
+  precision: Precision,
 ) -> (Figure, Figure?) {
-  claim result.0.is_for(outlines, verdicts, pixel_length)
+  claim result.0.is_for(outlines, verdicts, pixel_length, precision)
   claim is_share_for(result.1, outlines, verdicts, extent, pixel_length)
   claim if result.1 is some(found) { found.is_percentage() }
 
@@ -405,6 +460,12 @@ fn figures_for(
     invariant polygons == measured_polygons(outlines[..done], verdicts)
 
     if verdicts[at] is :measured(polygon) { polygons.push(polygon) }
+  }
+
+  if precision is :places(places)
+      and extent is none
+      and estimated_area(polygons, outlines.size, pixel_length, places) is some(estimate) {
+    return (estimate, none)
   }
 
   (area, measured) = (area_in_units(polygons, pixel_length), polygons.size)
@@ -416,6 +477,31 @@ fn figures_for(
   polygons.push(edge)
   share = percentage_covered(whole, area, area_in_units(polygons, pixel_length))
   (figure, Figure.of(share, measured, outlines.size))
+}
+
+// An exact area can run to millions of digits, though a narrow range nearly always shows how it
+// rounds. Returns none if the range doesn't, or if the corners are too short to need one.
+fn estimated_area(
+  polygons: [Polygon],
+  outline_count: Int,
+  pixel_length: Fraction,
+  places: u8,
+) -> Figure? {
+  if not polygons.any(polygon => has_long_corners(polygon, bits_for(places))) { return none }
+  Figure.within(
+    range_in_units(polygons, pixel_length, places),
+    polygons.size,
+    outline_count,
+    places,
+  )
+}
+
+// Returns none unless every number in the range would be printed the same.
+fn Figure.within(range: Range, measured: Int, all: Int, places: u8) -> Figure? {
+  claim if result is some(figure) { figure.stands_for(range, places) }
+
+  rounding: Round = if measured == all { :half_up } else { :down }
+  if range.is_settled(places, rounding) { Figure.of(range.low, measured, all) } else { none }
 }
 
 fn Figure.of(amount: Fraction, measured: Int, all: Int) -> Figure {
@@ -463,4 +549,12 @@ proof fn overlap_adds_up(
 
 fn area_in_units(polygons: [Polygon], pixel_length: Fraction) -> Fraction {
   covered_area(polygons).mul(pixel_length).mul(pixel_length)
+}
+
+fn range_in_units(polygons: [Polygon], pixel_length: Fraction, places: u8) -> Range {
+  pixels = area_range(polygons, bits_for(places))
+  Range {
+    low: pixels.low.mul(pixel_length).mul(pixel_length),
+    high: pixels.high.mul(pixel_length).mul(pixel_length),
+  }
 }

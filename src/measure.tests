@@ -13,7 +13,7 @@ const layers = """
 
 fn rows_for(damage: Str) -> List<Text> {
   survey = parse(layers + damage) catch invalid { panic("{invalid}") }
-  measure(survey).rows.map(row => {
+  measure(survey, :exact).rows.map(row => {
     layer = row.layer.map(at => survey.layers[at].name[..]) else "*"
     kind = row.kind.map(at => survey.kinds[at][..]) else "*"
     "{layer} {kind} {row.measured_count}/{row.outline_count} {row.figure}"
@@ -70,7 +70,7 @@ fn total_share(damage: [Corners], surface: Str) -> Fraction? {
   }
 
   survey = parse(file) catch invalid { panic("{invalid}") }
-  match try measure(survey).rows.last()?.share {
+  match try measure(survey, :exact).rows.last()?.share {
     :exactly(share) | :at_least(share) => share
     :refused => none
   }

@@ -1,11 +1,11 @@
 // Words what was refused or found wrong in a survey.
 import ./gaps { Gap, Pair }
 import ./loops { Disagreement, Loop }
-import ./measure { Findings }
+import ./measure { Findings, Precision }
 import ./placement { Refusal }
 import ./point { Point }
 import ./polygon { Edge, Flaw }
-import ./report { Precision, gap_text, line_numbers_text, lines_text }
+import ./report { gap_text, line_numbers_text, lines_text }
 import ./survey { Outline, Problem, Survey }
 
 pub spec fn has_no_fault(survey: Survey, findings: Findings) -> Bool {

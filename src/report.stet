@@ -4,10 +4,8 @@ import big { Integer }
 import unicode
 import ./fraction { Fraction }
 import ./gaps { Gap, Pair }
-import ./measure { Figure, Findings, Row }
+import ./measure { Figure, Findings, Precision, Row }
 import ./survey { Registration, Survey }
-
-pub type Precision = exact | places(u8)
 
 // Writes a count of tenths, hundredths and so on as a decimal.
 fn decimal_text(count: Integer, places: u8) -> Text {

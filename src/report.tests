@@ -36,7 +36,7 @@ test "lays out the rows, and then the chains" {
     damage uv loss: 5,5 8,5 5,8
     damage xray loss: 0,0 1,0 0,1
     """)
-  expect report(survey, measure(survey), :places(1)) == """
+  expect report(survey, measure(survey, :places(1)), :places(1)) == """
     Layer  Damage  Outlines     Area (mm²)
     uv     crack          1            2.0
     uv     loss           1           18.0
@@ -71,7 +71,7 @@ fn landmark_lines(landmarks: Str, precision: Precision) -> Text {
     panic("{invalid}")
   }
 
-  landmarks_text(survey, measure(survey), precision).trim_prefix("\nLandmarks:\n")
+  landmarks_text(survey, measure(survey, precision), precision).trim_prefix("\nLandmarks:\n")
 }
 
 test "a landmark pairs the reference with each layer, or else every two, in the order declared" {
@@ -151,7 +151,7 @@ test "the report names just the landmarks that a fit would match wherever they w
     }
 
     start = "a to b (line {count + 2}): can't check the"
-    warning = report(survey, measure(survey), :places(2)).cut_text("\n  fit of ").1
+    warning = report(survey, measure(survey, :places(2)), :places(2)).cut_text("\n  fit of ").1
     match lines {
       [] => expect warning is none
       [line] => expect warning == "{start} landmark on line {line}\n"
@@ -168,7 +168,7 @@ test "the share of a row that leaves something out is a lower bound, and is roun
     damage vis loss: 1,0 4,0 4,1 1,1
     damage vis crack: 0,0 1,1
     """)
-  expect report(survey, measure(survey), :places(1)) == """
+  expect report(survey, measure(survey, :places(1)), :places(1)) == """
     Layer  Damage  Outlines    Area (mm²)      Share (%)
     vis    loss           1           3.0           66.7
     vis    crack     0 of 1       refused        refused
@@ -184,7 +184,7 @@ test "the share of a row that leaves something out is a lower bound, and is roun
 
 test "a surface with no damage has a share of zero, however small it is" {
   survey = parse("layer vis calibrated\nreference vis: 100 px = 1 in\nsurface vis: 0,0 1,0 0,1")
-  expect report(survey, measure(survey), :places(2)) == """
+  expect report(survey, measure(survey, :places(2)), :places(2)) == """
     Layer  Damage  Outlines  Area (in²)  Share (%)
     (all)  (all)          0        0.00       0.00
 
