@@ -4,7 +4,7 @@
 // fine grid, whose cells are 2^-bits pixels wide, and the bounds allow for all that this can
 // change.
 import big { Integer }
-import ./area { exposed_areas }
+import ./area { covered_area, exposed_areas }
 import ./fraction { Fraction, Range }
 import ./point { Point }
 import ./polygon { Polygon }
@@ -59,4 +59,31 @@ pub fn area_range(polygons: [Polygon], bits: Size) -> Range {
 
   (near, doubt) = (exposed_areas(on_grid).range(2 * bits), Fraction.from_bits(swept, 2 * bits))
   Range { low: near.low.sub(doubt), high: near.high.add(doubt) }
+}
+
+// Returns true only if none of the polygons overlaps the edge's inside. A range can't show that,
+// since it would hold a speck of overlap as well as none.
+pub fn are_clear_of(polygons: [Polygon], edge: Polygon, bits: Size) -> Bool {
+  var boxes = polygons.map(polygon => box_around(polygon, bits))
+  moved = snapped(edge, bits).0
+  apart = covered_area(boxes).add(covered_area([moved]))
+  boxes.push(moved)
+  covered_area(boxes).equals(apart)
+}
+
+// The box has a cell to spare on the sides toward which the grid moves an edge.
+fn box_around(polygon: Polygon, bits: Size) -> Polygon {
+  cells = polygon.corners.map(corner => Cell.at(corner, bits))
+  (left, right) = just_beyond(cells.map(cell => copy cell.x))
+  (bottom, top) = just_beyond(cells.map(cell => copy cell.y))
+  corners = [(left, bottom), (right, bottom), (right, top), (left, top)]
+  Polygon(corners.map(((x, y)) => Cell { x, y }.lowest_corner(bits))) catch _ {
+    panic("a box doesn't cross itself")
+  }
+}
+
+// Returns one less than the least of the numbers, and one more than the greatest.
+fn just_beyond(take numbers: List<Integer>) -> (Integer, Integer) {
+  numbers.sort_with((a, b) => a.compare(b) < 0)
+  (numbers[0].sub_int(1), numbers[numbers.size - 1].add_int(1))
 }

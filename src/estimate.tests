@@ -46,3 +46,27 @@ test "a polygon that the grid would flatten is measured as it is" {
   range = area_range([Polygon(points("0,0 4,0 0,1/1024"))], 8)
   expect range.low.equals(number("1/512"))
 }
+
+test "polygons are found clear of an edge only if they don't overlap it" (
+  seed: u64,
+  bits: CoarseBits,
+) {
+  var rng = random.new(seed)
+  edge = random_polygon(edit rng)
+  for _ in 0..20 {
+    shift = Transform.shift(number("{rng.below(80) - 40}/9"), number("{rng.below(80) - 40}/9"))
+    shrink = Transform.scale(number("1/11"), number("1/11"))
+    speck = random_polygon(edit rng).transformed(shrink.then(shift))
+    if are_clear_of([speck], edge, bits) {
+      expect covered_area([speck, edge]).equals(covered_area([speck]).add(covered_area([edge])))
+    }
+  }
+}
+
+test "polygons that lie around an edge are clear of it, unless one reaches in by a hair" {
+  edge = Polygon(points("0,0 4,0 4,4 0,4"))
+  around = ["-2,0 -1/3,0 -1,9", "5,0 6,0 13/3,3"].map(text => Polygon(points(text)))
+  expect are_clear_of(around, edge, 20)
+  reaching = Polygon(points("2,3.{"9".repeat(40)} 3,5 1,5"))
+  expect not are_clear_of([around[0], reaching], edge, 20)
+}

@@ -1,7 +1,7 @@
 // Works out a survey's areas and their shares of its surface, by layer and kind of damage.
 import ./area { covered_area }
 import ./chain { Chain }
-import ./estimate { area_range, bits_for, has_long_corners }
+import ./estimate { are_clear_of, area_range, bits_for, has_long_corners }
 import ./fraction { Fraction, Range, Ratio }
 import ./gaps { Pair, check_landmarks, has_every_pair }
 import ./loops { Loop, miss_no_disagreement }
@@ -152,6 +152,7 @@ spec fn is_share_for(
   verdicts: [Verdict],
   extent: Extent?,
   pixel_length: Fraction,
+  precision: Precision,
 ) -> Bool {
   opaque
   surface = extent else return share is none
@@ -160,13 +161,55 @@ spec fn is_share_for(
   measured = measured_polygons(outlines, verdicts)
   figure.suits(measured.size, outlines.size)
     and if figure is :exactly(percentage) | :at_least(percentage) {
-      surface.figure is :exactly(whole) and any damage: Fraction {
-        is_area_of(damage, measured, pixel_length) and any together: Fraction {
-          is_area_of(together, measured + [edge], pixel_length)
-            and is_overlap(percentage, whole, damage, together)
-        }
+      surface.figure is :exactly(whole)
+        and (is_share_of(percentage, measured, edge, whole, pixel_length)
+          or (precision is :places(places)
+            and figure.is_estimated_share_of(measured, edge, whole, pixel_length, places)))
+    }
+}
+
+spec fn is_share_of(
+  percentage: Fraction,
+  measured: [Polygon],
+  edge: Polygon,
+  whole: Fraction,
+  pixel_length: Fraction,
+) -> Bool {
+  any damage: Fraction {
+    is_area_of(damage, measured, pixel_length) and any together: Fraction {
+      is_area_of(together, measured + [edge], pixel_length)
+        and is_overlap(percentage, whole, damage, together)
+    }
+  }
+}
+
+// Whether it's printed as any share that the two ranges allow would be, or else is zero for damage
+// that's clear of the surface.
+spec fn Figure.is_estimated_share_of(
+  self,
+  measured: [Polygon],
+  edge: Polygon,
+  whole: Fraction,
+  pixel_length: Fraction,
+  places: u8,
+) -> Bool {
+  is_settled = any damage: Range {
+    is_range_of(damage, measured, pixel_length, places) and any together: Range {
+      is_range_of(together, measured + [edge], pixel_length, places) and any share: Range {
+        is_overlap(share.low, whole, damage.low, together.high)
+          and is_overlap(share.high, whole, damage.high, together.low)
+          and @stands_for(share, places)
       }
     }
+  }
+
+  is_clear = any polygons: List<Polygon> {
+    polygons == measured
+      and are_clear_of(polygons, edge, bits_for(places)) returns _
+      and are_clear_of(polygons, edge, bits_for(places))
+  }
+
+  is_settled or (is_clear and self is :exactly(amount) | :at_least(amount) and amount.top() == 0)
 }
 
 // Whether that percentage of the surface is what adding the two areas would count twice.
@@ -181,9 +224,15 @@ spec fn is_overlap(
   overlap.plus(together.exact()).equals(surface.exact().plus(damage.exact()))
 }
 
-spec fn Row.has_true_share(self, survey: Survey, verdicts: [Verdict], extent: Extent?) -> Bool {
+spec fn Row.has_true_share(
+  self,
+  survey: Survey,
+  verdicts: [Verdict],
+  extent: Extent?,
+  precision: Precision,
+) -> Bool {
   members = members_of(survey, @layer, @kind, survey.outlines.size)
-  is_share_for(@share, members, verdicts, extent, survey.reference.pixel_length)
+  is_share_for(@share, members, verdicts, extent, survey.reference.pixel_length, precision)
 }
 
 spec fn has_rows(rows: [Row], outline: Outline) -> Bool {
@@ -309,7 +358,10 @@ pub fn measure(survey: Survey, precision: Precision) -> Findings {
   claim if result.extent is some(extent) { extent.has_true_area(survey.reference.pixel_length) }
 
   // Each row has its own share, and none is above 100.
-  claim every row in result.rows { row.has_true_share(survey, result.verdicts, result.extent) }
+  claim every row in result.rows {
+    row.has_true_share(survey, result.verdicts, result.extent, precision)
+  }
+
   claim every row in result.rows {
     if row.share is some(share) { share.is_percentage() }
   }
@@ -389,7 +441,7 @@ fn tabulate(
   precision: Precision,
 ) -> List<Row> {
   claim every row in result { row.is_true_of(survey, verdicts, precision) }
-  claim every row in result { row.has_true_share(survey, verdicts, extent) }
+  claim every row in result { row.has_true_share(survey, verdicts, extent, precision) }
   claim every row in result {
     if row.share is some(share) { share.is_percentage() }
   }
@@ -412,7 +464,7 @@ fn tabulate(
     }
 
     invariant every outlines, figures in known {
-      is_share_for(figures.1, outlines, verdicts, extent, pixel_length)
+      is_share_for(figures.1, outlines, verdicts, extent, pixel_length, precision)
         and if figures.1 is some(found) { found.is_percentage() }
     }
 
@@ -452,7 +504,7 @@ fn figures_for(
   precision: Precision,
 ) -> (Figure, Figure?) {
   claim result.0.is_for(outlines, verdicts, pixel_length, precision)
-  claim is_share_for(result.1, outlines, verdicts, extent, pixel_length)
+  claim is_share_for(result.1, outlines, verdicts, extent, pixel_length, precision)
   claim if result.1 is some(found) { found.is_percentage() }
 
   var polygons = List<Polygon>()
@@ -463,9 +515,9 @@ fn figures_for(
   }
 
   if precision is :places(places)
-      and extent is none
-      and estimated_area(polygons, outlines.size, pixel_length, places) is some(estimate) {
-    return (estimate, none)
+      and estimated_figures(polygons, outlines.size, extent, pixel_length, places)
+        is some(figures) {
+    return figures
   }
 
   (area, measured) = (area_in_units(polygons, pixel_length), polygons.size)
@@ -476,24 +528,40 @@ fn figures_for(
 
   polygons.push(edge)
   share = percentage_covered(whole, area, area_in_units(polygons, pixel_length))
+  check_percentage(share)
   (figure, Figure.of(share, measured, outlines.size))
 }
 
-// An exact area can run to millions of digits, though a narrow range nearly always shows how it
-// rounds. Returns none if the range doesn't, or if the corners are too short to need one.
-fn estimated_area(
+// An exact figure can run to millions of digits, though a narrow range nearly always shows how it's
+// printed. Returns none if a range doesn't, or if the corners are too short to need one.
+fn estimated_figures(
   polygons: [Polygon],
   outline_count: Int,
+  extent: Extent?,
   pixel_length: Fraction,
   places: u8,
-) -> Figure? {
+) -> (Figure, Figure?)? {
   if not polygons.any(polygon => has_long_corners(polygon, bits_for(places))) { return none }
-  Figure.within(
-    range_in_units(polygons, pixel_length, places),
-    polygons.size,
-    outline_count,
-    places,
-  )
+
+  area = range_in_units(polygons, pixel_length, places)
+  figure = try Figure.within(area, polygons.size, outline_count, places)
+  surface = extent else return (figure, none)
+  :measured(edge) = surface.verdict else return (figure, Figure.refused)
+  :exactly(whole) = surface.figure else panic("a measured surface has an area")
+
+  together = range_in_units(polygons + [edge], pixel_length, places)
+  share = Range {
+    low: percentage_covered(whole, area.low, together.high),
+    high: percentage_covered(whole, area.high, together.low),
+  }
+
+  if Figure.within(share, polygons.size, outline_count, places) is some(settled) {
+    check_percentage(share.low)
+    return (figure, settled)
+  }
+
+  if not are_clear_of(polygons, edge, bits_for(places)) { return none }
+  (figure, Figure.of(Fraction.whole(0), polygons.size, outline_count))
 }
 
 // Returns none unless every number in the range would be printed the same.
@@ -513,7 +581,6 @@ fn Figure.of(amount: Fraction, measured: Int, all: Int) -> Figure {
 // edge.
 fn percentage_covered(surface: Fraction, damage: Fraction, together: Fraction) -> Fraction {
   claim is_overlap(result, surface, damage, together)
-  claim 0 <= result.top() <= 100 * result.bottom()
 
   beyond = together.sub(surface)
   within = damage.sub(beyond)
@@ -527,11 +594,15 @@ fn percentage_covered(surface: Fraction, damage: Fraction, together: Fraction) -
     damage.exact(),
     together.exact(),
   )
+  share
+}
+
+fn check_percentage(share: Fraction) {
+  claim 0 <= share.top() <= 100 * share.bottom()
+
   if share.sign() < 0 or Fraction.whole(100).is_below(share) {
     panic("an overlap is a part of the surface")
   }
-
-  share
 }
 
 proof fn overlap_adds_up(
