@@ -5,6 +5,8 @@
 import big { Integer }
 import system
 
+part proofs/fraction
+
 pub data Fraction { numerator: Integer, denominator: Integer }
   where not denominator.negative and not denominator.is_zero()
 
@@ -190,12 +192,16 @@ pub spec fn Range.holds(self, number: Ratio) -> Bool {
   not number.is_below(@low.exact()) and not @high.exact().is_below(number)
 }
 
+spec fn Ratio.rounds_to(self, count: Integer, places: u8, rounding: Round) -> Bool {
+  opaque
+  big.is_rounded_quotient(count.value(), @top * big.power(10, places), @bottom, rounding)
+}
+
 // Whether the two have the same sign, and round to the same figure.
 pub spec fn Ratio.rounds_as(self, other: Ratio, places: u8, rounding: Round) -> Bool {
   opaque
-  @top.sign() == other.top.sign() and any count: Int {
-    big.is_rounded_quotient(count, @top * big.power(10, places), @bottom, rounding)
-      and big.is_rounded_quotient(count, other.top * big.power(10, places), other.bottom, rounding)
+  @top.sign() == other.top.sign() and any count: Integer {
+    @rounds_to(count, places, rounding) and other.rounds_to(count, places, rounding)
   }
 }
 
@@ -207,7 +213,11 @@ pub fn Range.is_settled(self, places: u8, rounding: Round) -> Bool {
     }
   }
 
-  @low.sign() == @high.sign() and @low.rounded(places, rounding) == @high.rounded(places, rounding)
+  (least, most) = (@low.rounded(places, rounding), @high.rounded(places, rounding))
+  if @low.sign() != @high.sign() or least != most { return false }
+
+  proof ends_settle_range(self, places, least, rounding)
+  true
 }
 
 // Adds up many fractions. Those with the same denominator are added first, and the rest in pairs,

@@ -2,7 +2,9 @@
 import ./area { covered_area }
 import ./chain { Chain }
 import ./estimate { are_clear_of, area_range, bits_for, has_long_corners }
-import ./fraction { Fraction, Range, Ratio }
+import ./fraction {
+  Fraction, Range, Ratio, order_carries_on, order_is_kept, product_keeps_order, sum_keeps_order,
+}
 import ./gaps { Pair, check_landmarks, has_every_pair }
 import ./loops { Loop, miss_no_disagreement }
 import ./placement { Alignment, Placement, is_calibrated_chain }
@@ -10,6 +12,8 @@ import ./point { Point }
 import ./polygon { Flaw, Polygon, corners_of }
 import ./stops { find_suspects, is_missed, is_stopped_by, stop_if_suspect }
 import ./survey { Outline, Surface, Survey }
+
+part proofs/measure
 
 // A measured outline is in the reference layer's pixels.
 pub type Verdict = measured(Polygon) | flawed(Flaw) | layer_refused
@@ -33,7 +37,7 @@ spec fn Figure.suits(self, measured: Int, all: Int) -> Bool {
 }
 
 // Whether it's printed as every number in the range would be.
-spec fn Figure.stands_for(self, range: Range, places: u8) -> Bool {
+pub spec fn Figure.stands_for(self, range: Range, places: u8) -> Bool {
   opaque
   every number: Ratio {
     if range.holds(number) {
@@ -110,6 +114,7 @@ spec fn Figure.is_estimate_of(
 }
 
 spec fn is_range_of(range: Range, measured: [Polygon], pixel_length: Fraction, places: u8) -> Bool {
+  opaque
   any polygons: List<Polygon> {
     polygons == measured
       and area_range(polygons, bits_for(places)) returns _
@@ -155,11 +160,28 @@ spec fn is_share_for(
   precision: Precision,
 ) -> Bool {
   opaque
+  is_share_among(
+    share,
+    measured_polygons(outlines, verdicts),
+    outlines.size,
+    extent,
+    pixel_length,
+    precision,
+  )
+}
+
+spec fn is_share_among(
+  share: Figure?,
+  measured: [Polygon],
+  all: Int,
+  extent: Extent?,
+  pixel_length: Fraction,
+  precision: Precision,
+) -> Bool {
   surface = extent else return share is none
   figure = share else return false
   :measured(edge) = surface.verdict else return figure is :refused
-  measured = measured_polygons(outlines, verdicts)
-  figure.suits(measured.size, outlines.size)
+  figure.suits(measured.size, all)
     and if figure is :exactly(percentage) | :at_least(percentage) {
       surface.figure is :exactly(whole)
         and (is_share_of(percentage, measured, edge, whole, pixel_length)
@@ -193,6 +215,7 @@ spec fn Figure.is_estimated_share_of(
   pixel_length: Fraction,
   places: u8,
 ) -> Bool {
+  opaque
   is_settled = any damage: Range {
     is_range_of(damage, measured, pixel_length, places) and any together: Range {
       is_range_of(together, measured + [edge], pixel_length, places) and any share: Range {
@@ -528,6 +551,7 @@ fn figures_for(
 
   polygons.push(edge)
   share = percentage_covered(whole, area, area_in_units(polygons, pixel_length))
+  prove is_share_of(share, measured_polygons(outlines, verdicts), edge, whole, pixel_length)
   check_percentage(share)
   (figure, Figure.of(share, measured, outlines.size))
 }
@@ -541,6 +565,14 @@ fn estimated_figures(
   pixel_length: Fraction,
   places: u8,
 ) -> (Figure, Figure?)? {
+  require polygons.size <= outline_count
+  claim if result is some((figure, share)) {
+    figure.suits(polygons.size, outline_count)
+      and figure.is_estimate_of(polygons, pixel_length, places)
+      and is_share_among(share, polygons, outline_count, extent, pixel_length, :places(places))
+      and if share is some(found) { found.is_percentage() }
+  }
+
   if not polygons.any(polygon => has_long_corners(polygon, bits_for(places))) { return none }
 
   area = range_in_units(polygons, pixel_length, places)
@@ -623,6 +655,8 @@ fn area_in_units(polygons: [Polygon], pixel_length: Fraction) -> Fraction {
 }
 
 fn range_in_units(polygons: [Polygon], pixel_length: Fraction, places: u8) -> Range {
+  claim is_range_of(result, polygons, pixel_length, places)
+
   pixels = area_range(polygons, bits_for(places))
   Range {
     low: pixels.low.mul(pixel_length).mul(pixel_length),

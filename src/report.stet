@@ -2,7 +2,7 @@
 // the landmarks' gaps, and the landmarks that a fit can't check.
 import big { Integer }
 import unicode
-import ./fraction { Fraction }
+import ./fraction { Fraction, Range, rounds_the_same }
 import ./gaps { Gap, Pair }
 import ./measure { Figure, Findings, Precision, Row }
 import ./survey { Registration, Survey }
@@ -33,6 +33,31 @@ fn figure_text(figure: Figure, precision: Precision) -> Text {
 
       decimal_text(nearest, places)
     }
+  }
+}
+
+// A figure that stands for a range is printed just as the exact one is, if the range holds that.
+pub proof fn estimate_prints_as_exact(
+  estimate: Fraction,
+  exact: Fraction,
+  range: Range,
+  places: u8,
+) {
+  require range.holds(exact.exact())
+  claim if Figure.exactly(estimate).stands_for(range, places)
+      and figure_text(:exactly(estimate), :places(places)) returns printed
+      and figure_text(:exactly(exact), :places(places)) returns wanted {
+    printed == wanted
+  } by {
+    rounds_the_same(estimate, exact, places, :half_up)
+  }
+
+  claim if Figure.at_least(estimate).stands_for(range, places)
+      and figure_text(:at_least(estimate), :places(places)) returns printed
+      and figure_text(:at_least(exact), :places(places)) returns wanted {
+    printed == wanted
+  } by {
+    rounds_the_same(estimate, exact, places, :down)
   }
 }
 
