@@ -26,21 +26,10 @@ proof fn rounds_between(
   claim low.rounds_as(middle, places, rounding)
 
   (scale, mark) = (big.power(10, places), count.value())
-  stays_between(low, middle, high, 1, 0)
-  stays_between(low, middle, high, scale, 0)
-  stays_between(low, middle, high, scale, mark - 1)
   stays_between(low, middle, high, scale, mark)
   stays_between(low, middle, high, scale, mark + 1)
   stays_between(low, middle, high, 2 * scale, 2 * mark - 1)
   stays_between(low, middle, high, 2 * scale, 2 * mark + 1)
-  prove middle.rounds_to(count, places, rounding)
-  share_a_count(low, middle, places, count, rounding)
-}
-
-proof fn share_a_count(a: Ratio, b: Ratio, places: u8, count: Integer, rounding: Round) {
-  require a.top.sign() == b.top.sign()
-  require a.rounds_to(count, places, rounding), b.rounds_to(count, places, rounding)
-  claim a.rounds_as(b, places, rounding)
 }
 
 // Returns -1, 0 or 1, as it's below, at or above `mark / scale`.

@@ -72,5 +72,4 @@ pub proof fn overlap_keeps_order(
   order_carries_on(small.plus(least), small.plus(most), large.plus(least))
   sum_keeps_order(small, large, least)
   product_keeps_order(less.exact().times(whole), more.exact().times(whole), hundredth)
-  product_keeps_order(less.exact(), more.exact(), whole)
 }
