@@ -42,6 +42,14 @@ test "on a fine grid the range is narrow, and its numbers are short" (seed: u64)
   expect range.low.denominator.magnitude.bit_length() <= 201
 }
 
+test "the range holds a long strip's area, which the grid nearly halves or doubles" {
+  (near, far) = each(("0", "1.99"), ("0.99", "2"))
+  strip = each("{near},0 {far},0 {far},99 {near},99", "0,{near} 0,{far} 99,{far} 99,{near}")
+  polygons: List<Polygon> = [Polygon(points(strip))]
+  (range, area) = (area_range(polygons, 0), covered_area(polygons))
+  expect not area.is_below(range.low) and not range.high.is_below(area)
+}
+
 test "a polygon that the grid would flatten is measured as it is" {
   range = area_range([Polygon(points("0,0 4,0 0,1/1024"))], 8)
   expect range.low.equals(number("1/512"))
