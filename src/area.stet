@@ -158,7 +158,21 @@ fn Edge.add_exposed_area(self, take steps: List<Step>, edit area: Sum) {
   }
 }
 
-pub fn covered_area(polygons: [Polygon]) -> Fraction { exposed_areas(polygons).total() }
+pub fn covered_area(polygons: [Polygon]) -> Fraction {
+  if polygons is [only] { own_area(only) } else { exposed_areas(polygons).total() }
+}
+
+// The shoelace formula. Its terms share a denominator if the corners do, which keeps the total
+// short. That matters for a surface, since every share is divided by its area.
+fn own_area(polygon: Polygon) -> Fraction {
+  var doubled = Sum()
+  for at, from in polygon.corners {
+    to = polygon.corners[(at + 1) % polygon.corners.size]
+    doubled.add(from.exact_x().mul(to.exact_y()).sub(to.exact_x().mul(from.exact_y())))
+  }
+
+  doubled.total().abs().mul(half)
+}
 
 // Returns the terms that add up to the covered area.
 pub fn exposed_areas(polygons: [Polygon]) -> Sum {

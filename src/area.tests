@@ -132,6 +132,16 @@ test "a transform scales an area by exactly its determinant" (seed: u64, parts: 
   expect "{covered_area(moved)}" == "{covered_area(polygons).mul(factor)}"
 }
 
+test "one outline's area is no longer than its corners' numbers call for" (seed: u64) {
+  var rng = random.new(seed)
+  factor = number("1." + "142857".repeat(5))
+  crack = random_crack(edit rng, 20).transformed(Transform.shear(factor, factor.neg()))
+  area = covered_area([crack])
+  expect area.equals(exposed_areas([crack]).total())
+  corner_bits = crack.corners[0].denominator.magnitude.bit_length()
+  expect area.denominator.magnitude.bit_length() <= 2 * corner_bits + 1
+}
+
 // A band with a jagged top and bottom, whose corners have different denominators.
 fn random_band(edit rng: random.Rng) -> Polygon {
   var top = List<Point>(), bottom = List<Point>()
