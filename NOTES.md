@@ -9,7 +9,8 @@ None.
 1. Nothing is ever measured through an uncalibrated view.
 2. A layer is refused for calibration only if it has no calibrated chain, and the refusal names the
    views responsible and no others.
-3. A patch's area never drifts, however long its chain. Only the printed figure is rounded.
+3. A patch's area never drifts. Every printed area and share is the exact figure, rounded once,
+   however long its chains are.
 4. Damage that was outlined twice is counted once in any figure.
 5. Chains that disagree are always reported with their lines, and I never get a figure that depends
    on which calibrated chain was picked.

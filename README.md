@@ -207,7 +207,8 @@ printed), and 3 if the report couldn't be written.
 
 The proofs begin with a survey that has been read, and hold for runs that finish. They say where
 each corner lands and which outlines go into each figure. **Working out the area that those outlines
-cover is only tested,** and every area and share rests on it.
+cover is only tested,** and every area and share rests on it. That goes both for the exact area and
+for the narrow range around it that's used where corners are long fractions (see Speed).
 
 A chain here is any series of registrations, followed in either direction, that visits no view
 twice. It's calibrated if all of its views are. A pair is a landmark's places on two layers.
@@ -248,6 +249,10 @@ Proved:
 - **A share is the row's overlap with the surface,** as a percentage of the surface. The overlap is
   the sum of their two areas, less the area that they cover together. A share is refused if the
   surface is, and is otherwise exact, a lower bound or refused just as the row's area is.
+- **A figure that's rounded from a range is printed just as the exact one would be,** provided that
+  the ranges hold the exact areas. A range is used only if all of it would be printed the same, and
+  never with `--exact`. If a share's range doesn't settle it, the share is worked out exactly, or
+  is zero for damage that's found to be clear of the surface.
 - **No share is above 100.** That's checked on every call that works one out, and the run would stop
   before printing one. Rounding is proved not to take a share above 100.
 - **Every fault that's found is reported** at its own line, before any area is printed. That covers
@@ -263,6 +268,8 @@ Proved:
 Only tested, against slow, plain models:
 - The area that outlines cover, with overlaps counted once. So it's also only tested that "at least"
   is a true bound, and that the check on shares never stops a run.
+- That a range holds the exact area, and that damage that's found to be clear of the surface is. So
+  it's also only tested that every printed area and share is the exact figure, rounded once.
 - That a survey prints the very same rows, sections and other messages with a surface as without.
 - Whether an outline crosses itself. The proofs only say that one with a flaw that's found is
   reported and never measured, and that no other is left out unless its layer is refused.
@@ -281,8 +288,8 @@ Only tested, against slow, plain models:
   rows are shown, and the text of the rows, shares, chains, gaps and messages.
 
 Only tested by examples: the errors for a file that can't be read, finding the landmarks that a
-fit's two layers share, the advice on which views to calibrate as it's worded, and how a rounded
-figure is printed.
+fit's two layers share, the advice on which views to calibrate as it's worded, and that a large
+mosaic takes seconds.
 
 ## Speed
 
@@ -290,6 +297,17 @@ A thousand outlines of 20 corners, on three layers with 15-digit coefficients, t
 50,000 took 24 s and 1.4 GB. A crack that's traced on two layers with 20,000 corners each takes
 under a second, whichever way it runs. Time grows with the square of the number of outlines that are
 piled on the same spot: 200 in one pile took 2 to 4 s.
+
+A mosaic of 20 by 20 tiles, each fitted to a neighbor by landmarks with 12 decimals, and with 3,990
+outlines, took 2 s and 0.4 GB. `python3 test/mosaic.py 20 20` writes it. **Time and memory grow with
+the number of corners times the length of their chains,** since each fit in a chain makes a corner's
+fractions longer, and more so if its landmarks have more decimals. 40 by 40 tiles took 9 s and
+2.7 GB, and 400 tiles in a single chain took 7 s and 2.5 GB. So fit tiles by short chains.
+
+Such a row is rounded from a very narrow range around its exact figure, which takes longer for more
+places: the 20 by 20 mosaic took 27 s with `--places 255`. If a figure is so near a tie that its
+range can't show how it rounds, that row is worked out exactly, which for a whole mosaic can take
+minutes. So is a row whose damage lies right against the outside of the surface, with none inside.
 
 A surface about doubles the time, and each row also takes time for each of the surface's corners: an
 edge of 20,000 corners added 3 s to a table of 36 rows.
@@ -300,4 +318,4 @@ the reference takes time and memory for every two of its layers: one on 500 laye
 
 With many overlaps, `--exact` is slow, and its fractions are too long to read. A thousand flakes,
 each traced on two layers, took 2 s to round, but over a minute to print as a fraction of 750,000
-digits. `--places` rounds the same exact figure.
+digits. A large mosaic takes longer still. `--places` prints the same exact figure, rounded once.
