@@ -1002,6 +1002,231 @@ test "measures tiles that are fitted to landmarks with many decimals" with scena
   })
 }
 
+test "a lower bound rounds down, beside a layer whose chains disagree" with scenarios {
+  input = """
+    layer visible calibrated
+    layer uv calibrated
+    reference visible: 10 px = 1 cm
+    register uv to visible: scale 2
+    register visible to uv: scale 0.49
+    damage visible flaking: 0,0 20,0 0,20/3
+    damage visible flaking: 100,0 140,40 140,0 100,40
+    damage uv crack: 0,0 50,0 50,5 0,5
+
+    """
+  stdout = """
+    Layer    Damage   Outlines     Area (cm²)
+    visible  flaking    1 of 2  at least 0.66
+    uv       crack      0 of 1        refused
+    (all)    flaking    1 of 2  at least 0.66
+    (all)    crack      0 of 1        refused
+    (all)    (all)      1 of 3  at least 0.66
+
+    """
+  stderr = """
+    -:2: uv isn't measured: its calibrated chains to visible disagree (see line 5)
+    -:5: chains from visible to uv disagree: 1,0 lands at 49/100,0 by line 5, but at 1/2,0 by line 4
+    -:7: outline crosses or touches itself: the edge from 100,0 to 140,40 meets the edge from 140,0 to 100,40
+
+    """
+  with_tool(() => {
+    expect run_command("-", input: input) == CommandResult { exit_code: 1, stdout, stderr }
+  })
+}
+
+test "a chain through an uncalibrated view is reported if it disagrees, and overrules nothing"
+    with scenarios {
+  input = """
+    layer visible calibrated
+    layer uv calibrated
+    layer raking uncalibrated
+    reference visible: 10 px = 1 cm
+    register uv to visible: scale 2
+    register raking to visible: same
+    register uv to raking: scale 3
+    damage uv loss: 0,0 50,0 50,50 0,50
+
+    """
+  stdout = """
+    Layer  Damage  Outlines  Area (cm²)
+    uv     loss           1      100.00
+    (all)  loss           1      100.00
+    (all)  (all)          1      100.00
+
+    Measured through:
+      uv -> visible (line 5)
+
+    """
+  stderr = """
+    -:7: chains from uv to raking disagree: 1,0 lands at 3,0 by line 7, but at 2,0 by lines 5, 6
+
+    """
+  with_tool(() => {
+    expect run_command("-", input: input) == CommandResult { exit_code: 1, stdout, stderr }
+  })
+}
+
+test "a refusal names every view responsible, and the fewest that would clear a chain"
+    with scenarios {
+  input = """
+    layer visible calibrated
+    layer ir uncalibrated
+    layer xray uncalibrated
+    layer detail calibrated
+    reference visible: 10 px = 1 cm
+    register ir to visible: same
+    register xray to visible: same
+    register xray to ir: same
+    register detail to xray: scale 1/4
+    damage detail loss: 0,0 40,0 40,40 0,40
+
+    """
+  stdout = """
+    Layer   Damage  Outlines  Area (cm²)
+    detail  loss      0 of 1     refused
+    (all)   loss      0 of 1     refused
+    (all)   (all)     0 of 1     refused
+
+    """
+  stderr = """
+    -:4: detail isn't measured: every chain to visible involves an uncalibrated view: ir (line 2), xray (line 3); calibrating xray would clear one
+
+    """
+  with_tool(() => {
+    expect run_command("-", input: input) == CommandResult { exit_code: 1, stdout, stderr }
+  })
+}
+
+test "long corners don't move an area that's at a tie, or a hair below one" with scenarios {
+  input = """
+    layer visible calibrated
+    layer uv calibrated
+    reference visible: 100 px = 1 cm
+    register uv to visible: shear 0.142857142857142857142857142857142857142857142857 0
+    damage uv loss: 0,0 25,0 25,50 0,50
+    damage uv flaking: 100,0 125,0 125,49.999999999999999999999999999999999999999999999 100,49.999999999999999999999999999999999999999999999
+
+    """
+  stdout = """
+    Layer  Damage   Outlines  Area (cm²)
+    uv     loss            1        0.13
+    uv     flaking         1        0.12
+    uv     (all)           2        0.25
+    (all)  loss            1        0.13
+    (all)  flaking         1        0.12
+    (all)  (all)           2        0.25
+
+    Measured through:
+      uv -> visible (line 4)
+
+    """
+  with_tool(() => {
+    expect run_command("-", input: input) == CommandResult { stdout }
+  })
+}
+
+test "long corners don't blur damage beyond the edge, against it and a hair inside it"
+    with scenarios {
+  input = """
+    layer visible calibrated
+    layer uv calibrated
+    reference visible: 10 px = 1 cm
+    register uv to visible: shear 0.142857142857142857142857142857142857142857142857 0
+    surface uv: 0,0 100,0 100,100 0,100
+    damage uv stain: 200,0 210,0 210,10 200,10
+    damage uv tear: 100,20 120,20 120,30 100,30
+    damage uv loss: 99.999999999999999999999999999999999999999999999,50 130,50 130,60 99.999999999999999999999999999999999999999999999,60
+
+    """
+  stdout = """
+    Layer  Damage  Outlines  Area (cm²)   Share (%)
+    uv     stain          1        1.00        0.00
+    uv     tear           1        2.00        0.00
+    uv     loss           1        3.00  under 0.01
+    uv     (all)          3        6.00  under 0.01
+    (all)  stain          1        1.00        0.00
+    (all)  tear           1        2.00        0.00
+    (all)  loss           1        3.00  under 0.01
+    (all)  (all)          3        6.00  under 0.01
+
+    Surface: 100.00 cm² (line 5)
+
+    Measured through:
+      uv -> visible (line 4)
+
+    """
+  with_tool(() => {
+    expect run_command("-", input: input) == CommandResult { stdout }
+  })
+}
+
+test "every share is refused if the surface crosses itself" with scenarios {
+  input = """
+    layer visible calibrated
+    reference visible: 10 px = 1 cm
+    damage visible loss: 0,0 60,0 60,40 0,40
+    surface visible: 0,0 300,200 \\
+      300,0 0,200
+
+    """
+  stdout = """
+    Layer    Damage  Outlines  Area (cm²)  Share (%)
+    visible  loss           1       24.00    refused
+    (all)    loss           1       24.00    refused
+    (all)    (all)          1       24.00    refused
+
+    Surface: refused (line 4)
+
+    """
+  stderr = """
+    -:4: surface crosses or touches itself: the edge from 0,0 to 300,200 meets the edge from 300,0 (line 5) to 0,200
+
+    """
+  with_tool(() => {
+    expect run_command("-", input: input) == CommandResult { exit_code: 1, stdout, stderr }
+  })
+}
+
+test "a second tolerance is reported, even if the first is wrong" with scenarios {
+  input = """
+    layer visible calibrated
+    reference visible: 10 px = 1 cm
+    tolerance: 0.5 mm
+    tolerance: 0.05 cm
+    damage visible loss: 0,0 60,0 60,40 0,40
+
+    """
+  stderr = """
+    -:3: the tolerance has to be in the reference's unit, cm
+    -:4: the tolerance was already given on line 3
+
+    """
+  with_tool(() => {
+    expect run_command("-", input: input) == CommandResult { exit_code: 2, stderr }
+  })
+}
+
+test "case is ignored by Unicode's default rules, which don't pair ı with I" with scenarios {
+  input = "\u{feff}"
+    + "layer visible calibrated\r"
+    + "reference visible: 10 px = 1 cm\r"
+    + "damage visible boya kaybı: 0,0 50,0 50,5 0,5\r"
+    + "damage visible BOYA KAYBI: 100,0 104,0 104,10 100,10\r"
+  stdout = """
+    Layer    Damage      Outlines  Area (cm²)
+    visible  boya kaybı         1           3
+    visible  BOYA KAYBI         1     under 1
+    visible  (all)              2           3
+    (all)    boya kaybı         1           3
+    (all)    BOYA KAYBI         1     under 1
+    (all)    (all)              2           3
+
+    """
+  with_tool(() => {
+    expect run_command("--places 0 -", input: input) == CommandResult { stdout }
+  })
+}
+
 type Cell = Int where 0 <= it <= 5
 type View = vis | uv | xray
 type Kind = crack | loss
