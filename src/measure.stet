@@ -20,17 +20,18 @@ pub type Verdict = measured(Polygon) | flawed(Flaw) | layer_refused
 
 pub type Precision = exact | places(u8)
 
-// An area in the survey's unit, squared, or a percentage of its surface. Leaving out an outline can
-// only make a union smaller, so what's left is a true lower bound.
+// An area in the survey's unit, squared, or a percentage of its surface. It's complete if no
+// outline was left out. Leaving one out can only make a union smaller, so what's left is a true
+// lower bound.
 //
 // If it was measured for a number of places, it may hold a shorter fraction than the exact one,
 // which is printed just the same to those places.
-pub type Figure = exactly(Fraction) | at_least(Fraction) | refused
+pub type Figure = complete(Fraction) | at_least(Fraction) | refused
 
 // A figure that leaves something out never looks complete, and one with nothing in it is refused.
 spec fn Figure.suits(self, measured: Int, all: Int) -> Bool {
   match self {
-    :exactly(_) => measured == all
+    :complete(_) => measured == all
     :at_least(_) => 0 < measured < all
     :refused => measured == 0 and all > 0
   }
@@ -42,7 +43,7 @@ pub spec fn Figure.stands_for(self, range: Range, places: u8) -> Bool {
   every number: Ratio {
     if range.holds(number) {
       match self {
-        :exactly(amount) => amount.exact().rounds_as(number, places, :half_up)
+        :complete(amount) => amount.exact().rounds_as(number, places, :half_up)
         :at_least(amount) => amount.exact().rounds_as(number, places, :down)
         :refused => true
       }
@@ -55,7 +56,7 @@ pub data Extent { verdict: Verdict, figure: Figure }
 
 spec fn Extent.has_true_area(self, pixel_length: Fraction) -> Bool {
   :measured(edge) = @verdict else return @figure is :refused
-  @figure is :exactly(area) and is_area_of(area, [edge], pixel_length)
+  @figure is :complete(area) and is_area_of(area, [edge], pixel_length)
 }
 
 // The layer or the kind is none in a total over all of them. There's a share if there's a surface.
@@ -96,7 +97,7 @@ spec fn Figure.is_for(
   opaque
   measured = measured_polygons(outlines, verdicts)
   @suits(measured.size, outlines.size)
-    and if self is :exactly(area) | :at_least(area) {
+    and if self is :complete(area) | :at_least(area) {
       is_area_of(area, measured, pixel_length)
         or (precision is :places(places) and @is_estimate_of(measured, pixel_length, places))
     }
@@ -147,7 +148,7 @@ spec fn Row.is_true_of(self, survey: Survey, verdicts: [Verdict], precision: Pre
 }
 
 spec fn Figure.is_percentage(self) -> Bool {
-  if self is :exactly(share) | :at_least(share) { 0 <= share.top() <= 100 * share.bottom() }
+  if self is :complete(share) | :at_least(share) { 0 <= share.top() <= 100 * share.bottom() }
 }
 
 // Whether it's the share of the surface that the measured ones cover, and looks as it should.
@@ -182,8 +183,8 @@ spec fn is_share_among(
   figure = share else return false
   :measured(edge) = surface.verdict else return figure is :refused
   figure.suits(measured.size, all)
-    and if figure is :exactly(percentage) | :at_least(percentage) {
-      surface.figure is :exactly(whole)
+    and if figure is :complete(percentage) | :at_least(percentage) {
+      surface.figure is :complete(whole)
         and (is_share_of(percentage, measured, edge, whole, pixel_length)
           or (precision is :places(places)
             and figure.is_estimated_share_of(measured, edge, whole, pixel_length, places)))
@@ -232,7 +233,7 @@ spec fn Figure.is_estimated_share_of(
       and are_clear_of(polygons, edge, bits_for(places))
   }
 
-  is_settled or (is_clear and self is :exactly(amount) | :at_least(amount) and amount.top() == 0)
+  is_settled or (is_clear and self is :complete(amount) | :at_least(amount) and amount.top() == 0)
 }
 
 // Whether that percentage of the surface is what adding the two areas would count twice.
@@ -421,7 +422,7 @@ fn judge(points: [Point], placement: Placement) -> Verdict {
 fn Extent.new(surface: Surface, placement: Placement, pixel_length: Fraction) -> Extent {
   verdict = judge(surface.points, placement)
   :measured(edge) = verdict else return Extent { verdict, figure: :refused }
-  Extent { verdict, figure: :exactly(area_in_units([edge], pixel_length)) }
+  Extent { verdict, figure: :complete(area_in_units([edge], pixel_length)) }
 }
 
 data Group { layer: Size?, kind: Size?, outlines: List<Int> }
@@ -547,7 +548,7 @@ fn figures_for(
   figure = Figure.of(area, measured, outlines.size)
   surface = extent else return (figure, none)
   :measured(edge) = surface.verdict else return (figure, Figure.refused)
-  :exactly(whole) = surface.figure else panic("a measured surface has an area")
+  :complete(whole) = surface.figure else panic("a measured surface has an area")
 
   polygons.push(edge)
   share = percentage_covered(whole, area, area_in_units(polygons, pixel_length))
@@ -579,7 +580,7 @@ fn estimated_figures(
   figure = try Figure.within(area, polygons.size, outline_count, places)
   surface = extent else return (figure, none)
   :measured(edge) = surface.verdict else return (figure, Figure.refused)
-  :exactly(whole) = surface.figure else panic("a measured surface has an area")
+  :complete(whole) = surface.figure else panic("a measured surface has an area")
 
   together = range_in_units(polygons + [edge], pixel_length, places)
   share = Range {
@@ -605,7 +606,7 @@ fn Figure.within(range: Range, measured: Int, all: Int, places: u8) -> Figure? {
 }
 
 fn Figure.of(amount: Fraction, measured: Int, all: Int) -> Figure {
-  if measured == all { return :exactly(amount) }
+  if measured == all { return :complete(amount) }
   if measured == 0 { :refused } else { :at_least(amount) }
 }
 

@@ -27,14 +27,14 @@ test "totals count damage once where layers or kinds overlap" {
     damage vis flaking: 0,0 4,0 4,4 0,4
     """)
     == [
-      "vis flaking 1/1 exactly(4)",
-      "vis crack 1/1 exactly(1/2)",
-      "vis * 2/2 exactly(4)",
-      "uv flaking 1/1 exactly(4)",
-      "uv * 1/1 exactly(4)",
-      "* flaking 2/2 exactly(6)",
-      "* crack 1/1 exactly(1/2)",
-      "* * 3/3 exactly(6)",
+      "vis flaking 1/1 complete(4)",
+      "vis crack 1/1 complete(1/2)",
+      "vis * 2/2 complete(4)",
+      "uv flaking 1/1 complete(4)",
+      "uv * 1/1 complete(4)",
+      "* flaking 2/2 complete(6)",
+      "* crack 1/1 complete(1/2)",
+      "* * 3/3 complete(6)",
     ]
 }
 
@@ -56,7 +56,7 @@ test "an outline that's left out adds nothing, and makes each of its totals a lo
 }
 
 test "a survey with no damage has only a total of zero" {
-  expect rows_for("") == ["* * 0/0 exactly(0)"]
+  expect rows_for("") == ["* * 0/0 complete(0)"]
 }
 
 // On so small a grid, damage often shares corners and parts of edges with the surface.
@@ -71,7 +71,7 @@ fn total_share(damage: [Corners], surface: Str) -> Fraction? {
 
   survey = parse(file) catch invalid { panic("{invalid}") }
   match try measure(survey, :exact).rows.last()?.share {
-    :exactly(share) | :at_least(share) => share
+    :complete(share) | :at_least(share) => share
     :refused => none
   }
 }

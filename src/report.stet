@@ -20,12 +20,12 @@ fn figure_text(figure: Figure, precision: Precision) -> Text {
 
   match (figure, precision) {
     (:refused, _) => "refused"
-    (:exactly(area), :exact) => "{area}"
+    (:complete(area), :exact) => "{area}"
     (:at_least(area), :exact) => "at least {area}"
     // Rounding up could make a lower bound false.
     (:at_least(area), :places(places)) =>
       "at least {decimal_text(area.rounded(places, :down), places)}"
-    (:exactly(area), :places(places)) => {
+    (:complete(area), :places(places)) => {
       nearest = area.rounded(places, :half_up)
       if nearest.is_zero() and area.sign() > 0 {
         return "under {decimal_text(Integer.from_int(1), places)}"
@@ -44,9 +44,9 @@ pub proof fn estimate_prints_as_exact(
   places: u8,
 ) {
   require range.holds(exact.exact())
-  claim if Figure.exactly(estimate).stands_for(range, places)
-      and figure_text(:exactly(estimate), :places(places)) returns printed
-      and figure_text(:exactly(exact), :places(places)) returns wanted {
+  claim if Figure.complete(estimate).stands_for(range, places)
+      and figure_text(:complete(estimate), :places(places)) returns printed
+      and figure_text(:complete(exact), :places(places)) returns wanted {
     printed == wanted
   } by {
     rounds_the_same(estimate, exact, places, :half_up)
