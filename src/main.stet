@@ -55,7 +55,7 @@ fn print_problems(file: cli.FileOrDash, problems: [Problem]) {
 
 spec fn is_complete(findings: Findings) -> Bool {
   (every verdict in findings.verdicts { verdict is :measured(_) })
-    and findings.extent?.verdict is none | some(:measured(_))
+    and findings.extent is none | some(:measured(_, _))
     and (every circuit in findings.loops { circuit.disagreement is none })
     and every pair in findings.pairs { not pair.has_failed() }
 }

@@ -51,13 +51,8 @@ pub spec fn Figure.stands_for(self, range: Range, places: u8) -> Bool {
   }
 }
 
-// What was made of the painting's surface, and its own area.
-pub data Extent { verdict: Verdict, figure: Figure }
-
-spec fn Extent.has_true_area(self, pixel_length: Fraction) -> Bool {
-  :measured(edge) = @verdict else return @figure is :refused
-  @figure is :complete(area) and is_area_of(area, [edge], pixel_length)
-}
+// The verdict on the painting's surface. If it was measured, it has its own area, which is exact.
+pub type Extent = measured(edge: Polygon, area: Fraction) | flawed(Flaw) | layer_refused
 
 // The layer or the kind is none in a total over all of them. There's a share if there's a surface.
 pub data Row {
@@ -181,13 +176,12 @@ spec fn is_share_among(
 ) -> Bool {
   surface = extent else return share is none
   figure = share else return false
-  :measured(edge) = surface.verdict else return figure is :refused
+  :measured(edge, whole) = surface else return figure is :refused
   figure.suits(measured.size, all)
     and if figure is :complete(percentage) | :at_least(percentage) {
-      surface.figure is :complete(whole)
-        and (is_share_of(percentage, measured, edge, whole, pixel_length)
-          or (precision is :places(places)
-            and figure.is_estimated_share_of(measured, edge, whole, pixel_length, places)))
+      is_share_of(percentage, measured, edge, whole, pixel_length)
+        or (precision is :places(places)
+          and figure.is_estimated_share_of(measured, edge, whole, pixel_length, places))
     }
 }
 
@@ -363,11 +357,11 @@ pub fn measure(survey: Survey, precision: Precision) -> Findings {
   // The surface is measured or left out by the same rules as an outline.
   claim (result.extent is none) == (survey.surface is none)
   claim if survey.surface is some(surface) and result.extent is some(extent) {
-    match extent.verdict {
+    match extent {
       :flawed(flaw) => Polygon(surface.points) fails found and found == flaw
       :layer_refused => Polygon(surface.points) succeeds
         and result.placements.get(surface.layer) is some(:refused(_))
-      :measured(edge) => Polygon(surface.points) succeeds
+      :measured(edge, _) => Polygon(surface.points) succeeds
         and result.placements.get(surface.layer) is some(:aligned(used, _))
         and is_calibrated_chain(survey, surface.layer, used)
         and (every pair in result.pairs { not is_stopped_by(survey, surface.layer, pair) })
@@ -379,7 +373,9 @@ pub fn measure(survey: Survey, precision: Precision) -> Findings {
     }
   }
 
-  claim if result.extent is some(extent) { extent.has_true_area(survey.reference.pixel_length) }
+  claim if result.extent is some(:measured(edge, area)) {
+    is_area_of(area, [edge], survey.reference.pixel_length)
+  }
 
   // Each row has its own share, and none is above 100.
   claim every row in result.rows {
@@ -405,7 +401,7 @@ pub fn measure(survey: Survey, precision: Precision) -> Findings {
 
   verdicts = survey.outlines.map(outline => judge(outline.points, placements[outline.layer]))
   extent = survey.surface.map(surface => {
-    Extent(surface, placements[surface.layer], survey.reference.pixel_length)
+    judge_surface(surface, placements[surface.layer], survey.reference.pixel_length)
   })
 
   rows = tabulate(survey, verdicts, extent, precision)
@@ -419,10 +415,12 @@ fn judge(points: [Point], placement: Placement) -> Verdict {
   :measured(polygon.transformed(transform))
 }
 
-fn Extent.new(surface: Surface, placement: Placement, pixel_length: Fraction) -> Extent {
-  verdict = judge(surface.points, placement)
-  :measured(edge) = verdict else return Extent { verdict, figure: :refused }
-  Extent { verdict, figure: :complete(area_in_units([edge], pixel_length)) }
+fn judge_surface(surface: Surface, placement: Placement, pixel_length: Fraction) -> Extent {
+  match judge(surface.points, placement) {
+    :measured(edge) => :measured(edge, area_in_units([edge], pixel_length))
+    :flawed(flaw) => :flawed(flaw)
+    :layer_refused => :layer_refused
+  }
 }
 
 data Group { layer: Size?, kind: Size?, outlines: List<Int> }
@@ -547,8 +545,7 @@ fn figures_for(
   (area, measured) = (area_in_units(polygons, pixel_length), polygons.size)
   figure = Figure.of(area, measured, outlines.size)
   surface = extent else return (figure, none)
-  :measured(edge) = surface.verdict else return (figure, Figure.refused)
-  :complete(whole) = surface.figure else panic("a measured surface has an area")
+  :measured(edge, whole) = surface else return (figure, Figure.refused)
 
   polygons.push(edge)
   share = percentage_covered(whole, area, area_in_units(polygons, pixel_length))
@@ -579,8 +576,7 @@ fn estimated_figures(
   area = range_in_units(polygons, pixel_length, places)
   figure = try Figure.within(area, polygons.size, outline_count, places)
   surface = extent else return (figure, none)
-  :measured(edge) = surface.verdict else return (figure, Figure.refused)
-  :complete(whole) = surface.figure else panic("a measured surface has an area")
+  :measured(edge, whole) = surface else return (figure, Figure.refused)
 
   together = range_in_units(polygons + [edge], pixel_length, places)
   share = Range {

@@ -21,7 +21,7 @@ pub spec fn has_no_fault(survey: Survey, findings: Findings) -> Bool {
 spec fn has_faulty_surface(survey: Survey, findings: Findings) -> Bool {
   survey.surface is some(surface)
     and (findings.placements.get(surface.layer) is some(:refused(_))
-      or findings.extent?.verdict is some(:flawed(_)))
+      or findings.extent is some(:flawed(_)))
 }
 
 // Returns them in the order of their lines. A layer with no outlines has nothing to refuse.
@@ -207,7 +207,7 @@ fn surface_problems(survey: Survey, findings: Findings) -> List<Problem> {
     messages.push("surface on {layer} isn't measured: {refusal_text(survey, refusal)}")
   }
 
-  if findings.extent?.verdict is some(:flawed(flaw)) {
+  if findings.extent is some(:flawed(flaw)) {
     messages.push("surface {flaw_text(flaw, surface.points, surface.point_lines, surface.line)}")
   }
 

@@ -99,8 +99,12 @@ pub fn lines_text(survey: Survey, registrations: [Size]) -> Text {
 
 fn surface_text(survey: Survey, findings: Findings, precision: Precision) -> Text {
   (some(surface), some(extent)) = (survey.surface, findings.extent) else return ""
-  unit = if extent.figure is :refused { "" } else { " {survey.reference.unit}²" }
-  "\nSurface: {figure_text(extent.figure, precision)}{unit} (line {surface.line})\n"
+  size = match extent {
+    :measured(_, area) => "{figure_text(:complete(area), precision)} {survey.reference.unit}²"
+    :flawed(_) | :layer_refused => figure_text(:refused, precision)
+  }
+
+  "\nSurface: {size} (line {surface.line})\n"
 }
 
 fn chains_text(survey: Survey, findings: Findings) -> Text {
