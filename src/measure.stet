@@ -82,19 +82,18 @@ spec fn measured_polygons(outlines: [Int], verdicts: [Verdict]) -> [Polygon] {
 }
 
 // Whether it's the area that the measured ones cover, in the survey's unit, and looks as it should.
-spec fn Figure.is_for(
-  self,
-  outlines: [Int],
-  verdicts: [Verdict],
+spec fn is_area_figure(
+  figure: Figure,
+  measured: [Polygon],
+  all: Int,
   pixel_length: Fraction,
   precision: Precision,
 ) -> Bool {
   opaque
-  measured = measured_polygons(outlines, verdicts)
-  @suits(measured.size, outlines.size)
-    and if self is :complete(area) | :at_least(area) {
+  figure.suits(measured.size, all)
+    and if figure is :complete(area) | :at_least(area) {
       is_area_of(area, measured, pixel_length)
-        or (precision is :places(places) and @is_estimate_of(measured, pixel_length, places))
+        or (precision is :places(places) and figure.is_estimate_of(measured, pixel_length, places))
     }
 }
 
@@ -136,37 +135,19 @@ spec fn is_scaled(area: Fraction, pixels: Fraction, length: Fraction) -> Bool {
 
 spec fn Row.is_true_of(self, survey: Survey, verdicts: [Verdict], precision: Precision) -> Bool {
   members = members_of(survey, @layer, @kind, survey.outlines.size)
+  measured = measured_polygons(members, verdicts)
   @outline_count == members.size
-    and @measured_count == measured_polygons(members, verdicts).size
+    and @measured_count == measured.size
     and @figure.suits(@measured_count, @outline_count)
-    and @figure.is_for(members, verdicts, survey.reference.pixel_length, precision)
+    and is_area_figure(@figure, measured, members.size, survey.reference.pixel_length, precision)
 }
 
 spec fn Figure.is_percentage(self) -> Bool {
   if self is :complete(share) | :at_least(share) { 0 <= share.top() <= 100 * share.bottom() }
 }
 
-// Whether it's the share of the surface that the measured ones cover, and looks as it should.
+// There's a share just if there's a surface, and it's refused if the surface is.
 spec fn is_share_for(
-  share: Figure?,
-  outlines: [Int],
-  verdicts: [Verdict],
-  extent: Extent?,
-  pixel_length: Fraction,
-  precision: Precision,
-) -> Bool {
-  opaque
-  is_share_among(
-    share,
-    measured_polygons(outlines, verdicts),
-    outlines.size,
-    extent,
-    pixel_length,
-    precision,
-  )
-}
-
-spec fn is_share_among(
   share: Figure?,
   measured: [Polygon],
   all: Int,
@@ -174,9 +155,24 @@ spec fn is_share_among(
   pixel_length: Fraction,
   precision: Precision,
 ) -> Bool {
+  opaque
   surface = extent else return share is none
   figure = share else return false
   :measured(edge, whole) = surface else return figure is :refused
+  is_share_figure(figure, measured, all, edge, whole, pixel_length, precision)
+}
+
+// Whether it's the share of the surface that the measured ones cover, and looks as it should.
+spec fn is_share_figure(
+  figure: Figure,
+  measured: [Polygon],
+  all: Int,
+  edge: Polygon,
+  whole: Fraction,
+  pixel_length: Fraction,
+  precision: Precision,
+) -> Bool {
+  opaque
   figure.suits(measured.size, all)
     and if figure is :complete(percentage) | :at_least(percentage) {
       is_share_of(percentage, measured, edge, whole, pixel_length)
@@ -250,7 +246,8 @@ spec fn Row.has_true_share(
   precision: Precision,
 ) -> Bool {
   members = members_of(survey, @layer, @kind, survey.outlines.size)
-  is_share_for(@share, members, verdicts, extent, survey.reference.pixel_length, precision)
+  measured = measured_polygons(members, verdicts)
+  is_share_for(@share, measured, members.size, extent, survey.reference.pixel_length, precision)
 }
 
 spec fn has_rows(rows: [Row], outline: Outline) -> Bool {
@@ -482,11 +479,13 @@ fn tabulate(
   all_groups = groups(survey)
   for done, group in all_groups {
     invariant every outlines, figures in known {
-      figures.0.is_for(outlines, verdicts, pixel_length, precision)
+      measured = measured_polygons(outlines, verdicts)
+      is_area_figure(figures.0, measured, outlines.size, pixel_length, precision)
     }
 
     invariant every outlines, figures in known {
-      is_share_for(figures.1, outlines, verdicts, extent, pixel_length, precision)
+      measured = measured_polygons(outlines, verdicts)
+      is_share_for(figures.1, measured, outlines.size, extent, pixel_length, precision)
         and if figures.1 is some(found) { found.is_percentage() }
     }
 
@@ -494,10 +493,11 @@ fn tabulate(
       row.layer == all_groups[at].layer and row.kind == all_groups[at].kind
     }
 
-    (figure, share) = known.get_or_insert_by(
-      group.outlines,
-      () => figures_for(group.outlines, verdicts, extent, pixel_length, precision),
-    )
+    (figure, share) = known.get_or_insert_by(group.outlines, () => {
+      polygons = polygons_of(group.outlines, verdicts)
+      figures_for(polygons, group.outlines.size, extent, pixel_length, precision)
+    })
+
     rows.push(Row {
       layer: group.layer,
       kind: group.kind,
@@ -517,17 +517,8 @@ fn measured_count(outlines: [Int], verdicts: [Verdict]) -> Int {
   outlines.count(at => verdicts[at] is :measured(_))
 }
 
-// Returns the outlines' area, and their share if there's a surface.
-fn figures_for(
-  outlines: [Int],
-  verdicts: [Verdict],
-  extent: Extent?,
-  pixel_length: Fraction,
-  precision: Precision,
-) -> (Figure, Figure?) {
-  claim result.0.is_for(outlines, verdicts, pixel_length, precision)
-  claim is_share_for(result.1, outlines, verdicts, extent, pixel_length, precision)
-  claim if result.1 is some(found) { found.is_percentage() }
+fn polygons_of(outlines: [Int], verdicts: [Verdict]) -> List<Polygon> {
+  claim result == measured_polygons(outlines, verdicts)
 
   var polygons = List<Polygon>()
   for done, at in outlines {
@@ -536,47 +527,120 @@ fn figures_for(
     if verdicts[at] is :measured(polygon) { polygons.push(polygon) }
   }
 
-  if precision is :places(places)
-      and estimated_figures(polygons, outlines.size, extent, pixel_length, places)
-        is some(figures) {
-    return figures
-  }
-
-  (area, measured) = (area_in_units(polygons, pixel_length), polygons.size)
-  figure = Figure.of(area, measured, outlines.size)
-  surface = extent else return (figure, none)
-  :measured(edge, whole) = surface else return (figure, Figure.refused)
-
-  polygons.push(edge)
-  share = percentage_covered(whole, area, area_in_units(polygons, pixel_length))
-  prove is_share_of(share, measured_polygons(outlines, verdicts), edge, whole, pixel_length)
-  check_percentage(share)
-  (figure, Figure.of(share, measured, outlines.size))
+  polygons
 }
 
-// An exact figure can run to millions of digits, though a narrow range nearly always shows how it's
-// printed. Returns none if a range doesn't, or if the corners are too short to need one.
-fn estimated_figures(
-  polygons: [Polygon],
+// Returns a row's area, and its share if there's a surface. The polygons are those of its outlines
+// that were measured.
+fn figures_for(
+  take polygons: List<Polygon>,
   outline_count: Int,
   extent: Extent?,
   pixel_length: Fraction,
+  precision: Precision,
+) -> (Figure, Figure?) {
+  proved require polygons.size <= outline_count
+  claim is_area_figure(result.0, old polygons, outline_count, pixel_length, precision)
+  claim is_share_for(result.1, old polygons, outline_count, extent, pixel_length, precision)
+  claim if result.1 is some(found) { found.is_percentage() }
+
+  match extent {
+    none => (area_figure(polygons, outline_count, pixel_length, precision), none)
+    some(:flawed(_) | :layer_refused) =>
+      (area_figure(polygons, outline_count, pixel_length, precision), Figure.refused)
+    some(:measured(edge, whole)) => {
+      (area, share) = area_and_share(polygons, outline_count, edge, whole, pixel_length, precision)
+      (area, share)
+    }
+  }
+}
+
+fn area_figure(
+  polygons: [Polygon],
+  outline_count: Int,
+  pixel_length: Fraction,
+  precision: Precision,
+) -> Figure {
+  proved require polygons.size <= outline_count
+  claim is_area_figure(result, polygons, outline_count, pixel_length, precision)
+
+  if precision is :places(places)
+      and estimated_area(polygons, outline_count, pixel_length, places) is some((figure, _)) {
+    return figure
+  }
+
+  Figure.of(area_in_units(polygons, pixel_length), polygons.size, outline_count)
+}
+
+// An exact share needs the exact area, so either both come from ranges or neither does.
+fn area_and_share(
+  take polygons: List<Polygon>,
+  outline_count: Int,
+  edge: Polygon,
+  whole: Fraction,
+  pixel_length: Fraction,
+  precision: Precision,
+) -> (Figure, Figure) {
+  proved require polygons.size <= outline_count
+  claim is_area_figure(result.0, old polygons, outline_count, pixel_length, precision)
+  claim is_share_figure(result.1, old polygons, outline_count, edge, whole, pixel_length, precision)
+  claim result.1.is_percentage()
+
+  if precision is :places(places)
+      and estimated_area(polygons, outline_count, pixel_length, places) is some((figure, range))
+      and estimated_share(polygons, outline_count, range, edge, whole, pixel_length, places)
+        is some(share) {
+    return (figure, share)
+  }
+
+  (area, measured) = (area_in_units(polygons, pixel_length), polygons.size)
+  polygons.push(edge)
+  share = percentage_covered(whole, area, area_in_units(polygons, pixel_length))
+  prove is_share_of(share, old polygons, edge, whole, pixel_length)
+  check_percentage(share)
+  (Figure.of(area, measured, outline_count), Figure.of(share, measured, outline_count))
+}
+
+// An exact figure can run to millions of digits, though a narrow range nearly always shows how it's
+// printed. Returns the figure with its range, or none if the range doesn't settle it or the corners
+// are too short to need one.
+fn estimated_area(
+  polygons: [Polygon],
+  outline_count: Int,
+  pixel_length: Fraction,
   places: u8,
-) -> (Figure, Figure?)? {
-  require polygons.size <= outline_count
-  claim if result is some((figure, share)) {
+) -> (Figure, Range)? {
+  proved require polygons.size <= outline_count
+  claim if result is some((figure, range)) {
     figure.suits(polygons.size, outline_count)
+      and is_range_of(range, polygons, pixel_length, places)
       and figure.is_estimate_of(polygons, pixel_length, places)
-      and is_share_among(share, polygons, outline_count, extent, pixel_length, :places(places))
-      and if share is some(found) { found.is_percentage() }
   }
 
   if not polygons.any(polygon => has_long_corners(polygon, bits_for(places))) { return none }
 
-  area = range_in_units(polygons, pixel_length, places)
-  figure = try Figure.within(area, polygons.size, outline_count, places)
-  surface = extent else return (figure, none)
-  :measured(edge, whole) = surface else return (figure, Figure.refused)
+  range = range_in_units(polygons, pixel_length, places)
+  (try Figure.within(range, polygons.size, outline_count, places), range)
+}
+
+// Returns none unless the ranges settle the share, or the damage is clear of the surface.
+fn estimated_share(
+  polygons: [Polygon],
+  outline_count: Int,
+  area: Range,
+  edge: Polygon,
+  whole: Fraction,
+  pixel_length: Fraction,
+  places: u8,
+) -> Figure? {
+  proved require polygons.size <= outline_count
+  proved require is_range_of(area, polygons, pixel_length, places)
+  claim if result is some(share) {
+    share.suits(polygons.size, outline_count)
+      and share.is_percentage()
+      and (share is :refused
+        or share.is_estimated_share_of(polygons, edge, whole, pixel_length, places))
+  }
 
   together = range_in_units(polygons + [edge], pixel_length, places)
   share = Range {
@@ -586,11 +650,11 @@ fn estimated_figures(
 
   if Figure.within(share, polygons.size, outline_count, places) is some(settled) {
     check_percentage(share.low)
-    return (figure, settled)
+    return settled
   }
 
   if not are_clear_of(polygons, edge, bits_for(places)) { return none }
-  (figure, Figure.of(Fraction.whole(0), polygons.size, outline_count))
+  Figure.of(Fraction.whole(0), polygons.size, outline_count)
 }
 
 // Returns none unless every number in the range would be printed the same.
