@@ -4,7 +4,8 @@
 import cli
 import io
 import printf
-import ./measure { Findings, Precision, measure }
+import ./figure { Precision }
+import ./measure { Findings, measure }
 import ./parser { parse }
 import ./problems { problems_in }
 import ./report { report }

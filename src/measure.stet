@@ -2,6 +2,7 @@
 import ./area { covered_area }
 import ./chain { Chain }
 import ./estimate { are_clear_of, area_range, bits_for, has_long_corners }
+import ./figure { Figure, Precision }
 import ./fraction {
   Fraction, Range, Ratio, order_carries_on, order_is_kept, product_keeps_order, sum_keeps_order,
 }
@@ -18,31 +19,12 @@ part proofs/measure
 // A measured outline is in the reference layer's pixels.
 pub type Verdict = measured(Polygon) | flawed(Flaw) | layer_refused
 
-pub type Precision = exact | places(u8)
-
-// An area in the survey's unit, squared, or a percentage of its surface. It's complete if no
-// outline was left out. Leaving one out can only make a union smaller, so what's left is a true
-// lower bound.
-//
-// If it was measured for a number of places, it may hold a shorter fraction than the exact one,
-// which is printed just the same to those places.
-pub type Figure = complete(Fraction) | at_least(Fraction) | refused
-
-// A figure that leaves something out never looks complete, and one with nothing in it is refused.
-spec fn Figure.suits(self, measured: Int, all: Int) -> Bool {
-  match self {
-    :complete(_) => measured == all
-    :at_least(_) => 0 < measured < all
-    :refused => measured == 0 and all > 0
-  }
-}
-
 // Whether it's printed as every number in the range would be.
-pub spec fn Figure.stands_for(self, range: Range, places: u8) -> Bool {
+pub spec fn stands_for(figure: Figure, range: Range, places: u8) -> Bool {
   opaque
   every number: Ratio {
     if range.holds(number) {
-      match self {
+      match figure {
         :complete(amount) => amount.exact().rounds_as(number, places, :half_up)
         :at_least(amount) => amount.exact().rounds_as(number, places, :down)
         :refused => true
@@ -93,18 +75,19 @@ spec fn is_area_figure(
   figure.suits(measured.size, all)
     and if figure is :complete(area) | :at_least(area) {
       is_area_of(area, measured, pixel_length)
-        or (precision is :places(places) and figure.is_estimate_of(measured, pixel_length, places))
+        or (precision is :places(places)
+          and is_estimated_area(figure, measured, pixel_length, places))
     }
 }
 
-spec fn Figure.is_estimate_of(
-  self,
+spec fn is_estimated_area(
+  figure: Figure,
   measured: [Polygon],
   pixel_length: Fraction,
   places: u8,
 ) -> Bool {
   any range: Range {
-    is_range_of(range, measured, pixel_length, places) and @stands_for(range, places)
+    is_range_of(range, measured, pixel_length, places) and stands_for(figure, range, places)
   }
 }
 
@@ -142,10 +125,6 @@ spec fn Row.is_true_of(self, survey: Survey, verdicts: [Verdict], precision: Pre
     and is_area_figure(@figure, measured, members.size, survey.reference.pixel_length, precision)
 }
 
-spec fn Figure.is_percentage(self) -> Bool {
-  if self is :complete(share) | :at_least(share) { 0 <= share.top() <= 100 * share.bottom() }
-}
-
 // There's a share just if there's a surface, and it's refused if the surface is.
 spec fn is_share_for(
   share: Figure?,
@@ -177,7 +156,7 @@ spec fn is_share_figure(
     and if figure is :complete(percentage) | :at_least(percentage) {
       is_share_of(percentage, measured, edge, whole, pixel_length)
         or (precision is :places(places)
-          and figure.is_estimated_share_of(measured, edge, whole, pixel_length, places))
+          and is_estimated_share(figure, measured, edge, whole, pixel_length, places))
     }
 }
 
@@ -198,8 +177,8 @@ spec fn is_share_of(
 
 // Whether it's printed as any share that the two ranges allow would be, or else is zero for damage
 // that's clear of the surface.
-spec fn Figure.is_estimated_share_of(
-  self,
+spec fn is_estimated_share(
+  figure: Figure,
   measured: [Polygon],
   edge: Polygon,
   whole: Fraction,
@@ -212,7 +191,7 @@ spec fn Figure.is_estimated_share_of(
       is_range_of(together, measured + [edge], pixel_length, places) and any share: Range {
         is_overlap(share.low, whole, damage.low, together.high)
           and is_overlap(share.high, whole, damage.high, together.low)
-          and @stands_for(share, places)
+          and stands_for(figure, share, places)
       }
     }
   }
@@ -223,7 +202,7 @@ spec fn Figure.is_estimated_share_of(
       and are_clear_of(polygons, edge, bits_for(places))
   }
 
-  is_settled or (is_clear and self is :complete(amount) | :at_least(amount) and amount.top() == 0)
+  is_settled or (is_clear and figure is :complete(amount) | :at_least(amount) and amount.top() == 0)
 }
 
 // Whether that percentage of the surface is what adding the two areas would count twice.
@@ -614,13 +593,13 @@ fn estimated_area(
   claim if result is some((figure, range)) {
     figure.suits(polygons.size, outline_count)
       and is_range_of(range, polygons, pixel_length, places)
-      and figure.is_estimate_of(polygons, pixel_length, places)
+      and is_estimated_area(figure, polygons, pixel_length, places)
   }
 
   if not polygons.any(polygon => has_long_corners(polygon, bits_for(places))) { return none }
 
   range = range_in_units(polygons, pixel_length, places)
-  (try Figure.within(range, polygons.size, outline_count, places), range)
+  (try settled_figure(range, polygons.size, outline_count, places), range)
 }
 
 // Returns none unless the ranges settle the share, or the damage is clear of the surface.
@@ -639,7 +618,7 @@ fn estimated_share(
     share.suits(polygons.size, outline_count)
       and share.is_percentage()
       and (share is :refused
-        or share.is_estimated_share_of(polygons, edge, whole, pixel_length, places))
+        or is_estimated_share(share, polygons, edge, whole, pixel_length, places))
   }
 
   together = range_in_units(polygons + [edge], pixel_length, places)
@@ -648,7 +627,7 @@ fn estimated_share(
     high: percentage_covered(whole, area.high, together.low),
   }
 
-  if Figure.within(share, polygons.size, outline_count, places) is some(settled) {
+  if settled_figure(share, polygons.size, outline_count, places) is some(settled) {
     check_percentage(share.low)
     return settled
   }
@@ -658,16 +637,11 @@ fn estimated_share(
 }
 
 // Returns none unless every number in the range would be printed the same.
-fn Figure.within(range: Range, measured: Int, all: Int, places: u8) -> Figure? {
-  claim if result is some(figure) { figure.stands_for(range, places) }
+fn settled_figure(range: Range, measured: Int, all: Int, places: u8) -> Figure? {
+  claim if result is some(figure) { stands_for(figure, range, places) }
 
   rounding: Round = if measured == all { :half_up } else { :down }
   if range.is_settled(places, rounding) { Figure.of(range.low, measured, all) } else { none }
-}
-
-fn Figure.of(amount: Fraction, measured: Int, all: Int) -> Figure {
-  if measured == all { return :complete(amount) }
-  if measured == 0 { :refused } else { :at_least(amount) }
 }
 
 // Whatever the damage adds to the surface's area, when they're measured together, is beyond its

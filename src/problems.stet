@@ -1,7 +1,8 @@
 // Words what was refused or found wrong in a survey.
+import ./figure { Precision }
 import ./gaps { Gap, Pair }
 import ./loops { Disagreement, Loop }
-import ./measure { Findings, Precision }
+import ./measure { Findings }
 import ./placement { Refusal }
 import ./point { Point }
 import ./polygon { Edge, Flaw }

@@ -1,40 +1,11 @@
 // Lays out the table of areas, the surface's own area, the chains that damage was measured through,
 // the landmarks' gaps, and the landmarks that a fit can't check.
-import big { Integer }
 import unicode
+import ./figure { Precision, decimal_text, figure_text }
 import ./fraction { Fraction, Range, rounds_the_same }
 import ./gaps { Gap, Pair }
-import ./measure { Figure, Findings, Precision, Row }
+import ./measure { Findings, Row, stands_for }
 import ./survey { Registration, Survey }
-
-// Writes a count of tenths, hundredths and so on as a decimal.
-fn decimal_text(count: Integer, places: u8) -> Text {
-  digits = count.decimal().pad_start(Int(places) + 1, '0')
-  point = digits.size - places
-  if places == 0 { digits } else { "{digits[..point]}.{digits[point..]}" }
-}
-
-fn figure_text(figure: Figure, precision: Precision) -> Text {
-  claim if figure is :at_least(_) { result.starts_with("at least ") }
-  claim if figure is :refused { result == "refused" }
-
-  match (figure, precision) {
-    (:refused, _) => "refused"
-    (:complete(area), :exact) => "{area}"
-    (:at_least(area), :exact) => "at least {area}"
-    // Rounding up could make a lower bound false.
-    (:at_least(area), :places(places)) =>
-      "at least {decimal_text(area.rounded(places, :down), places)}"
-    (:complete(area), :places(places)) => {
-      nearest = area.rounded(places, :half_up)
-      if nearest.is_zero() and area.sign() > 0 {
-        return "under {decimal_text(Integer.from_int(1), places)}"
-      }
-
-      decimal_text(nearest, places)
-    }
-  }
-}
 
 // A figure that stands for a range is printed just as the exact one is, if the range holds that.
 pub proof fn estimate_prints_as_exact(
@@ -44,7 +15,7 @@ pub proof fn estimate_prints_as_exact(
   places: u8,
 ) {
   require range.holds(exact.exact())
-  claim if Figure.complete(estimate).stands_for(range, places)
+  claim if stands_for(:complete(estimate), range, places)
       and figure_text(:complete(estimate), :places(places)) returns printed
       and figure_text(:complete(exact), :places(places)) returns wanted {
     printed == wanted
@@ -52,20 +23,13 @@ pub proof fn estimate_prints_as_exact(
     rounds_the_same(estimate, exact, places, :half_up)
   }
 
-  claim if Figure.at_least(estimate).stands_for(range, places)
+  claim if stands_for(:at_least(estimate), range, places)
       and figure_text(:at_least(estimate), :places(places)) returns printed
       and figure_text(:at_least(exact), :places(places)) returns wanted {
     printed == wanted
   } by {
     rounds_the_same(estimate, exact, places, :down)
   }
-}
-
-// Rounding a share for printing can't take it above 100.
-pub proof fn rounding_keeps_percentage(share: Fraction, places: u8) {
-  require 0 <= share.top() <= 100 * share.bottom()
-  claim share.rounded(places, :half_up).value() <= 100 * big.power(10, places)
-  claim share.rounded(places, :down).value() <= 100 * big.power(10, places)
 }
 
 fn cells(survey: Survey, row: Row, precision: Precision) -> List<Text> {
