@@ -1,5 +1,8 @@
 // Works out a survey's areas and their shares of its surface, by layer and kind of damage.
-import ./area { covered_area }
+import ./amounts {
+  area_in_units, check_percentage, is_area_of, is_overlap, is_scaled, is_share_of,
+  percentage_covered,
+}
 import ./chain { Chain }
 import ./estimate { are_clear_of, area_range, bits_for, has_long_corners }
 import ./figure { Figure, Precision }
@@ -10,14 +13,12 @@ import ./gaps { Pair, check_landmarks, has_every_pair }
 import ./loops { Loop, miss_no_disagreement }
 import ./placement { Alignment, Placement, is_calibrated_chain }
 import ./point { Point }
-import ./polygon { Flaw, Polygon, corners_of }
+import ./polygon { Polygon, corners_of }
 import ./stops { find_suspects, is_missed, is_stopped_by, stop_if_suspect }
-import ./survey { Outline, Surface, Survey }
+import ./survey { Outline, Survey }
+import ./verdict { Extent, Verdict, judge, judge_surface }
 
 part proofs/measure
-
-// A measured outline is in the reference layer's pixels.
-pub type Verdict = measured(Polygon) | flawed(Flaw) | layer_refused
 
 // Whether it's printed as every number in the range would be.
 pub spec fn stands_for(figure: Figure, range: Range, places: u8) -> Bool {
@@ -32,9 +33,6 @@ pub spec fn stands_for(figure: Figure, range: Range, places: u8) -> Bool {
     }
   }
 }
-
-// The verdict on the painting's surface. If it was measured, it has its own area, which is exact.
-pub type Extent = measured(edge: Polygon, area: Fraction) | flawed(Flaw) | layer_refused
 
 // The layer or the kind is none in a total over all of them. There's a share if there's a surface.
 pub data Row {
@@ -101,21 +99,6 @@ spec fn is_range_of(range: Range, measured: [Polygon], pixel_length: Fraction, p
   }
 }
 
-spec fn is_area_of(area: Fraction, measured: [Polygon], pixel_length: Fraction) -> Bool {
-  any polygons: List<Polygon> {
-    polygons == measured
-      and covered_area(polygons) returns _
-      and is_scaled(area, covered_area(polygons), pixel_length)
-  }
-}
-
-spec fn is_scaled(area: Fraction, pixels: Fraction, length: Fraction) -> Bool {
-  area.is_ratio(
-    pixels.top() * length.top() * length.top(),
-    pixels.bottom() * length.bottom() * length.bottom(),
-  )
-}
-
 spec fn Row.is_true_of(self, survey: Survey, verdicts: [Verdict], precision: Precision) -> Bool {
   members = members_of(survey, @layer, @kind, survey.outlines.size)
   measured = measured_polygons(members, verdicts)
@@ -160,21 +143,6 @@ spec fn is_share_figure(
     }
 }
 
-spec fn is_share_of(
-  percentage: Fraction,
-  measured: [Polygon],
-  edge: Polygon,
-  whole: Fraction,
-  pixel_length: Fraction,
-) -> Bool {
-  any damage: Fraction {
-    is_area_of(damage, measured, pixel_length) and any together: Fraction {
-      is_area_of(together, measured + [edge], pixel_length)
-        and is_overlap(percentage, whole, damage, together)
-    }
-  }
-}
-
 // Whether it's printed as any share that the two ranges allow would be, or else is zero for damage
 // that's clear of the surface.
 spec fn is_estimated_share(
@@ -203,18 +171,6 @@ spec fn is_estimated_share(
   }
 
   is_settled or (is_clear and figure is :complete(amount) | :at_least(amount) and amount.top() == 0)
-}
-
-// Whether that percentage of the surface is what adding the two areas would count twice.
-spec fn is_overlap(
-  percentage: Fraction,
-  surface: Fraction,
-  damage: Fraction,
-  together: Fraction,
-) -> Bool {
-  opaque
-  overlap = percentage.exact().times(surface.exact()).times(Ratio { top: 1, bottom: 100 })
-  overlap.plus(together.exact()).equals(surface.exact().plus(damage.exact()))
 }
 
 spec fn Row.has_true_share(
@@ -382,21 +338,6 @@ pub fn measure(survey: Survey, precision: Precision) -> Findings {
 
   rows = tabulate(survey, verdicts, extent, precision)
   Findings { loops: alignment.loops, pairs, placements, verdicts, extent, rows }
-}
-
-// An outline is checked even on a refused layer, so that one run shows all that needs mending.
-fn judge(points: [Point], placement: Placement) -> Verdict {
-  polygon = Polygon(points) catch flaw { return :flawed(flaw) }
-  :aligned(_, transform) = placement else return :layer_refused
-  :measured(polygon.transformed(transform))
-}
-
-fn judge_surface(surface: Surface, placement: Placement, pixel_length: Fraction) -> Extent {
-  match judge(surface.points, placement) {
-    :measured(edge) => :measured(edge, area_in_units([edge], pixel_length))
-    :flawed(flaw) => :flawed(flaw)
-    :layer_refused => :layer_refused
-  }
 }
 
 data Group { layer: Size?, kind: Size?, outlines: List<Int> }
@@ -642,51 +583,6 @@ fn settled_figure(range: Range, measured: Int, all: Int, places: u8) -> Figure? 
 
   rounding: Round = if measured == all { :half_up } else { :down }
   if range.is_settled(places, rounding) { Figure.of(range.low, measured, all) } else { none }
-}
-
-// Whatever the damage adds to the surface's area, when they're measured together, is beyond its
-// edge.
-fn percentage_covered(surface: Fraction, damage: Fraction, together: Fraction) -> Fraction {
-  claim is_overlap(result, surface, damage, together)
-
-  beyond = together.sub(surface)
-  within = damage.sub(beyond)
-  share = within.mul(Fraction.whole(100)).div(surface) else panic("a polygon has an area")
-  spec overlap = share.exact().times(surface.exact()).times(Ratio { top: 1, bottom: 100 })
-  proof overlap_adds_up(
-    overlap,
-    within.exact(),
-    beyond.exact(),
-    surface.exact(),
-    damage.exact(),
-    together.exact(),
-  )
-  share
-}
-
-fn check_percentage(share: Fraction) {
-  claim 0 <= share.top() <= 100 * share.bottom()
-
-  if share.sign() < 0 or Fraction.whole(100).is_below(share) {
-    panic("an overlap is a part of the surface")
-  }
-}
-
-proof fn overlap_adds_up(
-  overlap: Ratio,
-  within: Ratio,
-  beyond: Ratio,
-  surface: Ratio,
-  damage: Ratio,
-  together: Ratio,
-) {
-  require beyond.plus(surface).equals(together), within.plus(beyond).equals(damage)
-  require overlap.equals(within)
-  claim overlap.plus(together).equals(surface.plus(damage))
-}
-
-fn area_in_units(polygons: [Polygon], pixel_length: Fraction) -> Fraction {
-  covered_area(polygons).mul(pixel_length).mul(pixel_length)
 }
 
 fn range_in_units(polygons: [Polygon], pixel_length: Fraction, places: u8) -> Range {
