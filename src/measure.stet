@@ -1,38 +1,17 @@
 // Works out a survey's areas and their shares of its surface, by layer and kind of damage.
-import ./amounts {
-  area_in_units, check_percentage, is_area_of, is_overlap, is_scaled, is_share_of,
-  percentage_covered,
-}
+import ./amounts { area_in_units, check_percentage, is_area_of, is_share_of, percentage_covered }
 import ./chain { Chain }
-import ./estimate { are_clear_of, area_range, bits_for, has_long_corners }
 import ./figure { Figure, Precision }
-import ./fraction {
-  Fraction, Range, Ratio, order_carries_on, order_is_kept, product_keeps_order, sum_keeps_order,
-}
+import ./fraction { Fraction }
 import ./gaps { Pair, check_landmarks, has_every_pair }
 import ./loops { Loop, miss_no_disagreement }
 import ./placement { Alignment, Placement, is_calibrated_chain }
 import ./point { Point }
 import ./polygon { Polygon, corners_of }
+import ./ranges { estimated_area, estimated_share, is_estimated_area, is_estimated_share }
 import ./stops { find_suspects, is_missed, is_stopped_by, stop_if_suspect }
 import ./survey { Outline, Survey }
 import ./verdict { Extent, Verdict, judge, judge_surface }
-
-part proofs/measure
-
-// Whether it's printed as every number in the range would be.
-pub spec fn stands_for(figure: Figure, range: Range, places: u8) -> Bool {
-  opaque
-  every number: Ratio {
-    if range.holds(number) {
-      match figure {
-        :complete(amount) => amount.exact().rounds_as(number, places, :half_up)
-        :at_least(amount) => amount.exact().rounds_as(number, places, :down)
-        :refused => true
-      }
-    }
-  }
-}
 
 // The layer or the kind is none in a total over all of them. There's a share if there's a surface.
 pub data Row {
@@ -78,27 +57,6 @@ spec fn is_area_figure(
     }
 }
 
-spec fn is_estimated_area(
-  figure: Figure,
-  measured: [Polygon],
-  pixel_length: Fraction,
-  places: u8,
-) -> Bool {
-  any range: Range {
-    is_range_of(range, measured, pixel_length, places) and stands_for(figure, range, places)
-  }
-}
-
-spec fn is_range_of(range: Range, measured: [Polygon], pixel_length: Fraction, places: u8) -> Bool {
-  opaque
-  any polygons: List<Polygon> {
-    polygons == measured
-      and area_range(polygons, bits_for(places)) returns _
-      and is_scaled(range.low, area_range(polygons, bits_for(places)).low, pixel_length)
-      and is_scaled(range.high, area_range(polygons, bits_for(places)).high, pixel_length)
-  }
-}
-
 spec fn Row.is_true_of(self, survey: Survey, verdicts: [Verdict], precision: Precision) -> Bool {
   members = members_of(survey, @layer, @kind, survey.outlines.size)
   measured = measured_polygons(members, verdicts)
@@ -141,36 +99,6 @@ spec fn is_share_figure(
         or (precision is :places(places)
           and is_estimated_share(figure, measured, edge, whole, pixel_length, places))
     }
-}
-
-// Whether it's printed as any share that the two ranges allow would be, or else is zero for damage
-// that's clear of the surface.
-spec fn is_estimated_share(
-  figure: Figure,
-  measured: [Polygon],
-  edge: Polygon,
-  whole: Fraction,
-  pixel_length: Fraction,
-  places: u8,
-) -> Bool {
-  opaque
-  is_settled = any damage: Range {
-    is_range_of(damage, measured, pixel_length, places) and any together: Range {
-      is_range_of(together, measured + [edge], pixel_length, places) and any share: Range {
-        is_overlap(share.low, whole, damage.low, together.high)
-          and is_overlap(share.high, whole, damage.high, together.low)
-          and stands_for(figure, share, places)
-      }
-    }
-  }
-
-  is_clear = any polygons: List<Polygon> {
-    polygons == measured
-      and are_clear_of(polygons, edge, bits_for(places)) returns _
-      and are_clear_of(polygons, edge, bits_for(places))
-  }
-
-  is_settled or (is_clear and figure is :complete(amount) | :at_least(amount) and amount.top() == 0)
 }
 
 spec fn Row.has_true_share(
@@ -519,78 +447,4 @@ fn area_and_share(
   prove is_share_of(share, old polygons, edge, whole, pixel_length)
   check_percentage(share)
   (Figure.of(area, measured, outline_count), Figure.of(share, measured, outline_count))
-}
-
-// An exact figure can run to millions of digits, though a narrow range nearly always shows how it's
-// printed. Returns the figure with its range, or none if the range doesn't settle it or the corners
-// are too short to need one.
-fn estimated_area(
-  polygons: [Polygon],
-  outline_count: Int,
-  pixel_length: Fraction,
-  places: u8,
-) -> (Figure, Range)? {
-  proved require polygons.size <= outline_count
-  claim if result is some((figure, range)) {
-    figure.suits(polygons.size, outline_count)
-      and is_range_of(range, polygons, pixel_length, places)
-      and is_estimated_area(figure, polygons, pixel_length, places)
-  }
-
-  if not polygons.any(polygon => has_long_corners(polygon, bits_for(places))) { return none }
-
-  range = range_in_units(polygons, pixel_length, places)
-  (try settled_figure(range, polygons.size, outline_count, places), range)
-}
-
-// Returns none unless the ranges settle the share, or the damage is clear of the surface.
-fn estimated_share(
-  polygons: [Polygon],
-  outline_count: Int,
-  area: Range,
-  edge: Polygon,
-  whole: Fraction,
-  pixel_length: Fraction,
-  places: u8,
-) -> Figure? {
-  proved require polygons.size <= outline_count
-  proved require is_range_of(area, polygons, pixel_length, places)
-  claim if result is some(share) {
-    share.suits(polygons.size, outline_count)
-      and share.is_percentage()
-      and (share is :refused
-        or is_estimated_share(share, polygons, edge, whole, pixel_length, places))
-  }
-
-  together = range_in_units(polygons + [edge], pixel_length, places)
-  share = Range {
-    low: percentage_covered(whole, area.low, together.high),
-    high: percentage_covered(whole, area.high, together.low),
-  }
-
-  if settled_figure(share, polygons.size, outline_count, places) is some(settled) {
-    check_percentage(share.low)
-    return settled
-  }
-
-  if not are_clear_of(polygons, edge, bits_for(places)) { return none }
-  Figure.of(Fraction.whole(0), polygons.size, outline_count)
-}
-
-// Returns none unless every number in the range would be printed the same.
-fn settled_figure(range: Range, measured: Int, all: Int, places: u8) -> Figure? {
-  claim if result is some(figure) { stands_for(figure, range, places) }
-
-  rounding: Round = if measured == all { :half_up } else { :down }
-  if range.is_settled(places, rounding) { Figure.of(range.low, measured, all) } else { none }
-}
-
-fn range_in_units(polygons: [Polygon], pixel_length: Fraction, places: u8) -> Range {
-  claim is_range_of(result, polygons, pixel_length, places)
-
-  pixels = area_range(polygons, bits_for(places))
-  Range {
-    low: pixels.low.mul(pixel_length).mul(pixel_length),
-    high: pixels.high.mul(pixel_length).mul(pixel_length),
-  }
 }

@@ -4,7 +4,8 @@ import unicode
 import ./figure { Precision, decimal_text, figure_text }
 import ./fraction { Fraction, Range, rounds_the_same }
 import ./gaps { Gap, Pair }
-import ./measure { Findings, Row, stands_for }
+import ./measure { Findings, Row }
+import ./ranges { stands_for }
 import ./survey { Registration, Survey }
 
 // A figure that stands for a range is printed just as the exact one is, if the range holds that.

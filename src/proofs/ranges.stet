@@ -1,5 +1,5 @@
 // If ranges hold the areas in pixels, then those that are made from them hold a row's figures.
-part of measure
+part of ranges
 
 // If a range holds an area in pixels, then it still does in the survey's unit.
 pub proof fn scaled_range_holds(
