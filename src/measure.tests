@@ -1,3 +1,4 @@
+import ./fraction { Fraction }
 import ./parser { parse }
 import ./samples { number }
 

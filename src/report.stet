@@ -4,8 +4,9 @@ import unicode
 import ./figure { Precision, decimal_text, figure_text }
 import ./fraction { Fraction, Range, rounds_the_same }
 import ./gaps { Gap, Pair }
-import ./measure { Findings, Row }
+import ./measure { Findings }
 import ./ranges { stands_for }
+import ./rows { Row }
 import ./survey { Registration, Survey }
 
 // A figure that stands for a range is printed just as the exact one is, if the range holds that.
