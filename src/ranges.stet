@@ -1,20 +1,20 @@
 // Rounds an area or a share from a narrow range around it, where the exact one would be slow.
-import ./amounts { check_percentage, is_overlap, is_scaled, percentage_covered }
+// proofs/ranges.stet shows, step by step, why that's printed just as the exact one would be.
+import ./amounts {
+  check_percentage, is_area_of, is_overlap, is_scaled, is_share_of, percentage_covered,
+}
+import ./area { covered_area }
 import ./estimate { are_clear_of, area_range, bits_for, has_long_corners }
-import ./figure { Figure }
+import ./figure { Figure, figure_text }
 import ./fraction {
-  Fraction, Range, Ratio, order_carries_on, order_is_kept, product_keeps_order, sum_keeps_order,
+  Fraction, Range, Ratio, order_carries_on, order_is_kept, product_keeps_order, rounds_the_same,
+  sum_keeps_order,
 }
 import ./polygon { Polygon }
 
 part proofs/ranges
 
-pub spec fn is_range_of(
-  range: Range,
-  measured: [Polygon],
-  pixel_length: Fraction,
-  places: u8,
-) -> Bool {
+spec fn is_range_of(range: Range, measured: [Polygon], pixel_length: Fraction, places: u8) -> Bool {
   opaque
   any polygons: List<Polygon> {
     polygons == measured
@@ -25,7 +25,7 @@ pub spec fn is_range_of(
 }
 
 // Whether it's printed as every number in the range would be.
-pub spec fn stands_for(figure: Figure, range: Range, places: u8) -> Bool {
+spec fn stands_for(figure: Figure, range: Range, places: u8) -> Bool {
   opaque
   every number: Ratio {
     if range.holds(number) {
@@ -49,8 +49,27 @@ pub spec fn is_estimated_area(
   }
 }
 
-// Whether it's printed as any share that the two ranges allow would be, or else is zero for damage
-// that's clear of the surface.
+// Whether it's printed as any share that the two ranges allow would be.
+spec fn is_settled_share(
+  figure: Figure,
+  measured: [Polygon],
+  edge: Polygon,
+  whole: Fraction,
+  pixel_length: Fraction,
+  places: u8,
+) -> Bool {
+  any damage: Range {
+    is_range_of(damage, measured, pixel_length, places) and any together: Range {
+      is_range_of(together, measured + [edge], pixel_length, places) and any share: Range {
+        is_overlap(share.low, whole, damage.low, together.high)
+          and is_overlap(share.high, whole, damage.high, together.low)
+          and stands_for(figure, share, places)
+      }
+    }
+  }
+}
+
+// Whether ranges settle it, or else it's zero for damage that's clear of the surface.
 pub spec fn is_estimated_share(
   figure: Figure,
   measured: [Polygon],
@@ -60,23 +79,14 @@ pub spec fn is_estimated_share(
   places: u8,
 ) -> Bool {
   opaque
-  is_settled = any damage: Range {
-    is_range_of(damage, measured, pixel_length, places) and any together: Range {
-      is_range_of(together, measured + [edge], pixel_length, places) and any share: Range {
-        is_overlap(share.low, whole, damage.low, together.high)
-          and is_overlap(share.high, whole, damage.high, together.low)
-          and stands_for(figure, share, places)
-      }
-    }
-  }
-
   is_clear = any polygons: List<Polygon> {
     polygons == measured
       and are_clear_of(polygons, edge, bits_for(places)) returns _
       and are_clear_of(polygons, edge, bits_for(places))
   }
 
-  is_settled or (is_clear and figure is :complete(amount) | :at_least(amount) and amount.top() == 0)
+  is_settled_share(figure, measured, edge, whole, pixel_length, places)
+    or (is_clear and figure is :complete(amount) | :at_least(amount) and amount.top() == 0)
 }
 
 // An exact figure can run to millions of digits, though a narrow range nearly always shows how it's

@@ -2,37 +2,10 @@
 // the landmarks' gaps, and the landmarks that a fit can't check.
 import unicode
 import ./figure { Precision, decimal_text, figure_text }
-import ./fraction { Fraction, Range, rounds_the_same }
 import ./gaps { Gap, Pair }
 import ./measure { Findings }
-import ./ranges { stands_for }
 import ./rows { Row }
 import ./survey { Registration, Survey }
-
-// A figure that stands for a range is printed just as the exact one is, if the range holds that.
-pub proof fn estimate_prints_as_exact(
-  estimate: Fraction,
-  exact: Fraction,
-  range: Range,
-  places: u8,
-) {
-  require range.holds(exact.exact())
-  claim if stands_for(:complete(estimate), range, places)
-      and figure_text(:complete(estimate), :places(places)) returns printed
-      and figure_text(:complete(exact), :places(places)) returns wanted {
-    printed == wanted
-  } by {
-    rounds_the_same(estimate, exact, places, :half_up)
-  }
-
-  claim if stands_for(:at_least(estimate), range, places)
-      and figure_text(:at_least(estimate), :places(places)) returns printed
-      and figure_text(:at_least(exact), :places(places)) returns wanted {
-    printed == wanted
-  } by {
-    rounds_the_same(estimate, exact, places, :down)
-  }
-}
 
 fn cells(survey: Survey, row: Row, precision: Precision) -> List<Text> {
   layer = row.layer.map(at => survey.layers[at].name[..]) else "(all)"
