@@ -4,17 +4,28 @@ import server/scenarios { CommandResult, run_command, start_command }
 import ./model { Model, Route, Spot, all_agree }
 import ./samples { number }
 
-const panel: Str = embed "../examples/panel.txt"
-const faults: Str = embed "../examples/faults.txt"
-const nailed: Str = embed "../examples/landmarks.txt"
-const framed: Str = embed "../examples/surface.txt"
+const panel_example: Str = embed "../examples/panel.txt"
+const faults_example: Str = embed "../examples/faults.txt"
+const landmarks_example: Str = embed "../examples/landmarks.txt"
+const surface_example: Str = embed "../examples/surface.txt"
 
-fn with_tool(scene: fn()) {
-  scenarios.run(main, autostart: false, files: [("panel", panel), ("faults", faults)], scene)
+fn with_example_files(scene: fn()) {
+  files: List<(Str, [u8])> = [("panel", panel_example), ("faults", faults_example)]
+  scenarios.run(main, autostart: false, files: files, scene)
+}
+
+// Runs the command with the survey as its standard input, so its messages begin with "-:".
+fn run_survey(survey: Str, options: Str = "") -> CommandResult {
+  var result = CommandResult {}
+  scenarios.run(main, autostart: false, () => {
+    result = run_command("{options} -", input: survey)
+  })
+
+  result
 }
 
 test "measures a sound survey" with scenarios {
-  with_tool(() => {
+  with_example_files(() => {
     expect run_command("panel") == CommandResult {
       stdout: """
         Layer    Damage      Outlines  Area (cm²)
@@ -35,9 +46,10 @@ test "measures a sound survey" with scenarios {
         """,
     }
 
-    expect run_command("--exact -", input: panel).stdout.contains(" 133/18\n")
     expect run_command("--places 5 panel").stdout.contains(" 7.38889\n")
   })
+
+  expect run_survey(panel_example, "--exact").stdout.contains(" 133/18\n")
 }
 
 test "reports each fault with its line, and measures the rest" with scenarios {
@@ -58,8 +70,8 @@ test "reports each fault with its line, and measures the rest" with scenarios {
     faults:11: outline crosses or touches itself: the edge from 100,0 to 140,40 meets the edge from 140,0 to 100,40
 
     """
-  with_tool(() => {
-    expect run_command("-", input: faults).exit_code == 1
+  expect run_survey(faults_example).exit_code == 1
+  with_example_files(() => {
     expect run_command("faults") == CommandResult { exit_code: 1, stdout, stderr }
   })
 }
@@ -86,29 +98,30 @@ test "words the other faults" with scenarios {
     -:11: outline has fewer than three corners
 
     """
-  with_tool(() => { expect run_command("-", input: input).stderr == stderr })
+  expect run_survey(input).stderr == stderr
 }
 
 test "prints no areas for input that it can't read" with scenarios {
-  with_tool(() => {
+  with_example_files(() => {
     expect run_command("x")
       == CommandResult { exit_code: 2, stderr: "condition-map: x: no such file or folder\n" }
-    expect run_command("-", input: concat([panel, "damage ir crack: 0,0 1,0 0,1"]))
-      == CommandResult { exit_code: 2, stderr: "-:16: no layer is named ir\n" }
-    expect run_command("-").stderr.starts_with("-: no layer has a scale")
     expect run_command("--exact --places 1 panel").exit_code == 2
     expect run_command("--help").stdout.contains("usage")
   })
+
+  expect run_survey(panel_example + "damage ir crack: 0,0 1,0 0,1")
+    == CommandResult { exit_code: 2, stderr: "-:16: no layer is named ir\n" }
+  expect run_survey("").stderr.starts_with("-: no layer has a scale")
 }
 
 test "a word that a message quotes can't hide the messages after it" with scenarios {
-  input = concat([panel, "damage \u{1b}[8m crack:\ndamage uv crack: \u{1b}[8m"])
+  input = panel_example + "damage \u{1b}[8m crack:\ndamage uv crack: \u{1b}[8m"
   stderr = """
     -:16: no layer is named \u{fffd}[8m
     -:17: '\u{fffd}[8m' isn't a point such as 12,-0.5
 
     """
-  with_tool(() => { expect run_command("-", input: input).stderr == stderr })
+  expect run_survey(input).stderr == stderr
 }
 
 test "a stray backslash doesn't get an uncalibrated layer's outline measured" with scenarios {
@@ -123,9 +136,7 @@ test "a stray backslash doesn't get an uncalibrated layer's outline measured" wi
 
     """
   stderr = "-:5: a line can be continued only after its colon\n"
-  with_tool(() => {
-    expect run_command("-", input: input) == CommandResult { exit_code: 2, stderr }
-  })
+  expect run_survey(input) == CommandResult { exit_code: 2, stderr }
 }
 
 test "a backslash inside a line doesn't join two outlines, or two landmarks" with scenarios {
@@ -146,12 +157,9 @@ test "a backslash inside a line doesn't join two outlines, or two landmarks" wit
     damage uv loss: 0,0 100,0 100,100 0,100
     """
   message = "a \\ can only stand at the end of a line, to continue it\n"
-  with_tool(() => {
-    for (input, line) in [(outlines, 5), (landmarks, 6)] {
-      expect run_command("-", input: input)
-        == CommandResult { exit_code: 2, stderr: "-:{line}: {message}" }
-    }
-  })
+  for (input, line) in [(outlines, 5), (landmarks, 6)] {
+    expect run_survey(input) == CommandResult { exit_code: 2, stderr: "-:{line}: {message}" }
+  }
 }
 
 test "a comment may hold a backslash, and a kind may hold a no-break space" with scenarios {
@@ -169,9 +177,7 @@ test "a comment may hold a backslash, and a kind may hold a no-break space" with
     (all)    (all)              2      150.00
 
     """
-  with_tool(() => {
-    expect run_command("-", input: input) == CommandResult { stdout }
-  })
+  expect run_survey(input) == CommandResult { stdout }
 }
 
 test "a backslash in a comment continues nothing" with scenarios {
@@ -195,9 +201,7 @@ test "a backslash in a comment continues nothing" with scenarios {
     -:2: xray isn't measured: every chain to visible involves an uncalibrated view: xray (line 2)
 
     """
-  with_tool(() => {
-    expect run_command("-", input: input) == CommandResult { exit_code: 1, stdout, stderr }
-  })
+  expect run_survey(input) == CommandResult { exit_code: 1, stdout, stderr }
 }
 
 test "a no-break space in a layer's name doesn't get its damage measured on another"
@@ -209,9 +213,7 @@ test "a no-break space in a layer's name doesn't get its damage measured on anot
     damage visible detail loss: 0,0 100,0 100,100 0,100
     """
   stderr = "-:2: a layer's name has to be one word, with no kind of space in it\n"
-  with_tool(() => {
-    expect run_command("-", input: input) == CommandResult { exit_code: 2, stderr }
-  })
+  expect run_survey(input) == CommandResult { exit_code: 2, stderr }
 }
 
 test "a statement goes on after its colon, across blank lines and comments" with scenarios {
@@ -239,9 +241,7 @@ test "a statement goes on after its colon, across blank lines and comments" with
       uv -> visible (line 5)
 
     """
-  with_tool(() => {
-    expect run_command("-", input: input) == CommandResult { stdout }
-  })
+  expect run_survey(input) == CommandResult { stdout }
 }
 
 test "pieces around an island leave it out, and the last line needs no line break" with scenarios {
@@ -258,13 +258,11 @@ test "pieces around an island leave it out, and the last line needs no line brea
     (all)    (all)          2       96.00
 
     """
-  with_tool(() => {
-    expect run_command("-", input: input) == CommandResult { stdout }
-  })
+  expect run_survey(input) == CommandResult { stdout }
 }
 
 test "says so if the report is lost" with scenarios {
-  with_tool(() => {
+  with_example_files(() => {
     process = start_command("panel")
     process.close_output()
     expect process.wait_for_exit(1m) == 3
@@ -302,9 +300,7 @@ test "measures through a fit whose gaps are exactly the tolerance" with scenario
       visible and uv: 4 of 4 within tolerance, widest gap 0.05 cm (line 6)
 
     """
-  with_tool(() => {
-    expect run_command("-", input: four_nails) == CommandResult { stdout }
-  })
+  expect run_survey(four_nails) == CommandResult { stdout }
 }
 
 test "checks fits in either direction, and rounds gaps to 6 places in an exact report"
@@ -346,9 +342,7 @@ test "checks fits in either direction, and rounds gaps to 6 places in an exact r
       fit of xray to visible (line 7): can't check the landmarks on lines 9, 10, 11
 
     """
-  with_tool(() => {
-    expect run_command("--exact -", input: input) == CommandResult { stdout }
-  })
+  expect run_survey(input, "--exact") == CommandResult { stdout }
 }
 
 test "says that a fit can't check a mistyped knot beside three nails in a line" with scenarios {
@@ -378,9 +372,7 @@ test "says that a fit can't check a mistyped knot beside three nails in a line" 
       fit of uv to visible (line 5): can't check the landmark on line 9
 
     """
-  with_tool(() => {
-    expect run_command("-", input: input) == CommandResult { stdout }
-  })
+  expect run_survey(input) == CommandResult { stdout }
 }
 
 test "lists fits in the file's order, and two landmarks on one spot check each other"
@@ -419,9 +411,7 @@ test "lists fits in the file's order, and two landmarks on one spot check each o
       fit of xray to visible (line 9): can't check the landmarks on lines 11, 13
 
     """
-  with_tool(() => {
-    expect run_command("-", input: input) == CommandResult { stdout }
-  })
+  expect run_survey(input) == CommandResult { stdout }
 }
 
 test "finds no gap through an uncalibrated view" with scenarios {
@@ -454,23 +444,18 @@ test "finds no gap through an uncalibrated view" with scenarios {
     -:3: detail isn't measured: every chain to visible involves an uncalibrated view: xray (line 2)
 
     """
-  with_tool(() => {
-    expect run_command("-", input: input) == CommandResult { exit_code: 1, stdout, stderr }
-  })
+  expect run_survey(input) == CommandResult { exit_code: 1, stdout, stderr }
 }
 
 test "a landmark that misses is reported, even in a survey with no outlines" with scenarios {
   input = four_nails.cut_text("damage").0 + "landmark stain: uv 0,0 visible 0,0\n"
-  with_tool(() => {
-    result =
-      run_command("--places 3 -", input: input.replace(": fit", ": scale 2 then shift 10 20"))
-    expect result.exit_code == 1
-    expect result.stderr == """
-      -:8: landmark knot misses the tolerance: visible and uv land 0.200 cm apart
-      -:10: landmark stain misses the tolerance: visible and uv land 2.237 cm apart
+  result = run_survey(input.replace(": fit", ": scale 2 then shift 10 20"), "--places 3")
+  expect result.exit_code == 1
+  expect result.stderr == """
+    -:8: landmark knot misses the tolerance: visible and uv land 0.200 cm apart
+    -:10: landmark stain misses the tolerance: visible and uv land 2.237 cm apart
 
-      """
-  })
+    """
 }
 
 test "prints no areas for a fit that can't be made, or a tolerance in another unit" with scenarios {
@@ -485,17 +470,15 @@ test "prints no areas for a fit that can't be made, or a tolerance in another un
     landmark c: visible 60,60 uv 30,30
     damage uv loss: 0,0 50,0 50,50 0,50
     """
-  with_tool(() => {
-    expect run_command("-", input: in_a_line) == CommandResult {
-      exit_code: 2,
-      stderr: "-:5: 'fit' needs three landmarks that are on both layers, and aren't in one line on uv\n",
-    }
+  expect run_survey(in_a_line) == CommandResult {
+    exit_code: 2,
+    stderr: "-:5: 'fit' needs three landmarks that are on both layers, and aren't in one line on uv\n",
+  }
 
-    expect run_command("-", input: four_nails.replace("0.05 cm", "0.5 mm")) == CommandResult {
-      exit_code: 2,
-      stderr: "-:4: the tolerance has to be in the reference's unit, cm\n",
-    }
-  })
+  expect run_survey(four_nails.replace("0.05 cm", "0.5 mm")) == CommandResult {
+    exit_code: 2,
+    stderr: "-:4: the tolerance has to be in the reference's unit, cm\n",
+  }
 }
 
 test "stops a layer whose gaps are just above the tolerance" with scenarios {
@@ -520,10 +503,7 @@ test "stops a layer whose gaps are just above the tolerance" with scenarios {
     -:9: landmark signature misses the tolerance: visible and uv land 0.1 cm apart
 
     """
-  with_tool(() => {
-    expect run_command("--places 1 -", input: input)
-      == CommandResult { exit_code: 1, stdout, stderr }
-  })
+  expect run_survey(input, "--places 1") == CommandResult { exit_code: 1, stdout, stderr }
 }
 
 test "a registration that's written backward stops its layer, and those beyond it" with scenarios {
@@ -565,9 +545,7 @@ test "a registration that's written backward stops its layer, and those beyond i
     -:11: landmark nail misses the tolerance: visible and xray land 7.50 cm apart
 
     """
-  with_tool(() => {
-    expect run_command("-", input: input) == CommandResult { exit_code: 1, stdout, stderr }
-  })
+  expect run_survey(input) == CommandResult { exit_code: 1, stdout, stderr }
 }
 
 test "a failed pair stops both layers, except one that's on every chain of the other"
@@ -616,9 +594,7 @@ test "a failed pair stops both layers, except one that's on every chain of the o
     -:13: landmark hinge misses the tolerance: xray and ir land 0.50 cm apart
 
     """
-  with_tool(() => {
-    expect run_command("-", input: input) == CommandResult { exit_code: 1, stdout, stderr }
-  })
+  expect run_survey(input) == CommandResult { exit_code: 1, stdout, stderr }
 }
 
 test "a layer that's stopped, and whose chains disagree too, is given both reasons" with scenarios {
@@ -630,11 +606,7 @@ test "a layer that's stopped, and whose chains disagree too, is given both reaso
     """
   reasons = "its calibrated chains to visible disagree (see line 14), "
     + "and landmarks miss the tolerance (see lines 6, 7, 8, 9)"
-  with_tool(() => {
-    expect run_command("-", input: input).stderr
-      .lines()
-      .has("-:12: detail isn't measured: {reasons}")
-  })
+  expect run_survey(input).stderr.lines().has("-:12: detail isn't measured: {reasons}")
 }
 
 test "measures through a fit, and stops a layer that was registered backward" with scenarios {
@@ -659,18 +631,14 @@ test "measures through a fit, and stops a layer that was registered backward" wi
     -:9: landmark top right nail misses the tolerance: visible and xray land 15.83 cm apart
 
     """
-  with_tool(() => {
-    expect run_command("-", input: nailed) == CommandResult { exit_code: 1, stdout, stderr }
-  })
+  expect run_survey(landmarks_example) == CommandResult { exit_code: 1, stdout, stderr }
 }
 
 test "carries the surface to the reference, and prints its area after the table" with scenarios {
   input = four_nails + "surface uv: 0,0 100,0 100,100 0,100"
-  with_tool(() => {
-    result = run_command("-", input: input)
-    expect result.exit_code == 0 and result.stderr == ""
-    expect result.stdout.split_text("\n\n").get(1) == "Surface: 402.00 cm² (line 12)"
-  })
+  result = run_survey(input)
+  expect result.exit_code == 0 and result.stderr == ""
+  expect result.stdout.split_text("\n\n").get(1) == "Surface: 402.00 cm² (line 12)"
 }
 
 test "a surface is refused whenever an outline would be, with the reasons at its line"
@@ -703,13 +671,11 @@ test "a surface is refused whenever an outline would be, with the reasons at its
         + "every chain to vis involves an uncalibrated view: xray (line 3)\n",
     ),
   ]
-  with_tool(() => {
-    for (surface, stderr) in cases {
-      result = run_command("-", input: "{start}surface {surface}")
-      expect result.exit_code == 1 and result.stderr == stderr
-      expect result.stdout.ends_with("\n\nSurface: refused (line 8)\n")
-    }
-  })
+  for (surface, stderr) in cases {
+    result = run_survey("{start}surface {surface}")
+    expect result.exit_code == 1 and result.stderr == stderr
+    expect result.stdout.ends_with("\n\nSurface: refused (line 8)\n")
+  }
 }
 
 test "a share counts overlapping damage once" with scenarios {
@@ -739,9 +705,7 @@ test "a share counts overlapping damage once" with scenarios {
       uv -> visible (line 4)
 
     """
-  with_tool(() => {
-    expect run_command("-", input: input) == CommandResult { stdout }
-  })
+  expect run_survey(input) == CommandResult { stdout }
 }
 
 test "damage beyond the surface's edge counts in the area, and not in the share" with scenarios {
@@ -767,9 +731,7 @@ test "damage beyond the surface's edge counts in the area, and not in the share"
     Surface: 600.00 cm² (line 5)
 
     """
-  with_tool(() => {
-    expect run_command("-", input: input) == CommandResult { stdout }
-  })
+  expect run_survey(input) == CommandResult { stdout }
 }
 
 test "an exact share is a fraction, and is 100 if the damage covers the whole surface"
@@ -797,9 +759,7 @@ test "an exact share is a fraction, and is 100 if the damage covers the whole su
       uv -> visible (line 4)
 
     """
-  with_tool(() => {
-    expect run_command("--exact -", input: input) == CommandResult { stdout }
-  })
+  expect run_survey(input, "--exact") == CommandResult { stdout }
 }
 
 test "a share is rounded as an area is, and the other sections follow the surface" with scenarios {
@@ -834,9 +794,7 @@ test "a share is rounded as an area is, and the other sections follow the surfac
       fit of uv to visible (line 5): can't check the landmarks on lines 6, 7, 8
 
     """
-  with_tool(() => {
-    expect run_command("--places 1 -", input: input) == CommandResult { stdout }
-  })
+  expect run_survey(input, "--places 1") == CommandResult { stdout }
 }
 
 test "every share is refused if no chain leads from the surface's layer" with scenarios {
@@ -857,9 +815,7 @@ test "every share is refused if no chain leads from the surface's layer" with sc
 
     """
   stderr = "-:4: surface on uv isn't measured: no chain of registrations leads to visible\n"
-  with_tool(() => {
-    expect run_command("-", input: input) == CommandResult { exit_code: 1, stdout, stderr }
-  })
+  expect run_survey(input) == CommandResult { exit_code: 1, stdout, stderr }
 }
 
 test "every share is refused if the surface has too few corners" with scenarios {
@@ -884,9 +840,7 @@ test "every share is refused if the surface has too few corners" with scenarios 
 
     """
   stderr = "-:5: surface has fewer than three corners\n"
-  with_tool(() => {
-    expect run_command("-", input: input) == CommandResult { exit_code: 1, stdout, stderr }
-  })
+  expect run_survey(input) == CommandResult { exit_code: 1, stdout, stderr }
 }
 
 test "a refused row has a refused share" with scenarios {
@@ -907,9 +861,7 @@ test "a refused row has a refused share" with scenarios {
 
     """
   stderr = "-:2: uv isn't measured: no chain of registrations leads to visible\n"
-  with_tool(() => {
-    expect run_command("-", input: input) == CommandResult { exit_code: 1, stdout, stderr }
-  })
+  expect run_survey(input) == CommandResult { exit_code: 1, stdout, stderr }
 }
 
 test "a second surface makes the file invalid" with scenarios {
@@ -923,9 +875,7 @@ test "a second surface makes the file invalid" with scenarios {
     damage uv loss: 0,0 60,0 60,40 0,40
     """
   stderr = "-:6: the surface was already given on line 5\n"
-  with_tool(() => {
-    expect run_command("-", input: input) == CommandResult { exit_code: 2, stderr }
-  })
+  expect run_survey(input) == CommandResult { exit_code: 2, stderr }
 }
 
 test "gives shares of a surface that was traced on a layer with no damage" with scenarios {
@@ -941,9 +891,7 @@ test "gives shares of a surface that was traced on a layer with no damage" with 
     Surface: 600.00 cm² (line 5)
 
     """
-  with_tool(() => {
-    expect run_command("-", input: framed) == CommandResult { stdout }
-  })
+  expect run_survey(surface_example) == CommandResult { stdout }
 }
 
 test "a rotation with no angle makes the file invalid" with scenarios {
@@ -955,9 +903,7 @@ test "a rotation with no angle makes the file invalid" with scenarios {
     damage uv loss: 0,0 100,0 100,100 0,100
     """
   stderr = "-:4: COS and SIN are both zero, so this step has no angle\n"
-  with_tool(() => {
-    expect run_command("-", input: input) == CommandResult { exit_code: 2, stderr }
-  })
+  expect run_survey(input) == CommandResult { exit_code: 2, stderr }
 }
 
 test "measures tiles that are fitted to landmarks with many decimals" with scenarios {
@@ -997,9 +943,7 @@ test "measures tiles that are fitted to landmarks with many decimals" with scena
       t1 and t2: 4 of 4 within tolerance, widest gap 0.00 cm (line 12)
 
     """
-  with_tool(() => {
-    expect run_command("-", input: input) == CommandResult { stdout }
-  })
+  expect run_survey(input) == CommandResult { stdout }
 }
 
 test "a lower bound rounds down, beside a layer whose chains disagree" with scenarios {
@@ -1029,9 +973,7 @@ test "a lower bound rounds down, beside a layer whose chains disagree" with scen
     -:7: outline crosses or touches itself: the edge from 100,0 to 140,40 meets the edge from 140,0 to 100,40
 
     """
-  with_tool(() => {
-    expect run_command("-", input: input) == CommandResult { exit_code: 1, stdout, stderr }
-  })
+  expect run_survey(input) == CommandResult { exit_code: 1, stdout, stderr }
 }
 
 test "a chain through an uncalibrated view is reported if it disagrees, and overrules nothing"
@@ -1061,9 +1003,7 @@ test "a chain through an uncalibrated view is reported if it disagrees, and over
     -:7: chains from uv to raking disagree: 1,0 lands at 3,0 by line 7, but at 2,0 by lines 5, 6
 
     """
-  with_tool(() => {
-    expect run_command("-", input: input) == CommandResult { exit_code: 1, stdout, stderr }
-  })
+  expect run_survey(input) == CommandResult { exit_code: 1, stdout, stderr }
 }
 
 test "a refusal names every view responsible, and the fewest that would clear a chain"
@@ -1092,9 +1032,7 @@ test "a refusal names every view responsible, and the fewest that would clear a 
     -:4: detail isn't measured: every chain to visible involves an uncalibrated view: ir (line 2), xray (line 3); calibrating xray would clear one
 
     """
-  with_tool(() => {
-    expect run_command("-", input: input) == CommandResult { exit_code: 1, stdout, stderr }
-  })
+  expect run_survey(input) == CommandResult { exit_code: 1, stdout, stderr }
 }
 
 test "long corners don't move an area that's at a tie, or a hair below one" with scenarios {
@@ -1120,9 +1058,7 @@ test "long corners don't move an area that's at a tie, or a hair below one" with
       uv -> visible (line 4)
 
     """
-  with_tool(() => {
-    expect run_command("-", input: input) == CommandResult { stdout }
-  })
+  expect run_survey(input) == CommandResult { stdout }
 }
 
 test "long corners don't blur damage beyond the edge, against it and a hair inside it"
@@ -1155,9 +1091,7 @@ test "long corners don't blur damage beyond the edge, against it and a hair insi
       uv -> visible (line 4)
 
     """
-  with_tool(() => {
-    expect run_command("-", input: input) == CommandResult { stdout }
-  })
+  expect run_survey(input) == CommandResult { stdout }
 }
 
 test "every share is refused if the surface crosses itself" with scenarios {
@@ -1182,9 +1116,7 @@ test "every share is refused if the surface crosses itself" with scenarios {
     -:4: surface crosses or touches itself: the edge from 0,0 to 300,200 meets the edge from 300,0 (line 5) to 0,200
 
     """
-  with_tool(() => {
-    expect run_command("-", input: input) == CommandResult { exit_code: 1, stdout, stderr }
-  })
+  expect run_survey(input) == CommandResult { exit_code: 1, stdout, stderr }
 }
 
 test "a second tolerance is reported, even if the first is wrong" with scenarios {
@@ -1201,9 +1133,7 @@ test "a second tolerance is reported, even if the first is wrong" with scenarios
     -:4: the tolerance was already given on line 3
 
     """
-  with_tool(() => {
-    expect run_command("-", input: input) == CommandResult { exit_code: 2, stderr }
-  })
+  expect run_survey(input) == CommandResult { exit_code: 2, stderr }
 }
 
 test "case is ignored by Unicode's default rules, which don't pair ı with I" with scenarios {
@@ -1222,9 +1152,7 @@ test "case is ignored by Unicode's default rules, which don't pair ı with I" wi
     (all)    (all)              2           3
 
     """
-  with_tool(() => {
-    expect run_command("--places 0 -", input: input) == CommandResult { stdout }
-  })
+  expect run_survey(input, "--places 0") == CommandResult { stdout }
 }
 
 type Cell = Int where 0 <= it <= 5
@@ -1290,11 +1218,9 @@ test "each row's area is the number of cells that its patches cover" (patches: L
     }
   }
 
-  with_tool(() => {
-    result = run_command("--exact -", input: input)
-    rows = result.stdout.cut_text("\n\n").0.lines()[1..].map(row => row.words().list().join(" "))
-    expect result.exit_code == 0 and Set.of(rows) == expected and rows.size == expected.size
-  })
+  result = run_survey(input, "--exact")
+  rows = result.stdout.cut_text("\n\n").0.lines()[1..].map(row => row.words().list().join(" "))
+  expect result.exit_code == 0 and Set.of(rows) == expected and rows.size == expected.size
 }
 
 // An outline around a patch, on any layer of a random survey.
@@ -1633,17 +1559,13 @@ test "a random survey's rows, messages, lines and exit code match the model" (se
     with scenarios {
   var rng = random.new(seed)
   sheets = List.filled_by(5, _ => Sheet.random(edit rng))
-  with_tool(() => {
-    for sheet in sheets { sheet.check(run_command("--exact -", input: sheet.text)) }
-  })
+  for sheet in sheets { sheet.check(run_survey(sheet.text, "--exact")) }
 }
 
 test "a random survey with landmarks matches the model too" (seed: u64) with scenarios {
   var rng = random.new(seed)
   sheets = List.filled_by(5, at => Sheet.random(edit rng, nail_count: at + 1))
-  with_tool(() => {
-    for sheet in sheets { sheet.check(run_command("--exact -", input: sheet.text)) }
-  })
+  for sheet in sheets { sheet.check(run_survey(sheet.text, "--exact")) }
 }
 
 fn Patch.has_cell(self, x: Int, y: Int) -> Bool {
@@ -1692,8 +1614,8 @@ fn Sheet.expected_surface_messages(self, surface: Mark) -> List<Text> {
 fn Sheet.check_surface(self, surface: Mark) {
   line = @text.count("\n") + 1
   statement = "surface v{surface.layer}: {@written_corners(surface)}"
-  plain = run_command("--exact -", input: @text)
-  result = run_command("--exact -", input: @text + statement)
+  plain = run_survey(@text, "--exact")
+  result = run_survey(@text + statement, "--exact")
 
   area = if @is_measured(surface) { "{9 * covered_cells([surface.patch])} cm²" } else { "refused" }
   (rows, some(sections)) =
@@ -1723,9 +1645,7 @@ test "a surface adds the model's shares to a random survey, and changes nothing 
   var rng = random.new(seed)
   sheets = List.filled_by(3, at => Sheet.random(edit rng, nail_count: at))
   surfaces = sheets.map(sheet => Mark.random(edit rng, sheet.model.is_calibrated.size))
-  with_tool(() => {
-    for at, sheet in sheets { sheet.check_surface(surfaces[at]) }
-  })
+  for at, sheet in sheets { sheet.check_surface(surfaces[at]) }
 }
 
 // Has 40 decimals, and is less than 1 away from the given number.
@@ -1757,7 +1677,7 @@ fn random_tiles(edit rng: random.Rng) -> Text {
 
 // Returns the areas and shares as they're printed, row by row.
 fn printed_figures(options: Str, input: Str) -> List<Text> {
-  table = run_command("{options} -", input: input).stdout.cut_text("\n\n").0
+  table = run_survey(input, options).stdout.cut_text("\n\n").0
   table.lines()[1..].flat_map(row => {
     cells = row.split_text("  ").map(cell => Text(cell.trim())).filter(cell => not cell.is_empty())
     copy cells[3..]
@@ -1790,7 +1710,7 @@ test "every area and share is the exact figure, rounded once, however long its n
   surface = "surface {["a", "c"][rng.below(2)]}: {random_triangle(edit rng)}\n"
   input = random_tiles(edit rng) + if rng.below(4) == 0 { "" } else { surface }
   places = [0, 2, 20, 255][rng.below(4)]
-  with_tool(() => expect_rounded_once(input, places))
+  expect_rounded_once(input, places)
 }
 
 test "an area or a share at a tipping point, or a hair from one, is rounded as it is exactly" (
@@ -1799,17 +1719,15 @@ test "an area or a share at a tipping point, or a hair from one, is rounded as i
   var rng = random.new(seed)
   tiles = random_tiles(edit rng)
   hair = number("{rng.below(3) - 1}/1{"0".repeat([20, 30, 31, 32, 100][rng.below(5)])}")
-  with_tool(() => {
-    total = printed_figures("--exact", tiles).last() else panic("there's a total")
-    area = number(total.trim_prefix("at least "))
-    goal = number(if total.starts_with("at least ") { "0.01" } else { "0.005" }).add(hair)
+  total = printed_figures("--exact", tiles).last() else panic("there's a total")
+  area = number(total.trim_prefix("at least "))
+  goal = number(if total.starts_with("at least ") { "0.01" } else { "0.005" }).add(hair)
 
-    // A strip that's clear of the rest brings the area to 1000 more than the goal.
-    length = goal.add(number("1000")).sub(area)
-    expect_rounded_once("{tiles}damage a loss: -2,0 -1,0 -1,{length} -2,{length}", 2)
+  // A strip that's clear of the rest brings the area to 1000 more than the goal.
+  length = goal.add(number("1000")).sub(area)
+  expect_rounded_once("{tiles}damage a loss: -2,0 -1,0 -1,{length} -2,{length}", 2)
 
-    // A surface around it all brings the share to the goal.
-    width = area.div(goal) else panic("the goal isn't zero")
-    expect_rounded_once("{tiles}surface a: 0,0 {width},0 {width},100 0,100", 2)
-  })
+  // A surface around it all brings the share to the goal.
+  width = area.div(goal) else panic("the goal isn't zero")
+  expect_rounded_once("{tiles}surface a: 0,0 {width},0 {width},100 0,100", 2)
 }
