@@ -24,6 +24,21 @@ fn run_survey(survey: Str, options: Str = "") -> CommandResult {
   result
 }
 
+// A row of the report's table. Its figures are its area, and then any share.
+data PrintedRow { layer: Text, kind: Text, outlines: Text, figures: List<Text> }
+
+PrintedRow is Shown {
+  fn text(self) -> Text { "{@layer} {@kind} {@outlines} {@figures.join(" ")}" }
+}
+
+// The table ends at the first blank line, and its columns are two or more spaces apart.
+fn printed_rows(report: Str) -> List<PrintedRow> {
+  report.cut_text("\n\n").0.lines()[1..].map(line => {
+    cells = line.split_text("  ").map(cell => Text(cell.trim())).filter(cell => not cell.is_empty())
+    PrintedRow { layer: cells[0], kind: cells[1], outlines: cells[2], figures: cells[3..] }
+  })
+}
+
 test "measures a sound survey" with scenarios {
   with_example_files(() => {
     expect run_command("panel") == CommandResult {
@@ -1188,6 +1203,31 @@ fn covered_cells(patches: [Patch]) -> Int {
   cells.size
 }
 
+// A row that the table should have. Its members are positions among the outlines.
+data ShownRow { layer: Text, kind: Text, members: List<Int> }
+
+// Takes each outline's layer and kind. A layer has a total only if it has more than one kind.
+fn shown_rows(outlines: [(Text, Kind)]) -> List<ShownRow> {
+  var rows = List<ShownRow>()
+  for layer in Set.of(outlines.map(outline => copy outline.0)).keys() + ["(all)"] {
+    on_layer = List
+      .filled_by(outlines.size, at => at)
+      .filter(at => layer == "(all)" or layer == outlines[at].0)
+    for kind in ["crack", "loss", "(all)"] {
+      members = on_layer.filter(at => kind == "(all)" or kind == outlines[at].1.name)
+      is_shown = if kind != "(all)" {
+        members.size > 0
+      } else {
+        layer == "(all)" or members.any(at => outlines[at].1 != outlines[members[0]].1)
+      }
+
+      if is_shown { rows.push(ShownRow { layer, kind, members }) }
+    }
+  }
+
+  rows
+}
+
 test "each row's area is the number of cells that its patches cover" (patches: List<(View, Patch)>)
     with scenarios {
   input = """
@@ -1201,26 +1241,14 @@ test "each row's area is the number of cells that its patches cover" (patches: L
     """
     + patches.map(((view, patch)) => patch.statement(view)).join("")
 
-  var expected = Set<Text>()
-  for view in ["vis", "uv", "xray", "(all)"] {
-    in_view = patches.filter(each => view == "(all)" or view == each.0.name).map(each => each.1)
-    for kind in ["crack", "loss", "(all)"] {
-      members = in_view.filter(patch => kind == "(all)" or kind == patch.kind.name)
-      is_shown = if kind != "(all)" {
-        members.size > 0
-      } else {
-        view == "(all)" or members.any(patch => patch.kind != members[0].kind)
-      }
-
-      if is_shown {
-        expected.add("{view} {kind} {members.size} {covered_cells(members)}")
-      }
-    }
-  }
+  expected = shown_rows(patches.map(((view, patch)) => (Text(view.name), patch.kind))).map(row => {
+    cells = covered_cells(row.members.map(at => patches[at].1))
+    "{row.layer} {row.kind} {row.members.size} {cells}"
+  })
 
   result = run_survey(input, "--exact")
-  rows = result.stdout.cut_text("\n\n").0.lines()[1..].map(row => row.words().list().join(" "))
-  expect result.exit_code == 0 and Set.of(rows) == expected and rows.size == expected.size
+  expect result.exit_code == 0
+  expect printed_rows(result.stdout).map(row => "{row}").sorted() == expected.sorted()
 }
 
 // An outline around a patch, on any layer of a random survey.
@@ -1416,34 +1444,24 @@ fn Sheet.is_measured(self, mark: Mark) -> Bool {
   mark.drawing == :rectangle and @model.can_align(mark.layer) and @stops(mark.layer).is_empty()
 }
 
-fn Sheet.expected_rows(self) -> List<Text> {
-  var rows = List<Text>()
-  for layer in List.filled_by(@model.is_calibrated.size, at => "v{at}") + ["(all)"] {
-    on_layer = @marks.filter(mark => layer == "(all)" or layer == "v{mark.layer}")
-    for kind in ["crack", "loss", "(all)"] {
-      members = on_layer.filter(mark => kind == "(all)" or kind == mark.patch.kind.name)
-      is_shown = if kind != "(all)" {
-        members.size > 0
-      } else {
-        layer == "(all)" or members.any(mark => mark.patch.kind != members[0].patch.kind)
-      }
+fn Sheet.rows(self) -> List<ShownRow> {
+  shown_rows(@marks.map(mark => ("v{mark.layer}", mark.patch.kind)))
+}
 
-      if not is_shown { continue }
-      measured = members.filter(mark => @is_measured(mark)).map(mark => mark.patch)
-      area = 9 * covered_cells(measured)
-      rows.push(
-        if measured.size == members.size {
-          "{layer} {kind} {members.size} {area}"
-        } else if measured.is_empty() {
-          "{layer} {kind} 0 of {members.size} refused"
-        } else {
-          "{layer} {kind} {measured.size} of {members.size} at least {area}"
-        }
-      )
-    }
+fn Sheet.measured_patches(self, row: ShownRow) -> List<Patch> {
+  row.members.filter(at => @is_measured(@marks[at])).map(at => @marks[at].patch)
+}
+
+fn Sheet.expected_row(self, row: ShownRow) -> Text {
+  (measured, count) = (@measured_patches(row), row.members.size)
+  area = 9 * covered_cells(measured)
+  if measured.size == count {
+    "{row.layer} {row.kind} {count} {area}"
+  } else if measured.is_empty() {
+    "{row.layer} {row.kind} 0 of {count} refused"
+  } else {
+    "{row.layer} {row.kind} {measured.size} of {count} at least {area}"
   }
-
-  rows.sorted()
 }
 
 // Returns how the message about each refused layer and flawed outline begins, by its line.
@@ -1518,8 +1536,8 @@ fn Sheet.check_chains(self, listed: [Str]) {
 }
 
 fn Sheet.check(self, result: CommandResult) {
-  rows = result.stdout.cut_text("\n\n").0.lines()[1..].map(row => row.words().list().join(" "))
-  expect rows.sorted() == @expected_rows()
+  expect printed_rows(result.stdout).map(row => "{row}").sorted()
+    == @rows().map(row => @expected_row(row)).sorted()
   (areas, landmarks) = result.stdout.cut_text("\nLandmarks:\n")
   @check_chains((areas.cut_text("Measured through:\n").1 else "").lines())
   expect (landmarks else "").lines().map(line => copy line) == @expected_landmark_lines()
@@ -1573,12 +1591,9 @@ fn Patch.has_cell(self, x: Int, y: Int) -> Bool {
 }
 
 // Looks at each of the surface's cells, to see whether any of the row's outlines covers it.
-fn Sheet.expected_share(self, surface: Mark, layer: Str, kind: Str) -> Text {
-  members = @marks
-    .filter(mark => layer == "(all)" or layer == "v{mark.layer}")
-    .filter(mark => kind == "(all)" or kind == mark.patch.kind.name)
-  measured = members.filter(mark => @is_measured(mark))
-  is_whole = measured.size == members.size
+fn Sheet.expected_share(self, surface: Mark, row: ShownRow) -> Text {
+  measured = @measured_patches(row)
+  is_whole = measured.size == row.members.size
   if not @is_measured(surface) or (measured.is_empty() and not is_whole) { return "refused" }
 
   var cells = 0, damaged = 0
@@ -1586,7 +1601,7 @@ fn Sheet.expected_share(self, surface: Mark, layer: Str, kind: Str) -> Text {
   for x in patch.x..=patch.x + patch.extra_width {
     for y in patch.y..=patch.y + patch.extra_height {
       cells += 1
-      if measured.any(mark => mark.patch.has_cell(x, y)) { damaged += 1 }
+      if measured.any(each => each.has_cell(x, y)) { damaged += 1 }
     }
   }
 
@@ -1620,12 +1635,12 @@ fn Sheet.check_surface(self, surface: Mark) {
   area = if @is_measured(surface) { "{9 * covered_cells([surface.patch])} cm²" } else { "refused" }
   (rows, some(sections)) =
     result.stdout.cut_text("\nSurface: {area} (line {line})\n") else panic("{result.stdout}")
-  var without_shares = ""
+  shares = Map.of(@rows(), row => ((copy row.layer, copy row.kind), @expected_share(surface, row)))
+  var column: List<Text> = ["Share (%)"], without_shares = ""
+  for row in printed_rows(rows) { column.push(shares[(row.layer, row.kind)]) }
   for at, row in rows.lines() {
     plain_row = plain.stdout.lines()[at]
-    words = row.words().list()
-    share = if at == 0 { "Share (%)" } else { @expected_share(surface, words[0], words[1]) }
-    expect row.strip_prefix(plain_row)?.trim_start() == share
+    expect row.strip_prefix(plain_row)?.trim_start() == column[at]
     without_shares += "{plain_row}\n"
   }
 
@@ -1677,11 +1692,7 @@ fn random_tiles(edit rng: random.Rng) -> Text {
 
 // Returns the areas and shares as they're printed, row by row.
 fn printed_figures(options: Str, input: Str) -> List<Text> {
-  table = run_survey(input, options).stdout.cut_text("\n\n").0
-  table.lines()[1..].flat_map(row => {
-    cells = row.split_text("  ").map(cell => Text(cell.trim())).filter(cell => not cell.is_empty())
-    copy cells[3..]
-  })
+  printed_rows(run_survey(input, options).stdout).flat_map(row => copy row.figures)
 }
 
 // Rounds an exact figure by the rules in NOTES.md.
