@@ -1,7 +1,6 @@
 // These tests run the real main on a simulated machine.
 import random
 import server/scenarios { CommandResult, run_command, start_command }
-import ./model { Model, Route, Spot, all_agree }
 import ./samples { number }
 
 const panel_example: Str = embed "../examples/panel.txt"
@@ -15,7 +14,7 @@ fn with_example_files(scene: fn()) {
 }
 
 // Runs the command with the survey as its standard input, so its messages begin with "-:".
-fn run_survey(survey: Str, options: Str = "") -> CommandResult {
+pub fn run_survey(survey: Str, options: Str = "") -> CommandResult {
   var result = CommandResult {}
   scenarios.run(main, autostart: false, () => {
     result = run_command("{options} -", input: survey)
@@ -25,14 +24,14 @@ fn run_survey(survey: Str, options: Str = "") -> CommandResult {
 }
 
 // A row of the report's table. Its figures are its area, and then any share.
-data PrintedRow { layer: Text, kind: Text, outlines: Text, figures: List<Text> }
+pub data PrintedRow { layer: Text, kind: Text, outlines: Text, figures: List<Text> }
 
-PrintedRow is Shown {
+pub PrintedRow is Shown {
   fn text(self) -> Text { "{@layer} {@kind} {@outlines} {@figures.join(" ")}" }
 }
 
 // The table ends at the first blank line, and its columns are two or more spaces apart.
-fn printed_rows(report: Str) -> List<PrintedRow> {
+pub fn printed_rows(report: Str) -> List<PrintedRow> {
   report.cut_text("\n\n").0.lines()[1..].map(line => {
     cells = line.split_text("  ").map(cell => Text(cell.trim())).filter(cell => not cell.is_empty())
     PrintedRow { layer: cells[0], kind: cells[1], outlines: cells[2], figures: cells[3..] }
@@ -254,23 +253,6 @@ test "a statement goes on after its colon, across blank lines and comments" with
 
     Measured through:
       uv -> visible (line 5)
-
-    """
-  expect run_survey(input) == CommandResult { stdout }
-}
-
-test "pieces around an island leave it out, and the last line needs no line break" with scenarios {
-  input = """
-    layer visible calibrated
-    reference visible: 10 px = 1 cm
-    damage visible loss: 0,0 100,0 100,50 60,50 60,40 40,40 40,50 0,50
-    damage visible loss: 0,45 40,45 40,60 60,60 60,50 100,50 100,100 0,100
-    """
-  stdout = """
-    Layer    Damage  Outlines  Area (cm²)
-    visible  loss           2       96.00
-    (all)    loss           2       96.00
-    (all)    (all)          2       96.00
 
     """
   expect run_survey(input) == CommandResult { stdout }
@@ -1168,499 +1150,6 @@ test "case is ignored by Unicode's default rules, which don't pair ı with I" wi
 
     """
   expect run_survey(input, "--places 0") == CommandResult { stdout }
-}
-
-type Cell = Int where 0 <= it <= 5
-type View = vis | uv | xray
-type Kind = crack | loss
-
-// A rectangle of square cells on the artwork.
-data Patch { kind: Kind, x: Cell, y: Cell, extra_width: Cell, extra_height: Cell }
-
-fn Patch.corners(self) -> List<(Int, Int)> {
-  (right, bottom) = (@x + @extra_width + 1, @y + @extra_height + 1)
-  [(@x, @y), (right, @y), (right, bottom), (@x, bottom)]
-}
-
-fn Patch.statement(self, view: View) -> Text {
-  corners = @corners().map(((x, y)) => match view {
-    :vis => "{2 * x},{2 * y}"
-    :uv => "{6 * x - 3},{6 * y}"
-    :xray => "{6 * y},{6 * x + 6 * y - 3}"
-  })
-
-  "damage {view.name} {@kind.name}: {corners.join(" ")}\n"
-}
-
-fn covered_cells(patches: [Patch]) -> Int {
-  var cells = Set<(Int, Int)>()
-  for patch in patches {
-    for x in patch.x..=patch.x + patch.extra_width {
-      for y in patch.y..=patch.y + patch.extra_height { cells.add((x, y)) }
-    }
-  }
-
-  cells.size
-}
-
-// A row that the table should have. Its members are positions among the outlines.
-data ShownRow { layer: Text, kind: Text, members: List<Int> }
-
-// Takes each outline's layer and kind. A layer has a total only if it has more than one kind.
-fn shown_rows(outlines: [(Text, Kind)]) -> List<ShownRow> {
-  var rows = List<ShownRow>()
-  for layer in Set.of(outlines.map(outline => copy outline.0)).keys() + ["(all)"] {
-    on_layer = List
-      .filled_by(outlines.size, at => at)
-      .filter(at => layer == "(all)" or layer == outlines[at].0)
-    for kind in ["crack", "loss", "(all)"] {
-      members = on_layer.filter(at => kind == "(all)" or kind == outlines[at].1.name)
-      is_shown = if kind != "(all)" {
-        members.size > 0
-      } else {
-        layer == "(all)" or members.any(at => outlines[at].1 != outlines[members[0]].1)
-      }
-
-      if is_shown { rows.push(ShownRow { layer, kind, members }) }
-    }
-  }
-
-  rows
-}
-
-test "each row's area is the number of cells that its patches cover" (patches: List<(View, Patch)>)
-    with scenarios {
-  input = """
-    layer vis calibrated
-    layer uv calibrated
-    layer xray calibrated
-    reference vis: 2 px = 1 cm
-    register uv to vis: scale 1/3 then shift 1 0
-    register uv to xray: shear 1 0 then rotate 90 then scale -1 1
-
-    """
-    + patches.map(((view, patch)) => patch.statement(view)).join("")
-
-  expected = shown_rows(patches.map(((view, patch)) => (Text(view.name), patch.kind))).map(row => {
-    cells = covered_cells(row.members.map(at => patches[at].1))
-    "{row.layer} {row.kind} {row.members.size} {cells}"
-  })
-
-  result = run_survey(input, "--exact")
-  expect result.exit_code == 0
-  expect printed_rows(result.stdout).map(row => "{row}").sorted() == expected.sorted()
-}
-
-// An outline around a patch, on any layer of a random survey.
-type Drawing = rectangle | bow_tie | stroke
-data Mark { layer: Size, patch: Patch, drawing: Drawing }
-
-fn Mark.random(edit rng: random.Rng, layer_count: Size) -> Mark {
-  Mark {
-    layer: rng.below(layer_count),
-    patch: Patch {
-      kind: Kind.all[rng.below(2)],
-      x: rng.below(6),
-      y: rng.below(6),
-      extra_width: rng.below(6),
-      extra_height: rng.below(6),
-    },
-    drawing: Drawing.all[if rng.below(4) > 0 { 0 } else { 1 + rng.below(2) }],
-  }
-}
-
-// How far from a landmark it was marked, in the reference's pixels, and the gaps that can come of
-// that. A pixel is 3 cm across, and so is the tolerance.
-const slips: List<(Int, Int)> = [(0, 0), (0, 0), (1, 0), (0, 1), (2, 0)]
-
-const gap_by_square: Map<Int, Text> = Map.of_pairs([
-  (0, "0.000000"),
-  (1, "3.000000"),
-  (2, "4.242641"),
-  (4, "6.000000"),
-  (5, "6.708204"),
-])
-
-// A landmark, by where its place on each of its layers lands on the reference.
-data Nail { landings: Map<Size, (Int, Int)> }
-
-fn Nail.random(edit rng: random.Rng, layer_count: Size) -> Nail {
-  var layers = List.filled_by(layer_count, at => Size(at))
-  rng.shuffle(edit layers)
-  var landings = Map<Size, (Int, Int)>()
-  for layer in layers.first_items(2 + rng.below(3)) {
-    (x, y) = slips[rng.below(slips.size)]
-    landings[layer] = (7 + x, y - 3)
-  }
-
-  Nail { landings }
-}
-
-// Two layers that a landmark pairs, with the square of their gap in pixels if they're checked.
-data Trial { nail: Size, layers: (Size, Size), square: Int?, stopped: Set<Size> }
-
-fn Trial.has_failed(self) -> Bool { @square is some(square) and square > 1 }
-
-// A random survey, and the line where each of its statements was written.
-data Sheet {
-  model: Model,
-  marks: List<Mark>,
-  nails: List<Nail>,
-  text: Text = "",
-  lines: Map<Part, Int> = Map(),
-  trials: List<Trial> = [],
-}
-
-type Part = reference | tolerance | layer(Size) | move(Size) | mark(Size) | nail(Size)
-
-fn Sheet.random(edit rng: random.Rng, nail_count: Size = 0) -> Sheet {
-  model = Model.random(edit rng)
-  marks = List.filled_by(rng.below(7), _ => Mark.random(edit rng, model.is_calibrated.size))
-
-  nails = List.filled_by(nail_count, _ => Nail.random(edit rng, model.is_calibrated.size))
-
-  var parts: List<Part> = [:reference]
-  if nail_count > 0 { parts.push(:tolerance) }
-  for at in 0..nail_count { parts.push(:nail(at)) }
-  for at in 0..model.is_calibrated.size { parts.push(:layer(at)) }
-  for at in 0..model.moves.size { parts.push(:move(at)) }
-  for at in 0..marks.size { parts.push(:mark(at)) }
-  rng.shuffle(edit parts)
-
-  var sheet = Sheet { model, marks, nails }
-  for part in parts {
-    sheet.text += ["", "", "\n", "# a note\n"][rng.below(4)]
-    sheet.lines[part] = sheet.text.count("\n") + 1
-    statement = sheet.statement(part)
-    sheet.text += if rng.below(4) > 0 { statement } else { statement.replace(": ", ": \\\n  ") }
-    sheet.text += "\n"
-  }
-
-  sheet.trials = sheet.expected_trials()
-  sheet
-}
-
-// Returns each two layers, in the order that they were declared.
-fn Sheet.layer_pairs(self) -> List<(Size, Size)> {
-  declared =
-    List.filled_by(@model.is_calibrated.size, at => Size(at)).sorted_by(at => @lines[:layer(at)])
-  var pairs = List<(Size, Size)>()
-  for at, a in declared {
-    for b in declared[at + 1..] { pairs.push((a, b)) }
-  }
-
-  pairs
-}
-
-fn Sheet.expected_trials(self) -> List<Trial> {
-  var trials = List<Trial>()
-  for at, nail in @nails {
-    for (a, b) in @layer_pairs() {
-      (some((x, y)), some((other_x, other_y))) =
-        (nail.landings.get(a), nail.landings.get(b)) else continue
-      if nail.landings.has(0) and a != 0 and b != 0 { continue }
-
-      var trial = Trial { nail: at, layers: (a, b), square: none, stopped: Set() }
-      if @model.can_align(a) and @model.can_align(b) {
-        trial.square = (x - other_x).pow(2) + (y - other_y).pow(2)
-      }
-
-      if trial.has_failed() { trial.stopped = @model.stopped_by(a, b) }
-      trials.push(trial)
-    }
-  }
-
-  trials.sorted_by(trial => @lines[:nail(trial.nail)])
-}
-
-// The lines of the landmarks that stop the layer.
-fn Sheet.stops(self, layer: Size) -> List<Int> {
-  Set.of(@trials.filter(trial => trial.stopped.has(layer)).map(trial => @lines[:nail(trial.nail)]))
-    .keys()
-}
-
-fn Sheet.expected_landmark_lines(self) -> List<Text> {
-  @layer_pairs().filter_map(((a, b)) => {
-    trials = @trials.filter(trial => trial.layers == (a, b))
-    if trials.is_empty() { return none }
-    widest =
-      trials.filter_map(trial => trial.square).max() else return "  v{a} and v{b}: not checked"
-    earliest = trials.filter(trial => trial.square == widest)[0]
-    within = trials.count(trial => not trial.has_failed())
-    "  v{a} and v{b}: {within} of {trials.size} within tolerance, "
-      + "widest gap {gap_by_square[widest]} cm (line {@lines[:nail(earliest.nail)]})"
-  })
-}
-
-fn Sheet.expected_misses(self) -> List<Text> {
-  @trials.filter(trial => trial.has_failed()).filter_map(trial => {
-    "-:{@lines[:nail(trial.nail)]}: landmark n{trial.nail} misses the tolerance: "
-      + "v{trial.layers.0} and v{trial.layers.1} land {gap_by_square[try trial.square]} cm apart"
-  })
-}
-
-fn Sheet.statement(self, part: Part) -> Text {
-  match part {
-    :reference => "reference v0: 1 px = 3 cm"
-    :tolerance => "tolerance: 3 cm"
-    :nail(at) => {
-      places = @nails[at].landings.map((layer, (x, y)) => {
-        spot = Spot.whole(x, y)
-        "v{layer} {@model.calibrated_routes(layer).first()?.carry_back(spot) else spot}"
-      })
-
-      "landmark n{at}: {places.join(" ")}"
-    }
-    :layer(at) => "layer v{at} {if @model.is_calibrated[at] { "" } else { "un" }}calibrated"
-    :move(at) => {
-      move = @model.moves[at]
-      "register v{move.from} to v{move.to}: {move.written_steps()}"
-    }
-    :mark(at) => {
-      mark = @marks[at]
-      "damage v{mark.layer} {mark.patch.kind.name}: {@written_corners(mark)}"
-    }
-  }
-}
-
-fn Sheet.written_corners(self, mark: Mark) -> Text {
-  box = mark.patch.corners()
-  order: List<Size> = match mark.drawing {
-    :rectangle => [0, 1, 2, 3]
-    :bow_tie => [0, 2, 1, 3]
-    :stroke => [0, 2, 0]
-  }
-
-  routes = @model.calibrated_routes(mark.layer)
-  corners = order.map(corner => {
-    spot = Spot.whole(box[corner].0, box[corner].1)
-    "{routes.first()?.carry_back(spot) else spot}"
-  })
-
-  corners.join(" ")
-}
-
-fn Sheet.is_measured(self, mark: Mark) -> Bool {
-  mark.drawing == :rectangle and @model.can_align(mark.layer) and @stops(mark.layer).is_empty()
-}
-
-fn Sheet.rows(self) -> List<ShownRow> {
-  shown_rows(@marks.map(mark => ("v{mark.layer}", mark.patch.kind)))
-}
-
-fn Sheet.measured_patches(self, row: ShownRow) -> List<Patch> {
-  row.members.filter(at => @is_measured(@marks[at])).map(at => @marks[at].patch)
-}
-
-fn Sheet.expected_row(self, row: ShownRow) -> Text {
-  (measured, count) = (@measured_patches(row), row.members.size)
-  area = 9 * covered_cells(measured)
-  if measured.size == count {
-    "{row.layer} {row.kind} {count} {area}"
-  } else if measured.is_empty() {
-    "{row.layer} {row.kind} 0 of {count} refused"
-  } else {
-    "{row.layer} {row.kind} {measured.size} of {count} at least {area}"
-  }
-}
-
-// Returns how the message about each refused layer and flawed outline begins, by its line.
-fn Sheet.expected_messages(self) -> Map<Int, Text> {
-  var messages = Map<Int, Text>()
-  for at, mark in @marks {
-    match mark.drawing {
-      :rectangle => {}
-      :bow_tie => messages[@lines[:mark(at)]] = "outline crosses or touches itself: "
-      :stroke => messages[@lines[:mark(at)]] = "outline has fewer than three corners;"
-    }
-
-    if @reason_to_refuse(mark.layer) is some(reason) {
-      messages[@lines[:layer(mark.layer)]] = "v{mark.layer} isn't measured: {reason}"
-    }
-  }
-
-  messages
-}
-
-fn Sheet.reason_to_refuse(self, layer: Size) -> Text? {
-  (routes, clear) = (@model.routes(layer, 0), @model.calibrated_routes(layer))
-  if routes.is_empty() { return "no chain of registrations leads to v0;" }
-  if not all_agree(clear) { return "its calibrated chains to v0 disagree (see " }
-  if not clear.is_empty() { return @reason_to_stop(layer) }
-
-  views = Set.of(routes.flat_map(route => @model.uncalibrated_views(route)))
-    .keys()
-    .sorted_by(view => @lines[:layer(view)])
-    .map(view => "v{view} (line {@lines[:layer(view)]})")
-  "every chain to v0 involves an uncalibrated view: {views.join(", ")};"
-}
-
-fn Sheet.reason_to_stop(self, layer: Size) -> Text? {
-  match @stops(layer).map(line => "{line}") {
-    [] => none
-    [line] => "a landmark misses the tolerance (see line {line});"
-    lines => "landmarks miss the tolerance (see lines {lines.join(", ")});"
-  }
-}
-
-fn Sheet.lines_of(self, route: Route) -> Text {
-  numbers = route.moves.map(at => "{@lines[:move(at)]}")
-  "{if numbers.size == 1 { "line" } else { "lines" }} {numbers.join(", ")}"
-}
-
-// Whether the message sets this registration against a real chain, and is right about both.
-fn Sheet.is_true_disagreement(self, at: Size, message: Str) -> Bool {
-  move = @model.moves[at]
-  rest = message.strip_prefix("chains from v{move.from} to v{move.to} disagree: ") else return false
-  (x, some(y)) = rest.cut(' ').0.cut(',') else return false
-  spot = Spot { x: number(x), y: number(y) }
-  direct = Route { views: [move.from, move.to], moves: [at], steps: move.steps }
-  start = "{spot} lands at {direct.carry(spot)} by {@lines_of(direct)}"
-  @model.routes(move.from, move.to).any(route => {
-    route.carry(spot) != direct.carry(spot)
-      and rest == "{start}, but at {route.carry(spot)} by {@lines_of(route)}"
-  })
-}
-
-// Each measured layer but the reference is listed once, with one of its calibrated chains.
-fn Sheet.check_chains(self, listed: [Str]) {
-  layers =
-    Set.of(@marks.filter(mark => mark.layer != 0 and @is_measured(mark)).map(mark => mark.layer))
-  expect listed.size == layers.size
-  for layer in layers {
-    expect @model.calibrated_routes(layer).any(route => {
-      views = route.views.map(view => "v{view}").join(" -> ")
-      listed.has("  {views} ({@lines_of(route)})")
-    })
-  }
-}
-
-fn Sheet.check(self, result: CommandResult) {
-  expect printed_rows(result.stdout).map(row => "{row}").sorted()
-    == @rows().map(row => @expected_row(row)).sorted()
-  (areas, landmarks) = result.stdout.cut_text("\nLandmarks:\n")
-  @check_chains((areas.cut_text("Measured through:\n").1 else "").lines())
-  expect (landmarks else "").lines().map(line => copy line) == @expected_landmark_lines()
-
-  var expected = @expected_messages(), reported = List<Int>(), misses = @expected_misses()
-  is_sound = expected.is_empty() and misses.is_empty() and @model.is_consistent()
-  expect result.exit_code == if is_sound { 0 } else { 1 }
-
-  var unblamed = List.filled_by(@model.moves.size, at => at)
-  for printed in result.stderr.lines() {
-    (digits, some(message)) = printed.trim_prefix("-:").cut_text(": ") else panic("{printed}")
-    line = digits.to_int() else panic("{printed}")
-    reported.push(line)
-    if expected.swap_remove(line) is some(start) {
-      expect "{message};".starts_with(start)
-
-      // A stopped layer's landmarks are given even if its chains disagree too.
-      for layer in 0..@model.is_calibrated.size {
-        if @lines[:layer(layer)] == line and @reason_to_stop(layer) is some(end) {
-          expect "{message};".ends_with(end)
-        }
-      }
-    } else if misses.first() == printed {
-      _ = misses.remove(0)
-    } else {
-      position = unblamed.find_where(at => @lines[:move(at)] == line) else panic("{printed}")
-      expect @is_true_disagreement(unblamed.remove(position), message)
-    }
-  }
-
-  // Nothing went unreported: without the registrations that were named, all the chains agree.
-  expect expected.is_empty() and misses.is_empty() and reported.is_sorted()
-  expect Model { ..@model, moves: unblamed.map(at => copy @model.moves[at]) }.is_consistent()
-}
-
-test "a random survey's rows, messages, lines and exit code match the model" (seed: u64)
-    with scenarios {
-  var rng = random.new(seed)
-  sheets = List.filled_by(5, _ => Sheet.random(edit rng))
-  for sheet in sheets { sheet.check(run_survey(sheet.text, "--exact")) }
-}
-
-test "a random survey with landmarks matches the model too" (seed: u64) with scenarios {
-  var rng = random.new(seed)
-  sheets = List.filled_by(5, at => Sheet.random(edit rng, nail_count: at + 1))
-  for sheet in sheets { sheet.check(run_survey(sheet.text, "--exact")) }
-}
-
-fn Patch.has_cell(self, x: Int, y: Int) -> Bool {
-  @x <= x <= @x + @extra_width and @y <= y <= @y + @extra_height
-}
-
-// Looks at each of the surface's cells, to see whether any of the row's outlines covers it.
-fn Sheet.expected_share(self, surface: Mark, row: ShownRow) -> Text {
-  measured = @measured_patches(row)
-  is_whole = measured.size == row.members.size
-  if not @is_measured(surface) or (measured.is_empty() and not is_whole) { return "refused" }
-
-  var cells = 0, damaged = 0
-  patch = surface.patch
-  for x in patch.x..=patch.x + patch.extra_width {
-    for y in patch.y..=patch.y + patch.extra_height {
-      cells += 1
-      if measured.any(each => each.has_cell(x, y)) { damaged += 1 }
-    }
-  }
-
-  share = number("{100 * damaged}/{cells}")
-  if is_whole { "{share}" } else { "at least {share}" }
-}
-
-// Returns how each of the messages at the surface's line begins.
-fn Sheet.expected_surface_messages(self, surface: Mark) -> List<Text> {
-  var messages = List<Text>()
-  if @reason_to_refuse(surface.layer) is some(reason) {
-    messages.push("surface on v{surface.layer} isn't measured: {reason}")
-  }
-
-  match surface.drawing {
-    :rectangle => {}
-    :bow_tie => messages.push("surface crosses or touches itself: ")
-    :stroke => messages.push("surface has fewer than three corners;")
-  }
-
-  messages
-}
-
-// Runs the survey as it is, and again with a surface on its last line.
-fn Sheet.check_surface(self, surface: Mark) {
-  line = @text.count("\n") + 1
-  statement = "surface v{surface.layer}: {@written_corners(surface)}"
-  plain = run_survey(@text, "--exact")
-  result = run_survey(@text + statement, "--exact")
-
-  area = if @is_measured(surface) { "{9 * covered_cells([surface.patch])} cm²" } else { "refused" }
-  (rows, some(sections)) =
-    result.stdout.cut_text("\nSurface: {area} (line {line})\n") else panic("{result.stdout}")
-  shares = Map.of(@rows(), row => ((copy row.layer, copy row.kind), @expected_share(surface, row)))
-  var column: List<Text> = ["Share (%)"], without_shares = ""
-  for row in printed_rows(rows) { column.push(shares[(row.layer, row.kind)]) }
-  for at, row in rows.lines() {
-    plain_row = plain.stdout.lines()[at]
-    expect row.strip_prefix(plain_row)?.trim_start() == column[at]
-    without_shares += "{plain_row}\n"
-  }
-
-  expect without_shares + sections == plain.stdout
-
-  (printed, place) = (result.stderr.lines(), "-:{line}: ")
-  expect printed.filter(message => not message.starts_with(place)) == plain.stderr.lines()
-  messages = printed.filter_map(message => message.strip_prefix(place))
-  starts = @expected_surface_messages(surface)
-  expect messages.size == starts.size
-  for at, message in messages { expect "{message};".starts_with(starts[at]) }
-  expect result.exit_code == if @is_measured(surface) { plain.exit_code } else { 1 }
-}
-
-test "a surface adds the model's shares to a random survey, and changes nothing else" (seed: u64)
-    with scenarios {
-  var rng = random.new(seed)
-  sheets = List.filled_by(3, at => Sheet.random(edit rng, nail_count: at))
-  surfaces = sheets.map(sheet => Mark.random(edit rng, sheet.model.is_calibrated.size))
-  for at, sheet in sheets { sheet.check_surface(surfaces[at]) }
 }
 
 // Has 40 decimals, and is less than 1 away from the given number.
