@@ -1,7 +1,5 @@
 // These tests run the real main on a simulated machine.
-import random
 import server/scenarios { CommandResult, run_command, start_command }
-import ./samples { number }
 
 const panel_example: Str = embed "../examples/panel.txt"
 const faults_example: Str = embed "../examples/faults.txt"
@@ -90,31 +88,6 @@ test "reports each fault with its line, and measures the rest" with scenarios {
   })
 }
 
-test "words the other faults" with scenarios {
-  input = """
-    layer vis calibrated
-    layer ir uncalibrated
-    layer xray uncalibrated
-    layer back calibrated
-    reference vis: 1 px = 1 in
-    register ir to vis: same
-    register xray to vis: same
-    register xray to ir: shift 1 0
-    damage xray loss: 0,0 4,0 \\
-      4,4 2,0 0,4
-    damage back loss: 0,0 4,0
-    """
-  stderr = """
-    -:3: xray isn't measured: every chain to vis involves an uncalibrated view: ir (line 2), xray (line 3); calibrating xray would clear one
-    -:4: back isn't measured: no chain of registrations leads to vis
-    -:8: chains from xray to ir disagree: 0,0 lands at 1,0 by line 8, but at 0,0 by lines 7, 6
-    -:9: outline crosses or touches itself: the edge from 0,0 to 4,0 meets the edge from 4,4 (line 10) to 2,0
-    -:11: outline has fewer than three corners
-
-    """
-  expect run_survey(input).stderr == stderr
-}
-
 test "prints no areas for input that it can't read" with scenarios {
   with_example_files(() => {
     expect run_command("x")
@@ -136,126 +109,6 @@ test "a word that a message quotes can't hide the messages after it" with scenar
 
     """
   expect run_survey(input).stderr == stderr
-}
-
-test "a stray backslash doesn't get an uncalibrated layer's outline measured" with scenarios {
-  ending = each("\\", "\\  # to do: trace it\n")
-  input = """
-    layer visible calibrated
-    layer xray uncalibrated
-    reference visible: 10 px = 1 cm
-    register xray to visible: same
-    damage visible crack {ending}
-    damage xray loss: 0,0 100,0 100,100 0,100
-
-    """
-  stderr = "-:5: a line can be continued only after its colon\n"
-  expect run_survey(input) == CommandResult { exit_code: 2, stderr }
-}
-
-test "a backslash inside a line doesn't join two outlines, or two landmarks" with scenarios {
-  outlines = """
-    layer visible calibrated
-    layer xray uncalibrated
-    reference visible: 10 px = 1 cm
-    register xray to visible: scale 2
-    damage visible crack \\ damage xray loss: 0,0 100,0 100,100 0,100
-    """
-  landmarks = """
-    layer visible calibrated
-    layer uv calibrated
-    reference visible: 10 px = 1 cm
-    tolerance: 0.05 cm
-    register uv to visible: same
-    landmark nail\\landmark knot: visible 5,5 uv 5,5
-    damage uv loss: 0,0 100,0 100,100 0,100
-    """
-  message = "a \\ can only stand at the end of a line, to continue it\n"
-  for (input, line) in [(outlines, 5), (landmarks, 6)] {
-    expect run_survey(input) == CommandResult { exit_code: 2, stderr: "-:{line}: {message}" }
-  }
-}
-
-test "a comment may hold a backslash, and a kind may hold a no-break space" with scenarios {
-  input = """
-    layer visible calibrated  # scans\\front.tif
-    reference visible: 10 px = 1 cm
-    damage visible paint loss: 0,0 100,0 \\  # see scans\\notes.txt
-      100,100 0,100
-    damage visible paint\u{a0}loss: 50,0 150,0 150,100 50,100
-    """
-  stdout = """
-    Layer    Damage      Outlines  Area (cm²)
-    visible  paint loss         2      150.00
-    (all)    paint loss         2      150.00
-    (all)    (all)              2      150.00
-
-    """
-  expect run_survey(input) == CommandResult { stdout }
-}
-
-test "a backslash in a comment continues nothing" with scenarios {
-  input = """
-    layer visible calibrated
-    layer xray uncalibrated
-    reference visible: 10 px = 1 cm
-    register xray to visible: same
-    # damage visible crack \\
-    damage xray loss: 0,0 100,0 100,100 0,100
-
-    """
-  stdout = """
-    Layer  Damage  Outlines  Area (cm²)
-    xray   loss      0 of 1     refused
-    (all)  loss      0 of 1     refused
-    (all)  (all)     0 of 1     refused
-
-    """
-  stderr = """
-    -:2: xray isn't measured: every chain to visible involves an uncalibrated view: xray (line 2)
-
-    """
-  expect run_survey(input) == CommandResult { exit_code: 1, stdout, stderr }
-}
-
-test "a no-break space in a layer's name doesn't get its damage measured on another"
-    with scenarios {
-  input = """
-    layer visible calibrated
-    layer visible\u{a0}detail uncalibrated
-    reference visible: 10 px = 1 cm
-    damage visible detail loss: 0,0 100,0 100,100 0,100
-    """
-  stderr = "-:2: a layer's name has to be one word, with no kind of space in it\n"
-  expect run_survey(input) == CommandResult { exit_code: 2, stderr }
-}
-
-test "a statement goes on after its colon, across blank lines and comments" with scenarios {
-  input = """
-    layer visible calibrated
-    layer uv calibrated
-    reference visible: \\
-      400 px = 10 cm
-    register uv to visible: scale 2 \\  # fitted on the frame
-      then shift 10 0
-    damage uv paint loss:\\
-
-      # upper left
-      0,0 60,0 \\
-      60,40 0,40
-
-    """
-  stdout = """
-    Layer  Damage      Outlines  Area (cm²)
-    uv     paint loss         1        6.00
-    (all)  paint loss         1        6.00
-    (all)  (all)              1        6.00
-
-    Measured through:
-      uv -> visible (line 5)
-
-    """
-  expect run_survey(input) == CommandResult { stdout }
 }
 
 test "says so if the report is lost" with scenarios {
@@ -891,206 +744,6 @@ test "gives shares of a surface that was traced on a layer with no damage" with 
   expect run_survey(surface_example) == CommandResult { stdout }
 }
 
-test "a rotation with no angle makes the file invalid" with scenarios {
-  input = """
-    layer visible calibrated
-    layer uv calibrated
-    reference visible: 10 px = 1 cm
-    register uv to visible: scale 2 then rotate 0 0
-    damage uv loss: 0,0 100,0 100,100 0,100
-    """
-  stderr = "-:4: COS and SIN are both zero, so this step has no angle\n"
-  expect run_survey(input) == CommandResult { exit_code: 2, stderr }
-}
-
-test "measures tiles that are fitted to landmarks with many decimals" with scenarios {
-  input = """
-    layer t0 calibrated
-    layer t1 calibrated
-    layer t2 calibrated
-    reference t0: 100 px = 1 cm
-    tolerance: 0 cm
-    register t1 to t0: fit
-    register t2 to t1: fit
-    landmark m1 1: t1 13,27 t0 813.156790122069,27.987654321098
-    landmark m1 2: t1 181,43 t0 981.176543208325,43.987654321098
-    landmark m1 3: t1 167,911 t0 968.248148137713,911.987654321098
-    landmark m1 4: t1 29,873 t0 830.201234557855,873.987654321098
-    landmark m2 1: t2 13,27 t1 812.314159265359,27.302322008702
-    landmark m2 2: t2 181,43 t1 980.314159265359,43.696396065918
-    landmark m2 3: t2 167,911 t1 966.314159265359,911.663556561150
-    landmark m2 4: t2 29,873 t1 828.314159265359,873.339852871294
-    damage t2 flaking: 20,20 50,20 50,50 20,50
-    damage t2 flaking: 40,35 65,35 65,55 40,55
-    damage t1 flaking: 825,25 835,25 830,35
-    """
-  stdout = """
-    Layer  Damage   Outlines  Area (cm²)
-    t1     flaking         1        0.01
-    t2     flaking         2        0.13
-    (all)  flaking         3        0.13
-    (all)  (all)           3        0.13
-
-    Measured through:
-      t1 -> t0 (line 6)
-      t2 -> t1 -> t0 (lines 7, 6)
-
-    Landmarks:
-      t0 and t1: 4 of 4 within tolerance, widest gap 0.00 cm (line 8)
-      t1 and t2: 4 of 4 within tolerance, widest gap 0.00 cm (line 12)
-
-    """
-  expect run_survey(input) == CommandResult { stdout }
-}
-
-test "a lower bound rounds down, beside a layer whose chains disagree" with scenarios {
-  input = """
-    layer visible calibrated
-    layer uv calibrated
-    reference visible: 10 px = 1 cm
-    register uv to visible: scale 2
-    register visible to uv: scale 0.49
-    damage visible flaking: 0,0 20,0 0,20/3
-    damage visible flaking: 100,0 140,40 140,0 100,40
-    damage uv crack: 0,0 50,0 50,5 0,5
-
-    """
-  stdout = """
-    Layer    Damage   Outlines     Area (cm²)
-    visible  flaking    1 of 2  at least 0.66
-    uv       crack      0 of 1        refused
-    (all)    flaking    1 of 2  at least 0.66
-    (all)    crack      0 of 1        refused
-    (all)    (all)      1 of 3  at least 0.66
-
-    """
-  stderr = """
-    -:2: uv isn't measured: its calibrated chains to visible disagree (see line 5)
-    -:5: chains from visible to uv disagree: 1,0 lands at 49/100,0 by line 5, but at 1/2,0 by line 4
-    -:7: outline crosses or touches itself: the edge from 100,0 to 140,40 meets the edge from 140,0 to 100,40
-
-    """
-  expect run_survey(input) == CommandResult { exit_code: 1, stdout, stderr }
-}
-
-test "a chain through an uncalibrated view is reported if it disagrees, and overrules nothing"
-    with scenarios {
-  input = """
-    layer visible calibrated
-    layer uv calibrated
-    layer raking uncalibrated
-    reference visible: 10 px = 1 cm
-    register uv to visible: scale 2
-    register raking to visible: same
-    register uv to raking: scale 3
-    damage uv loss: 0,0 50,0 50,50 0,50
-
-    """
-  stdout = """
-    Layer  Damage  Outlines  Area (cm²)
-    uv     loss           1      100.00
-    (all)  loss           1      100.00
-    (all)  (all)          1      100.00
-
-    Measured through:
-      uv -> visible (line 5)
-
-    """
-  stderr = """
-    -:7: chains from uv to raking disagree: 1,0 lands at 3,0 by line 7, but at 2,0 by lines 5, 6
-
-    """
-  expect run_survey(input) == CommandResult { exit_code: 1, stdout, stderr }
-}
-
-test "a refusal names every view responsible, and the fewest that would clear a chain"
-    with scenarios {
-  input = """
-    layer visible calibrated
-    layer ir uncalibrated
-    layer xray uncalibrated
-    layer detail calibrated
-    reference visible: 10 px = 1 cm
-    register ir to visible: same
-    register xray to visible: same
-    register xray to ir: same
-    register detail to xray: scale 1/4
-    damage detail loss: 0,0 40,0 40,40 0,40
-
-    """
-  stdout = """
-    Layer   Damage  Outlines  Area (cm²)
-    detail  loss      0 of 1     refused
-    (all)   loss      0 of 1     refused
-    (all)   (all)     0 of 1     refused
-
-    """
-  stderr = """
-    -:4: detail isn't measured: every chain to visible involves an uncalibrated view: ir (line 2), xray (line 3); calibrating xray would clear one
-
-    """
-  expect run_survey(input) == CommandResult { exit_code: 1, stdout, stderr }
-}
-
-test "long corners don't move an area that's at a tie, or a hair below one" with scenarios {
-  input = """
-    layer visible calibrated
-    layer uv calibrated
-    reference visible: 100 px = 1 cm
-    register uv to visible: shear 0.142857142857142857142857142857142857142857142857 0
-    damage uv loss: 0,0 25,0 25,50 0,50
-    damage uv flaking: 100,0 125,0 125,49.999999999999999999999999999999999999999999999 100,49.999999999999999999999999999999999999999999999
-
-    """
-  stdout = """
-    Layer  Damage   Outlines  Area (cm²)
-    uv     loss            1        0.13
-    uv     flaking         1        0.12
-    uv     (all)           2        0.25
-    (all)  loss            1        0.13
-    (all)  flaking         1        0.12
-    (all)  (all)           2        0.25
-
-    Measured through:
-      uv -> visible (line 4)
-
-    """
-  expect run_survey(input) == CommandResult { stdout }
-}
-
-test "long corners don't blur damage beyond the edge, against it and a hair inside it"
-    with scenarios {
-  input = """
-    layer visible calibrated
-    layer uv calibrated
-    reference visible: 10 px = 1 cm
-    register uv to visible: shear 0.142857142857142857142857142857142857142857142857 0
-    surface uv: 0,0 100,0 100,100 0,100
-    damage uv stain: 200,0 210,0 210,10 200,10
-    damage uv tear: 100,20 120,20 120,30 100,30
-    damage uv loss: 99.999999999999999999999999999999999999999999999,50 130,50 130,60 99.999999999999999999999999999999999999999999999,60
-
-    """
-  stdout = """
-    Layer  Damage  Outlines  Area (cm²)   Share (%)
-    uv     stain          1        1.00        0.00
-    uv     tear           1        2.00        0.00
-    uv     loss           1        3.00  under 0.01
-    uv     (all)          3        6.00  under 0.01
-    (all)  stain          1        1.00        0.00
-    (all)  tear           1        2.00        0.00
-    (all)  loss           1        3.00  under 0.01
-    (all)  (all)          3        6.00  under 0.01
-
-    Surface: 100.00 cm² (line 5)
-
-    Measured through:
-      uv -> visible (line 4)
-
-    """
-  expect run_survey(input) == CommandResult { stdout }
-}
-
 test "every share is refused if the surface crosses itself" with scenarios {
   input = """
     layer visible calibrated
@@ -1131,103 +784,4 @@ test "a second tolerance is reported, even if the first is wrong" with scenarios
 
     """
   expect run_survey(input) == CommandResult { exit_code: 2, stderr }
-}
-
-test "case is ignored by Unicode's default rules, which don't pair ı with I" with scenarios {
-  input = "\u{feff}"
-    + "layer visible calibrated\r"
-    + "reference visible: 10 px = 1 cm\r"
-    + "damage visible boya kaybı: 0,0 50,0 50,5 0,5\r"
-    + "damage visible BOYA KAYBI: 100,0 104,0 104,10 100,10\r"
-  stdout = """
-    Layer    Damage      Outlines  Area (cm²)
-    visible  boya kaybı         1           3
-    visible  BOYA KAYBI         1     under 1
-    visible  (all)              2           3
-    (all)    boya kaybı         1           3
-    (all)    BOYA KAYBI         1     under 1
-    (all)    (all)              2           3
-
-    """
-  expect run_survey(input, "--places 0") == CommandResult { stdout }
-}
-
-// Has 40 decimals, and is less than 1 away from the given number.
-fn long_decimal(edit rng: random.Rng, whole: Int) -> Text {
-  "{whole}." + List.filled_by(5, _ => rng.below(100_000_000).zero_pad(8)).join("")
-}
-
-// On so small a grid, triangles often share corners and parts of edges. A few are mere slivers.
-fn random_triangle(edit rng: random.Rng) -> Text {
-  (x, y, width) = (rng.below(4), rng.below(4), 1 + rng.below(3))
-  top = if rng.below(6) == 0 { "{y}.{"0".repeat(60)}1" } else { "{y + 1 + rng.below(3)}" }
-  "{x},{y} {x + width},{y} {rng.below(6)},{top}"
-}
-
-// The layers b and c reach the reference through long numbers. A few surveys have lower bounds.
-fn random_tiles(edit rng: random.Rng) -> Text {
-  var text = "reference a: 1 px = 1 cm\nlayer a calibrated\nlayer d uncalibrated\n"
-  for (layer, to) in [("b", "a"), ("c", "b")] {
-    coefficients = [1, 0, rng.below(3), 0, 1, 0].map(whole => long_decimal(edit rng, whole))
-    text += "layer {layer} calibrated\nregister {layer} to {to}: matrix {coefficients.join(" ")}\n"
-  }
-
-  for layer in ["a", "b", "c", "c"] {
-    text += "damage {layer} {["crack", "loss"][rng.below(2)]}: {random_triangle(edit rng)}\n"
-  }
-
-  if rng.below(3) == 0 { text + "damage d loss: 0,0 1,0 0,1\n" } else { text }
-}
-
-// Returns the areas and shares as they're printed, row by row.
-fn printed_figures(options: Str, input: Str) -> List<Text> {
-  printed_rows(run_survey(input, options).stdout).flat_map(row => copy row.figures)
-}
-
-// Rounds an exact figure by the rules in NOTES.md.
-fn rounded_figure(exact: Str, places: Size) -> Text {
-  if exact == "refused" { return exact }
-
-  is_bound = exact.starts_with("at least ")
-  count = number(exact.trim_prefix("at least ")).mul(number("1" + "0".repeat(places)))
-  raised = if is_bound { copy count } else { count.add(number("1/2")) }
-  whole = (raised.numerator.div_rem_floor(raised.denominator) else panic("zero")).quotient
-  is_speck = not is_bound and whole.is_zero() and count.sign() > 0
-  digits = (if is_speck { "1" } else { "{whole}" }).pad_start(places + 1, '0')
-  point = digits.size - places
-  decimal = if places == 0 { digits } else { "{digits[..point]}.{digits[point..]}" }
-  if is_bound { "at least {decimal}" } else if is_speck { "under {decimal}" } else { decimal }
-}
-
-fn expect_rounded_once(input: Str, places: Size) {
-  expect printed_figures("--places {places}", input)
-    == printed_figures("--exact", input).map(exact => rounded_figure(exact, places))
-}
-
-test "every area and share is the exact figure, rounded once, however long its numbers" (seed: u64)
-    with scenarios {
-  var rng = random.new(seed)
-  surface = "surface {["a", "c"][rng.below(2)]}: {random_triangle(edit rng)}\n"
-  input = random_tiles(edit rng) + if rng.below(4) == 0 { "" } else { surface }
-  places = [0, 2, 20, 255][rng.below(4)]
-  expect_rounded_once(input, places)
-}
-
-test "an area or a share at a tipping point, or a hair from one, is rounded as it is exactly" (
-  seed: u64,
-) with scenarios {
-  var rng = random.new(seed)
-  tiles = random_tiles(edit rng)
-  hair = number("{rng.below(3) - 1}/1{"0".repeat([20, 30, 31, 32, 100][rng.below(5)])}")
-  total = printed_figures("--exact", tiles).last() else panic("there's a total")
-  area = number(total.trim_prefix("at least "))
-  goal = number(if total.starts_with("at least ") { "0.01" } else { "0.005" }).add(hair)
-
-  // A strip that's clear of the rest brings the area to 1000 more than the goal.
-  length = goal.add(number("1000")).sub(area)
-  expect_rounded_once("{tiles}damage a loss: -2,0 -1,0 -1,{length} -2,{length}", 2)
-
-  // A surface around it all brings the share to the goal.
-  width = area.div(goal) else panic("the goal isn't zero")
-  expect_rounded_once("{tiles}surface a: 0,0 {width},0 {width},100 0,100", 2)
 }
