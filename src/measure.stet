@@ -41,9 +41,9 @@ pub fn measure(survey: Survey, precision: Precision) -> Findings {
   claim result.verdicts.size == survey.outlines.size
   claim every at, outline in survey.outlines {
     if result.verdicts[at] is :measured(polygon) {
-      result.placements.get(outline.layer) is some(:aligned(chain, _))
-        and is_calibrated_chain(survey, outline.layer, chain)
-        and is_carried_by(survey, chain, outline.points, polygon)
+      result.placements.get(outline.tracing.layer) is some(:aligned(chain, _))
+        and is_calibrated_chain(survey, outline.tracing.layer, chain)
+        and is_carried_by(survey, chain, outline.tracing.points, polygon)
     }
   }
 
@@ -51,8 +51,8 @@ pub fn measure(survey: Survey, precision: Precision) -> Findings {
   claim every at, outline in survey.outlines {
     if result.verdicts[at] is :measured(polygon) {
       every chain: Chain {
-        if is_calibrated_chain(survey, outline.layer, chain) {
-          is_carried_by(survey, chain, outline.points, polygon)
+        if is_calibrated_chain(survey, outline.tracing.layer, chain) {
+          is_carried_by(survey, chain, outline.tracing.points, polygon)
         }
       }
     }
@@ -66,10 +66,10 @@ pub fn measure(survey: Survey, precision: Precision) -> Findings {
 
   claim every at, outline in survey.outlines {
     match result.verdicts[at] {
-      :flawed(flaw) => Polygon(outline.points) fails found and found == flaw
-      :layer_refused => Polygon(outline.points) succeeds
-        and result.placements.get(outline.layer) is some(:refused(_))
-      :measured(_) => Polygon(outline.points) succeeds
+      :flawed(flaw) => Polygon(outline.tracing.points) fails found and found == flaw
+      :layer_refused => Polygon(outline.tracing.points) succeeds
+        and result.placements.get(outline.tracing.layer) is some(:refused(_))
+      :measured(_) => Polygon(outline.tracing.points) succeeds
     }
   }
 
@@ -99,7 +99,7 @@ pub fn measure(survey: Survey, precision: Precision) -> Findings {
   // Nothing is measured on or through a layer that's stopped.
   claim every at, outline in survey.outlines {
     if result.verdicts[at] is :measured(_) {
-      every pair in result.pairs { not is_stopped_by(survey, outline.layer, pair) }
+      every pair in result.pairs { not is_stopped_by(survey, outline.tracing.layer, pair) }
     }
   }
 
@@ -148,9 +148,9 @@ pub fn measure(survey: Survey, precision: Precision) -> Findings {
     )
   }
 
-  verdicts = survey.outlines.map(outline => judge(outline.points, placements[outline.layer]))
+  verdicts = survey.outlines.map(outline => judge(outline.tracing, placements))
   extent = survey.surface.map(surface => {
-    judge_surface(surface, placements[surface.layer], survey.reference.pixel_length)
+    judge_surface(surface, placements, survey.reference.pixel_length)
   })
 
   rows = tabulate(survey, verdicts, extent, precision)

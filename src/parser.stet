@@ -6,7 +6,7 @@ import ./point { Point }
 import ./statements { Statement, Word, split_statements }
 import ./steps { read_number, read_steps }
 import ./survey {
-  Landmark, Layer, Outline, Problem, Reference, Registration, Sighting, Surface, Survey,
+  Landmark, Layer, Outline, Problem, Reference, Registration, Sighting, Survey, Tracing,
 }
 import ./transform { Transform }
 
@@ -34,7 +34,7 @@ type Parser {
   reference: Reference? = none,
   registrations: List<Registration> = [],
   outlines: List<Outline> = [],
-  surface: Surface? = none,
+  surface: Tracing? = none,
   surface_line: Int? = none,
   landmarks: List<Landmark> = [],
   landmark_line_by_key: Map<Text, Int> = Map(),
@@ -203,11 +203,11 @@ fn Parser.read_outline(edit self, statement: Statement) {
   layer = @find_layer(layer_name, line)
   kind_name = statement.head[2..].join(" ")
   check_name(kind_name, line)
-  points = body.map(word => read_point(word))
+  tracing = read_tracing(layer, body, line)
 
   kind = @kind_by_key.get_or_insert(key_of(kind_name), @kinds.size)
   if kind == @kinds.size { @kinds.push(kind_name) }
-  @outlines.push(Outline { layer, kind, points, point_lines: body.map(word => word.line), line })
+  @outlines.push(Outline { kind, tracing })
 }
 
 fn Parser.read_surface(edit self, statement: Statement) {
@@ -220,9 +220,7 @@ fn Parser.read_surface(edit self, statement: Statement) {
   @surface_line = line
   [_, layer_name] = statement.head else fail Keyword.surface.misused(line)
   body = statement.body else fail Keyword.surface.misused(line)
-  layer = @find_layer(layer_name, line)
-  points = body.map(word => read_point(word))
-  @surface = Surface { layer, points, point_lines: body.map(word => word.line), line }
+  @surface = read_tracing(@find_layer(layer_name, line), body, line)
 }
 
 fn Parser.read_landmark(edit self, statement: Statement) {
@@ -274,6 +272,11 @@ fn Parser.read_tolerance(edit self, statement: Statement) {
   }
 
   @tolerance = length
+}
+
+fn read_tracing(layer: Size, corners: [Word], line: Int) -> Tracing {
+  points = corners.map(word => read_point(word))
+  Tracing { layer, points, point_lines: corners.map(word => word.line), line }
 }
 
 fn read_point(word: Word) -> Point {

@@ -27,8 +27,10 @@ test "reads every kind of statement, in any order and whatever the case of its n
   expect "{reference.layer} {reference.pixel_length} {reference.unit}" == "1 1/16 cm"
   expect survey.registrations.map(each => (each.from, each.to, each.line)) == [(0, 1, 3)]
   expect survey.kinds == ["paint loss", "crack"]
-  expect survey.outlines.map(each => "{each.layer} {each.kind} {each.points} {each.point_lines}")
-    == ["0 0 [0,0, 1/2,0, 0,-3/2] [1, 1, 2]", "1 1 [0,0] [7]", "1 0 [] []"]
+  expect survey.outlines.map(each => each.kind) == [0, 1, 0]
+  tracings = survey.outlines.map(each => copy each.tracing)
+  expect tracings.map(each => "{each.layer} {each.points} {each.point_lines}")
+    == ["0 [0,0, 1/2,0, 0,-3/2] [1, 1, 2]", "1 [0,0] [7]", "1 [] []"]
 }
 
 test "a layer has to say whether it's calibrated" {
@@ -176,7 +178,7 @@ test "no two layers read the same" (hidden: Hidden, at: u8) {
   name = disguised("uv", :plain, hidden, at)
   expect problems_in(start + "layer {name} calibrated")
     == ["4: {name} was already declared on line 2"]
-  expect parse(start + "damage {name} crack:").outlines[0].layer == 1
+  expect parse(start + "damage {name} crack:").outlines[0].tracing.layer == 1
 }
 
 // Every character that Unicode counts as a space. The last of them is U+3000.
@@ -195,7 +197,7 @@ test "damage that's typed as its layer's name reads is on that layer, or the nam
   if problems_in(declared).first() is some(problem) {
     expect problem.starts_with("4: ")
   } else {
-    expect parse("{declared}damage {typed} loss:").outlines[0].layer == 2
+    expect parse("{declared}damage {typed} loss:").outlines[0].tracing.layer == 2
   }
 }
 

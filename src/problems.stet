@@ -4,14 +4,13 @@ import ./gaps { Gap, Pair }
 import ./loops { Disagreement, Loop }
 import ./measure { Findings }
 import ./placement { Refusal }
-import ./point { Point }
 import ./polygon { Edge, Flaw }
 import ./report { gap_text, line_numbers_text, lines_text }
-import ./survey { Outline, Problem, Survey }
+import ./survey { Outline, Problem, Survey, Tracing }
 
 pub spec fn has_no_fault(survey: Survey, findings: Findings) -> Bool {
   (every outline in survey.outlines {
-    findings.placements.get(outline.layer) is not some(:refused(_))
+    findings.placements.get(outline.tracing.layer) is not some(:refused(_))
   })
     and (every circuit in findings.loops { circuit.disagreement is none })
     and (every verdict in findings.verdicts { verdict is not :flawed(_) })
@@ -28,8 +27,8 @@ spec fn has_faulty_surface(survey: Survey, findings: Findings) -> Bool {
 // Returns them in the order of their lines. A layer with no outlines has nothing to refuse.
 pub fn problems_in(survey: Survey, findings: Findings, precision: Precision) -> List<Problem> {
   claim every outline in survey.outlines {
-    if findings.placements.get(outline.layer) is some(:refused(refusal)) {
-      result.has(refused_layer(survey, outline.layer, refusal))
+    if findings.placements.get(outline.tracing.layer) is some(:refused(refusal)) {
+      result.has(refused_layer(survey, outline.tracing.layer, refusal))
     }
   }
 
@@ -56,16 +55,18 @@ pub fn problems_in(survey: Survey, findings: Findings, precision: Precision) -> 
   claim result.is_empty() == has_no_fault(survey, findings)
 
   var problems = List<Problem>()
-  damaged_layers = Set.of(survey.outlines.map(outline => outline.layer))
+  damaged_layers = Set.of(survey.outlines.map(outline => outline.tracing.layer))
   for layer, placement in findings.placements {
     invariant every outline in survey.outlines {
-      if outline.layer < layer and findings.placements[outline.layer] is :refused(refusal) {
-        problems.has(refused_layer(survey, outline.layer, refusal))
+      if outline.tracing.layer < layer
+          and findings.placements[outline.tracing.layer] is :refused(refusal) {
+        problems.has(refused_layer(survey, outline.tracing.layer, refusal))
       }
     }
 
     invariant problems.is_empty() == every outline in survey.outlines {
-      outline.layer >= layer or findings.placements[outline.layer] is not :refused(_)
+      outline.tracing.layer >= layer
+        or findings.placements[outline.tracing.layer] is not :refused(_)
     }
 
     if placement is :refused(refusal) and damaged_layers.has(layer) {
@@ -193,10 +194,9 @@ fn missed_landmark(survey: Survey, pair: Pair, gap: Gap, precision: Precision) -
 }
 
 fn flawed_outline(outline: Outline, flaw: Flaw) -> Problem {
-  claim result.line == outline.line
+  claim result.line == outline.tracing.line
 
-  fault = flaw_text(flaw, outline.points, outline.point_lines, outline.line)
-  Problem { line: outline.line, message: "outline {fault}" }
+  Problem { line: outline.tracing.line, message: "outline {flaw_text(flaw, outline.tracing)}" }
 }
 
 // The surface's layer may have no outlines, and so no message of its own to give the reason.
@@ -208,25 +208,23 @@ fn surface_problems(survey: Survey, findings: Findings) -> List<Problem> {
     messages.push("surface on {layer} isn't measured: {refusal_text(survey, refusal)}")
   }
 
-  if findings.extent is some(:flawed(flaw)) {
-    messages.push("surface {flaw_text(flaw, surface.points, surface.point_lines, surface.line)}")
-  }
+  if findings.extent is some(:flawed(flaw)) { messages.push("surface {flaw_text(flaw, surface)}") }
 
   messages.map(message => Problem { line: surface.line, message })
 }
 
-fn flaw_text(flaw: Flaw, points: [Point], point_lines: [Int], first_line: Int) -> Text {
+fn flaw_text(flaw: Flaw, tracing: Tracing) -> Text {
   match flaw {
     :too_few_corners => "has fewer than three corners"
     :crossing(first, second) => {
-      edges = [first, second].map(edge => edge_text(edge, points, point_lines, first_line))
+      edges = [first, second].map(edge => edge_text(edge, tracing))
       "crosses or touches itself: {edges.join(" meets ")}"
     }
   }
 }
 
-fn edge_text(edge: Edge, points: [Point], point_lines: [Int], first_line: Int) -> Text {
-  line = point_lines[edge.from]
-  place = if line == first_line { "" } else { " (line {line})" }
-  "the edge from {points[edge.from]}{place} to {points[edge.to]}"
+fn edge_text(edge: Edge, tracing: Tracing) -> Text {
+  line = tracing.point_lines[edge.from]
+  place = if line == tracing.line { "" } else { " (line {line})" }
+  "the edge from {tracing.points[edge.from]}{place} to {tracing.points[edge.to]}"
 }

@@ -19,7 +19,7 @@ pub data Row {
 spec fn members_of(survey: Survey, layer: Size?, kind: Size?, count: Int) -> [Int] {
   range_list(0, count).filter(at => {
     survey.outlines.get(at) is some(outline)
-      and (layer is none or layer == outline.layer)
+      and (layer is none or layer == outline.tracing.layer)
       and (kind is none or kind == outline.kind)
   })
 }
@@ -59,8 +59,8 @@ pub spec fn Row.has_true_share(
 }
 
 pub spec fn has_rows(rows: [Row], outline: Outline) -> Bool {
-  has_row(rows, outline.layer, outline.kind)
-    and has_row(rows, outline.layer, none)
+  has_row(rows, outline.tracing.layer, outline.kind)
+    and has_row(rows, outline.tracing.layer, none)
     and has_row(rows, none, outline.kind)
     and has_row(rows, none, none)
 }
@@ -91,8 +91,8 @@ fn groups(survey: Survey) -> List<Group> {
       (members.get(key) else []) == members_of(survey, key.0, key.1, at)
     }
 
-    members.get_or_insert((outline.layer, outline.kind), []).push(at)
-    members.get_or_insert((outline.layer, none), []).push(at)
+    members.get_or_insert((outline.tracing.layer, outline.kind), []).push(at)
+    members.get_or_insert((outline.tracing.layer, none), []).push(at)
     members.get_or_insert((none, outline.kind), []).push(at)
     members.get_or_insert((none, none), []).push(at)
   }
@@ -115,8 +115,8 @@ pub fn tabulate(
   }
 
   claim every at, outline in survey.outlines { has_rows(result, outline) } by {
-    prove members_of(survey, outline.layer, outline.kind, survey.outlines.size).has(at)
-    prove members_of(survey, outline.layer, none, survey.outlines.size).has(at)
+    prove members_of(survey, outline.tracing.layer, outline.kind, survey.outlines.size).has(at)
+    prove members_of(survey, outline.tracing.layer, none, survey.outlines.size).has(at)
     prove members_of(survey, none, outline.kind, survey.outlines.size).has(at)
     prove members_of(survey, none, none, survey.outlines.size).has(at)
   }

@@ -32,11 +32,12 @@ pub fn Registration.transform_from(self, layer: Size) -> Transform {
 // One pixel of the reference layer is `pixel_length` units across.
 pub data Reference { layer: Size, pixel_length: Fraction, unit: Text, line: Int }
 
-// The points are as they were written, and may cross. `kind` is a position in `Survey.kinds`.
-pub data Outline { layer: Size, kind: Size, points: List<Point>, point_lines: List<Int>, line: Int }
+// A closed shape that was traced on one layer. The points are as they were written, and may cross.
+// `point_lines` has the line of each, since a statement can go on past its first `line`.
+pub data Tracing { layer: Size, points: List<Point>, point_lines: List<Int>, line: Int }
 
-// The painting's edge. Its points are as they were written too.
-pub data Surface { layer: Size, points: List<Point>, point_lines: List<Int>, line: Int }
+// A tracing of damage. `kind` is a position in `Survey.kinds`.
+pub data Outline { kind: Size, tracing: Tracing }
 
 // Where a landmark is on one layer.
 pub data Sighting { layer: Size, point: Point }
@@ -44,14 +45,15 @@ pub data Sighting { layer: Size, point: Point }
 // One spot on the artwork. It's on two or more different layers, in the order they were declared.
 pub data Landmark { name: Text, sightings: List<Sighting>, line: Int }
 
-// The tolerance is in the reference's unit. There's always one if there are landmarks.
+// The surface traces the painting's edge. The tolerance is in the reference's unit, and there's
+// always one if there are landmarks.
 pub data Survey {
   layers: List<Layer>,
   reference: Reference,
   registrations: List<Registration>,
   kinds: List<Text>,
   outlines: List<Outline>,
-  surface: Surface?,
+  surface: Tracing?,
   landmarks: List<Landmark>,
   tolerance: Fraction?,
 }

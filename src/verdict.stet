@@ -2,9 +2,8 @@
 import ./amounts { area_in_units }
 import ./fraction { Fraction }
 import ./placement { Placement }
-import ./point { Point }
 import ./polygon { Flaw, Polygon }
-import ./survey { Surface }
+import ./survey { Tracing }
 
 // A measured outline is in the reference layer's pixels.
 pub type Verdict = measured(Polygon) | flawed(Flaw) | layer_refused
@@ -12,15 +11,15 @@ pub type Verdict = measured(Polygon) | flawed(Flaw) | layer_refused
 // The verdict on the painting's surface. If it was measured, it has its own area, which is exact.
 pub type Extent = measured(edge: Polygon, area: Fraction) | flawed(Flaw) | layer_refused
 
-// An outline is checked even on a refused layer, so that one run shows all that needs mending.
-pub fn judge(points: [Point], placement: Placement) -> Verdict {
-  polygon = Polygon(points) catch flaw { return :flawed(flaw) }
-  :aligned(_, transform) = placement else return :layer_refused
+// A tracing is checked even on a refused layer, so that one run shows all that needs mending.
+pub fn judge(tracing: Tracing, placements: [Placement]) -> Verdict {
+  polygon = Polygon(tracing.points) catch flaw { return :flawed(flaw) }
+  :aligned(_, transform) = placements[tracing.layer] else return :layer_refused
   :measured(polygon.transformed(transform))
 }
 
-pub fn judge_surface(surface: Surface, placement: Placement, pixel_length: Fraction) -> Extent {
-  match judge(surface.points, placement) {
+pub fn judge_surface(surface: Tracing, placements: [Placement], pixel_length: Fraction) -> Extent {
+  match judge(surface, placements) {
     :measured(edge) => :measured(edge, area_in_units([edge], pixel_length))
     :flawed(flaw) => :flawed(flaw)
     :layer_refused => :layer_refused
