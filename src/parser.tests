@@ -408,3 +408,47 @@ test "refuses a second surface, even if the first is wrong" {
   expect problems_in(start + "surface vis: 0,0 1,0 0,1\n".repeat(2)) == [again]
   expect problems_in(start + "surface ir:\nsurface uv:") == ["4: no layer is named ir", again]
 }
+
+test "a file with several mistakes gets a message for each that it's sure of" {
+  expect problems_in("""
+    tolerance: 1 mm
+    register b to a: fit
+    register b to a: fit then same
+    register c to a: fit
+    reference c: 1 px = 1 mm
+    reference a: 1 px = 1 cm
+    reference a: 1 cm
+    reference c: 0 px = 1 cm
+    tolerance
+    surface
+    surface
+    landmark nail: a 0,0
+    damage c (x): 1
+    damage a (x): 1
+    layer a calibrated
+    layer b calibrated
+    """)
+    == [
+      "1: the tolerance has to be in the reference's unit, cm",
+      "3: 'fit' stands alone, with no other step",
+      "4: no layer is named c",
+      "5: no layer is named c",
+      "7: expected {Keyword.reference.form}",
+      "8: the reference was already given on line 6",
+      "9: the tolerance was already given on line 1",
+      "10: expected {Keyword.surface.form}",
+      "11: the surface was already given on line 10",
+      "12: a landmark needs two or more layers, with one place on each",
+      "13: no layer is named c",
+      "14: a name can't hold a parenthesis, a comma or a control character",
+    ]
+}
+
+test "a missing tolerance comes after its landmark's own mistake, and a missing scale comes last" {
+  expect problems_in("landmark\nlayer") == [
+    "1: expected {Keyword.landmark.form}",
+    "1: landmarks need a tolerance: add {Keyword.tolerance.form}",
+    "2: expected {Keyword.layer.form}",
+    "0: no layer has a scale: add {Keyword.reference.form}",
+  ]
+}
