@@ -1,6 +1,6 @@
 // Reads a survey file. README.md describes its syntax.
 import unicode
-import ./fit { Match, best_fit, shared_places, unchecked_lines }
+import ./fit { best_fit, shared_places, unchecked_lines }
 import ./fraction { Fraction }
 import ./point { Point }
 import ./statements { Statement, Word, split_statements }
@@ -14,17 +14,29 @@ import ./transform { Transform }
 pub data Invalid { problems: List<Problem> }
 
 // A statement is read in a later pass than those that it needs, so that they can be further down.
-table Keyword | pass: Int | form: Str {
-  layer       | 1         | "'layer NAME calibrated' or 'layer NAME uncalibrated'"
-  reference   | 2         | "'reference LAYER: PIXELS px = LENGTH UNIT'"
-  register    | 3         | "'register LAYER to LAYER: STEPS'"
-  damage      | 2         | "'damage LAYER KIND: X,Y X,Y X,Y ...'"
-  surface     | 2         | "'surface LAYER: X,Y X,Y X,Y ...'"
-  landmark    | 2         | "'landmark NAME: LAYER X,Y LAYER X,Y ...'"
-  tolerance   | 3         | "'tolerance: LENGTH UNIT'"
+type Pass =
+  | layers      // These need nothing.
+  | on_layers   // These name layers.
+  | dependents  // A fit needs all of the landmarks, and the tolerance needs the reference's unit.
+
+table Keyword | pass: Pass  | form: Str {
+  layer       | :layers     | "'layer NAME calibrated' or 'layer NAME uncalibrated'"
+  reference   | :on_layers  | "'reference LAYER: PIXELS px = LENGTH UNIT'"
+  register    | :dependents | "'register LAYER to LAYER: STEPS'"
+  damage      | :on_layers  | "'damage LAYER KIND: X,Y X,Y X,Y ...'"
+  surface     | :on_layers  | "'surface LAYER: X,Y X,Y X,Y ...'"
+  landmark    | :on_layers  | "'landmark NAME: LAYER X,Y LAYER X,Y ...'"
+  tolerance   | :dependents | "'tolerance: LENGTH UNIT'"
 }
 
 fn Keyword.misused(self, line: Int) -> Problem { Problem { line, message: "expected {@form}" } }
+
+// For a statement that a survey can have only once.
+fn Keyword.check_not_given(self, earlier_line: Int?, line: Int) {
+  if earlier_line is some(earlier) {
+    fail Problem { line, message: "the {@name} was already given on line {earlier}" }
+  }
+}
 
 type Parser {
   layers: List<Layer> = [],
@@ -35,35 +47,47 @@ type Parser {
   registrations: List<Registration> = [],
   outlines: List<Outline> = [],
   surface: Tracing? = none,
-  surface_line: Int? = none,
   landmarks: List<Landmark> = [],
   landmark_line_by_key: Map<Text, Int> = Map(),
-  has_bad_landmark: Bool = false,
   tolerance: Fraction? = none,
-  tolerance_line: Int? = none,
+
+  // The line of each keyword's first statement, even a wrong one, and the keywords that have had a
+  // wrong one. These keep one mistake from hiding another, or from being reported as two.
+  first_lines: Map<Keyword, Int> = Map(),
+  with_mistakes: Set<Keyword> = Set(),
 }
 
 pub fn parse(file: [u8]) -> Survey {
   statements = split_statements(file) catch problem { fail Invalid { problems: [problem] } }
   var parser = Parser {}, problems = List<Problem>()
 
-  for pass in 1..=3 {
+  for statement in statements {
+    if keyword_of(statement) is none { problems.push(unknown_keyword(statement.line)) }
+  }
+
+  for pass in Pass.all {
     for statement in statements {
-      if (keyword_of(statement)?.pass else 1) != pass { continue }
-      parser.read(statement) catch problem { problems.push(problem) }
+      keyword = keyword_of(statement) else continue
+      if keyword.pass != pass { continue }
+
+      parser.read(keyword, statement) catch problem {
+        problems.push(problem)
+        parser.with_mistakes.add(keyword)
+      }
+
+      _ = parser.first_lines.get_or_insert(keyword, statement.line)
     }
   }
 
-  if parser.tolerance_line is none
-      and statements.first_where(statement => keyword_of(statement) == :landmark) is some(first) {
+  if parser.first_lines.get(:landmark) is some(line) and not parser.first_lines.has(:tolerance) {
     problems.push(Problem {
-      line: first.line,
+      line,
       message: "landmarks need a tolerance: add {Keyword.tolerance.form}",
     })
   }
 
   problems.sort_by(problem => problem.line else 0)
-  if not statements.any(statement => keyword_of(statement) == :reference) {
+  if not parser.first_lines.has(:reference) {
     problems.push(Problem {
       line: none,
       message: "no layer has a scale: add {Keyword.reference.form}",
@@ -85,24 +109,22 @@ pub fn parse(file: [u8]) -> Survey {
 
 fn keyword_of(statement: Statement) -> Keyword? { Keyword.from_name(try statement.head.first()) }
 
-fn Parser.read(edit self, statement: Statement) {
-  line = statement.line
-  keyword = keyword_of(statement) else fail Problem {
+fn unknown_keyword(line: Int) -> Problem {
+  Problem {
     line,
     message: "expected layer, reference, register, damage, surface, landmark or tolerance; "
       + "to continue a line, end it with \\",
   }
+}
 
+fn Parser.read(edit self, keyword: Keyword, statement: Statement) {
   match keyword {
     :layer => @read_layer(statement)
     :reference => @read_reference(statement)
     :register => @read_registration(statement)
     :damage => @read_outline(statement)
     :surface => @read_surface(statement)
-    :landmark => @read_landmark(statement) catch problem {
-      @has_bad_landmark = true
-      fail problem
-    }
+    :landmark => @read_landmark(statement)
     :tolerance => @read_tolerance(statement)
   }
 }
@@ -138,10 +160,8 @@ fn Parser.read_reference(edit self, statement: Statement) {
   [pixels_text, "px", "=", length_text, unit] =
     body.map(word => word.text) else fail Keyword.reference.misused(line)
 
-  if @reference is some(earlier) {
-    fail Problem { line, message: "the reference was already given on line {earlier.line}" }
-  }
-
+  // Unlike a surface or a tolerance, a reference counts as given only if it was right.
+  Keyword.reference.check_not_given(@reference?.line, line)
   layer = @find_layer(name, line)
   (pixels, length) = (read_number(pixels_text, line), read_number(length_text, line))
   if pixels.sign() <= 0 or length.sign() <= 0 {
@@ -168,32 +188,43 @@ fn Parser.read_registration(edit self, statement: Statement) {
     fail Problem { line, message: "a layer can't be registered to itself" }
   }
 
-  (transform, unchecked) = if body.any(word => word.text == "fit") {
-    if body.size > 1 {
-      fail Problem { line, message: "'fit' stands alone, with no other step" }
-    }
-
-    // A fit without that landmark could be refused for a fault that it doesn't have.
-    if @has_bad_landmark { return }
-    matches = shared_places(@landmarks, from, to)
-    (@fit(matches, from, line), unchecked_lines(matches))
+  if not body.any(word => word.text == "fit") {
+    @register(from, to, read_steps(body, line), line)
+  } else if body.size > 1 {
+    fail Problem { line, message: "'fit' stands alone, with no other step" }
   } else {
-    (read_steps(body, line), List<Int>())
+    @register_fit(from, to, line)
+  }
+}
+
+fn Parser.register_fit(edit self, from: Size, to: Size, line: Int) {
+  // The file is invalid already, and a fit without that landmark could be refused for a fault that
+  // it doesn't have.
+  if @with_mistakes.has(:landmark) { return }
+
+  matches = shared_places(@landmarks, from, to)
+  transform = best_fit(matches) else fail Problem {
+    line,
+    message: "'fit' needs three landmarks that are on both layers, "
+      + "and aren't in one line on {@layers[from].name}",
   }
 
+  @register(from, to, transform, line, unchecked_lines(matches))
+}
+
+fn Parser.register(
+  edit self,
+  from: Size,
+  to: Size,
+  take transform: Transform,
+  line: Int,
+  take unchecked: List<Int> = [],
+) {
   if transform.is_singular() {
     fail Problem { line, message: "this transform flattens the image onto a line or a point" }
   }
 
   @registrations.push(Registration { from, to, transform, line, unchecked_lines: unchecked })
-}
-
-fn Parser.fit(self, matches: [Match], from: Size, line: Int) -> Transform {
-  best_fit(matches) else fail Problem {
-    line,
-    message: "'fit' needs three landmarks that are on both layers, "
-      + "and aren't in one line on {@layers[from].name}",
-  }
 }
 
 fn Parser.read_outline(edit self, statement: Statement) {
@@ -212,12 +243,7 @@ fn Parser.read_outline(edit self, statement: Statement) {
 
 fn Parser.read_surface(edit self, statement: Statement) {
   line = statement.line
-  if @surface_line is some(earlier) {
-    fail Problem { line, message: "the surface was already given on line {earlier}" }
-  }
-
-  // The line is kept even if the rest is wrong, so that a second surface is still reported.
-  @surface_line = line
+  Keyword.surface.check_not_given(@first_lines.get(:surface), line)
   [_, layer_name] = statement.head else fail Keyword.surface.misused(line)
   body = statement.body else fail Keyword.surface.misused(line)
   @surface = read_tracing(@find_layer(layer_name, line), body, line)
@@ -251,12 +277,7 @@ fn Parser.read_landmark(edit self, statement: Statement) {
 
 fn Parser.read_tolerance(edit self, statement: Statement) {
   line = statement.line
-  if @tolerance_line is some(earlier) {
-    fail Problem { line, message: "the tolerance was already given on line {earlier}" }
-  }
-
-  // The line is kept even if the rest is wrong, so that the tolerance isn't called missing too.
-  @tolerance_line = line
+  Keyword.tolerance.check_not_given(@first_lines.get(:tolerance), line)
   [_] = statement.head else fail Keyword.tolerance.misused(line)
   some([length_word, unit]) = statement.body else fail Keyword.tolerance.misused(line)
   length = read_number(length_word.text, line)
