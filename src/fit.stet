@@ -21,7 +21,7 @@ pub fn shared_places(landmarks: [Landmark], from: Size, to: Size) -> List<Match>
 // Returns the lines of the landmarks that a fit can't check, since all the others lie in one line
 // on its first layer. Only a triangle's own corners can be among them: without any other landmark,
 // the triangle is still there.
-pub fn unchecked_lines(matches: [Match]) -> List<Int> {
+pub fn uncheckable_lines(matches: [Match]) -> List<Int> {
   corners = find_triangle(matches) else panic("a fit has three places that aren't in a line")
   corners
     .filter(at => find_triangle(matches[..at] + matches[at + 1..]) is none)

@@ -136,15 +136,15 @@ pub fn measure(survey: Survey, precision: Precision) -> Findings {
   }
 
   alignment = Alignment(survey)
-  unchecked = List.filled_by(survey.layers.size, layer => alignment.place(layer))
-  pairs = check_landmarks(survey, unchecked)
+  before_landmarks = List.filled_by(survey.layers.size, layer => alignment.place(layer))
+  pairs = check_landmarks(survey, before_landmarks)
   suspects = find_suspects(alignment, pairs)
   placements = if suspects.is_empty() {
-    take unchecked
+    take before_landmarks
   } else {
     List.filled_by(
-      unchecked.size,
-      layer => stop_if_suspect(alignment, suspects, layer, unchecked[layer]),
+      before_landmarks.size,
+      layer => stop_if_suspect(alignment, suspects, layer, before_landmarks[layer]),
     )
   }
 

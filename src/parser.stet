@@ -1,6 +1,6 @@
 // Reads a survey file. README.md describes its syntax.
 import unicode
-import ./fit { best_fit, shared_places, unchecked_lines }
+import ./fit { best_fit, shared_places, uncheckable_lines }
 import ./fraction { Fraction }
 import ./point { Point }
 import ./statements { Statement, Word, split_statements }
@@ -209,7 +209,7 @@ fn Parser.register_fit(edit self, from: Size, to: Size, line: Int) {
       + "and aren't in one line on {@layers[from].name}",
   }
 
-  @register(from, to, transform, line, unchecked_lines(matches))
+  @register(from, to, transform, line, uncheckable_lines(matches))
 }
 
 fn Parser.register(
@@ -218,13 +218,13 @@ fn Parser.register(
   to: Size,
   take transform: Transform,
   line: Int,
-  take unchecked: List<Int> = [],
+  take uncheckable: List<Int> = [],
 ) {
   if transform.is_singular() {
     fail Problem { line, message: "this transform flattens the image onto a line or a point" }
   }
 
-  @registrations.push(Registration { from, to, transform, line, unchecked_lines: unchecked })
+  @registrations.push(Registration { from, to, transform, line, uncheckable_lines: uncheckable })
 }
 
 fn Parser.read_outline(edit self, statement: Statement) {

@@ -83,8 +83,8 @@ fn pairs_text(survey: Survey, pairs: [Pair], precision: Precision) -> Text {
   "{within} of {pairs.size} within tolerance, widest gap {gap_text(survey, gap, precision)} (line {line})"
 }
 
-fn unchecked_text(survey: Survey, fit: Registration) -> Text {
-  lines = fit.unchecked_lines
+fn uncheckable_text(survey: Survey, fit: Registration) -> Text {
+  lines = fit.uncheckable_lines
   if lines.is_empty() { return "" }
 
   noun = if lines.size == 1 { "landmark" } else { "landmarks" }
@@ -100,7 +100,7 @@ fn landmarks_text(survey: Survey, findings: Findings, precision: Precision) -> T
     text += "  {survey.layers[first].name} and {survey.layers[second].name}: {summary}\n"
   }
 
-  for registration in survey.registrations { text += unchecked_text(survey, registration) }
+  for registration in survey.registrations { text += uncheckable_text(survey, registration) }
   if text.is_empty() { "" } else { "\nLandmarks:\n{text}" }
 }
 

@@ -6,13 +6,13 @@ import ./transform { Transform }
 pub data Layer { name: Text, is_calibrated: Bool, line: Int }
 
 // The transform takes the coordinates of the layer `from` to those of `to`. If it was fitted,
-// `unchecked_lines` has the lines of the landmarks that the fit can't check.
+// `uncheckable_lines` has the lines of the landmarks that the fit can't check.
 pub data Registration {
   from: Size,
   to: Size,
   transform: Transform,
   line: Int,
-  unchecked_lines: List<Int>,
+  uncheckable_lines: List<Int>,
 } where from != to and not transform.is_singular()
 
 // Where it takes a place on one of its two layers.

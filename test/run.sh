@@ -28,8 +28,8 @@ END
 expect_exit 0 "$PROGRAM" --exact survey
 expect_text out ' 50/9'
 
-sed 's/uv calibrated/uv uncalibrated/' survey > unchecked
-expect_exit 1 "$PROGRAM" - < unchecked
+sed 's/uv calibrated/uv uncalibrated/' survey > uncalibrated
+expect_exit 1 "$PROGRAM" - < uncalibrated
 expect_text out refused
 expect_text err 'an uncalibrated view: uv (line 2)'
 
