@@ -3,9 +3,9 @@ import ./figure { Precision }
 import ./gaps { Gap, Pair }
 import ./loops { Disagreement, Loop }
 import ./measure { Findings }
+import ./phrases { gap_text, lines_text, registration_lines_text }
 import ./placement { Refusal }
 import ./polygon { Edge, Flaw }
-import ./report { gap_text, line_numbers_text, lines_text }
 import ./survey { Outline, Problem, Survey, Tracing }
 
 pub spec fn has_no_fault(survey: Survey, findings: Findings) -> Bool {
@@ -142,7 +142,7 @@ fn refusal_text(survey: Survey, refusal: Refusal) -> Text {
     :unlinked => "no chain of registrations leads to {reference}"
     :disputed(registrations) => dispute_text(survey, registrations)
     :stopped(landmarks, disputes) => {
-      lines = line_numbers_text(landmarks.map(at => survey.landmarks[at].line))
+      lines = lines_text(landmarks.map(at => survey.landmarks[at].line))
       cause = if landmarks.size == 1 { "a landmark misses" } else { "landmarks miss" }
       stop = "{cause} the tolerance (see {lines})"
       if disputes.is_empty() { stop } else { "{dispute_text(survey, disputes)}, and {stop}" }
@@ -164,7 +164,7 @@ fn refusal_text(survey: Survey, refusal: Refusal) -> Text {
 
 fn dispute_text(survey: Survey, registrations: [Size]) -> Text {
   reference = survey.layers[survey.reference.layer].name
-  "its calibrated chains to {reference} disagree (see {lines_text(survey, registrations)})"
+  "its calibrated chains to {reference} disagree (see {registration_lines_text(survey, registrations)})"
 }
 
 fn disagreement(survey: Survey, circuit: Loop, found: Disagreement) -> Problem {
@@ -174,7 +174,8 @@ fn disagreement(survey: Survey, circuit: Loop, found: Disagreement) -> Problem {
   registration = survey.registrations[circuit.registration]
   (from, to) = (survey.layers[registration.from].name, survey.layers[registration.to].name)
   directly = "at {found.directly} by line {registration.line}"
-  by_detour = "at {found.by_detour} by {lines_text(survey, circuit.detour.registrations)}"
+  by_detour =
+    "at {found.by_detour} by {registration_lines_text(survey, circuit.detour.registrations)}"
   Problem {
     line: registration.line,
     message: "chains from {from} to {to} disagree: {found.point} lands {directly}, but {by_detour}",

@@ -1,9 +1,10 @@
 // Lays out the table of areas, the surface's own area, the chains that damage was measured through,
 // the landmarks' gaps, and the landmarks that a fit can't check.
 import unicode
-import ./figure { Precision, decimal_text, figure_text }
-import ./gaps { Gap, Pair }
+import ./figure { Precision, figure_text }
+import ./gaps { Pair }
 import ./measure { Findings }
+import ./phrases { gap_text, lines_text, registration_lines_text }
 import ./rows { Row }
 import ./survey { Registration, Survey }
 
@@ -26,16 +27,6 @@ fn repeats(row: Row, previous: Row) -> Bool {
   row.layer is not none and row.kind is none and row.outline_count == previous.outline_count
 }
 
-// Returns a phrase such as "line 3" or "lines 3, 5, 8".
-pub fn line_numbers_text(lines: [Int]) -> Text {
-  numbers = lines.map(line => "{line}").join(", ")
-  if lines.size == 1 { "line {numbers}" } else { "lines {numbers}" }
-}
-
-pub fn lines_text(survey: Survey, registrations: [Size]) -> Text {
-  line_numbers_text(registrations.map(at => survey.registrations[at].line))
-}
-
 fn surface_text(survey: Survey, findings: Findings, precision: Precision) -> Text {
   (some(surface), some(extent)) = (survey.surface, findings.extent) else return ""
   size = match extent {
@@ -53,19 +44,11 @@ fn chains_text(survey: Survey, findings: Findings) -> Text {
     if row.kind is not none or row.measured_count == 0 { continue }
     if findings.placements[layer] is :aligned(chain, _) and not chain.registrations.is_empty() {
       views = chain.views.map(view => survey.layers[view].name[..]).join(" -> ")
-      text += "  {views} ({lines_text(survey, chain.registrations)})\n"
+      text += "  {views} ({registration_lines_text(survey, chain.registrations)})\n"
     }
   }
 
   if text.is_empty() { "" } else { "\nMeasured through:\n{text}" }
-}
-
-// A gap is seldom a fraction, so even an exact report has to round it.
-const exact_gap_places: u8 = 6
-
-pub fn gap_text(survey: Survey, gap: Gap, precision: Precision) -> Text {
-  places = if precision is :places(chosen) { chosen } else { exact_gap_places }
-  "{decimal_text(gap.square.root_rounded_up(places), places)} {survey.reference.unit}"
 }
 
 // The pairs are all of the same two layers, in the order of their landmarks.
@@ -89,7 +72,7 @@ fn uncheckable_text(survey: Survey, fit: Registration) -> Text {
 
   noun = if lines.size == 1 { "landmark" } else { "landmarks" }
   "  fit of {survey.layers[fit.from].name} to {survey.layers[fit.to].name} (line {fit.line}): "
-    + "can't check the {noun} on {line_numbers_text(lines)}\n"
+    + "can't check the {noun} on {lines_text(lines)}\n"
 }
 
 fn landmarks_text(survey: Survey, findings: Findings, precision: Precision) -> Text {
