@@ -24,7 +24,7 @@ spec fn has_faulty_surface(survey: Survey, findings: Findings) -> Bool {
       or findings.extent is some(:flawed(_)))
 }
 
-// Returns them in the order of their lines. A layer with no outlines has nothing to refuse.
+// Returns them in the order of their lines.
 pub fn problems_in(survey: Survey, findings: Findings, precision: Precision) -> List<Problem> {
   claim every outline in survey.outlines {
     if findings.placements.get(outline.tracing.layer) is some(:refused(refusal)) {
@@ -54,77 +54,77 @@ pub fn problems_in(survey: Survey, findings: Findings, precision: Precision) -> 
 
   claim result.is_empty() == has_no_fault(survey, findings)
 
-  var problems = List<Problem>()
+  problems = layer_problems(survey, findings)
+    + loop_problems(survey, findings)
+    + outline_problems(survey, findings)
+    + landmark_problems(survey, findings, precision)
+    + surface_problems(survey, findings)
+  problems.sorted_by(problem => problem.line else 0)
+}
+
+// A layer with no outlines has nothing to refuse.
+fn layer_problems(survey: Survey, findings: Findings) -> List<Problem> {
+  claim every outline in survey.outlines {
+    if findings.placements.get(outline.tracing.layer) is some(:refused(refusal)) {
+      result.has(refused_layer(survey, outline.tracing.layer, refusal))
+    }
+  }
+
+  claim result.is_empty() == every outline in survey.outlines {
+    findings.placements.get(outline.tracing.layer) is not some(:refused(_))
+  }
+
   damaged_layers = Set.of(survey.outlines.map(outline => outline.tracing.layer))
+  var problems = List<Problem>()
   for layer, placement in findings.placements {
-    invariant every outline in survey.outlines {
-      if outline.tracing.layer < layer
-          and findings.placements[outline.tracing.layer] is :refused(refusal) {
-        problems.has(refused_layer(survey, outline.tracing.layer, refusal))
-      }
-    }
-
-    invariant problems.is_empty() == every outline in survey.outlines {
-      outline.tracing.layer >= layer
-        or findings.placements[outline.tracing.layer] is not :refused(_)
-    }
-
     if placement is :refused(refusal) and damaged_layers.has(layer) {
       problems.push(refused_layer(survey, layer, refusal))
     }
   }
 
-  spec refusals = problems
-  for done, circuit in findings.loops {
-    invariant refusals.is_prefix_of(problems)
-    invariant every earlier in findings.loops[..done] {
-      if earlier.disagreement is some(found) { problems.has(disagreement(survey, earlier, found)) }
-    }
+  problems
+}
 
-    invariant problems.is_empty()
-      == (refusals.is_empty()
-        and every earlier in findings.loops[..done] { earlier.disagreement is none })
-
-    if circuit.disagreement is some(found) { problems.push(disagreement(survey, circuit, found)) }
+fn loop_problems(survey: Survey, findings: Findings) -> List<Problem> {
+  claim every circuit in findings.loops {
+    if circuit.disagreement is some(found) { result.has(disagreement(survey, circuit, found)) }
   }
 
-  spec before_flaws = problems
-  for at, verdict in findings.verdicts {
-    invariant before_flaws.is_prefix_of(problems)
-    invariant every earlier in 0..at {
-      if findings.verdicts[earlier] is :flawed(flaw) {
-        earlier < survey.outlines.size
-          and problems.has(flawed_outline(survey.outlines[earlier], flaw))
-      }
+  claim result.is_empty() == every circuit in findings.loops { circuit.disagreement is none }
+
+  findings.loops.filter_map(circuit => disagreement(survey, circuit, try circuit.disagreement))
+}
+
+fn outline_problems(survey: Survey, findings: Findings) -> List<Problem> {
+  claim every at, verdict in findings.verdicts {
+    if verdict is :flawed(flaw) {
+      at < survey.outlines.size and result.has(flawed_outline(survey.outlines[at], flaw))
     }
+  }
 
-    invariant problems.is_empty()
-      == (before_flaws.is_empty()
-        and every earlier in findings.verdicts[..at] { earlier is not :flawed(_) })
+  claim result.is_empty() == every verdict in findings.verdicts { verdict is not :flawed(_) }
 
+  var problems = List<Problem>()
+  for at, verdict in findings.verdicts {
     if verdict is :flawed(flaw) { problems.push(flawed_outline(survey.outlines[at], flaw)) }
   }
 
-  spec before_misses = problems
-  for done, pair in findings.pairs {
-    invariant before_misses.is_prefix_of(problems)
-    invariant every earlier in findings.pairs[..done] {
-      if earlier.gap is some(gap) and gap.is_too_wide {
-        problems.has(missed_landmark(survey, earlier, gap, precision))
-      }
-    }
+  problems
+}
 
-    invariant problems.is_empty()
-      == (before_misses.is_empty()
-        and every earlier in findings.pairs[..done] { not earlier.has_failed() })
-
+fn landmark_problems(survey: Survey, findings: Findings, precision: Precision) -> List<Problem> {
+  claim every pair in findings.pairs {
     if pair.gap is some(gap) and gap.is_too_wide {
-      problems.push(missed_landmark(survey, pair, gap, precision))
+      result.has(missed_landmark(survey, pair, gap, precision))
     }
   }
 
-  problems.append(surface_problems(survey, findings))
-  problems.sorted_by(problem => problem.line else 0)
+  claim result.is_empty() == every pair in findings.pairs { not pair.has_failed() }
+
+  findings.pairs.filter_map(pair => {
+    gap = try pair.gap
+    if gap.is_too_wide { missed_landmark(survey, pair, gap, precision) } else { none }
+  })
 }
 
 fn refused_layer(survey: Survey, layer: Size, refusal: Refusal) -> Problem {
