@@ -9,9 +9,17 @@ import ./fraction { Fraction, Range }
 import ./point { Point }
 import ./polygon { Polygon }
 
+// A decimal place takes 3.33 bits, which is rounded up.
+const bits_per_place = 4
+
+// A range is a few cells wide for each cell along the polygons' edges, so long edges use up bits.
+// This is a generous margin and not a limit: even a billion pixels of edges leave about 64 bits to
+// spare at one unit to a pixel, so only a figure that's all but at a tie is left unsettled.
+const spare_bits = 96
+
 // A grid this fine nearly always settles a figure of that many places. If it doesn't, that costs
 // only time.
-pub fn bits_for(places: u8) -> Size { 96 + 4 * Int(places) }
+pub fn bits_for(places: u8) -> Size { spare_bits + bits_per_place * Int(places) }
 
 // Whether moving it to the grid would make its numbers shorter.
 pub fn has_long_corners(polygon: Polygon, bits: Size) -> Bool {
