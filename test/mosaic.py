@@ -1,5 +1,7 @@
 # Given COLUMNS ROWS, writes a survey of overlapping tiles. Each is fitted to one neighbor by six
-# landmarks with 12 decimals, and five flakes are traced on both. It's the script in REVIEWS.md.
+# landmarks with 12 decimals, as software would find them, and five flakes are traced on both.
+# Infrared and X-ray images of a large painting are often shot this way. The seed is fixed, since
+# mosaic.sh has checksums of the reports.
 import math, random, sys
 columns, rows, u = int(sys.argv[1]), int(sys.argv[2]), random.Random(1).uniform
 print("reference t0: 100 px = 1 cm\ntolerance: 0.05 cm")

@@ -1,6 +1,15 @@
 #!/bin/sh
 # Runs mosaics of fitted tiles, whose chains have very long numbers, through the built program,
 # $PROGRAM. Each checksum is that of a report that was worked out wholly in exact fractions.
+#
+# To make one again, as when the report's wording changes, don't copy what a failure prints, since
+# that came from the ranges that are being tested. Turn those off for a moment, by having
+# has_long_corners in src/estimate.stet return false. Then write the survey as below, and run it
+# with the same options, which takes minutes:
+#
+#   stet build
+#   python3 test/mosaic.py 20 20 > tmp/survey
+#   tmp/main tmp/survey | cksum
 set -eu
 
 mosaic() { python3 "$(dirname "$0")/mosaic.py" "$@"; }
