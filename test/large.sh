@@ -2,18 +2,18 @@
 # Runs large surveys whose exact areas are known through the built program, $PROGRAM.
 set -eu
 
+# Takes a name, the exit code and what the table's last row says after its "(all) (all)", and then
+# the program's arguments.
 expect_total() {
-  timeout 90 "$PROGRAM" --exact survey > out || { echo "$1: exit code $?"; exit 1; }
-  total=$(awk '$1 == "(all)" && $2 == "(all)" { print $4 }' out)
-  [ "$total" = "$2" ] || { echo "$1: expected $2, but got $total"; exit 1; }
-}
-
-# Adds a surface to the survey, and checks the total's area and share.
-expect_share() {
-  { cat survey; echo "$2"; } > framed
-  timeout 90 "$PROGRAM" --exact framed > out || { echo "$1: exit code $?"; exit 1; }
-  total=$(awk '$1 == "(all)" && $2 == "(all)" { print $4, $5 }' out)
-  [ "$total" = "$3" ] || { echo "$1: expected $3, but got $total"; exit 1; }
+  name=$1 expected="$2, $3"
+  shift 3
+  code=0
+  timeout 90 "$PROGRAM" "$@" > out 2> err || code=$?
+  found="$code, $(sed -n 's/^(all) *(all) *//p' out | tr -s ' ')"
+  [ "$found" = "$expected" ] && return
+  echo "$name: expected $expected, but got $found"
+  head -n 5 err
+  exit 1
 }
 
 begin() {
@@ -30,7 +30,7 @@ awk 'BEGIN {
   }
   print "damage v2000 crack: 0,0 1,0 0,1/3"
 }' >> survey
-expect_total 'a chain of 2,000 layers' 1/6
+expect_total 'a chain of 2,000 layers' 0 '1 1/6' --exact survey
 
 # Each diamond has an area of 18, and shares an area of 2 with each of its neighbors in its row.
 begin
@@ -39,11 +39,11 @@ awk 'BEGIN {
   for (y = 0; y < 1000; y += 10) for (x = 0; x < 800; x += 4)
     print "damage uv flaking: " x - 3 "," y, x "," y - 3, x + 3 "," y, x "," y + 3
 }' >> survey
-expect_total '20,000 overlapping outlines' $((100 * (200 * 18 - 199 * 2)))
+expect_total '20,000 overlapping outlines' 0 "20000 $((100 * (200 * 18 - 199 * 2)))" --exact survey
 
 # The surface is 4,000 by 500, and holds 49 whole rows of diamonds and two half rows.
-expect_share 'a surface that cuts through them' 'surface uv: -100,0 3900,0 3900,500 -100,500' \
-  '320200 1601/200'
+echo 'surface uv: -100,0 3900,0 3900,500 -100,500' >> survey
+expect_total 'a surface that cuts through them' 0 '20000 320200 1601/200' --exact survey
 
 # Two saws whose teeth cross. Each column has 1 below the teeth, and 3/4 of them.
 begin
@@ -53,16 +53,16 @@ awk 'BEGIN {
     for (x = 0; x <= 50000; x++) print x "," 1 + (x + saw) % 2 (x < 50000 ? " \\" : "")
   }
 }' >> survey
-expect_total 'two outlines of 50,000 corners' 87500
+expect_total 'two outlines of 50,000 corners' 0 '2 87500' --exact survey
 
 # This saw has 2 in each column, with its teeth just above those of the other two.
 edge=$(awk 'BEGIN { for (x = 0; x <= 100000; x++) printf " %d/2,%s", x, x % 2 ? 1.5 : 2.5 }')
-expect_share 'a surface of 100,000 corners' "surface v0: 50000,0 0,0$edge" '87500 175/2'
+{ cat survey; echo "surface v0: 50000,0 0,0$edge"; } > with_surface
+expect_total 'a surface of 100,000 corners' 0 '2 87500 175/2' --exact with_surface
 
 # The same saws, upright, so that each one's teeth are all above one another.
 sed -E 's/([0-9]+),([0-9]+)/\2,\1/g' survey > upright
-mv upright survey
-expect_total 'two upright outlines of 50,000 corners' 87500
+expect_total 'two upright outlines of 50,000 corners' 0 '2 87500' --exact upright
 
 # The places are off by a quarter of a pixel, in a checkered pattern that a fit averages away.
 begin
@@ -72,7 +72,7 @@ awk 'BEGIN {
     print "landmark n" x " " y ": uv " x "," y " v0 " 3 * x + ((x + y) % 2 ? 0.25 : -0.25) "," y "/7"
   print "damage uv loss: 0,0 1,0 1,1 0,1"
 }' >> survey
-expect_total 'a fit to 100,000 landmarks' 3/7
+expect_total 'a fit to 100,000 landmarks' 0 '1 3/7' --exact survey
 
 # Every link is fitted and checked. Just the middle one is off, which stops the far half.
 begin
@@ -87,7 +87,4 @@ awk 'BEGIN {
     print "damage v" i " crack: 0,0 1,0 0,1"
   }
 }' >> survey
-code=0
-timeout 90 "$PROGRAM" survey > out 2> err || code=$?
-[ "$code" = 1 ] && grep -q '^(all) *(all) *1000 of 2000 *at least 500.00$' out ||
-  { echo "a chain of 2,000 fits: exit code $code, and $(grep '^(all)' out)"; exit 1; }
+expect_total 'a chain of 2,000 fits' 1 '1000 of 2000 at least 500.00' survey
