@@ -11,7 +11,8 @@
 // 5. So it's printed as any number in the range would be: `figure_prints_as_exact`.
 //
 // The other estimate is a share of zero, for damage that `are_clear_of` finds clear of the surface.
-// That it really is clear is only tested too.
+// That it really is clear is only tested too. The conclusion also takes as given that the scale
+// and the surface's area are above zero.
 part of ranges
 
 // Step 1, for these polygons.
