@@ -1,33 +1,61 @@
 # condition-map
 
-Reads the damage outlines from layered photographs of an artwork, aligns them through exact
-transforms, and prints the affected area by layer and kind of damage. It refuses to measure through
-an uncalibrated view. Landmarks can fit the transforms, and check them. Trace the painting's edge,
-and it also gives the damage as a share of the surface.
+condition-map tells a conservator how much of a painting is damaged. You photograph the painting in
+several ways, such as in visible light, in ultraviolet and by X-ray, and outline the damage on each
+image. You describe all that in a text file, called a survey. The command aligns the images in exact
+fractions, and prints the damaged area by image and by kind of damage. It refuses to measure through
+an image whose geometry hasn't been checked.
 
-    stet release -o out/condition-map
-    out/condition-map examples/panel.txt
+## A first survey
+
+This is examples/first.txt:
 
 ```
-Layer    Damage      Outlines  Area (cm²)
-visible  flaking            1       15.00
-visible  crack              1        1.51
-visible  (all)              2       16.51
-uv       flaking            1       18.75
-xray     paint loss         1        7.39
-(all)    flaking            2       29.38
-(all)    crack              1        1.51
-(all)    paint loss         1        7.39
-(all)    (all)              4       31.34
+layer visible calibrated
+layer uv calibrated
+reference visible: 10 px = 1 cm
+register uv to visible: scale 2
+damage visible flaking: 0,0 60,0 60,40 0,40
+damage uv flaking: 15,0 45,0 45,20 15,20
+```
+
+Build the command, and run it on that file:
+
+    stet build -o out/condition-map
+    out/condition-map examples/first.txt
+
+```
+Layer    Damage   Outlines  Area (cm²)
+visible  flaking         1       24.00
+uv       flaking         1       24.00
+(all)    flaking         2       36.00
+(all)    (all)           2       36.00
 
 Measured through:
-  uv -> visible (line 8)
-  xray -> uv -> visible (lines 9, 8)
+  uv -> visible (line 4)
 ```
 
-`--places N` rounds to N decimal places and not 2, `--exact` prints fractions however long they
-are, and a file of `-` is standard input. **Overlaps count once:** each row is the area that its
-outlines cover together, once they're aligned, so a total can be less than the sum of its rows.
+- A **layer**, or view, is one image of the painting. You mark it **calibrated** if its geometry has
+  been checked, and the command takes your word for that.
+- The **reference** is the one layer that has a real-world scale. Here, 10 of its pixels are 1 cm.
+  Everything is carried to the reference, and measured there.
+- A **registration** says how one layer's pixels map onto another's. Here, 15,0 on uv is 30,0 on
+  visible.
+- A **chain** is a series of registrations that leads from one layer to another, and visits no view
+  twice. It's calibrated if all of its views are, including the two at its ends. A layer is measured
+  only if a calibrated chain leads from it to the reference.
+- An **outline** lists the corners of one patch of damage, in its own layer's pixels.
+
+**Overlaps count once.** Each row is the area that its outlines cover together, once they're
+aligned. Half of each patch above lies on the other, so their total is 36 cm² and not 48.
+
+Figures are rounded to the nearest, with halves up, and damage that would round to zero reads "under
+0.01". `--places N` rounds to N decimal places and not 2, and `--exact` prints fractions however
+long they are. A file of `-` is standard input.
+
+For a fuller survey, with three layers and three kinds of damage, run this:
+
+    out/condition-map examples/panel.txt
 
 ## The survey file
 
@@ -47,7 +75,7 @@ always one line.
 
 Numbers are written as `12`, `-0.25` or `2/3`, and are taken exactly. A layer's name is one word,
 with no kind of space inside it, not even a no-break one. A kind of damage may be several words. An
-outline lists its corners in its own layer's pixels, and closes itself.
+outline closes itself, so its first corner needn't be repeated.
 
 **An outline has no holes.** Draw a loss around an island of sound paint as pieces of the same kind,
 which may touch or overlap.
@@ -90,6 +118,8 @@ damage visible flaking: 0,0 60,0 60,40 0,40
 damage visible loss: 270,0 330,0 330,100 270,100    # half is beyond the edge
 ```
 
+    out/condition-map examples/surface.txt
+
 ```
 Layer    Damage   Outlines  Area (cm²)  Share (%)
 visible  flaking         1       24.00       4.00
@@ -112,9 +142,11 @@ exit code is 1, and its area and every share read `refused`. The damage is still
 
 ## Landmarks
 
-A landmark is one spot, such as a nail, and its place on two or more different layers. Its name may
-be several words, and no two share one. A survey with landmarks needs one tolerance, which is zero
-or more, in the reference's unit, spelled the same. This is examples/landmarks.txt:
+A landmark is one spot, such as a nail, and its place on two or more different layers. Landmarks
+check the registrations, and `fit` can work one out from them. A landmark's name may be several
+words, and no two share one. A survey with landmarks needs one tolerance, which says how far apart a
+landmark's places may land. It's zero or more, in the reference's unit, spelled the same. This is
+examples/landmarks.txt:
 
 ```
 layer visible calibrated
@@ -131,6 +163,8 @@ landmark signature: visible 10,220 uv 0,100
 damage uv loss: 0,0 50,0 50,50 0,50
 damage xray loss: 60,60 80,60 80,80 60,80
 ```
+
+    out/condition-map examples/landmarks.txt
 
 ```
 examples/landmarks.txt:3: xray isn't measured: landmarks miss the tolerance (see lines 8, 9)
@@ -183,6 +217,10 @@ areas have, or to 6 with `--exact`.
 
 ## What's refused
 
+A layer is refused if it has no calibrated chain to the reference, if its calibrated chains don't
+agree exactly, or if a landmark stops it. An outline is refused if its layer is, if it crosses
+itself, or if it has fewer than three corners. This example has several such faults:
+
     out/condition-map examples/faults.txt
 
 ```
@@ -199,6 +237,9 @@ detail   crack      0 of 1        refused
 (all)    (all)      1 of 4  at least 4.00
 ```
 
+A row reads "refused" if none of its outlines was measured. If only some were, it reads "at least",
+and is rounded down.
+
 Problems go to standard error, and the rest is still measured. The exit code is 0 if there were
 none, 1 if there were some, 2 if the file or the options can't be read (and then no areas are
 printed), and 3 if the report couldn't be written.
@@ -207,89 +248,53 @@ printed), and 3 if the report couldn't be written.
 
 The proofs begin with a survey that has been read, and hold for runs that finish. They say where
 each corner lands and which outlines go into each figure. **Working out the area that those outlines
-cover is only tested,** and every area and share rests on it. That goes both for the exact area and
-for the narrow range around it that's used where corners are long fractions (see Speed).
+cover is only tested,** and every area and share rests on it.
 
-A chain here is any series of registrations, followed in either direction, that visits no view
-twice. It's calibrated if all of its views are. A pair is a landmark's places on two layers.
-
-Proved:
-- **Nothing is measured through an uncalibrated view, and no corner drifts.** A measured outline's
-  layer has a calibrated chain to the reference, and each corner lands exactly where that chain's
-  registrations take it, one at a time.
-- **It doesn't matter which calibrated chain is picked.** They all take each measured corner to the
-  same place.
-- **A refusal has a cause.** A layer is refused for having no chain only if it has none, and for
-  calibration only if every chain has an uncalibrated view. Any other refusal of a layer names
-  registrations that really disagree with another chain, or landmarks that each have a pair that
-  fails. So if all chains agree and no pair fails, a layer with a calibrated chain is never refused.
-- **A refusal for calibration names the views responsible:** every uncalibrated view on any of the
-  layer's chains, and no calibrated one. Those that it suggests calibrating are the fewest that
-  would clear a chain.
+These rules are proved:
+- **Nothing is measured through an uncalibrated view, and no corner drifts.** A measured outline or
+  surface has a calibrated chain, and its corners land exactly where every such chain takes them.
+- **A refusal has a cause.** An outline or the surface is left out only for a flaw that's found in
+  it, or because its layer is refused. A refused layer has no calibrated chain, or else its refusal
+  names a real disagreement or a landmark that misses. A refusal for calibration names every
+  uncalibrated view on the layer's chains, and no calibrated one.
 - **No disagreement is missed or invented.** If two chains between the same layers disagree, a
-  registration on one of them is reported. Each report gives a real way between that registration's
-  layers, and a point that really lands at the two different places given.
-- **No gap is measured through an uncalibrated view, and none is misjudged.** A checked pair's
-  layers both have calibrated chains, and its gap is exactly what any of them give. It fails if
-  that's above the tolerance, and not otherwise.
-- **A pair is checked wherever it can be,** which is proved only for a survey whose chains all
-  agree. There, every pair is checked if both of its layers have calibrated chains.
-- **Nothing is measured on or through a layer that a landmark stops.** Each layer that a failed pair
-  stops, by the rules above, is refused, and its refusal names every landmark that stops it.
-- **No other matrix fits better than `fit` does,** given the places that two layers share, in any
-  order.
-- **A row leaves nothing out quietly.** Each outline is counted in the row for its layer and kind,
-  and in its three totals, and in no other row. A row's area comes from just its measured outlines,
-  at the reference's scale. If any weren't measured, it reads "at least" or "refused".
-- **The surface is no part of any row's area or count.** Those come from the row's damage alone, and
-  no outline is left out on the surface's account.
-- **The surface is measured as an outline is:** just where every calibrated chain takes it, and
-  never through an uncalibrated view or a stopped layer. It's refused only for a flaw that's found
-  in it, or because its layer is refused.
-- **A share is the row's overlap with the surface,** as a percentage of the surface. The overlap is
-  the sum of their two areas, less the area that they cover together. A share is refused if the
-  surface is, and is otherwise exact, a lower bound or refused just as the row's area is.
+  registration on one of them is reported, with a point that really lands in two places.
+- **Landmarks are judged exactly.** A gap is measured only through calibrated chains, and fails just
+  if it's above the tolerance. Nothing is measured on or through a layer that a landmark stops.
+- **Transforms and fractions are right.** An accepted step means what the table above says, given
+  its name and its numbers. No matrix fits the places that `fit` is given better than it does.
+  Fractions add, subtract, multiply, divide, compare and round correctly.
+- **A row leaves nothing out quietly.** Its area comes from just the measured outlines of its layer
+  and kind, and its share is their overlap with the surface. If any outline wasn't measured, both
+  read "at least" or "refused".
 - **A figure that's rounded from a range is printed just as the exact one would be,** provided that
-  the ranges hold the exact areas. A range is used only if all of it would be printed the same, and
-  never with `--exact`. If a share's range doesn't settle it, the share is worked out exactly, or
-  is zero for damage that's found to be clear of the surface.
-- **No share is above 100.** That's checked on every call that works one out, and the run would stop
-  before printing one. Rounding is proved not to take a share above 100.
+  the ranges hold the exact areas. The section on speed says when a range is used.
 - **Every fault that's found is reported** at its own line, before any area is printed. That covers
-  disagreements, failed pairs, flawed outlines, refused layers that have outlines, and a refused
-  surface. Unless the report can't be written, the exit code is 1 if there's any such fault, and 0
-  if there's none.
-- **A step that's accepted means what the table above says,** given its name and its numbers. Steps
-  apply from left to right, a registration that's followed backward takes every point back, and a
-  rotation that's accepted changes no area.
-- **Arithmetic on fractions is right:** adding, subtracting, multiplying, dividing, comparing and
-  rounding. That a common factor divides exactly is checked on every call that cancels one.
+  disagreements, missed landmarks, flawed outlines, refused layers that have outlines, and a refused
+  surface. If the report is written, the exit code is 1 if there's such a fault, and 0 if not.
 
-Only tested, against slow, plain models:
-- The area that outlines cover, with overlaps counted once. So it's also only tested that "at least"
-  is a true bound, and that the check on shares never stops a run.
-- That a range holds the exact area, and that damage that's found to be clear of the surface is. So
-  it's also only tested that every printed area and share is the exact figure, rounded once.
-- That a survey prints the very same rows, sections and other messages with a surface as without.
-- Whether an outline crosses itself. The proofs only say that one with a flaw that's found is
-  reported and never measured, and that no other is left out unless its layer is refused.
-- That each view that a refusal names is on one of the layer's chains.
-- That a disagreement refuses just the layers whose own calibrated chains disagree, and leaves just
-  their pairs unchecked.
-- That a landmark makes no other pairs and stops no other layers than the rules say, and that a
-  printed gap is rounded up.
-- That there's a fit just if three places aren't in a line, and that it's the very same matrix in
-  any order.
-- That the report names just the landmarks that a fit would match wherever they were marked on its
-  second layer.
-- That a line is continued only after its colon, and that a stray `\` never joins two statements.
-- The whole command, on random surveys: reading the file's words and numbers into layers, the scale,
-  steps, outlines, the surface, landmarks and the tolerance, the line numbers that they get, which
-  rows are shown, and the text of the rows, shares, chains, gaps and messages.
+Two more rules are checked on every call, and the run would stop if one were broken: no share is
+above 100, and a common factor that's canceled divides exactly.
 
-Only tested by examples: the errors for a file that can't be read, finding the landmarks that a
-fit's two layers share, the advice on which views to calibrate as it's worded, and that a large
-mosaic takes seconds.
+These are only tested, against slow, plain models:
+- The area that outlines cover counts each overlap once. That "at least" is a true bound, and that
+  the check on shares never stops a run, both rest on this.
+- A range holds the exact area, and damage that's found to be clear of the surface really is. That
+  every printed area and share is the exact figure, rounded once, rests on these.
+- An outline or a surface is found to cross itself just if it does.
+- Each view that a refusal names is on one of the layer's chains. A disagreement refuses just the
+  layers whose own calibrated chains disagree, and leaves just their landmarks' pairs unchecked.
+- A landmark makes no other pairs and stops no other layers than the rules say, and a printed gap is
+  rounded up.
+- There's a fit just if three places aren't in a line, and it's the very same matrix in any order.
+  The report names just the landmarks that a fit can't check.
+- A survey prints the very same rows, sections and other messages with a surface as without.
+- The file is read as this page says, so a stray `\` never joins two statements. The right rows are
+  shown, and the report and the messages have the right words and line numbers.
+
+Only examples test the errors for a file that can't be read, finding the landmarks that a fit's two
+layers share, the wording of the advice on which views to calibrate, and that a large mosaic takes
+seconds.
 
 ## Speed
 
@@ -304,10 +309,11 @@ the number of corners times the length of their chains,** since each fit in a ch
 fractions longer, and more so if its landmarks have more decimals. 40 by 40 tiles took 9 s and
 2.7 GB, and 400 tiles in a single chain took 7 s and 2.5 GB. So fit tiles by short chains.
 
-Such a row is rounded from a very narrow range around its exact figure, which takes longer for more
-places: the 20 by 20 mosaic took 27 s with `--places 255`. If a figure is so near a tie that its
-range can't show how it rounds, that row is worked out exactly, which for a whole mosaic can take
-minutes. So is a row whose damage lies right against the outside of the surface, with none inside.
+A row whose corners are long fractions is rounded from a very narrow range around its exact figure.
+That takes longer for more places: the 20 by 20 mosaic took 27 s with `--places 255`. If a figure is
+so near a tie that its range can't show how it rounds, that row is worked out exactly, which for a
+whole mosaic can take minutes. So is a row whose damage lies right against the outside of the
+surface, with none inside.
 
 A surface about doubles the time, and each row also takes time for each of the surface's corners: an
 edge of 20,000 corners added 3 s to a table of 36 rows.
@@ -319,3 +325,17 @@ the reference takes time and memory for every two of its layers: one on 500 laye
 With many overlaps, `--exact` is slow, and its fractions are too long to read. A thousand flakes,
 each traced on two layers, took 2 s to round, but over a minute to print as a fraction of 750,000
 digits. A large mosaic takes longer still. `--places` prints the same exact figure, rounded once.
+
+## Working on the code
+
+src/main.stet calls `parse`, `measure`, `problems_in` and `report`, in that order, and each of them
+is a good place to start reading. The claims on `measure`, in src/measure.stet, gather most of
+what's proved, and src/proofs/ranges.stet gives the argument about ranges. A module's tests are
+beside it, the tests of the whole command are in src/main.tests and src/command/, and the scripts in
+test/ try the built program. NOTES.md has the rules that must always hold, and the finer points.
+
+A change has to pass the first two of these. The third makes a build to ship.
+
+    stet prove --thorough
+    stet test --thorough --scripts
+    stet release -o out/condition-map

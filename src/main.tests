@@ -2,6 +2,7 @@
 // that fails. The tests of each rule are in command/, and use the public helpers here.
 import server/scenarios { CommandResult, run_command, start_command }
 
+const first_example: Str = embed "../examples/first.txt"
 const panel_example: Str = embed "../examples/panel.txt"
 const faults_example: Str = embed "../examples/faults.txt"
 const landmarks_example: Str = embed "../examples/landmarks.txt"
@@ -35,6 +36,21 @@ pub fn printed_rows(report: Str) -> List<PrintedRow> {
     cells = line.split_text("  ").map(cell => Text(cell.trim())).filter(cell => not cell.is_empty())
     PrintedRow { layer: cells[0], kind: cells[1], outlines: cells[2], figures: cells[3..] }
   })
+}
+
+test "measures the survey that README.md begins with" with scenarios {
+  stdout = """
+    Layer    Damage   Outlines  Area (cm²)
+    visible  flaking         1       24.00
+    uv       flaking         1       24.00
+    (all)    flaking         2       36.00
+    (all)    (all)           2       36.00
+
+    Measured through:
+      uv -> visible (line 4)
+
+    """
+  expect run_survey(first_example) == CommandResult { stdout }
 }
 
 test "measures a sound survey" with scenarios {

@@ -135,7 +135,7 @@ fn printed_figures(options: Str, input: Str) -> List<Text> {
   printed_rows(run_survey(input, options).stdout).flat_map(row => copy row.figures)
 }
 
-// Rounds an exact figure by the rules in NOTES.md.
+// Rounds an exact figure by the rules in README.md.
 fn rounded_figure(exact: Str, places: Size) -> Text {
   if exact == "refused" { return exact }
 
