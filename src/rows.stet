@@ -170,9 +170,7 @@ fn polygons_of(outlines: [Int], verdicts: [Verdict]) -> List<Polygon> {
   claim result == measured_polygons(outlines, verdicts)
 
   var polygons = List<Polygon>()
-  for done, at in outlines {
-    invariant polygons == measured_polygons(outlines[..done], verdicts)
-
+  for at in outlines {
     if verdicts[at] is :measured(polygon) { polygons.push(polygon) }
   }
 

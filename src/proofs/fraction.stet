@@ -26,8 +26,8 @@ proof fn rounds_between(
   claim low.rounds_as(middle, places, rounding)
 
   (scale, mark) = (big.power(10, places), count.value())
-  stays_between(low, middle, high, scale, mark)
-  stays_between(low, middle, high, scale, mark + 1)
+  stays_between(low, middle, high, scale, mark)      // Rounding down gives this count from here,
+  stays_between(low, middle, high, scale, mark + 1)  // up to here.
   stays_between(low, middle, high, 2 * scale, 2 * mark - 1)
   stays_between(low, middle, high, 2 * scale, 2 * mark + 1)
 }
